@@ -1,0 +1,37 @@
+# Notes
+
+## Open questions
+The brief doesn't settle these. Each says what the app does today.
+- **Is a behavior with no tests unguarded?** Yes. Nothing guards it, and it has no test that's out of quarantine.
+- **Is quarantine the only way of "removing" a guard?** No. Deleting a test, or unlinking it from a behavior, would do the same harm, so those wait for the lead too.
+- **May a lead approve their own request?** Yes, or a team with one lead would be stuck. It's still a request first, and the history shows both steps.
+- **May a return date be moved?** Yes, with a reason, even once it has passed. The test is then no longer overdue, but the date that was first promised stays on show.
+- **How far off may a return date be?** Up to 90 days, so that a promise means something.
+
+## Rules that always hold
+Who may see and do what:
+- A **visitor** can only sign in, join, or reset a password.
+- A **newcomer** has joined, and can't see or change the register until a quality lead lets them in.
+- A **developer** sees the whole register. They add and edit behaviors and tests, quarantine, restore, link, unlink and delete tests, move return dates, write notes, and withdraw their own requests.
+- A **quality lead** also approves and declines requests, deletes behaviors, and manages people. Only leads see email addresses.
+
+The register:
+1. A behavior is unguarded exactly when all its tests are in quarantine.
+2. A behavior never loses its last guard unless someone asked, and a lead approved just what they asked for.
+3. If two developers quarantine a behavior's last two tests at once, the second waits for the lead. A test keeps guarding while it waits.
+4. A test stays in quarantine, however overdue, until someone restores it. Until then it can't be deleted or unlinked.
+5. Every quarantine has a reason and a return date, which hasn't passed when it's promised or approved.
+6. While a behavior is unguarded, only a lead can put off the return of its tests.
+7. Only a lead, or the person who asked, can end a request.
+8. A lead's approval only counts for the behaviors that they were shown would be left unguarded.
+9. Only a lead can delete a behavior, and only one that has no tests.
+10. Every change to a test or a behavior goes in the history, which is never rewritten. Nobody acts in someone else's name.
+
+## Other rules that you'd notice
+- A quarantine is overdue from the day after its return date. Days are those of the server's time zone, so the whole team agrees.
+- A test can guard any number of behaviors, or none.
+- A test has at most one request at a time, and can't be quarantined, unlinked or deleted while that waits.
+- A request never goes through by itself. If another guard turns up, it says so, and its author can withdraw it and act without the lead.
+- A request whose return date has passed can only be declined or withdrawn.
+- Declining a request takes a reason.
+- No two behaviors have the same name, and no two tests in one suite do. Capitals, and spaces at either end, don't count.
