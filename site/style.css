@@ -10,3 +10,13 @@
 .sign-in-again > .row { order: -1 }
 .sign-in-again::backdrop { background: var(--background) }
 fieldset[name=code] { display: contents }
+
+.me a, .person { display: inline-flex; align-items: center; gap: .5rem; min-width: 0 }
+.me { flex-wrap: nowrap }
+.me a { color: inherit; text-decoration: none }
+.chips { display: inline-flex; flex-wrap: wrap; align-items: center; gap: .25rem .375rem }
+.actions { display: flex; align-items: center; justify-content: end; gap: .375rem }
+
+/* A dialog that's opened from a table's row would otherwise take on the cell's text styles. */
+.form-dialog { width: 34rem; white-space: normal; text-align: start; font-weight: normal }
+.form-dialog hgroup { margin-bottom: 1rem; overflow-wrap: anywhere }

@@ -2,13 +2,13 @@ import server/access_test { Customer }
 import server/scenarios { anonymous }
 import server/two_worlds
 import ./account { joined, signed_in }
+import ./behaviors { BehaviorDetails }
 import ./main { play }
-import ./people { invited }
+import ./people { developer, invited }
 
-// This fails if a user can see or change what's another's, or use what's only for staff. It finds
-// each export by itself, so keep it when you replace the example. If the app is meant to share
-// something, list that here.
-test "each route keeps users apart" with scenarios {
+// The team shares one register, so what this finds is a route that lets in a newcomer or someone
+// who has left, or lets a developer do what's for a lead. It finds each export by itself.
+test "each route refuses those whom it isn't for" with scenarios {
   set_time_limit(5m)
   access_test.run(play, set_up_users, [
     :shared("/_calls/account/join"),
@@ -17,40 +17,46 @@ test "each route keeps users apart" with scenarios {
   ])
 }
 
-// The test above lets a `:shared` route send anything. This one plays a scene twice, changing only
-// a secret, and fails if any route then sends an outsider something different. Copy it for each
-// thing that your app hides, such as a private title or a bid.
-test "only staff can tell what a member's email address is" with scenarios {
+// These play a scene twice, changing only a secret, and fail if any route then sends an outsider
+// something different.
+test "only a lead can tell what someone's email address is" with scenarios {
   set_time_limit(5m)
   two_worlds.run(play, worlds => {
-    (admin, (bo, _)) = (signed_in("admin"), invited("bo"))
+    (lead, bo) = (signed_in("lead"), developer("bo"))
     _ = worlds.secretly_either(
-      owner: admin,
+      owner: lead,
       outsiders: [bo, anonymous()],
-      () => admin.post_call(Server.people.invite("Ann", "ann@example.com", :member)),
-      () => admin.post_call(Server.people.invite("Ann", "amy@example.com", :member)),
+      () => lead.post_call(Server.people.invite("Ann", "ann@example.com", :developer)),
+      () => lead.post_call(Server.people.invite("Ann", "amy@example.com", :developer)),
     )
   })
 }
 
-// List what a lower role may use after `except`, so that a route that's added later is refused too.
-const only_for_admins = """
-  /_calls/people/* except /_calls/people/list /_calls/people/invite /_calls/people/withdraw
-  /_calls/people/set_disabled
+test "neither a newcomer nor a visitor can tell what's in the register" with scenarios {
+  set_time_limit(5m)
+  two_worlds.run(play, worlds => {
+    ann = developer("ann")
+    _ = worlds.secretly(owner: ann, outsiders: [joined("mal"), anonymous()], () => {
+      ann.post_call(Server.behaviors.add(BehaviorDetails { name: "Refunds" }))
+    })
+  })
+}
+
+// What a newcomer may use comes after `except`, so that a route that's added later is refused too.
+const only_for_the_team = """
+  /_calls/* except /_calls/account/* /_calls/reset/* /_calls/session /_calls/sign_out
   """
 
-// This is called for each of two users, on one server. If the test can't make an export work, it
-// prints a line to add here, and a release waits for that.
+// This is called for each of two users, on one server.
 fn set_up_users(name: Str) -> Customer {
-  (user, signed_out, admin) = (joined(name), joined("old-{name}"), signed_in("admin"))
+  (lead, signed_out) = (signed_in("lead"), developer("old-{name}"))
   expect signed_out.post("/_calls/sign_out", "").status() == 204
-  ((clerk, _), (leaver, leaver_id)) =
-    (invited("clerk-{name}", :staff), invited("left-{name}", :staff))
+  (leaver, leaver_id) = invited("left-{name}")
   Customer {
-    people: [user],
-    staff: [copy admin, copy clerk],  // They may see every user's data.
+    people: [developer(name)],
+    staff: [copy lead],
     staff_only: ["/_calls/people/*"],
-    refused: [(signed_out, "/_calls/account/my_name"), (clerk, only_for_admins)],
-    leavers: [(leaver, admin.new_call(Server.people.set_disabled(leaver_id, true)))],
+    refused: [(signed_out, "/_calls/account/me"), (joined("new-{name}"), only_for_the_team)],
+    leavers: [(leaver, lead.new_call(Server.people.set_disabled(leaver_id, true)))],
   }
 }

@@ -19,6 +19,7 @@ export query list(user: User, db: State) -> List<Behavior> {
   db.register(user).behaviors().map(((id, saved)) => Behavior { id, details: details_of(saved) })
 }
 
-export mutation add(_user: User, edit db: State, edit tx: Tx, details: BehaviorDetails) -> Text {
+export mutation add(user: User, edit db: State, edit tx: Tx, details: BehaviorDetails) -> Text {
+  state.check_on_team(user)
   db.add_behavior(edit tx, row_for(details))
 }

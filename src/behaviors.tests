@@ -1,13 +1,13 @@
 import test_tabs { css }
 import server/scenarios
-import ./account { joined }
 import ./main { play }
+import ./people { developer }
 
 with scenarios
 
 test "a developer adds a behavior, but not a blank one, or the same one twice" with test_tabs {
   play(() => {
-    tab = joined("ann").open_tab("/")
+    tab = developer("ann").open_tab("/")
     expect tab.is_visible("Start with what must never break")
     tab.click("Add a behavior")
     tab.type("Name", "\u{a0} ")

@@ -36,6 +36,6 @@ pub const store_options: saved_state.Options = saved_state.Options {
   members: members.Options {
     token_transport: :cookie,
     names: :confirmed_emails,
-    top_role: Role.admin.rank(),  // One who leaves can then be removed by another.
+    top_role: Role.lead.rank(),  // A lead who leaves can then be removed by another.
   },
 }

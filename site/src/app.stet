@@ -2,12 +2,12 @@
 // import that file here.
 import calls { CallError }
 import site
+import ./front_door { FrontDoor, WaitingRoom }
 import ./layout { Layout }
 import ./account_screen
 import ./overview_screen
 import ./people_screen
 import ./reset_screens
-import ./sign_in { SignInForm }
 
 // The page's settings, which an ordinary app leaves as they are.
 const config = site.Config {}
@@ -17,7 +17,9 @@ const config = site.Config {}
 view ErrorPage(error: CallError) at else in Layout {
   // If a session has just ended, the layout is already offering a sign-in.
   if error.kind is :signed_out and not Server.session_ended {
-    <main class="flow narrow"><SignInForm/></main>
+    <FrontDoor/>
+  } else if error.code == "newcomer" {
+    <WaitingRoom/>
   } else {
     <main class="flow narrow">
       <h1>{error.message}</h1>

@@ -26,7 +26,7 @@ pub view Narrow(children: view()) in Layout { <main class="flow narrow">children
 
 // Goes around the screens that need an account.
 pub view Shell(children: view()) in Layout {
-  live name = await Server.account.my_name()
+  live me = await Server.account.me()
 
   task live { await Server.follow_changes() }
 
@@ -35,11 +35,14 @@ pub view Shell(children: view()) in Layout {
       <a class="brand" href="/"><Icon name={icons.shield_half}/>"Flaky Test Quarantine"</a>
       <nav aria-label="Main">
         <NavLink href="/" section=""><Icon name={icons.shield_check}/>"Behaviors"</NavLink>
+        if @me.role is :lead {
+          <NavLink href="/people" section="people"><Icon name={icons.users}/>"People"</NavLink>
+        }
       </nav>
       <div class="row me">
         <a href="/account" aria-label="Your account">
-          <Avatar name={@name}/>
-          <span class="wide-only">{@name}</span>
+          <Avatar name={@me.name}/>
+          <span class="wide-only">{@me.name}</span>
         </a>
         <button class="ghost icon end" aria-label="Sign out" on.click={Server.sign_out("/")}>
           <Icon name={icons.log_out}/>

@@ -1,78 +1,115 @@
-// The staff's list of accounts. For anyone else the query is refused, and they get the error page.
-import ../../src/account
+// The leads' list of accounts. For anyone else the query is refused, and they get the error page.
+import avatar { Avatar }
+import icons { Icon }
+import extra/data_table { actions_column, column }
+import widgets/menus { Menu, MenuItem }
 import ../../src/people { Person }
 import ../../src/roles { Role }
-import ./forms { Field }
+import ./forms { Field, FormButtons, FormDialog }
 import ./layout { Shell }
+import ./words { role_title }
 
 view PeopleScreen() at "/people" in Shell {
   live everyone = await Server.people.list()
-  live is_admin = await Server.account.is_admin()
+  live columns = [
+    column("name", "Name"),
+    column("email", "Email"),
+    column("role", "Role"),
+    actions_column("Actions", width: 150),
+  ]
+  live table = data_table.table(@everyone, person => person.id, @columns, default_sort: "role,name")
+  var is_inviting = false
 
   <title>"People"</title>
-  <nav><a href="/account">"Back"</a></nav>
-  <h1>"People"</h1>
-  <ul class="list">
-    for person in @everyone { <PersonRow person={person} is_admin={@is_admin}/> }
-  </ul>
-  <h2>"Invite someone"</h2>
-  <form
-    class="card"
-    on.submit={
-      await Server.people.invite(form)
-      form.reset()
+  <header>
+    <hgroup>
+      <h1>"People"</h1>
+      <p>"Whoever joins by themselves sees nothing until you let them in."</p>
+    </hgroup>
+    <button class="primary" on.click={@is_inviting = true}>
+      <Icon name={icons.user_plus}/>
+      "Invite someone"
+    </button>
+  </header>
+  if @is_inviting { <InviteDialog on.close={@is_inviting = false}/> }
+  <data_table.DataTable table={@table} label="People">
+    view cell(person, field) {
+      match field {
+        "name" => <span class="person"><Avatar name={person.name}/>{person.name}</span>
+        "role" => <RoleBadges person={person}/>
+        "actions" => if person.may_change { <PersonActions person={person}/> }
+        else => "{person.email}"
+      }
     }
-  >
-    <Field label="Their name" name="name" required autocomplete="off"/>
-    <Field label="Their email" name="email" type="email" required autocomplete="off"/>
-    <label>
-      "Their role"
-      <select name="role">
-        for role in Role.all.filter(it => @is_admin or it is :member) key role {
-          <option value={role}>{role.name}</option>
-        }
-      </select>
-    </label>
-    if @is_admin {
-      <p class="muted">"An admin can demote or disable any other admin, including you."</p>
-    }
-    <button class="primary">"Invite"</button>
-  </form>
+  </data_table.DataTable>
 }
 
-view PersonRow(person: Person, is_admin: Bool) {
-  <li tabindex="-1">
-    <div>
-      "{person.name} ({person.email})"
-      <small>
-        {person.role.name}
-        if person.is_invited { ", invited" }
-      </small>
-    </div>
-    if person.may_change {
-      for role in Role.all.filter(it => is_admin and it != person.role) key role {
-        <button
-          aria-label="Make {person.email} {role.name}"
-          on.click={await Server.people.set_role(person.id, role)}
-        >
-          "Make {role.name}"
-        </button>
-      }
-      verb = if person.is_disabled { "Enable" } else { "Disable" }
+view RoleBadges(person: Person) {
+  <span class="chips">
+    <span
+      class="badge"
+      class.warning={person.role is :newcomer}
+      class.primary={person.role is :lead}
+    >
+      {role_title(person.role)}
+    </span>
+    if person.is_invited { <span class="badge">"Invited"</span> }
+    if person.is_disabled { <span class="badge danger">"Disabled"</span> }
+  </span>
+}
+
+view PersonActions(person: Person) {
+  <div class="actions">
+    if person.role is :newcomer and not person.is_disabled {
       <button
-        aria-label="{verb} {person.email}"
-        on.click={await Server.people.set_disabled(person.id, not person.is_disabled)}
+        class="small"
+        aria-label="Let in {person.email}"
+        on.click={await Server.people.set_role(person.id, :developer)}
       >
-        {verb}
+        "Let in"
       </button>
-      if person.is_invited {
-        <button
-          aria-label="Delete {person.email}"
-          on.click={await Server.people.withdraw(person.id)}
-        >
-          "Delete"
-        </button>
-      }
     }
-  </li>
+    <Menu class="ghost icon small" aria-label="Change {person.email}">
+      view label() { <Icon name={icons.ellipsis}/> }
+      for role in [Role.developer, Role.lead].filter(it => it != person.role) key role {
+        <MenuItem on.click={await Server.people.set_role(person.id, role)}>
+          "Make {role_title(role).lower_ascii()}"
+        </MenuItem>
+      }
+      <MenuItem on.click={await Server.people.set_disabled(person.id, not person.is_disabled)}>
+        if person.is_disabled { "Enable account" } else { "Disable account" }
+      </MenuItem>
+      if person.is_invited {
+        <MenuItem on.click={await Server.people.withdraw(person.id)}>
+          "Withdraw invitation"
+        </MenuItem>
+      }
+    </Menu>
+  </div>
+}
+
+view InviteDialog(on.close) {
+  <FormDialog title="New invitation" on.close={on.close()}>
+    <form
+      on.submit={
+        await Server.people.invite(form)
+        on.close()
+      }
+    >
+      <Field label="Their name" name="name" required autocomplete="off"/>
+      <Field label="Their email" name="email" type="email" required autocomplete="off"/>
+      <label>
+        "Their role"
+        <select name="role">
+          for role in [Role.developer, Role.lead] key role {
+            <option value={role}>{role_title(role)}</option>
+          }
+        </select>
+      </label>
+      <p class="muted">
+        "A quality lead decides requests, and can demote or disable any other lead."
+      </p>
+      <FormButtons submit="Invite" on.cancel={on.close()}/>
+    </form>
+  </FormDialog>
 }
