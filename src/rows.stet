@@ -1,4 +1,5 @@
 // The rows that the server saves. A form shows the message that follows each `where`.
+import time { Date }
 import unicode
 
 pub type UserName = Text
@@ -13,4 +14,52 @@ pub type Group = Text where it.char_count() <= 200, "Keep this to 200 characters
 
 pub type Note = Text where it.char_count() <= 1_000, "Keep this to 1,000 characters."
 
+pub type Reason = Text
+  where not unicode.trim(it).is_empty() and it.char_count() <= 1_000,
+    "Write a few words, in up to 1,000 characters."
+
 pub data Behavior { name: Name, area: Group = "", description: Note = "" }
+
+pub data Test {
+  name: Name,
+  suite: Group = "",
+  behavior_ids: List<Text> = [],
+  standing: Standing = :working,
+}
+
+// A test that's waiting for a lead's decision is still switched on.
+pub type Standing = working | waiting(Request) | quarantined(Quarantine)
+
+// The ways in which a test can stop guarding a behavior.
+pub type Removal = quarantine(due: Date) | unlink(behavior_id: Text) | delete
+
+pub data Request { removal: Removal, reason: Reason, author_id: Text, asked_at: Moment }
+
+// `first_due` is the return date that its owner promised, and `due` is where that has been moved to.
+pub data Quarantine { reason: Reason, owner_id: Text, started_at: Moment, first_due: Date, due: Date }
+
+pub fn Test.request(self) -> Request? { if @standing is :waiting(request) { request } else { none } }
+
+pub fn Test.quarantine(self) -> Quarantine? {
+  if @standing is :quarantined(quarantine) { quarantine } else { none }
+}
+
+pub fn Test.is_quarantined(self) -> Bool { @standing is :quarantined(_) }
+
+pub fn Test.guards(self, behavior_id: Text) -> Bool {
+  @behavior_ids.has(behavior_id) and not @is_quarantined()
+}
+
+// Returns the test as it is once the request has been carried out, or none if that deletes it.
+pub fn Test.after(self, request: Request, now: Moment) -> Test? {
+  match request.removal {
+    :quarantine(due) => {
+      Request { reason, author_id: owner_id, .. } = request
+      quarantine = Quarantine { reason, owner_id, started_at: now, first_due: due, due }
+      Test { ..self, standing: :quarantined(quarantine) }
+    }
+    :unlink(behavior_id) =>
+      Test { ..self, behavior_ids: @behavior_ids.filter(id => id != behavior_id), standing: :working }
+    :delete => none
+  }
+}

@@ -1,5 +1,6 @@
 // The rules that every change has to follow, whichever mutation made it. If one is broken, nothing
-// is saved. state.tests breaks each of them on purpose.
+// is saved. Each `proved require` also proves that no mutation tries to, and state.tests breaks
+// each rule on purpose.
 part of state
 
 pub State is saved_state.Stored {
@@ -8,17 +9,119 @@ pub State is saved_state.Stored {
   staff_role = Role.lead.rank()  // The lowest rank for an export that takes `Staff`.
 
   fn rules(before: State, after: State, edit tx: Tx) {
-    State { names, behaviors } = after
+    State { names, behaviors, tests } = after
+    is_lead = roles.is_lead(tx.role)
 
     only_own_name = names.all_changes(before.names, (member_id, _, _) => member_id == tx.user_id)
-    tx.guard_rule(
-      "only a lead can set someone else's name",
-      only_own_name or roles.is_lead(tx.role),
-    )
+    tx.guard_rule("only a lead can set someone else's name", only_own_name or is_lead)
 
-    only_team =
-      roles.is_on_team(tx.role) or behaviors.all_changes(before.behaviors, (_, _, _) => false)
-    kept_only_team = tx.keeps_rule("only the team can change the register", only_team)
-    proved require kept_only_team
+    is_unchanged = behaviors.all_changes(before.behaviors, (_, _, _) => false)
+      and tests.all_changes(before.tests, (_, _, _) => false)
+    kept_team = tx.keeps_rule(
+      "only the team can change the register",
+      is_unchanged or roles.is_on_team(tx.role),
+    )
+    proved require kept_team
+
+    guards_are_left = tests.all_changes(before.tests, (_, old_test, new_test) => {
+      previous = old_test else return true
+      leaves_guards(previous, new_test, after)
+        or (is_lead and is_as_asked(previous, new_test, tx.now))
+    })
+
+    kept_guards =
+      tx.keeps_rule("a last guard only goes by a request that a lead approves", guards_are_left)
+    proved require kept_guards
+
+    quarantines_hold = tests.all_changes(before.tests, (_, old_test, new_test) => {
+      previous = old_test else return true
+      not previous.is_quarantined() or keeps_links(previous, new_test)
+    })
+
+    kept_quarantines =
+      tx.keeps_rule("a test in quarantine isn't deleted or unlinked", quarantines_hold)
+    proved require kept_quarantines
+
+    gaps_dont_grow = is_lead or tests.all_changes(before.tests, (_, old_test, new_test) => {
+      (some(previous), some(current)) = (old_test, new_test) else return true
+      not is_put_off(previous, current) or current.behavior_ids.all(id => after.is_guarded(id))
+    })
+
+    kept_dates =
+      tx.keeps_rule("only a lead can keep a behavior unguarded for longer", gaps_dont_grow)
+    proved require kept_dates
+
+    dates_are_ahead = tests.all_new_values(
+      before.tests,
+      test => test.quarantine()?.due,
+      due => {
+        due is not some(day) or tx.now < day.start_of_day() + until_day_ends_everywhere
+      },
+    )
+    tx.guard_rule("a new return date hasn't passed", dates_are_ahead)
+
+    requests_are_own = tests.all_changes(before.tests, (_, old_test, new_test) => {
+      (ended, begun) = (request_of(old_test), request_of(new_test))
+      ended == begun or (is_own(begun, tx.user_id) and (is_lead or is_own(ended, tx.user_id)))
+    })
+
+    kept_requests = tx.keeps_rule(
+      "a request is made by its author, and ended by them or a lead",
+      requests_are_own,
+    )
+    proved require kept_requests
+
+    behaviors_stay = behaviors.all_changes(before.behaviors, (_, _, kept) => kept is not none)
+    kept_behaviors = tx.keeps_rule("only a lead can delete a behavior", behaviors_stay or is_lead)
+    proved require kept_behaviors
   }
+
+  fn invariants(before: State, after: State, edit checks: saved_state.Checks) {
+    State { behaviors, tests, .. } = after
+
+    links_are_good = tests.all_changes(before.tests, (_, old_test, new_test) => {
+      current = new_test else return true
+      current.behavior_ids.all(id => behaviors.has(id) or old_test?.behavior_ids.has(id) == true)
+    })
+
+    kept_links = checks.keeps_rule("a test is only linked to behaviors that exist", links_are_good)
+    proved require kept_links
+
+    no_tests_left = behaviors.all_changes(before.behaviors, (id, _, kept) => {
+      kept is not none or tests.count_by(it => it.linked, id) == 0
+    })
+
+    kept_tested = checks.keeps_rule("a behavior that has tests isn't deleted", no_tests_left)
+    proved require kept_tested
+  }
+}
+
+// A rule can't see the server's time zone, so it allows for any. The mutations know the exact day.
+const until_day_ends_everywhere = 36h
+
+// Whether each behavior that the test has stopped guarding still has another guard.
+fn leaves_guards(previous: Test, current: Test?, after: State) -> Bool {
+  previous.is_quarantined()
+    or previous.behavior_ids.all(id => current?.guards(id) == true or after.is_guarded(id))
+}
+
+// Whether a request was waiting, and just what it asked for has been done.
+fn is_as_asked(previous: Test, current: Test?, now: Moment) -> Bool {
+  previous.standing is :waiting(request) and current == previous.after(request, now)
+}
+
+fn keeps_links(previous: Test, current: Test?) -> Bool {
+  current is some(test) and previous.behavior_ids.all(id => test.behavior_ids.has(id))
+}
+
+fn is_put_off(previous: Test, current: Test) -> Bool {
+  previous.standing is :quarantined(was)
+    and current.standing is :quarantined(now)
+    and now.due > was.due
+}
+
+fn request_of(test: Test?) -> Request? { (try test).request() }
+
+fn is_own(request: Request?, user_id: Str) -> Bool {
+  request is none or request?.author_id == user_id
 }

@@ -2,6 +2,7 @@
 // no query can read them without asking access.stet.
 part access
 part changes
+part guards
 part rules
 
 import calls
@@ -11,12 +12,13 @@ import server/members
 import server/saved_state { Tx }
 import server/store
 import ./roles { Role }
-import ./rows { Behavior, UserName }
+import ./rows { Behavior, Request, Test, UserName }
 
 pub type State {
   // By user id. Show these to others, and not email addresses.
   pub names: store.Table<Text, UserName> = store.Table(),
   behaviors: store.Table<Text, Behavior, store.InMemory, BehaviorIndexes> = store.Table(),
+  tests: store.Table<Text, Test, store.InMemory, TestIndexes> = store.Table(),
 }
 
 pub State is store.Tables
@@ -26,6 +28,31 @@ pub data BehaviorIndexes { name: store.Index<Text> }
 pub BehaviorIndexes is store.Indexes<Text, Behavior> {
   fn add_keys(edit self, _id: Text, behavior: Behavior) {
     @name.add_unique(unicode.name_key(behavior.name))
+  }
+}
+
+// `linked` finds all of a behavior's tests, and `guarding` finds those that are switched on.
+pub data TestIndexes {
+  name: store.Index<(Text, Text)>,
+  linked: store.Index<Text>,
+  guarding: store.Index<Text>,
+}
+
+pub TestIndexes is store.Indexes<Text, Test> {
+  fn add_keys(edit self, _id: Text, test: Test) {
+    claim every id: Text {
+      @linked.has(id) == ((old @linked).has(id) or test.behavior_ids.has(id))
+    }
+
+    claim every id: Text {
+      @guarding.has(id) == ((old @guarding).has(id) or test.guards(id))
+    }
+
+    @name.add_unique((unicode.name_key(test.suite), unicode.name_key(test.name)))
+    for behavior_id in test.behavior_ids {
+      @linked.add(behavior_id)
+      if not test.is_quarantined() { @guarding.add(behavior_id) }
+    }
   }
 }
 

@@ -1,23 +1,142 @@
-// These tests break each rule in `State.rules` on purpose. The mutations never do, so nothing else
-// would notice if a rule were weakened or removed. The same works for a rule that you add.
+// These tests break each rule in rules.stet on purpose. The mutations never do, so nothing else
+// would notice if a rule were weakened or removed.
+import time { Date }
+import ./rows { Quarantine, Removal, Request, Standing }
 
-// Returns whether the rules let `user_id` make this edit.
-fn is_allowed(user_id: Str, role: Int = 0, make_edit: fn(edit State)) -> Bool {
-  before = State {}
-  var after = copy before, tx = saved_state.fake_tx(user_id, Moment.epoch(), role)
+const now = Moment.epoch()
+
+fn day(number: Int) -> Date { Date.from_day_number(number) }
+
+fn quarantined(due: Int, owner_id: Str = "ann") -> Standing {
+  :quarantined(Quarantine {
+    reason: "Flaky",
+    owner_id,
+    started_at: now,
+    first_due: day(5),
+    due: day(due),
+  })
+}
+
+fn asked_by(author_id: Str, removal: Removal = :quarantine(day(5))) -> Standing {
+  :waiting(Request { removal, reason: "Flaky", author_id, asked_at: now })
+}
+
+// Paying has two guards. Searching has one, and so has signing in, which Ann has asked to
+// quarantine. Refunds is unguarded, and sharing has no tests.
+fn sample_state() -> State {
+  var db = State {}
+  for id in ["pay", "search", "sign in", "refund", "share"] {
+    db.behaviors.insert(id, Behavior { name: id })
+  }
+
+  put_test(edit db, "card", "pay", :working)
+  put_test(edit db, "cash", "pay", :working)
+  put_test(edit db, "words", "search", :working)
+  put_test(edit db, "typos", "search", quarantined(5))
+  put_test(edit db, "password", "sign in", asked_by("ann"))
+  put_test(edit db, "partial", "refund", quarantined(5))
+  db
+}
+
+fn put_test(edit db: State, id: Str, behavior_id: Str, standing: Standing) {
+  db.tests.put(id, Test { name: id, behavior_ids: [behavior_id], standing })
+}
+
+table role_of(user_id: Str) -> Role {
+  "lead" => :lead
+  "mal"  => :newcomer
+  else   => :developer
+}
+
+// Returns the name of the first rule that the edit breaks, if any.
+fn broken_by(user_id: Str, make_edit: fn(edit State)) -> Text? {
+  before = sample_state()
+  var after = copy before, tx = saved_state.fake_tx(user_id, now, role_of(user_id).rank())
   make_edit(edit after)
   saved_state.run_rules(before, after, edit tx)
-  tx.broken_rule is none  // It's an Error, whose text() is the rule's message, or else its name.
+  tx.broken_rule.map(rule => "{rule.text()}")
+}
+
+fn broken_by_setting(user_id: Str, test_id: Str, standing: Standing) -> Text? {
+  broken_by(user_id, db => {
+    _ = db.tests.update(test_id, test => { test.standing = standing })
+  })
 }
 
 test "only a lead can set someone else's name" {
-  expect is_allowed("ann", current => current.names.put("ann", "Ann"))
-  expect not is_allowed("bo", current => current.names.put("ann", "Ann"))
-  expect is_allowed("bo", Role.lead.rank(), current => current.names.put("ann", "Ann"))
+  expect broken_by(each("ann", "lead"), db => db.names.put("ann", "Ann")) is none
+  expect broken_by("bo", db => db.names.put("ann", "Ann"))
+    == "only a lead can set someone else's name"
 }
 
 test "only the team can change the register" {
-  search = Behavior { name: "Searching" }
-  expect is_allowed("ann", Role.developer.rank(), db => db.behaviors.put("search", search))
-  expect not is_allowed("mal", db => db.behaviors.put("search", search))
+  rule = "only the team can change the register"
+  expect broken_by("ann", db => db.behaviors.put("print", Behavior { name: "Printing" })) is none
+  expect broken_by("mal", db => db.behaviors.put("print", Behavior { name: "Printing" })) == rule
+  expect broken_by("mal", db => put_test(edit db, "links", "share", :working)) == rule
+}
+
+const last_guard_rule = "a last guard only goes by a request that a lead approves"
+
+test "a guard that isn't the last can go without a request" {
+  expect broken_by_setting("ann", "card", quarantined(5)) is none
+  expect broken_by("ann", db => db.tests.remove("card")) is none
+}
+
+test "nobody can take a last guard without a request, by any means" {
+  who = each("ann", "lead")
+  expect broken_by_setting(who, "words", quarantined(5)) == last_guard_rule
+  expect broken_by(who, db => db.tests.remove("words")) == last_guard_rule
+  expect broken_by(who, db => put_test(edit db, "words", "pay", :working)) == last_guard_rule
+  expect broken_by(who, db => {
+    for id in ["card", "cash"] { db.tests.remove(id) }
+  }) == last_guard_rule
+}
+
+test "only a lead can carry out a request, and only as it was asked" {
+  expect broken_by_setting("lead", "password", quarantined(5)) is none
+  expect broken_by_setting("ann", "password", quarantined(5)) == last_guard_rule
+  expect broken_by_setting("lead", "password", quarantined(6)) == last_guard_rule
+  expect broken_by("lead", db => db.tests.remove("password")) == last_guard_rule
+}
+
+test "a test in quarantine isn't deleted or unlinked" {
+  rule = "a test in quarantine isn't deleted or unlinked"
+  expect broken_by("lead", db => db.tests.remove("typos")) == rule
+  expect broken_by("lead", db => put_test(edit db, "typos", "pay", quarantined(5))) == rule
+}
+
+test "only a lead can keep a behavior unguarded for longer" {
+  expect broken_by_setting("ann", "partial", quarantined(6))
+    == "only a lead can keep a behavior unguarded for longer"
+  expect broken_by_setting("lead", "partial", quarantined(6)) is none
+  expect broken_by_setting("ann", "partial", quarantined(4)) is none
+  expect broken_by_setting("ann", "typos", quarantined(6)) is none
+}
+
+test "a new return date hasn't passed" {
+  expect broken_by_setting("ann", each("card", "typos"), quarantined(-2))
+    == "a new return date hasn't passed"
+}
+
+test "a request is made by its author, and ended by them or a lead" {
+  rule = "a request is made by its author, and ended by them or a lead"
+  expect broken_by_setting("bo", "words", asked_by("bo")) is none
+  expect broken_by_setting(each("bo", "lead"), "words", asked_by("ann")) == rule
+  expect broken_by_setting(each("ann", "lead"), "password", :working) is none
+  expect broken_by_setting("bo", "password", each(Standing.working, asked_by("bo"))) == rule
+  expect broken_by_setting("lead", "password", asked_by("ann", :delete)) == rule
+}
+
+test "only a lead can delete a behavior, and only one that has no tests" {
+  expect broken_by("lead", db => db.behaviors.remove("share")) is none
+  expect broken_by("ann", db => db.behaviors.remove("share")) == "only a lead can delete a behavior"
+  expect broken_by("lead", db => db.behaviors.remove("refund"))
+    == "a behavior that has tests isn't deleted"
+}
+
+test "a test is only linked to behaviors that exist" {
+  expect broken_by("ann", db => put_test(edit db, "links", "share", :working)) is none
+  expect broken_by("ann", db => put_test(edit db, "links", "fly", :working))
+    == "a test is only linked to behaviors that exist"
 }

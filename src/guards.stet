@@ -1,0 +1,15 @@
+// Counting the tests that guard a behavior. No count is saved, so none can fall out of date.
+part of state
+
+fn State.guard_count(self, behavior_id: Text) -> Int {
+  // A behavior is unguarded exactly when all its tests are in quarantine.
+  claim (result == 0) == every id: Text {
+    if @tests.row(id) is some(test) and test.behavior_ids.has(behavior_id) {
+      test.standing is :quarantined(_)
+    }
+  }
+
+  @tests.count_by(it => it.guarding, behavior_id)
+}
+
+fn State.is_guarded(self, behavior_id: Text) -> Bool { @guard_count(behavior_id) > 0 }
