@@ -20,3 +20,12 @@ fieldset[name=code] { display: contents }
 /* A dialog that's opened from a table's row would otherwise take on the cell's text styles. */
 .form-dialog { width: 34rem; white-space: normal; text-align: start; font-weight: normal }
 .form-dialog hgroup { margin-bottom: 1rem; overflow-wrap: anywhere }
+
+/* Each state has one color, wherever it's drawn. */
+.is-good { --ink: light-dark(#15803d, #4ade80) }
+.is-off { --ink: light-dark(#b45309, #fbbf24) }
+.is-bad { --ink: light-dark(#c81e1e, #f87171) }
+.is-waiting { --ink: var(--primary-text) }
+.is-plain { --ink: var(--muted-foreground) }
+
+.prose { max-width: 44rem; white-space: pre-line; overflow-wrap: anywhere }

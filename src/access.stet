@@ -20,3 +20,25 @@ pub fn State.register(self, user: User) -> Register {
 }
 
 pub fn Register.behaviors(self) -> List<(Text, Behavior)> { @db.behaviors.all().to_list() }
+
+pub fn Register.has(self, id: Text) -> Bool { @db.behaviors.has(id) or @db.tests.has(id) }
+
+pub fn Register.name_of(self, user_id: Str) -> Text { account.name_of(@db, user_id) }
+
+// ## The history, newest first
+
+pub type Events = store.Page<(Text, Event)>
+
+pub fn Register.all_events(self, cursor: Str, limit: Int) -> Events {
+  @db.history.all().reversed().page(cursor, limit, (id, event) => some((copy id, copy event)))
+}
+
+pub fn Register.events_about(self, subject_id: Text, cursor: Str, limit: Int) -> Events {
+  found = @db.history.all_with_key(it => it.concerns, subject_id)
+  found.reversed().page(cursor, limit, (id, event) => some((copy id, copy event)))
+}
+
+pub fn Register.decisions(self, cursor: Str, limit: Int) -> Events {
+  found = @db.history.all_with_key(it => it.is_decision, true)
+  found.reversed().page(cursor, limit, (id, event) => some((copy id, copy event)))
+}

@@ -9,7 +9,7 @@ import ./roles { Role }
 // Returns someone whom the lead has invited, and their account's id.
 pub fn invited(name: Str, role: Role = :developer) -> (TestClient, Text) {
   (lead, since) = (signed_in("lead"), checkpoint())
-  lead.send(Server.people.invite(name, "{name}@example.com", role))
+  lead.send(Server.people.invite(name, "{name.lower_ascii()}@example.com", role))
   anonymous().send(Server.reset.set_password(mailed_code(name, since), "a-password"))
   (signed_in(name), id_of(lead, name))
 }
@@ -19,7 +19,7 @@ pub fn developer(name: Str) -> TestClient { invited(name).0 }
 fn id_of(lead: TestClient, name: Str) -> Text {
   email: Text = "{name.lower_ascii()}@example.com"
   everyone = lead.send(Server.people.list())
-  copy (everyone.first_where(it => it.email.lower_ascii() == email) else panic("not listed")).id
+  copy (everyone.first_where(it => it.email == email) else panic("not listed")).id
 }
 
 test "a newcomer sees the register once a lead lets them in" with scenarios, test_tabs {

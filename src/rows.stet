@@ -35,10 +35,19 @@ pub type Removal = quarantine(due: Date) | unlink(behavior_id: Text) | delete
 
 pub data Request { removal: Removal, reason: Reason, author_id: Text, asked_at: Moment }
 
-// `first_due` is the return date that its owner promised, and `due` is where that has been moved to.
-pub data Quarantine { reason: Reason, owner_id: Text, started_at: Moment, first_due: Date, due: Date }
+// `first_due` is the return date that its owner promised, and `due` is where that has been moved
+// to.
+pub data Quarantine {
+  reason: Reason,
+  owner_id: Text,
+  started_at: Moment,
+  first_due: Date,
+  due: Date,
+}
 
-pub fn Test.request(self) -> Request? { if @standing is :waiting(request) { request } else { none } }
+pub fn Test.request(self) -> Request? {
+  if @standing is :waiting(request) { request } else { none }
+}
 
 pub fn Test.quarantine(self) -> Quarantine? {
   if @standing is :quarantined(quarantine) { quarantine } else { none }
@@ -58,8 +67,11 @@ pub fn Test.after(self, request: Request, now: Moment) -> Test? {
       quarantine = Quarantine { reason, owner_id, started_at: now, first_due: due, due }
       Test { ..self, standing: :quarantined(quarantine) }
     }
-    :unlink(behavior_id) =>
-      Test { ..self, behavior_ids: @behavior_ids.filter(id => id != behavior_id), standing: :working }
+    :unlink(behavior_id) => Test {
+      ..self,
+      behavior_ids: @behavior_ids.filter(id => id != behavior_id),
+      standing: :working,
+    }
     :delete => none
   }
 }

@@ -9,7 +9,7 @@ pub State is saved_state.Stored {
   staff_role = Role.lead.rank()  // The lowest rank for an export that takes `Staff`.
 
   fn rules(before: State, after: State, edit tx: Tx) {
-    State { names, behaviors, tests } = after
+    State { names, behaviors, tests, history } = after
     is_lead = roles.is_lead(tx.role)
 
     only_own_name = names.all_changes(before.names, (member_id, _, _) => member_id == tx.user_id)
@@ -17,6 +17,7 @@ pub State is saved_state.Stored {
 
     is_unchanged = behaviors.all_changes(before.behaviors, (_, _, _) => false)
       and tests.all_changes(before.tests, (_, _, _) => false)
+      and history.all_changes(before.history, (_, _, _) => false)
     kept_team = tx.keeps_rule(
       "only the team can change the register",
       is_unchanged or roles.is_on_team(tx.role),
@@ -74,6 +75,28 @@ pub State is saved_state.Stored {
     behaviors_stay = behaviors.all_changes(before.behaviors, (_, _, kept) => kept is not none)
     kept_behaviors = tx.keeps_rule("only a lead can delete a behavior", behaviors_stay or is_lead)
     proved require kept_behaviors
+
+    is_recorded = tests.all_changes(before.tests, (id, _, _) => has_new_event(before, after, id))
+      and behaviors.all_changes(before.behaviors, (id, _, _) => has_new_event(before, after, id))
+    kept_record = tx.keeps_rule("every change goes in the history", is_recorded)
+    proved require kept_record
+
+    only_by_restoring = tests.all_changes(before.tests, (id, old_test, new_test) => {
+      old_test?.is_quarantined() != true
+        or new_test?.is_quarantined() == true
+        or adds_event(before, after, event => event.subject.id == id and event.action is :restored)
+    })
+
+    kept_restoring =
+      tx.keeps_rule("a test only leaves quarantine when someone restores it", only_by_restoring)
+    proved require kept_restoring
+
+    history_is_true = history.all_changes(before.history, (_, old_event, new_event) => {
+      old_event is none and new_event?.actor_id == tx.user_id and new_event?.at == tx.now
+    })
+
+    kept_history = tx.keeps_rule("the history is never rewritten or forged", history_is_true)
+    proved require kept_history
   }
 
   fn invariants(before: State, after: State, edit checks: saved_state.Checks) {
@@ -124,4 +147,14 @@ fn request_of(test: Test?) -> Request? { (try test).request() }
 
 fn is_own(request: Request?, user_id: Str) -> Bool {
   request is none or request?.author_id == user_id
+}
+
+fn has_new_event(before: State, after: State, id: Text) -> Bool {
+  adds_event(before, after, event => event.subject.id == id)
+}
+
+fn adds_event(before: State, after: State, is_wanted: fn(Event) -> Bool) -> Bool {
+  not after.history.all_changes(before.history, (_, _, added) => {
+    not (added is some(event) and is_wanted(event))
+  })
 }

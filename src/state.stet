@@ -11,6 +11,8 @@ import server/backend { User }
 import server/members
 import server/saved_state { Tx }
 import server/store
+import ./account
+import ./events { Action, Event, EventIndexes, Named }
 import ./roles { Role }
 import ./rows { Behavior, Request, Test, UserName }
 
@@ -19,6 +21,7 @@ pub type State {
   pub names: store.Table<Text, UserName> = store.Table(),
   behaviors: store.Table<Text, Behavior, store.InMemory, BehaviorIndexes> = store.Table(),
   tests: store.Table<Text, Test, store.InMemory, TestIndexes> = store.Table(),
+  history: store.Table<Text, Event, store.InMemory, EventIndexes> = store.Table(),
 }
 
 pub State is store.Tables

@@ -35,6 +35,7 @@ fn sample_state() -> State {
   put_test(edit db, "typos", "search", quarantined(5))
   put_test(edit db, "password", "sign in", asked_by("ann"))
   put_test(edit db, "partial", "refund", quarantined(5))
+  db.history.insert("first", event_by("ann", "card"))
   db
 }
 
@@ -49,12 +50,27 @@ table role_of(user_id: Str) -> Role {
 }
 
 // Returns the name of the first rule that the edit breaks, if any.
-fn broken_by(user_id: Str, make_edit: fn(edit State)) -> Text? {
+fn broken_unrecorded(user_id: Str, make_edit: fn(edit State)) -> Text? {
   before = sample_state()
   var after = copy before, tx = saved_state.fake_tx(user_id, now, role_of(user_id).rank())
   make_edit(edit after)
   saved_state.run_rules(before, after, edit tx)
   tx.broken_rule.map(rule => "{rule.text()}")
+}
+
+// The same, for an edit that's put in the history.
+fn broken_by(user_id: Str, make_edit: fn(edit State)) -> Text? {
+  broken_unrecorded(user_id, db => {
+    old_ids = db.tests.all().keys() + db.behaviors.all().keys()
+    make_edit(edit db)
+    for id in old_ids + db.tests.all().keys() + db.behaviors.all().keys() {
+      db.history.put(id, event_by(user_id, id))
+    }
+  })
+}
+
+fn event_by(actor_id: Str, id: Str, action: Action = :noted) -> Event {
+  Event { at: now, actor_id, action, subject: Named { id, name: id } }
 }
 
 fn broken_by_setting(user_id: Str, test_id: Str, standing: Standing) -> Text? {
@@ -74,6 +90,7 @@ test "only the team can change the register" {
   expect broken_by("ann", db => db.behaviors.put("print", Behavior { name: "Printing" })) is none
   expect broken_by("mal", db => db.behaviors.put("print", Behavior { name: "Printing" })) == rule
   expect broken_by("mal", db => put_test(edit db, "links", "share", :working)) == rule
+  expect broken_unrecorded("mal", db => db.history.put("next", event_by("mal", "card"))) == rule
 }
 
 const last_guard_rule = "a last guard only goes by a request that a lead approves"
@@ -139,4 +156,31 @@ test "a test is only linked to behaviors that exist" {
   expect broken_by("ann", db => put_test(edit db, "links", "share", :working)) is none
   expect broken_by("ann", db => put_test(edit db, "links", "fly", :working))
     == "a test is only linked to behaviors that exist"
+}
+
+test "every change goes in the history" {
+  rule = "every change goes in the history"
+  expect broken_unrecorded("ann", db => db.tests.remove("card")) == rule
+  expect broken_unrecorded("ann", db => db.behaviors.put("pay", Behavior { name: "Buying" }))
+    == rule
+}
+
+test "a test only leaves quarantine when someone restores it" {
+  expect broken_by_setting("lead", "typos", :working)
+    == "a test only leaves quarantine when someone restores it"
+  restoring = broken_unrecorded("bo", db => {
+    put_test(edit db, "typos", "search", :working)
+    db.history.put("next", event_by("bo", "typos", :restored))
+  })
+
+  expect restoring is none
+}
+
+test "the history is never rewritten or forged" {
+  rule = "the history is never rewritten or forged"
+  backdated = Event { ..event_by("lead", "card"), at: now - 1h }
+  expect broken_by("lead", db => db.history.remove("first")) == rule
+  expect broken_by("lead", db => db.history.put("first", event_by("lead", "card"))) == rule
+  expect broken_by("lead", db => db.history.put("next", event_by("ann", "card"))) == rule
+  expect broken_by("lead", db => db.history.put("next", backdated)) == rule
 }

@@ -1,0 +1,53 @@
+// The history's rows. An event keeps the names that things had at the time, so that it still makes
+// sense after they're renamed or deleted.
+import time { Date }
+import server/store
+import ./rows { Removal }
+
+// A test or a behavior.
+pub data Named { key id: Text, name: Text }
+
+pub type Action =
+  | behavior_added
+  | behavior_edited(old_name: Text)
+  | behavior_deleted
+  | test_added
+  | test_edited(old_name: Text)
+  | linked
+  | removed(Removal)  // This needed no approval.
+  | requested(Removal)
+  | approved(removal: Removal, left_unguarded: List<Text>)
+  | declined(Removal)
+  | withdrawn(Removal)
+  | rescheduled(due: Date)
+  | restored
+  | noted
+
+// If the subject is a test, `behaviors` has those that the event concerns.
+pub data Event {
+  at: Moment,
+  actor_id: Text,
+  action: Action,
+  subject: Named,
+  behaviors: List<Named> = [],
+  note: Text = "",
+}
+
+// All but `is_decision` go by the id of a test or a behavior.
+pub data EventIndexes {
+  concerns: store.Index<Text>,
+  quarantined: store.Index<Text>,
+  is_decision: store.Index<Bool>,
+}
+
+pub EventIndexes is store.Indexes<Text, Event> {
+  fn add_keys(edit self, _id: Text, event: Event) {
+    @concerns.add(event.subject.id)
+    for behavior in event.behaviors { @concerns.add(behavior.id) }
+    if event.action is :removed(:quarantine(_)) | :approved(:quarantine(_), _) {
+      @quarantined.add(event.subject.id)
+    }
+
+    if event.action is :approved(_, _) | :declined(_) { @is_decision.add(true) }
+  }
+}
