@@ -21,6 +21,22 @@ pub fn State.register(self, user: User) -> Register {
 
 pub fn Register.behaviors(self) -> List<(Text, Behavior)> { @db.behaviors.all().to_list() }
 
+pub fn Register.behavior(self, id: Text) -> Behavior { @db.behavior(id) }
+
+pub fn Register.named(self, behavior_ids: [Text]) -> List<Named> { @db.named(behavior_ids) }
+
+pub fn Register.guard_count(self, behavior_id: Text) -> Int { @db.guard_count(behavior_id) }
+
+pub fn Register.tests(self) -> List<(Text, Test)> { @db.tests.all().to_list() }
+
+pub fn Register.tests_of(self, behavior_id: Text) -> List<(Text, Test)> {
+  @db.tests.all_with_key(it => it.linked, behavior_id).to_list()
+}
+
+pub fn Register.test(self, id: Text) -> Test { @db.test(id) }
+
+pub fn Register.last_guard_of(self, test: Test) -> List<Named> { @named(@db.last_guard_of(test)) }
+
 pub fn Register.has(self, id: Text) -> Bool { @db.behaviors.has(id) or @db.tests.has(id) }
 
 pub fn Register.name_of(self, user_id: Str) -> Text { account.name_of(@db, user_id) }
@@ -41,4 +57,8 @@ pub fn Register.events_about(self, subject_id: Text, cursor: Str, limit: Int) ->
 pub fn Register.decisions(self, cursor: Str, limit: Int) -> Events {
   found = @db.history.all_with_key(it => it.is_decision, true)
   found.reversed().page(cursor, limit, (id, event) => some((copy id, copy event)))
+}
+
+pub fn Register.times_quarantined(self, test_id: Text) -> Int {
+  @db.history.count_by(it => it.quarantined, test_id)
 }

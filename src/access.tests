@@ -14,6 +14,7 @@ test "each route refuses those whom it isn't for" with scenarios {
     :shared("/_calls/account/join"),
     :shared("/_calls/reset/*"),
     :shared("/_calls/behaviors/*"),
+    :shared("/_calls/catalog/*"),
     :shared("/_calls/history/*"),
   ])
 }

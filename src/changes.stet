@@ -1,6 +1,12 @@
 // Adding to the register, and editing it.
 part of state
 
+// ## Behaviors
+
+fn State.behavior(self, id: Text) -> Behavior {
+  @behaviors.get(id) else fail calls.not_found("That behavior isn't in the register any more.")
+}
+
 pub fn State.add_behavior(edit self, edit tx: Tx, behavior: Behavior) -> Text {
   id = tx.new_id()
   @check_behavior_name(id, behavior)
@@ -14,6 +20,66 @@ fn State.check_behavior_name(self, id: Str, behavior: Behavior) {
     fail calls.invalid("There's already a behavior with that name.", field: "name")
   }
 }
+
+// ## Tests
+
+fn State.test(self, id: Text) -> Test {
+  @tests.get(id) else fail calls.not_found("That test isn't in the register any more.")
+}
+
+pub fn State.add_test(
+  edit self,
+  edit tx: Tx,
+  name: Name,
+  suite: Group,
+  behavior_ids: [Text],
+) -> Text {
+  id = tx.new_id()
+  added = Test { name, suite, behavior_ids: @new_links([], behavior_ids) }
+  @check_test_name(id, added)
+  @tests.insert(id, added)
+  @record(edit tx, :test_added, Named { id, name }, behavior_ids: added.behavior_ids)
+  id
+}
+
+pub fn State.rename_test(edit self, edit tx: Tx, id: Text, name: Name, suite: Group) {
+  saved = @test(id)
+  renamed = Test { ..saved, name, suite }
+  if renamed == saved { return }
+  @check_test_name(id, renamed)
+  @tests.put(id, renamed)
+  @record(edit tx, :test_edited(saved.name), Named { id, name }, behavior_ids: saved.behavior_ids)
+}
+
+pub fn State.link_test(edit self, edit tx: Tx, id: Text, behavior_ids: [Text]) {
+  saved = @test(id)
+  added = @new_links(saved.behavior_ids, behavior_ids)
+  if added.is_empty() {
+    fail calls.invalid("Choose a behavior that this test isn't linked to yet.")
+  }
+
+  @tests.put(id, Test { ..saved, behavior_ids: saved.behavior_ids + added })
+  @record(edit tx, :linked, Named { id, name: saved.name }, behavior_ids: added)
+}
+
+// Returns each of the wanted ids that isn't linked yet, once.
+fn State.new_links(self, linked: [Text], wanted: [Text]) -> List<Text> {
+  var added = List<Text>()
+  for id in wanted {
+    _ = @behavior(id)
+    if not linked.has(id) and not added.has(id) { added.push(id) }
+  }
+
+  added
+}
+
+fn State.check_test_name(self, id: Str, test: Test) {
+  if @tests.has_conflict(id, test) {
+    fail calls.invalid("That suite already has a test with this name.", field: "name")
+  }
+}
+
+// ## The history
 
 fn State.record(
   edit self,

@@ -13,3 +13,8 @@ fn State.guard_count(self, behavior_id: Text) -> Int {
 }
 
 fn State.is_guarded(self, behavior_id: Text) -> Bool { @guard_count(behavior_id) > 0 }
+
+// The ids of the behaviors that this test guards, and no other does.
+fn State.last_guard_of(self, test: Test) -> List<Text> {
+  test.behavior_ids.filter(id => test.guards(id) and @guard_count(id) <= 1)
+}

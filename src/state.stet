@@ -14,7 +14,7 @@ import server/store
 import ./account
 import ./events { Action, Event, EventIndexes, Named }
 import ./roles { Role }
-import ./rows { Behavior, Request, Test, UserName }
+import ./rows { Behavior, Group, Name, Request, Test, UserName }
 
 pub type State {
   // By user id. Show these to others, and not email addresses.

@@ -1,0 +1,54 @@
+import server/scenarios { kill, start }
+import ./fixtures { add_behavior, add_test, listed }
+import ./main { play }
+import ./people { developer }
+
+with scenarios
+
+test "a test is linked to each behavior once, and only to those that exist" {
+  play(() => {
+    ann = developer("Ann")
+    (pay, search) = (add_behavior(ann, "Paying"), add_behavior(ann, "Searching"))
+    card = add_test(ann, "pays by card", [copy pay, copy pay])
+    ann.send(Server.catalog.link(card, [copy search, copy pay, copy search]))
+    expect listed(ann, card).test.behaviors.map(it => it.name) == ["Paying", "Searching"]
+    expect ann.send(Server.catalog.link(card, ["gone"])) fails e and e.kind is :not_found
+    expect ann.send(Server.catalog.link(card, [pay])) fails e and e.kind is :invalid
+    expect add_test(ann, "pays in cash", ["gone"]) fails e and e.kind is :not_found
+  })
+}
+
+test "two tests can only share a name in different suites" {
+  play(() => {
+    ann = developer("Ann")
+    _ = add_test(ann, "loads", [], "cart")
+    expect add_test(ann, "Loads ", [], "Cart") fails e and e.field == "name"
+    other = add_test(ann, "loads", [], "search")
+    moving = Edit.of(listed(ann, other).test.details, TestDetails { name: "loads", suite: "cart" })
+    expect ann.send(Server.catalog.update(other, moving)) fails e and e.field == "name"
+  })
+}
+
+test "an edit from a screen that's out of date doesn't undo someone else's" {
+  play(() => {
+    (ann, bo) = (developer("Ann"), developer("Bo"))
+    id = add_test(ann, "loads", [])
+    was = listed(ann, id).test.details
+    _ = ann.send(Server.catalog.update(id, Edit.of(was, TestDetails { name: "opens" })))
+    expect bo.send(Server.catalog.update(id, Edit.of(was, TestDetails { name: "starts" }))) fails e
+      and e.code == "changed_elsewhere"
+    expect listed(bo, id).test.details.name == "opens"
+  })
+}
+
+test "a test is added once, even if it's sent again after the server is killed" {
+  play(() => {
+    ann = developer("Ann")
+    same_call = ann.with_header("idempotency-key", "k1")
+    id = add_test(same_call, "loads", [])
+    kill()
+    start([])
+    expect add_test(same_call, "loads", []) == id
+    expect ann.send(Server.catalog.list(:all)).size == 1
+  })
+}
