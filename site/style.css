@@ -29,3 +29,12 @@ fieldset[name=code] { display: contents }
 .is-plain { --ink: var(--muted-foreground) }
 
 .prose { max-width: 44rem; white-space: pre-line; overflow-wrap: anywhere }
+.facts { display: flex; flex-wrap: wrap; align-items: center; gap: .25rem 1rem }
+.picker { display: grid; gap: .375rem }
+.two-lines { display: grid; gap: .125rem; justify-items: start; padding-block: .25rem }
+.two-lines small { color: var(--muted-foreground) }
+.test-name { color: inherit; font-weight: 550; text-decoration: none }
+.test-name:hover, a.badge:hover { text-decoration: underline }
+.suite { font-family: ui-monospace, monospace; font-size: .75rem }
+.test-name, .suite, h1 { overflow-wrap: anywhere }
+a.badge { height: auto; white-space: normal; text-decoration: none }

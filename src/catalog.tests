@@ -1,5 +1,7 @@
-import server/scenarios { kill, start }
+import test_tabs { Role, css, role }
+import server/scenarios { becomes_true, kill, start }
 import ./fixtures { add_behavior, add_test, listed }
+import ./history { sentences }
 import ./main { play }
 import ./people { developer }
 
@@ -50,5 +52,44 @@ test "a test is added once, even if it's sent again after the server is killed" 
     start([])
     expect add_test(same_call, "loads", []) == id
     expect ann.send(Server.catalog.list(:all)).size == 1
+  })
+}
+
+// ## Through the page
+
+test "a developer adds a test, links it to a second behavior, and renames it" with test_tabs {
+  play(() => {
+    ann = developer("Ann")
+    _ = add_behavior(ann, "Paying")
+    _ = add_test(ann, "finds shoes", [add_behavior(ann, "Searching")])
+    tab = ann.open_tab("/tests")
+    tab.click("Add a test")
+    tab.type("Name", "buys a hat")
+    tab.type("Suite or file (optional)", "shop.spec")
+    tab.type("Behaviors that it guards", "pay")
+    tab.click(role(:option, "Paying"))
+    tab.click("Add test")
+    expect tab.texts(css("td .test-name")) == ["buys a hat", "finds shoes"]
+    expect tab.texts(css("td .badge")) == ["Paying", "Searching"]
+    tab.type("Search", "shop.spec")
+    expect becomes_true(2s, () => tab.texts(css("td .test-name")) == ["buys a hat"])
+
+    tab.click("buys a hat")
+    tab.click("Link a behavior")
+    tab.type("Behaviors that it guards", "ing")
+    expect tab.texts(role(:option)) == ["Searching"]
+    tab.click(role(:option, "Searching"))
+    tab.click("Link")
+    expect tab.texts(css(".links a, .links .badge"))
+      == ["Paying", "This is its last guard", "Searching"]
+
+    tab.click("Edit")
+    tab.type("Name", "buys a cap")
+    tab.click("Save")
+    expect sentences(tab) == [
+      "Ann edited the test buys a cap, which was called “buys a hat”",
+      "Ann linked buys a hat to Searching",
+      "Ann added the test buys a hat",
+    ]
   })
 }

@@ -9,6 +9,8 @@ import ./history_screen
 import ./overview_screen
 import ./people_screen
 import ./reset_screens
+import ./test_screen
+import ./tests_screen
 
 // The page's settings, which an ordinary app leaves as they are.
 const config = site.Config {}

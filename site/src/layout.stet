@@ -35,6 +35,7 @@ pub view Shell(children: view()) in Layout {
       <a class="brand" href="/"><Icon name={icons.shield_half}/>"Flaky Test Quarantine"</a>
       <nav aria-label="Main">
         <NavLink href="/" section=""><Icon name={icons.shield_check}/>"Behaviors"</NavLink>
+        <NavLink href="/tests" section="tests"><Icon name={icons.flask_conical}/>"Tests"</NavLink>
         <NavLink href="/history" section="history"><Icon name={icons.history}/>"History"</NavLink>
         if @me.role is :lead {
           <NavLink href="/people" section="people"><Icon name={icons.users}/>"People"</NavLink>

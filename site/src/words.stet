@@ -1,8 +1,16 @@
 // Wording that several screens share.
 import ../../src/roles { Role }
+import ../../src/shown { Status }
 
 pub table role_title(role: Role) -> Str {
   :newcomer  => "Waiting to be let in"
   :developer => "Developer"
   :lead      => "Quality lead"
+}
+
+pub table status_title(status: Status) -> Str {
+  :overdue     => "Overdue"
+  :quarantined => "In quarantine"
+  :waiting     => "Waiting for the lead"
+  :working     => "Working"
 }

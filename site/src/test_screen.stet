@@ -1,0 +1,65 @@
+// One test, with what it guards and what has happened to it.
+import icons { Icon }
+import ../../src/catalog
+import ../../src/shown { ListedTest }
+import ./badges { StatusBadge }
+import ./layout { Shell }
+import ./test_forms { EditTestDialog, LinkDialog }
+import ./timeline { Timeline }
+
+view TestScreen(id: Text) at "/tests/{id}" in Shell {
+  live listed = await Server.catalog.one(id)
+  live details = @listed.test.details
+  var is_editing = false
+
+  <title>{@details.name}</title>
+  <header>
+    <hgroup>
+      <h1>{@details.name}</h1>
+      <p class="facts">
+        <StatusBadge status={@listed.status}/>
+        if not @details.suite.is_blank() { <span class="suite">{@details.suite}</span> }
+        if @listed.times_quarantined > 0 {
+          <span>"Quarantined {@listed.times_quarantined.with_noun("time", "times")}"</span>
+        }
+      </p>
+    </hgroup>
+    <button on.click={@is_editing = true}><Icon name={icons.pencil}/>"Edit"</button>
+  </header>
+  if @is_editing {
+    <EditTestDialog test={@listed.test} on.close={@is_editing = false}/>
+  }
+  <Links listed={@listed}/>
+  <section>
+    <h2>"History"</h2>
+    <Timeline topic={:about(id)}/>
+  </section>
+}
+
+view Links(listed: ListedTest) {
+  var is_linking = false
+
+  <section>
+    <header>
+      <h2>"Behaviors"</h2>
+      <button on.click={@is_linking = true}><Icon name={icons.link}/>"Link a behavior"</button>
+    </header>
+    if @is_linking {
+      <LinkDialog test={listed.test} on.close={@is_linking = false}/>
+    }
+    if listed.test.behaviors.is_empty() {
+      <p class="muted">"This test isn't linked to any behavior."</p>
+    }
+    <ul class="list links">
+      for behavior in listed.test.behaviors {
+        <li>
+          <div><a href="/behaviors/{behavior.id}">{behavior.name}</a></div>
+          if listed.unguarded.has(behavior) { <span class="badge danger">"Unguarded"</span> }
+          if listed.last_guard_of.has(behavior) {
+            <span class="badge warning">"This is its last guard"</span>
+          }
+        </li>
+      }
+    </ul>
+  </section>
+}

@@ -1,0 +1,60 @@
+// A table of tests. Each screen chooses its columns from TestRow's fields.
+import fields
+import extra/data_table { Column }
+import ../../src/shown { ListedTest, Status }
+import ./badges { BehaviorChips, StatusBadge }
+
+// The fields before `listed` are what the table sorts, searches and filters by.
+data TestRow {
+  name: Text,
+  suite: Text,
+  status: Status,
+  behaviors: Text,
+  times: Int,
+  listed: ListedTest,
+}
+
+TestRow is fields.Fields
+
+fn TestRow.new(listed: ListedTest) -> TestRow {
+  TestRow {
+    name: listed.test.details.name,
+    suite: listed.test.details.suite,
+    status: listed.status,
+    behaviors: listed.test.behaviors.map(behavior => behavior.name).join(", "),
+    times: listed.times_quarantined,
+    listed,
+  }
+}
+
+pub view TestTable(
+  tests: List<ListedTest>,
+  columns: [Column],
+  sort: Str,
+  has_toolbar: Bool = true,
+) {
+  live records = tests.map(listed => TestRow(listed))
+  live table = data_table.table(@records, row => row.listed.id, columns, default_sort: sort)
+
+  <div class="stack tests">
+    if has_toolbar { <data_table.Toolbar table={@table}/> }
+    <data_table.Table table={@table} label="Tests">
+      view cell(row, field) {
+        match field {
+          "name" => <NameCell row={row}/>
+          "status" => <StatusBadge status={row.status}/>
+          "behaviors" => <BehaviorChips listed={row.listed}/>
+          else => "{@table.cell_text(row, field)}"
+        }
+      }
+    </data_table.Table>
+    if has_toolbar or @table.page_count > 1 { <data_table.Footer table={@table}/> }
+  </div>
+}
+
+view NameCell(row: TestRow) {
+  <div class="two-lines">
+    <a class="test-name" href="/tests/{row.listed.id}">{row.name}</a>
+    if not row.suite.is_blank() { <small class="suite">{row.suite}</small> }
+  </div>
+}

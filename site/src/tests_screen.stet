@@ -1,0 +1,40 @@
+// Every test in the register.
+import icons { Icon }
+import extra/data_table { FilterOption, column }
+import ../../src/catalog
+import ../../src/shown { Status }
+import ./layout { Shell }
+import ./test_forms { NewTestDialog }
+import ./test_table { TestTable }
+import ./words { status_title }
+
+view TestsScreen() at "/tests" in Shell {
+  live tests = await Server.catalog.list(:all)
+  live statuses =
+    Status.all.map(status => FilterOption { value: status.name, label: status_title(status) })
+  live columns = [
+    column("name", "Test", cell_class: "wrap", also_shows: ["suite"]),
+    column("behaviors", "Behaviors", cell_class: "wrap"),
+    column("status", "Status", options: @statuses),
+    column("times", "Quarantines", searchable: false),
+  ]
+  var is_adding = false
+
+  <title>"Tests"</title>
+  <header>
+    <hgroup><h1>"Tests"</h1><p>"The automated tests that guard the product."</p></hgroup>
+    <button class="primary" on.click={@is_adding = true}>
+      <Icon name={icons.plus}/>"Add a test"
+    </button>
+  </header>
+  if @is_adding { <NewTestDialog on.close={@is_adding = false}/> }
+  if @tests.is_empty() {
+    <div class="empty">
+      <Icon name={icons.flask_conical}/>
+      <h2>"No tests yet"</h2>
+      <p>"Add the tests that would fail if an important behavior broke."</p>
+    </div>
+  } else {
+    <TestTable tests={@tests} columns={@columns} sort="status,name"/>
+  }
+}
