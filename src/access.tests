@@ -16,6 +16,7 @@ test "each route refuses those whom it isn't for" with scenarios {
     :shared("/_calls/behaviors/*"),
     :shared("/_calls/catalog/*"),
     :shared("/_calls/history/*"),
+    :shared("/_calls/removals/*"),
   ])
 }
 

@@ -38,7 +38,7 @@ pub fn State.add_test(
   added = Test { name, suite, behavior_ids: @new_links([], behavior_ids) }
   @check_test_name(id, added)
   @tests.insert(id, added)
-  @record(edit tx, :test_added, Named { id, name }, behavior_ids: added.behavior_ids)
+  @record_test(edit tx, :test_added, id, added)
   id
 }
 
@@ -48,7 +48,7 @@ pub fn State.rename_test(edit self, edit tx: Tx, id: Text, name: Name, suite: Gr
   if renamed == saved { return }
   @check_test_name(id, renamed)
   @tests.put(id, renamed)
-  @record(edit tx, :test_edited(saved.name), Named { id, name }, behavior_ids: saved.behavior_ids)
+  @record_test(edit tx, :test_edited(saved.name), id, renamed)
 }
 
 pub fn State.link_test(edit self, edit tx: Tx, id: Text, behavior_ids: [Text]) {
@@ -98,6 +98,11 @@ fn State.record(
     behaviors,
     note,
   })
+}
+
+fn State.record_test(edit self, edit tx: Tx, action: Action, id: Text, test: Test, note: Str = "") {
+  concerned = test.behavior_ids.filter(behavior_id => action.concerns(behavior_id))
+  @record(edit tx, action, Named { id, name: test.name }, behavior_ids: concerned, note: note)
 }
 
 fn State.named(self, behavior_ids: [Text]) -> List<Named> {

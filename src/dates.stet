@@ -1,6 +1,8 @@
 // Return dates. Days are those of the server's time zone, so that the whole team agrees on them.
+import calls
 import time { Date }
 import server/backend { ServerZone }
+import ../share/limits { max_quarantine_days }
 
 pub fn today(now: Moment, zone: ServerZone) -> Date { zone.to_local(now).date }
 
@@ -9,4 +11,16 @@ pub fn is_overdue(due: Date, today: Date) -> Bool {
   claim result == (today.day_number() >= due.day_number() + 1)
 
   time.days_between(today, due) < 0
+}
+
+pub fn check_return_date(due: Date, today: Date) {
+  claim succeeds == (0 <= due.day_number() - today.day_number() <= 90)
+
+  if is_overdue(due, today) {
+    fail calls.invalid("That date has already passed.", field: "due")
+  }
+
+  if time.days_between(today, due) > max_quarantine_days {
+    fail calls.invalid("Promise a date within {max_quarantine_days} days.", field: "due")
+  }
 }

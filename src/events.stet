@@ -23,6 +23,18 @@ pub type Action =
   | restored
   | noted
 
+// What's done to a test concerns all its behaviors, unless that's unlinking it from one.
+pub fn Action.concerns(self, behavior_id: Text) -> Bool {
+  match self {
+    :removed(removal)
+      | :requested(removal)
+      | :approved(removal, _)
+      | :declined(removal)
+      | :withdrawn(removal) => removal.affects(behavior_id)
+    else => true
+  }
+}
+
 // If the subject is a test, `behaviors` has those that the event concerns.
 pub data Event {
   at: Moment,

@@ -1,8 +1,12 @@
 // Short ways for a scene to set up the register, and to read it back.
+import calls { Seen }
+import time { Date }
 import server/scenarios { TestClient }
 import ./behaviors { BehaviorDetails }
 import ./catalog
-import ./shown { ListedTest, TestDetails }
+import ./removals
+import ./shown { ListedTest, Status, Test, TestDetails }
+import ./state { Outcome }
 
 pub fn add_behavior(client: TestClient, name: Str, area: Str = "") -> Text {
   client.send(Server.behaviors.add(BehaviorDetails { name, area }))
@@ -13,3 +17,22 @@ pub fn add_test(client: TestClient, name: Str, behavior_ids: List<Text>, suite: 
 }
 
 pub fn listed(client: TestClient, id: Str) -> ListedTest { client.send(Server.catalog.one(id)) }
+
+pub fn status(client: TestClient, id: Str) -> Status { listed(client, id).status }
+
+pub fn seen(client: TestClient, id: Str) -> Seen<Test> { Seen.of(listed(client, id).test) }
+
+// A scene starts on March 1, 2027. The day may run on into another month.
+pub fn march(day: Int) -> Date {
+  Date { year: 2027, month: 3, day: 1 }.plus_days(day - 1) else panic("that's too far off")
+}
+
+// `until` is a day in March.
+pub fn switch_off(
+  client: TestClient,
+  id: Str,
+  until: Int = 8,
+  reason: Str = "Times out",
+) -> Outcome {
+  client.send(Server.removals.quarantine(id, reason, march(until)))
+}

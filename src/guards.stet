@@ -18,3 +18,8 @@ fn State.is_guarded(self, behavior_id: Text) -> Bool { @guard_count(behavior_id)
 fn State.last_guard_of(self, test: Test) -> List<Text> {
   test.behavior_ids.filter(id => test.guards(id) and @guard_count(id) <= 1)
 }
+
+// The ids of the behaviors that this removal would leave unguarded, if it were made now.
+fn State.would_unguard(self, test: Test, removal: Removal) -> List<Text> {
+  @last_guard_of(test).filter(id => removal.affects(id))
+}

@@ -33,6 +33,10 @@ pub type Standing = working | waiting(Request) | quarantined(Quarantine)
 // The ways in which a test can stop guarding a behavior.
 pub type Removal = quarantine(due: Date) | unlink(behavior_id: Text) | delete
 
+pub fn Removal.affects(self, behavior_id: Text) -> Bool {
+  if self is :unlink(unlinked) { unlinked == behavior_id } else { true }
+}
+
 pub data Request { removal: Removal, reason: Reason, author_id: Text, asked_at: Moment }
 
 // `first_due` is the return date that its owner promised, and `due` is where that has been moved

@@ -1,5 +1,6 @@
 // Tests as the page shows them. These are kept apart from the saved rows, and have names in place
 // of ids.
+import calls { Seen }
 import time { Date }
 import ./dates
 import ./events { Named }
@@ -79,4 +80,11 @@ pub fn ListedTest.new(register: Register, id: Text, saved: rows.Test, today: Dat
     unguarded: register.named(saved.behavior_ids.filter(it => register.guard_count(it) == 0)),
     times_quarantined: register.times_quarantined(id),
   }
+}
+
+// Returns the id of the test that someone has acted on, if it's still as they saw it.
+pub fn unchanged_id(register: Register, seen: Seen<Test>) -> Text {
+  id = seen.value.id
+  seen.check_unchanged(Test(register, id, register.test(id)))
+  id
 }

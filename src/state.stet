@@ -4,6 +4,7 @@ part access
 part changes
 part guards
 part rules
+part transitions
 
 import calls
 import unicode
@@ -14,7 +15,7 @@ import server/store
 import ./account
 import ./events { Action, Event, EventIndexes, Named }
 import ./roles { Role }
-import ./rows { Behavior, Group, Name, Request, Test, UserName }
+import ./rows { Behavior, Group, Name, Note, Reason, Removal, Request, Test, UserName }
 
 pub type State {
   // By user id. Show these to others, and not email addresses.

@@ -1,0 +1,51 @@
+// Taking a test off guard, and bringing it back. Quarantining, unlinking and deleting each become a
+// request if the test is a behavior's last guard.
+import calls { Seen }
+import time { Date }
+import server/backend { Now, ServerZone, Tx, User }
+import ./dates
+import ./rows { Note, Reason }
+import ./shown { Test, unchanged_id }
+import ./state { Outcome, State }
+
+export mutation quarantine(
+  user: User,
+  edit db: State,
+  edit tx: Tx,
+  zone: ServerZone,
+  id: Text,
+  reason: Reason,
+  due: Date,
+) -> Outcome {
+  state.check_on_team(user)
+  dates.check_return_date(due, dates.today(tx.now, zone))
+  db.ask(edit tx, id, :quarantine(due), reason)
+}
+
+export mutation unlink(
+  user: User,
+  edit db: State,
+  edit tx: Tx,
+  seen: Seen<Test>,
+  behavior_id: Text,
+  reason: Reason,
+) -> Outcome {
+  id = unchanged_id(db.register(user), seen)
+  db.ask(edit tx, id, :unlink(behavior_id), reason)
+}
+
+export mutation delete(
+  user: User,
+  edit db: State,
+  edit tx: Tx,
+  seen: Seen<Test>,
+  reason: Reason,
+) -> Outcome {
+  id = unchanged_id(db.register(user), seen)
+  db.ask(edit tx, id, :delete, reason)
+}
+
+export mutation restore(user: User, edit db: State, edit tx: Tx, seen: Seen<Test>, note: Note) {
+  id = unchanged_id(db.register(user), seen)
+  db.restore(edit tx, id, note)
+}

@@ -1,0 +1,62 @@
+// How a test moves between working, waiting for a lead, and quarantine.
+part of state
+
+pub type Outcome = done | sent_to_lead
+
+// Makes the removal at once if every behavior would keep a guard, and otherwise saves it as a
+// request. Changes are made one at a time, so of two that race, the second sees the first.
+pub fn State.ask(edit self, edit tx: Tx, id: Text, removal: Removal, reason: Reason) -> Outcome {
+  // Asking never leaves a behavior unguarded, whoever asks.
+  claim every behavior_id: Text {
+    if (old self).is_guarded(behavior_id) { @is_guarded(behavior_id) }
+  }
+
+  saved = @test(id)
+  @check_removable(saved, removal)
+  request = Request { removal, reason, author_id: tx.user_id, asked_at: tx.now }
+  if @would_unguard(saved, removal).is_empty() {
+    @carry_out(id, saved, request, tx.now)
+    @record_test(edit tx, :removed(removal), id, saved, note: reason)
+    return :done
+  }
+
+  @tests.put(id, Test { ..saved, standing: :waiting(request) })
+  @record_test(edit tx, :requested(removal), id, saved, note: reason)
+  :sent_to_lead
+}
+
+fn State.check_removable(self, test: Test, removal: Removal) {
+  match test.standing {
+    :working => {}
+    :waiting(request) => {
+      name = account.name_of(self, request.author_id)
+      fail calls.invalid(
+        "{name} already has a request about this test, which is waiting for the lead."
+      )
+    }
+    :quarantined(quarantine) if removal is :quarantine(_) => fail calls.invalid(
+      "{account.name_of(self, quarantine.owner_id)} has already quarantined this test."
+    )
+    :quarantined(_) => fail calls.invalid("This test is in quarantine, so restore it first.")
+  }
+
+  if removal is :unlink(behavior_id) and not test.behavior_ids.has(behavior_id) {
+    fail calls.invalid("This test isn't linked to that behavior any more.")
+  }
+}
+
+pub fn State.restore(edit self, edit tx: Tx, id: Text, note: Note) {
+  saved = @test(id)
+  if not saved.is_quarantined() { fail calls.invalid(not_in_quarantine) }
+  @tests.put(id, Test { ..saved, standing: :working })
+  @record_test(edit tx, :restored, id, saved, note: note)
+}
+
+const not_in_quarantine = "This test isn't in quarantine any more."
+
+fn State.carry_out(edit self, id: Text, test: Test, request: Request, now: Moment) {
+  match test.after(request, now) {
+    some(changed) => @tests.put(id, changed)
+    none => @tests.remove(id)
+  }
+}
