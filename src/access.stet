@@ -8,6 +8,22 @@ pub fn check_on_team(user: User) {
   }
 }
 
+pub fn is_lead(user: User) -> Bool { roles.is_lead(user.role) }
+
+pub fn check_lead(user: User, deed: Str) {
+  if not is_lead(user) { fail calls.forbidden("Only a quality lead can {deed}.") }
+}
+
+pub fn may_withdraw(user: User, test: Test) -> Bool { test.request()?.author_id == user.id }
+
+pub fn check_may_withdraw(user: User, test: Test) {
+  if not may_withdraw(user, test) {
+    fail calls.forbidden("You can only withdraw a request of your own.")
+  }
+}
+
+// ## Behaviors and tests
+
 // The right to read the register. Only `State.register` makes one, so no query can skip its test.
 pub check Register { db: read State }
 
@@ -36,6 +52,12 @@ pub fn Register.tests_of(self, behavior_id: Text) -> List<(Text, Test)> {
 pub fn Register.test(self, id: Text) -> Test { @db.test(id) }
 
 pub fn Register.last_guard_of(self, test: Test) -> List<Named> { @named(@db.last_guard_of(test)) }
+
+// The behaviors that would be left unguarded if this test's request were approved now.
+pub fn Register.would_unguard(self, test: Test) -> List<Named> {
+  request = test.request() else return []
+  @named(@db.would_unguard(test, request.removal))
+}
 
 pub fn Register.has(self, id: Text) -> Bool { @db.behaviors.has(id) or @db.tests.has(id) }
 

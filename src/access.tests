@@ -17,6 +17,7 @@ test "each route refuses those whom it isn't for" with scenarios {
     :shared("/_calls/catalog/*"),
     :shared("/_calls/history/*"),
     :shared("/_calls/removals/*"),
+    :shared("/_calls/requests/*"),
   ])
 }
 

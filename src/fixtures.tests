@@ -1,10 +1,11 @@
 // Short ways for a scene to set up the register, and to read it back.
-import calls { Seen }
+import calls { ExportCall, Seen }
 import time { Date }
 import server/scenarios { TestClient }
 import ./behaviors { BehaviorDetails }
 import ./catalog
 import ./removals
+import ./requests { Approval }
 import ./shown { ListedTest, Status, Test, TestDetails }
 import ./state { Outcome }
 
@@ -35,4 +36,10 @@ pub fn switch_off(
   reason: Str = "Times out",
 ) -> Outcome {
   client.send(Server.removals.quarantine(id, reason, march(until)))
+}
+
+// The call that approves a test's request, as the client sees it now.
+pub fn approving(client: TestClient, id: Str, note: Str = "") -> ExportCall<()> {
+  ListedTest { test, would_unguard, .. } = listed(client, id)
+  Server.requests.approve(Seen.of(Approval { test, would_unguard }), note)
 }

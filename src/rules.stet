@@ -10,10 +10,10 @@ pub State is saved_state.Stored {
 
   fn rules(before: State, after: State, edit tx: Tx) {
     State { names, behaviors, tests, history } = after
-    is_lead = roles.is_lead(tx.role)
+    by_lead = roles.is_lead(tx.role)
 
     only_own_name = names.all_changes(before.names, (member_id, _, _) => member_id == tx.user_id)
-    tx.guard_rule("only a lead can set someone else's name", only_own_name or is_lead)
+    tx.guard_rule("only a lead can set someone else's name", only_own_name or by_lead)
 
     is_unchanged = behaviors.all_changes(before.behaviors, (_, _, _) => false)
       and tests.all_changes(before.tests, (_, _, _) => false)
@@ -27,7 +27,7 @@ pub State is saved_state.Stored {
     guards_are_left = tests.all_changes(before.tests, (_, old_test, new_test) => {
       previous = old_test else return true
       leaves_guards(previous, new_test, after)
-        or (is_lead and is_as_asked(previous, new_test, tx.now))
+        or (by_lead and is_as_asked(previous, new_test, tx.now))
     })
 
     kept_guards =
@@ -43,7 +43,7 @@ pub State is saved_state.Stored {
       tx.keeps_rule("a test in quarantine isn't deleted or unlinked", quarantines_hold)
     proved require kept_quarantines
 
-    gaps_dont_grow = is_lead or tests.all_changes(before.tests, (_, old_test, new_test) => {
+    gaps_dont_grow = by_lead or tests.all_changes(before.tests, (_, old_test, new_test) => {
       (some(previous), some(current)) = (old_test, new_test) else return true
       not is_put_off(previous, current) or current.behavior_ids.all(id => after.is_guarded(id))
     })
@@ -63,7 +63,7 @@ pub State is saved_state.Stored {
 
     requests_are_own = tests.all_changes(before.tests, (_, old_test, new_test) => {
       (ended, begun) = (request_of(old_test), request_of(new_test))
-      ended == begun or (is_own(begun, tx.user_id) and (is_lead or is_own(ended, tx.user_id)))
+      ended == begun or (is_own(begun, tx.user_id) and (by_lead or is_own(ended, tx.user_id)))
     })
 
     kept_requests = tx.keeps_rule(
@@ -73,7 +73,7 @@ pub State is saved_state.Stored {
     proved require kept_requests
 
     behaviors_stay = behaviors.all_changes(before.behaviors, (_, _, kept) => kept is not none)
-    kept_behaviors = tx.keeps_rule("only a lead can delete a behavior", behaviors_stay or is_lead)
+    kept_behaviors = tx.keeps_rule("only a lead can delete a behavior", behaviors_stay or by_lead)
     proved require kept_behaviors
 
     is_recorded = tests.all_changes(before.tests, (id, _, _) => has_new_event(before, after, id))

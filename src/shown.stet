@@ -2,6 +2,7 @@
 // of ids.
 import calls { Seen }
 import time { Date }
+import server/backend { User }
 import ./dates
 import ./events { Named }
 import ./rows { Group, Name, Removal }
@@ -34,7 +35,10 @@ pub data ListedTest {
   today: Date,
   last_guard_of: List<Named>,
   unguarded: List<Named>,
+  would_unguard: List<Named>,  // if its request were approved
   times_quarantined: Int,
+  may_decide: Bool,
+  may_withdraw: Bool,
 }
 
 pub fn details_of(saved: rows.Test) -> TestDetails {
@@ -70,7 +74,13 @@ fn Quarantine.new(register: Register, saved: rows.Quarantine) -> Quarantine {
   Quarantine { reason, owner: register.name_of(owner_id), started_at, first_due, due }
 }
 
-pub fn ListedTest.new(register: Register, id: Text, saved: rows.Test, today: Date) -> ListedTest {
+pub fn ListedTest.new(
+  user: User,
+  register: Register,
+  id: Text,
+  saved: rows.Test,
+  today: Date,
+) -> ListedTest {
   ListedTest {
     id,
     test: Test(register, id, saved),
@@ -78,7 +88,10 @@ pub fn ListedTest.new(register: Register, id: Text, saved: rows.Test, today: Dat
     today,
     last_guard_of: register.last_guard_of(saved),
     unguarded: register.named(saved.behavior_ids.filter(it => register.guard_count(it) == 0)),
+    would_unguard: register.would_unguard(saved),
     times_quarantined: register.times_quarantined(id),
+    may_decide: state.is_lead(user),
+    may_withdraw: state.may_withdraw(user, saved),
   }
 }
 

@@ -45,6 +45,32 @@ fn State.check_removable(self, test: Test, removal: Removal) {
   }
 }
 
+pub fn State.approve(edit self, edit tx: Tx, id: Text, note: Note) {
+  saved = @test(id)
+  request = waiting_request(saved)
+  left_unguarded = @named(@would_unguard(saved, request.removal)).map(behavior => behavior.name)
+  @carry_out(id, saved, request, tx.now)
+  @record_test(edit tx, :approved(request.removal, left_unguarded), id, saved, note: note)
+}
+
+pub fn State.decline(edit self, edit tx: Tx, id: Text, reason: Reason) {
+  saved = @test(id)
+  request = waiting_request(saved)
+  @tests.put(id, Test { ..saved, standing: :working })
+  @record_test(edit tx, :declined(request.removal), id, saved, note: reason)
+}
+
+pub fn State.withdraw(edit self, edit tx: Tx, id: Text) {
+  saved = @test(id)
+  request = waiting_request(saved)
+  @tests.put(id, Test { ..saved, standing: :working })
+  @record_test(edit tx, :withdrawn(request.removal), id, saved)
+}
+
+fn waiting_request(test: Test) -> Request {
+  test.request() else fail calls.invalid("This test has no request waiting any more.")
+}
+
 pub fn State.restore(edit self, edit tx: Tx, id: Text, note: Note) {
   saved = @test(id)
   if not saved.is_quarantined() { fail calls.invalid(not_in_quarantine) }
