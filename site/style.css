@@ -38,3 +38,13 @@ fieldset[name=code] { display: contents }
 .suite { font-family: ui-monospace, monospace; font-size: .75rem }
 .test-name, .suite, h1 { overflow-wrap: anywhere }
 a.badge { height: auto; white-space: normal; text-decoration: none }
+
+main section { border-top: 0; padding-top: 0 }
+.find { flex: 0 1 14rem; min-width: 0 }
+.cards {
+  display: grid;
+  grid-template-columns: repeat(auto-fill, minmax(min(16rem, 100%), 1fr));
+  gap: .75rem;
+  padding: 0;
+  list-style: none;
+}

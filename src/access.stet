@@ -35,13 +35,20 @@ pub fn State.register(self, user: User) -> Register {
   Register { db: self }
 }
 
-pub fn Register.behaviors(self) -> List<(Text, Behavior)> { @db.behaviors.all().to_list() }
+// They come in the order of their names.
+pub fn Register.behaviors(self) -> List<(Text, Behavior)> {
+  @db.behaviors.all_by(it => it.name).to_list()
+}
 
 pub fn Register.behavior(self, id: Text) -> Behavior { @db.behavior(id) }
 
 pub fn Register.named(self, behavior_ids: [Text]) -> List<Named> { @db.named(behavior_ids) }
 
 pub fn Register.guard_count(self, behavior_id: Text) -> Int { @db.guard_count(behavior_id) }
+
+pub spec fn Register.has_all_in_quarantine(self, behavior_id: Text) -> Bool {
+  @db.has_all_in_quarantine(behavior_id)
+}
 
 pub fn Register.tests(self) -> List<(Text, Test)> { @db.tests.all().to_list() }
 

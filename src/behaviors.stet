@@ -1,11 +1,63 @@
 // The product's important behaviors, and how well each is guarded.
-import server/backend { Tx, User }
+import time { Date }
+import server/backend { Now, ServerZone, Tx, User }
+import ./dates
 import ./rows { Group, Name, Note }
-import ./state { State }
+import ./shown { Status, status_of }
+import ./state { Register, State }
 
 pub data BehaviorDetails { name: Name, area: Group = "", description: Note = "" }
 
-pub data Behavior { key id: Text, details: BehaviorDetails }
+// The most pressing comes first.
+pub type Cover = unguarded | one_guard | guarded
+
+pub data LinkedTest { key id: Text, name: Text, status: Status }
+
+pub data Behavior {
+  key id: Text,
+  details: BehaviorDetails,
+  cover: Cover,
+  guard_count: Int,
+  tests: List<LinkedTest>,
+  next_return: Date?,  // the earliest return date that hasn't passed
+}
+
+// `quarantined` includes those that are overdue.
+pub data Totals {
+  today: Date,
+  unguarded: Int,
+  one_guard: Int,
+  quarantined: Int,
+  overdue: Int,
+  waiting: Int,
+}
+
+fn cover_of(register: Register, id: Text) -> Cover {
+  claim (result == :unguarded) == register.has_all_in_quarantine(id)
+
+  match register.guard_count(id) {
+    0 => :unguarded
+    1 => :one_guard
+    else => :guarded
+  }
+}
+
+fn Behavior.new(register: Register, id: Text, saved: rows.Behavior, today: Date) -> Behavior {
+  linked = register.tests_of(id)
+  return_dates = linked.filter_map(((_, test)) => test.quarantine()?.due)
+  Behavior {
+    id,
+    details: details_of(saved),
+    cover: cover_of(register, id),
+    guard_count: register.guard_count(id),
+    tests: linked.map(((test_id, test)) => LinkedTest {
+      id: test_id,
+      name: test.name,
+      status: status_of(test, today),
+    }),
+    next_return: return_dates.filter(due => not dates.is_overdue(due, today)).min(),
+  }
+}
 
 fn details_of(saved: rows.Behavior) -> BehaviorDetails {
   BehaviorDetails { name: saved.name, area: saved.area, description: saved.description }
@@ -15,8 +67,25 @@ fn row_for(details: BehaviorDetails) -> rows.Behavior {
   rows.Behavior { name: details.name, area: details.area, description: details.description }
 }
 
-export query list(user: User, db: State) -> List<Behavior> {
-  db.register(user).behaviors().map(((id, saved)) => Behavior { id, details: details_of(saved) })
+export query list(user: User, db: State, now: Now, zone: ServerZone) -> List<Behavior> {
+  register = db.register(user)
+  today = dates.today(now, zone)
+  register.behaviors().map(((id, saved)) => Behavior(register, id, saved, today))
+}
+
+export query totals(user: User, db: State, now: Now, zone: ServerZone) -> Totals {
+  register = db.register(user)
+  today = dates.today(now, zone)
+  covers = register.behaviors().map(((id, _)) => cover_of(register, id))
+  statuses = register.tests().map(((_, test)) => status_of(test, today))
+  Totals {
+    today,
+    unguarded: covers.count(cover => cover is :unguarded),
+    one_guard: covers.count(cover => cover is :one_guard),
+    quarantined: statuses.count(status => status is :quarantined | :overdue),
+    overdue: statuses.count(status => status is :overdue),
+    waiting: statuses.count(status => status is :waiting),
+  }
 }
 
 export mutation add(user: User, edit db: State, edit tx: Tx, details: BehaviorDetails) -> Text {

@@ -1,13 +1,17 @@
 // Counting the tests that guard a behavior. No count is saved, so none can fall out of date.
 part of state
 
-fn State.guard_count(self, behavior_id: Text) -> Int {
-  // A behavior is unguarded exactly when all its tests are in quarantine.
-  claim (result == 0) == every id: Text {
+// What the brief means by unguarded, in terms of the rows and not of an index.
+spec fn State.has_all_in_quarantine(self, behavior_id: Text) -> Bool {
+  every id: Text {
     if @tests.row(id) is some(test) and test.behavior_ids.has(behavior_id) {
       test.standing is :quarantined(_)
     }
   }
+}
+
+fn State.guard_count(self, behavior_id: Text) -> Int {
+  claim (result == 0) == @has_all_in_quarantine(behavior_id)
 
   @tests.count_by(it => it.guarding, behavior_id)
 }

@@ -47,6 +47,7 @@ pub view EditTestDialog(test: Test, on.close) {
 
 pub view LinkDialog(test: Test, on.close) {
   <FormDialog title="Link to behaviors" subject={test.details.name} on.close={on.close()}>
+    // allow(unchecked-edit): This only adds links, and replaces none.
     <form
       on.submit={
         await Server.catalog.link(test.id, form)

@@ -1,4 +1,5 @@
 // Wording that several screens share.
+import ../../src/behaviors { Cover }
 import ../../src/roles { Role }
 import ../../src/shown { Status }
 
@@ -13,4 +14,10 @@ pub table status_title(status: Status) -> Str {
   :quarantined => "In quarantine"
   :waiting     => "Waiting for the lead"
   :working     => "Working"
+}
+
+pub table cover_title(cover: Cover) -> Str {
+  :unguarded => "Unguarded"
+  :one_guard => "One guard left"
+  :guarded   => "Guarded"
 }
