@@ -1,7 +1,9 @@
 // The product's important behaviors, and how well each is guarded.
+import calls { Edit, Seen }
 import time { Date }
 import server/backend { Now, ServerZone, Tx, User }
 import ./dates
+import ./events { Named }
 import ./rows { Group, Name, Note }
 import ./shown { Status, status_of }
 import ./state { Register, State }
@@ -20,6 +22,7 @@ pub data Behavior {
   guard_count: Int,
   tests: List<LinkedTest>,
   next_return: Date?,  // the earliest return date that hasn't passed
+  may_delete: Bool,
 }
 
 // `quarantined` includes those that are overdue.
@@ -42,7 +45,13 @@ fn cover_of(register: Register, id: Text) -> Cover {
   }
 }
 
-fn Behavior.new(register: Register, id: Text, saved: rows.Behavior, today: Date) -> Behavior {
+fn Behavior.new(
+  user: User,
+  register: Register,
+  id: Text,
+  saved: rows.Behavior,
+  today: Date,
+) -> Behavior {
   linked = register.tests_of(id)
   return_dates = linked.filter_map(((_, test)) => test.quarantine()?.due)
   Behavior {
@@ -56,6 +65,7 @@ fn Behavior.new(register: Register, id: Text, saved: rows.Behavior, today: Date)
       status: status_of(test, today),
     }),
     next_return: return_dates.filter(due => not dates.is_overdue(due, today)).min(),
+    may_delete: state.is_lead(user) and linked.is_empty(),
   }
 }
 
@@ -70,7 +80,12 @@ fn row_for(details: BehaviorDetails) -> rows.Behavior {
 export query list(user: User, db: State, now: Now, zone: ServerZone) -> List<Behavior> {
   register = db.register(user)
   today = dates.today(now, zone)
-  register.behaviors().map(((id, saved)) => Behavior(register, id, saved, today))
+  register.behaviors().map(((id, saved)) => Behavior(user, register, id, saved, today))
+}
+
+export query one(user: User, db: State, now: Now, zone: ServerZone, id: Text) -> Behavior {
+  register = db.register(user)
+  Behavior(user, register, id, register.behavior(id), dates.today(now, zone))
 }
 
 export query totals(user: User, db: State, now: Now, zone: ServerZone) -> Totals {
@@ -91,4 +106,23 @@ export query totals(user: User, db: State, now: Now, zone: ServerZone) -> Totals
 export mutation add(user: User, edit db: State, edit tx: Tx, details: BehaviorDetails) -> Text {
   state.check_on_team(user)
   db.add_behavior(edit tx, row_for(details))
+}
+
+export mutation update(
+  user: User,
+  edit db: State,
+  edit tx: Tx,
+  id: Text,
+  change: Edit<BehaviorDetails>,
+) -> BehaviorDetails {
+  details = change.over(details_of(db.register(user).behavior(id)))
+  db.update_behavior(edit tx, id, row_for(details))
+  details
+}
+
+export mutation delete(user: User, edit db: State, edit tx: Tx, seen: Seen<Named>) {
+  state.check_lead(user, "delete a behavior")
+  id = seen.value.id
+  seen.check_unchanged(Named { id, name: db.register(user).behavior(id).name })
+  db.delete_behavior(edit tx, id)
 }

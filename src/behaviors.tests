@@ -1,5 +1,8 @@
-import test_tabs { css }
+import test_tabs { css, role }
 import server/scenarios { becomes_true, wait }
+import ./account { signed_in }
+import ./fixtures { add_behavior, add_test }
+import ./history { sentences }
 import ./main { play }
 import ./people { developer }
 import ./shop { open_shop }
@@ -16,7 +19,9 @@ test "a developer adds a behavior, but not a blank one, or the same one twice" w
     expect tab.is_visible("Enter a name of up to 200 characters.")
     tab.type("Name", "Checking out")
     tab.click("Add behavior")
+    expect tab.is_visible("It has no tests, so nothing would notice if it broke.")
 
+    tab.click("Behaviors")
     tab.click("Add a behavior")
     tab.type("Name", " checking OUT")
     tab.click("Add behavior")
@@ -70,5 +75,66 @@ test "an overview that's left open overnight shows what has become overdue" with
     expect tab.is_visible("Next back Mar 10")
     expect becomes_true(10m, () => tab.is_visible("1 overdue"))
     expect tab.texts(css(".stats dt + dd")) == ["2", "2", "3", "1"]
+  })
+}
+
+test "a behavior gains a guard with each test that's added or linked to it" with test_tabs {
+  play(() => {
+    ann = developer("Ann")
+    _ = add_test(ann, "journey", [], "smoke")
+    tab = ann.open_tab("/behaviors/{add_behavior(ann, "Paying")}")
+    expect tab.texts(css(".verdict h2")) == ["Unguarded"]
+    tab.click("Add a test")
+    tab.type("Name", "card")
+    tab.click("Add test")
+    expect tab.texts(css(".verdict h2, .tally")) == ["One guard left", "1 of 1 test working"]
+    tab.click("Link a test")
+    tab.type("Test to link", "r")
+    expect tab.texts(role(:option)) == ["smoke > journey"]
+    tab.click(role(:option))
+    tab.click("Link")
+    expect tab.texts(css(".verdict h2, .tally")) == ["Guarded", "2 of 2 tests working"]
+
+    tab.click("Edit")
+    tab.type("Name", "Buying")
+    tab.click("Save")
+    expect sentences(tab) == [
+      "Ann edited the behavior Buying, which was called “Paying”",
+      "Ann linked journey to Paying",
+      "Ann added the test card",
+      "Ann added the behavior Paying",
+    ]
+  })
+}
+
+test "a behavior's screen lists just its own tests" with test_tabs {
+  play(() => {
+    tab = open_shop().tomas.open_tab("/")
+    tab.click("Refunds")
+    expect tab.is_visible("All its tests are in quarantine, so nothing would notice if it broke.")
+    expect tab.texts(css("td .test-name")) == ["refunds part of an order", "refunds a whole order"]
+    expect tab.texts(css("td .status")) == ["Overdue", "In quarantine"]
+  })
+}
+
+test "only a lead can delete a behavior, and only one that has no tests" with test_tabs {
+  play(() => {
+    (ann, lead) = (developer("Ann"), signed_in("lead"))
+    (pay, fax) = (add_behavior(ann, "Paying"), add_behavior(ann, "Faxing"))
+    _ = add_test(ann, "card", [copy pay])
+    expect not ann.open_tab("/behaviors/{fax}").is_visible("Delete")
+    expect ann.send(Server.behaviors.delete(Seen.of(Named { id: fax, name: "Faxing" }))) fails e
+      and e.kind is :forbidden
+    expect not lead.open_tab("/behaviors/{pay}").is_visible("Delete")
+    expect lead.send(Server.behaviors.delete(Seen.of(Named { id: pay, name: "Paying" }))) fails e
+      and e.message.contains("still has tests")
+
+    tab = lead.open_tab("/behaviors/{fax}")
+    tab.click("Delete")
+    tab.click("Delete it")
+    expect tab.texts(css(".behavior h3")) == ["Paying"]
+    tab.click("History")
+    expect sentences(tab)[0] == "Quality Lead deleted the behavior Faxing"
+    expect tab.texts(css(".sentence a")) == ["card", "Paying"]
   })
 }

@@ -15,6 +15,24 @@ pub fn State.add_behavior(edit self, edit tx: Tx, behavior: Behavior) -> Text {
   id
 }
 
+pub fn State.update_behavior(edit self, edit tx: Tx, id: Text, behavior: Behavior) {
+  saved = @behavior(id)
+  if behavior == saved { return }
+  @check_behavior_name(id, behavior)
+  @behaviors.put(id, behavior)
+  @record(edit tx, :behavior_edited(saved.name), Named { id, name: behavior.name })
+}
+
+pub fn State.delete_behavior(edit self, edit tx: Tx, id: Text) {
+  saved = @behavior(id)
+  if @tests.count_by(it => it.linked, id) > 0 {
+    fail calls.invalid("This behavior still has tests. Unlink or delete them first.")
+  }
+
+  @behaviors.remove(id)
+  @record(edit tx, :behavior_deleted, Named { id, name: saved.name })
+}
+
 fn State.check_behavior_name(self, id: Str, behavior: Behavior) {
   if @behaviors.has_conflict(id, behavior) {
     fail calls.invalid("There's already a behavior with that name.", field: "name")

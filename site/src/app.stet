@@ -5,6 +5,7 @@ import site
 import ./front_door { FrontDoor, WaitingRoom }
 import ./layout { Layout }
 import ./account_screen
+import ./behavior_screen
 import ./history_screen
 import ./overview_screen
 import ./people_screen

@@ -1,7 +1,13 @@
-// The dialogs that add a behavior and edit one.
+// The dialogs that add a behavior, edit one, and link a test to one.
 import editing { Draft }
-import ../../src/behaviors { BehaviorDetails }
+import router
+import text_search
+import widgets/combobox { Option, SearchableSelect }
+import ../../src/behaviors { Behavior, BehaviorDetails }
+import ../../src/catalog
+import ../../src/events { Named }
 import ./forms { Field, FormButtons, FormDialog, LongField }
+import ./words { full_name }
 
 pub view NewBehaviorDialog(on.close) {
   var draft = Draft<BehaviorDetails>.blank()
@@ -11,12 +17,66 @@ pub view NewBehaviorDialog(on.close) {
       edits={edit @draft}
       key={1}
       on.submit={
-        _ = await Server.behaviors.add(form)
-        on.close()
+        id = await Server.behaviors.add(form)
+        router.push("/behaviors/{id}")
       }
     >
       <BehaviorFields details={edit @draft}/>
       <FormButtons submit="Add behavior" on.cancel={on.close()}/>
+    </form>
+  </FormDialog>
+}
+
+pub view EditBehaviorDialog(behavior: Behavior, on.close) {
+  var draft = Draft.of(behavior.details)
+
+  <FormDialog title="Edit behavior" on.close={on.close()}>
+    <form
+      edits={edit @draft}
+      key={behavior.id}
+      on.submit={
+        await Server.behaviors.update(behavior.id, form)
+        on.close()
+      }
+    >
+      <BehaviorFields details={edit @draft}/>
+      <FormButtons submit="Save" on.cancel={on.close()}/>
+    </form>
+  </FormDialog>
+}
+
+const max_suggestions = 50
+
+pub view LinkTestDialog(behavior: Named, on.close) {
+  var typed = ""
+  live known = Server.catalog.list(:all)
+  live options = @known.map(all => {
+    var found = all
+      .filter(listed => not listed.test.behaviors.has(behavior))
+      .map(listed => Option { value: listed.id, label: full_name(listed.test.details) })
+      .filter(option => text_search.contains(option.label, @typed))
+    found.truncate(max_suggestions)
+    found
+  })
+
+  fn link(test_id: Text) {
+    await Server.catalog.link(test_id, [behavior.id])
+    await on.close()
+  }
+
+  <FormDialog title="Choose a guard" subject={behavior.name} on.close={on.close()}>
+    <form on.submit={await link(form)}>
+      <div class="picker">
+        <label for="test-picker">"Test to link"</label>
+        <SearchableSelect
+          id="test-picker"
+          name="test_id"
+          options={@options}
+          on.search={@typed = value}
+          required
+        />
+      </div>
+      <FormButtons submit="Link" on.cancel={on.close()}/>
     </form>
   </FormDialog>
 }

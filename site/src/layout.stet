@@ -36,7 +36,7 @@ pub view Shell(children: view()) in Layout {
     <header>
       <a class="brand" href="/"><Icon name={icons.shield_half}/>"Flaky Test Quarantine"</a>
       <nav aria-label="Main">
-        <NavLink href="/" section=""><Icon name={icons.shield_check}/>"Behaviors"</NavLink>
+        <NavLink href="/" section="behaviors"><Icon name={icons.shield_check}/>"Behaviors"</NavLink>
         <NavLink href="/tests" section="tests"><Icon name={icons.flask_conical}/>"Tests"</NavLink>
         <NavLink href="/history" section="history"><Icon name={icons.history}/>"History"</NavLink>
         if @me.role is :lead {
@@ -59,7 +59,7 @@ pub view Shell(children: view()) in Layout {
 
 // `section` is the first segment of the addresses that the link stands for.
 view NavLink(section: Str, children: view(), ...a) {
-  live is_current = (router.segments().first() else "") == section
+  live is_current = (router.segments().first() else "behaviors") == section
 
   <a aria-current={if @is_current { "page" }} ...>
     children()

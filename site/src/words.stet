@@ -1,7 +1,7 @@
 // Wording that several screens share.
 import ../../src/behaviors { Cover }
 import ../../src/roles { Role }
-import ../../src/shown { Status }
+import ../../src/shown { Status, TestDetails }
 
 pub table role_title(role: Role) -> Str {
   :newcomer  => "Waiting to be let in"
@@ -20,4 +20,8 @@ pub table cover_title(cover: Cover) -> Str {
   :unguarded => "Unguarded"
   :one_guard => "One guard left"
   :guarded   => "Guarded"
+}
+
+pub fn full_name(details: TestDetails) -> Text {
+  if details.suite.is_blank() { details.name } else { "{details.suite} > {details.name}" }
 }
