@@ -48,3 +48,4 @@ main section { border-top: 0; padding-top: 0 }
   padding: 0;
   list-style: none;
 }
+.quote { padding-inline-start: .75rem; border-inline-start: 3px solid var(--border) }

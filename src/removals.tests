@@ -1,7 +1,9 @@
 import tasks
-import server/scenarios { kill, start, wait }
+import test_tabs { css }
+import server/scenarios { becomes_true, kill, start, wait }
 import ./account { signed_in }
 import ./fixtures { add_behavior, add_test, listed, march, seen, status, switch_off }
+import ./history { sentences }
 import ./main { play }
 import ./people { developer }
 
@@ -142,5 +144,95 @@ test "a quarantine is saved once, even if the server crashes or its disk fails" 
     _ = simulate(() => same_call.post_call(Server.removals.quarantine(card, "Times out", march(8))))
     expect switch_off(same_call, card) is :done
     expect listed(ann, card).times_quarantined == 1
+  })
+}
+
+// ## Through the page
+
+const sent_to_lead = "That's a behavior's last guard, so the lead has been asked. Keep it running."
+
+test "a developer quarantines a test, after a mistake in the date, and restores it" with test_tabs {
+  play(() => {
+    ann = developer("Ann")
+    tab = ann.open_tab("/tests/{add_test(ann, "card", [])}")
+    tab.click("Quarantine card")
+    expect tab.value("Promise it back by") == "2027-03-08"
+    tab.type("How does it fail?", "Times out")
+    tab.type("Promise it back by", "2027-02-05")
+    tab.click("Switch it off")
+    expect tab.is_visible("That date has already passed.")
+    tab.type("Promise it back by", "2027-03-05")
+    tab.click("Switch it off")
+    expect tab.is_visible("In quarantine") and not tab.is_visible("Delete")
+
+    tab.click("Restore card")
+    tab.type("What fixed it? (optional)", "A longer wait")
+    tab.click("Switch it on")
+    expect tab.is_visible("Working") and tab.is_visible("Quarantined 1 time")
+    expect sentences(tab)[..2] == ["Ann restored card", "Ann quarantined card until Mar 5, 2027"]
+    expect tab.texts(css(".timeline .note")) == ["A longer wait", "Times out"]
+  })
+}
+
+test "of two developers who each see a spare guard, the second is told to wait" with test_tabs {
+  play(() => {
+    (ann, bo) = (developer("Ann"), developer("Bo"))
+    pay = add_behavior(ann, "Paying")
+    _ = (add_test(ann, "card", [copy pay]), add_test(ann, "cash", [copy pay]))
+    (first, second) = (ann.open_tab("/behaviors/{pay}"), bo.open_tab("/behaviors/{pay}"))
+    first.click("Quarantine card")
+    second.click("Quarantine cash")
+    for tab in [first, second] { tab.type("How does it fail?", "Times out") }
+
+    // Bo's page would warn as soon as Ann had pressed. So Bo presses first, on a slow connection.
+    second.set_network(:late_request(2s))
+    second.click("Switch it off")
+    first.click("Switch it off")
+    expect first.is_visible("The test is now in quarantine.")
+    expect becomes_true(10s, () => second.is_visible(sent_to_lead))
+    expect second.texts(css("td .status")) == ["In quarantine", "Waiting for the lead"]
+    expect second.texts(css(".tally")) == ["1 of 2 tests working"]
+  })
+}
+
+test "a test is quarantined once, whatever the network does" with test_tabs {
+  play(() => {
+    ann = developer("Ann")
+    card = add_test(ann, "card", [])
+    tab = ann.open_tab("/tests")
+    tab.click("Quarantine card")
+    tab.type("How does it fail?", "Times out")
+    tab.set_network(each(:lost_request(1), :lost_reply(1), :repeat(5s)))
+    tab.click("Switch it off")
+    expect becomes_true(45s, () => tab.is_visible("The test is now in quarantine."))
+    wait(10s)
+    expect listed(ann, card).times_quarantined == 1
+  })
+}
+
+test "unlinking and deleting warn of a last guard, and only of that" with test_tabs {
+  play(() => {
+    ann = developer("Ann")
+    (pay, search) = (add_behavior(ann, "Paying"), add_behavior(ann, "Searching"))
+    (card, _) = (add_test(ann, "card", [copy pay]), add_test(ann, "cash", [copy pay]))
+    tab = ann.open_tab("/tests/{add_test(ann, "journey", [pay, search])}")
+    tab.click("Unlink Paying")
+    tab.type("Why doesn't it guard this?", "Mocked")
+    tab.click("Unlink it")
+    expect tab.texts(css(".links a")) == ["Searching"]
+
+    tab.click("Delete")
+    expect tab.has_text(css("dialog .alert"), "This is the last guard of Searching,")
+    tab.type("Why isn't it needed?", "Old")
+    tab.click("Ask the lead")
+    expect tab.is_visible(sent_to_lead) and not tab.is_visible("Unlink Searching")
+    expect sentences(tab)[..2]
+      == ["Ann asked to delete journey", "Ann unlinked journey from Paying"]
+
+    tab.visit("/tests/{card}")
+    tab.click("Delete")
+    tab.type("Why isn't it needed?", "Old")
+    tab.click("Delete it")
+    expect tab.texts(css("td .test-name")) == ["journey", "cash"]
   })
 }

@@ -2,7 +2,7 @@
 import calls
 import icons { Icon }
 import router
-import extra/data_table { column }
+import extra/data_table { actions_column, column }
 import widgets/dialog
 import ../../src/behaviors { Behavior }
 import ../../src/catalog
@@ -65,7 +65,11 @@ fn explanation(behavior: Behavior) -> Text {
 }
 
 view Tests(behavior: Named, tests: List<ListedTest>) {
-  live columns = [column("name", "Test", cell_class: "wrap"), column("status", "Status")]
+  live columns = [
+    column("name", "Test", cell_class: "wrap"),
+    column("status", "Status"),
+    actions_column("Actions", width: 150),
+  ]
   var is_adding = false
   var is_linking = false
 

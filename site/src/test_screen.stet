@@ -1,16 +1,22 @@
 // One test, with what it guards and what has happened to it.
+import calls
 import icons { Icon }
 import ../../src/catalog
+import ../../src/events { Named }
 import ../../src/shown { ListedTest }
 import ./badges { StatusBadge }
 import ./layout { Shell }
+import ./removal_forms { DeleteDialog, UnlinkDialog }
+import ./test_buttons { TestButtons }
 import ./test_forms { EditTestDialog, LinkDialog }
 import ./timeline { Timeline }
 
 view TestScreen(id: Text) at "/tests/{id}" in Shell {
   live listed = await Server.catalog.one(id)
   live details = @listed.test.details
+  live decision = calls.deciding_on(@listed.test)
   var is_editing = false
+  var is_deleting = false
 
   <title>{@details.name}</title>
   <header>
@@ -24,8 +30,17 @@ view TestScreen(id: Text) at "/tests/{id}" in Shell {
         }
       </p>
     </hgroup>
+    if @listed.status is :working {
+      <button class="ghost" on.click={@is_deleting = true}>
+        <Icon name={icons.trash}/>"Delete"
+      </button>
+    }
     <button on.click={@is_editing = true}><Icon name={icons.pencil}/>"Edit"</button>
+    <TestButtons listed={@listed}/>
   </header>
+  if @is_deleting {
+    <DeleteDialog listed={@listed} seen={@decision.seen} on.close={@is_deleting = false}/>
+  }
   if @is_editing {
     <EditTestDialog test={@listed.test} on.close={@is_editing = false}/>
   }
@@ -51,15 +66,37 @@ view Links(listed: ListedTest) {
       <p class="muted">"This test isn't linked to any behavior."</p>
     }
     <ul class="list links">
-      for behavior in listed.test.behaviors {
-        <li>
-          <div><a href="/behaviors/{behavior.id}">{behavior.name}</a></div>
-          if listed.unguarded.has(behavior) { <span class="badge danger">"Unguarded"</span> }
-          if listed.last_guard_of.has(behavior) {
-            <span class="badge warning">"This is its last guard"</span>
-          }
-        </li>
-      }
+      for behavior in listed.test.behaviors { <LinkRow listed={listed} behavior={behavior}/> }
     </ul>
   </section>
+}
+
+view LinkRow(listed: ListedTest, behavior: Named) {
+  live decision = calls.deciding_on(listed.test)
+  var is_unlinking = false
+
+  <li>
+    <div><a href="/behaviors/{behavior.id}">{behavior.name}</a></div>
+    if listed.unguarded.has(behavior) { <span class="badge danger">"Unguarded"</span> }
+    if listed.last_guard_of.has(behavior) {
+      <span class="badge warning">"This is its last guard"</span>
+    }
+    if listed.status is :working {
+      <button
+        class="ghost small"
+        aria-label="Unlink {behavior.name}"
+        on.click={@is_unlinking = true}
+      >
+        "Unlink"
+      </button>
+    }
+    if @is_unlinking {
+      <UnlinkDialog
+        listed={listed}
+        seen={@decision.seen}
+        behavior={behavior}
+        on.close={@is_unlinking = false}
+      />
+    }
+  </li>
 }

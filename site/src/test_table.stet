@@ -3,6 +3,7 @@ import fields
 import extra/data_table { Column }
 import ../../src/shown { ListedTest, Status }
 import ./badges { BehaviorChips, StatusBadge }
+import ./test_buttons { TestButtons }
 
 // The fields before `listed` are what the table sorts, searches and filters by.
 data TestRow {
@@ -44,6 +45,7 @@ pub view TestTable(
           "name" => <NameCell row={row}/>
           "status" => <StatusBadge status={row.status}/>
           "behaviors" => <BehaviorChips listed={row.listed}/>
+          "actions" => <TestButtons listed={row.listed} is_in_row={true}/>
           else => "{@table.cell_text(row, field)}"
         }
       }

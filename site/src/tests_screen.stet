@@ -1,6 +1,6 @@
 // Every test in the register.
 import icons { Icon }
-import extra/data_table { FilterOption, column }
+import extra/data_table { FilterOption, actions_column, column }
 import ../../src/catalog
 import ../../src/shown { Status }
 import ./layout { Shell }
@@ -17,6 +17,7 @@ view TestsScreen() at "/tests" in Shell {
     column("behaviors", "Behaviors", cell_class: "wrap"),
     column("status", "Status", options: @statuses),
     column("times", "Quarantines", searchable: false),
+    actions_column("Actions", width: 140),
   ]
   var is_adding = false
 

@@ -1,5 +1,7 @@
 // Wording that several screens share.
+import locale
 import ../../src/behaviors { Cover }
+import ../../src/events { Named }
 import ../../src/roles { Role }
 import ../../src/shown { Status, TestDetails }
 
@@ -25,3 +27,5 @@ pub table cover_title(cover: Cover) -> Str {
 pub fn full_name(details: TestDetails) -> Text {
   if details.suite.is_blank() { details.name } else { "{details.suite} > {details.name}" }
 }
+
+pub fn names_of(things: [Named]) -> Text { locale.list(things.map(thing => thing.name)) }
