@@ -49,3 +49,5 @@ main section { border-top: 0; padding-top: 0 }
   list-style: none;
 }
 .quote { padding-inline-start: .75rem; border-inline-start: 3px solid var(--border) }
+.byline { display: flex; align-items: center; gap: .75rem; overflow-wrap: anywhere }
+.ask { font-size: 1rem; font-weight: 550 }

@@ -56,6 +56,11 @@ pub fn Register.tests_of(self, behavior_id: Text) -> List<(Text, Test)> {
   @db.tests.all_with_key(it => it.linked, behavior_id).to_list()
 }
 
+// The oldest request comes first.
+pub fn Register.waiting_tests(self) -> List<(Text, Test)> {
+  @db.tests.all_by(it => it.asked_at).to_list()
+}
+
 pub fn Register.test(self, id: Text) -> Test { @db.test(id) }
 
 pub fn Register.last_guard_of(self, test: Test) -> List<Named> { @named(@db.last_guard_of(test)) }

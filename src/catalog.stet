@@ -5,7 +5,7 @@ import ./dates
 import ./shown { ListedTest, TestDetails }
 import ./state { State }
 
-pub type Selection = all | of_behavior(id: Text)
+pub type Selection = all | waiting | of_behavior(id: Text)
 
 export query list(
   user: User,
@@ -18,6 +18,7 @@ export query list(
   today = dates.today(now, zone)
   found = match selection {
     :all => register.tests()
+    :waiting => register.waiting_tests()
     :of_behavior(id) => register.tests_of(id)
   }
 

@@ -1,9 +1,12 @@
 import tasks
-import server/scenarios { TestClient, wait }
+import test_tabs { css }
+import server/scenarios { TestClient, becomes_true, wait }
 import ./account { signed_in }
 import ./fixtures { add_behavior, add_test, approving, listed, march, seen, status, switch_off }
+import ./history { sentences }
 import ./main { play }
 import ./people { developer }
+import ./shop { open_shop }
 import ./removals
 
 with scenarios
@@ -109,5 +112,100 @@ test "of an approval and a withdrawal at the same time, just one takes effect" {
       expect has_won[0] != has_won[1]
       expect status(ann, card) == if has_won[0] { :quarantined } else { :working }
     })
+  })
+}
+
+// ## Through the page
+
+test "the lead sees what a request would cost, approves it, and everyone sees the gap"
+    with test_tabs {
+  play(() => {
+    shop = open_shop()
+    (board, tab) = (shop.priya.open_tab("/"), shop.lead.open_tab("/requests"))
+    expect tab.texts(css(".ask, .cost")) == [
+      "Tomas asks to quarantine buys from search to receipt until Mar 15, 2027",
+      "This would leave Checking out unguarded.",
+    ]
+    expect tab.texts(css("nav .primary")) == ["1"]
+    tab.click("Approve buys from search to receipt")
+    tab.click("Approve it")
+    expect tab.is_visible("Nothing is waiting") and tab.count(css("nav .primary")) == 0
+    expect sentences(tab) == [
+      "Quality Lead approved the request to quarantine buys from search to receipt until Mar 15, 2027, leaving Checking out unguarded",
+      "Quality Lead approved the request to quarantine refunds a whole order until Mar 12, 2027, leaving Refunds unguarded",
+    ]
+    expect becomes_true(
+      5s,
+      () => board.texts(css("[data-cover=unguarded] h3"))
+        == ["Checking out", "Gift cards", "Refunds"],
+    )
+  })
+}
+
+test "the lead declines a request, and its author reads why" with test_tabs {
+  play(() => {
+    ann = developer("Ann")
+    (hers, tab) =
+      (ann.open_tab("/tests/{waiting_test(ann)}"), signed_in("lead").open_tab("/requests"))
+    tab.click("Decline card")
+    tab.type("What should they do instead?", " ")
+    tab.click("Decline it")
+    expect tab.is_visible("Write a few words, in up to 1,000 characters.")
+    tab.type("What should they do instead?", "Add a second test first.")
+    tab.click("Decline it")
+    expect becomes_true(5s, () => hers.is_visible("Add a second test first."))
+      and hers.is_visible("Working")
+    expect sentences(tab)
+      == ["Quality Lead declined the request to quarantine card until Mar 8, 2027"]
+  })
+}
+
+test "a developer sees requests oldest first, and can only withdraw their own" with test_tabs {
+  play(() => {
+    (ann, bo) = (developer("Ann"), developer("Bo"))
+    (search, share) = (add_behavior(bo, "Searching"), add_behavior(bo, "Sharing"))
+    words = add_test(bo, "words", [copy search, share])
+    _ = waiting_test(ann)
+    wait(1m)
+    _ = bo.send(Server.removals.unlink(seen(bo, words), search, "Mocked"))
+    _ = add_test(bo, "typos", [search])
+    tab = ann.open_tab("/requests")
+    expect tab.texts(css(".ask, .cost")) == [
+      "Ann asks to quarantine card until Mar 8, 2027",
+      "This would leave Paying unguarded.",
+      "Bo asks to unlink words from Searching",
+      "Another test is on guard now, so this would leave nothing unguarded.",
+    ]
+    expect tab.texts(css(".request button")) == ["Withdraw"]
+    tab.click("Withdraw card")
+    expect tab.count(css(".request")) == 1
+  })
+}
+
+test "Approve is stopped once if the cost grows while the lead is deciding" with test_tabs {
+  play(() => {
+    ann = developer("Ann")
+    (pay, search) = (add_behavior(ann, "Paying"), add_behavior(ann, "Searching"))
+    (card, journey) = (add_test(ann, "card", [copy pay]), add_test(ann, "journey", [pay, search]))
+    _ = switch_off(ann, journey)
+    tab = signed_in("lead").open_tab("/requests")
+    tab.click("Approve journey")
+    _ = switch_off(ann, card)
+    wait(5s)
+    tab.click("Approve it")
+    expect status(ann, journey) is :waiting and tab.has_text(css("body"), "has changed since")
+    expect tab.texts(css("dialog .cost")) == ["This would leave Paying and Searching unguarded."]
+    tab.click("Approve it")
+    expect status(ann, journey) is :quarantined
+  })
+}
+
+test "Approve is offered through a request's return date, and no longer" with test_tabs {
+  play(() => {
+    _ = waiting_test(developer("Ann"))
+    days = each(7, 8)
+    wait(24h * days)
+    tab = signed_in("lead").open_tab("/requests")
+    expect tab.is_visible("Approve card") == (days == 7) and tab.is_visible("Decline card")
   })
 }

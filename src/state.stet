@@ -40,6 +40,7 @@ pub data TestIndexes {
   name: store.Index<(Text, Text)>,
   linked: store.Index<Text>,
   guarding: store.Index<Text>,
+  asked_at: store.Index<Moment>,
 }
 
 pub TestIndexes is store.Indexes<Text, Test> {
@@ -53,6 +54,7 @@ pub TestIndexes is store.Indexes<Text, Test> {
     }
 
     @name.add_unique((unicode.name_key(test.suite), unicode.name_key(test.name)))
+    if test.standing is :waiting(request) { @asked_at.add(request.asked_at) }
     for behavior_id in test.behavior_ids {
       @linked.add(behavior_id)
       if not test.is_quarantined() { @guarding.add(behavior_id) }

@@ -23,7 +23,10 @@ pub view WaitingRoom() {
       <Icon name={icons.hourglass}/>
       <h1>"You're nearly in"</h1>
       <p>"Ask your quality lead to let you in. The register will open here as soon as they do."</p>
-      <button on.click={Server.sign_out("/")}>"Sign out"</button>
+      <div class="row">
+        <a class="button" href="/account">"Your account"</a>
+        <button on.click={Server.sign_out("/")}>"Sign out"</button>
+      </div>
     </div>
   </main>
 }

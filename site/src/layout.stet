@@ -1,11 +1,11 @@
 // The frames that go around the screens.
 import avatar { Avatar }
 import icons { Icon }
-import router
 import widgets/dialog
 import widgets/toasts
 import widgets/tooltips
 import ../../src/account
+import ./navigation { Navigation }
 import ./sign_in { SignInAgain }
 
 // Goes around every screen.
@@ -35,14 +35,7 @@ pub view Shell(children: view()) in Layout {
   <div class="shell side">
     <header>
       <a class="brand" href="/"><Icon name={icons.shield_half}/>"Flaky Test Quarantine"</a>
-      <nav aria-label="Main">
-        <NavLink href="/" section="behaviors"><Icon name={icons.shield_check}/>"Behaviors"</NavLink>
-        <NavLink href="/tests" section="tests"><Icon name={icons.flask_conical}/>"Tests"</NavLink>
-        <NavLink href="/history" section="history"><Icon name={icons.history}/>"History"</NavLink>
-        if @me.role is :lead {
-          <NavLink href="/people" section="people"><Icon name={icons.users}/>"People"</NavLink>
-        }
-      </nav>
+      if @me.role is not :newcomer { <Navigation is_lead={@me.role is :lead}/> }
       <div class="row me">
         <a href="/account" aria-label="Your account">
           <Avatar name={@me.name}/>
@@ -55,13 +48,4 @@ pub view Shell(children: view()) in Layout {
     </header>
     <main class="flow">children()</main>
   </div>
-}
-
-// `section` is the first segment of the addresses that the link stands for.
-view NavLink(section: Str, children: view(), ...a) {
-  live is_current = (router.segments().first() else "behaviors") == section
-
-  <a aria-current={if @is_current { "page" }} ...>
-    children()
-  </a>
 }

@@ -65,7 +65,7 @@ view Figures(totals: Totals, behavior_count: Int) {
     <div>
       <dt>"Requests"</dt>
       <dd class.primary={totals.waiting > 0}>"{totals.waiting}"</dd>
-      <dd>"waiting for the lead"</dd>
+      <dd><a href="/requests">"waiting for the lead"</a></dd>
     </div>
   </dl>
 }

@@ -7,6 +7,7 @@ import ../../src/shown { ListedTest }
 import ./badges { StatusBadge }
 import ./layout { Shell }
 import ./removal_forms { DeleteDialog, UnlinkDialog }
+import ./request_card { RequestCard }
 import ./test_buttons { TestButtons }
 import ./test_forms { EditTestDialog, LinkDialog }
 import ./timeline { Timeline }
@@ -44,6 +45,7 @@ view TestScreen(id: Text) at "/tests/{id}" in Shell {
   if @is_editing {
     <EditTestDialog test={@listed.test} on.close={@is_editing = false}/>
   }
+  if @listed.test.request is some(request) { <RequestCard listed={@listed} request={request}/> }
   <Links listed={@listed}/>
   <section>
     <h2>"History"</h2>

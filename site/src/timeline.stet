@@ -4,7 +4,7 @@ import locale
 import widgets/relative_time { RelativeTime }
 import ../../src/events { Action }
 import ../../src/history { Event, Topic }
-import ../../src/rows { Removal }
+import ./words { removal_terms, removal_verb }
 
 pub view Timeline(topic: Topic, empty: Str = "Nothing has happened yet.") {
   // The cursors of the pages that the person has stepped back to.
@@ -65,42 +65,30 @@ fn verb(action: Action) -> Text {
     :removed(:quarantine(_)) => "quarantined"
     :removed(:unlink(_)) => "unlinked"
     :removed(:delete) => "deleted the test"
-    :requested(removal) => "asked to {infinitive(removal)}"
-    :approved(removal, _) => "approved the request to {infinitive(removal)}"
-    :declined(removal) => "declined the request to {infinitive(removal)}"
-    :withdrawn(removal) => "withdrew the request to {infinitive(removal)}"
+    :requested(removal) => "asked to {removal_verb(removal)}"
+    :approved(removal, _) => "approved the request to {removal_verb(removal)}"
+    :declined(removal) => "declined the request to {removal_verb(removal)}"
+    :withdrawn(removal) => "withdrew the request to {removal_verb(removal)}"
     :rescheduled(_) => "moved the return of"
     :restored => "restored"
     :noted => "wrote a note on"
   }
 }
 
-table infinitive(removal: Removal) -> Str {
-  :quarantine(_) => "quarantine"
-  :unlink(_)     => "unlink"
-  :delete        => "delete"
-}
-
 // What follows the subject's name.
 fn ending(entry: Event) -> Text {
+  behaviors = locale.list(entry.behaviors)
   match entry.action {
     :behavior_edited(old_name) | :test_edited(old_name) if old_name != entry.subject.name =>
       ", which was called “{old_name}”"
-    :linked => " to {locale.list(entry.behaviors)}"
+    :linked => " to {behaviors}"
     :removed(removal) | :requested(removal) | :declined(removal) | :withdrawn(removal) =>
-      terms(entry, removal)
-    :approved(removal, []) => terms(entry, removal)
-    :approved(removal, names) => "{terms(entry, removal)}, leaving {locale.list(names)} unguarded"
+      removal_terms(removal, behaviors)
+    :approved(removal, []) => removal_terms(removal, behaviors)
+    :approved(removal, names) =>
+      "{removal_terms(removal, behaviors)}, leaving {locale.list(names)} unguarded"
     :rescheduled(due) => " to {locale.date(due)}"
     else => ""
-  }
-}
-
-fn terms(entry: Event, removal: Removal) -> Text {
-  match removal {
-    :quarantine(due) => " until {locale.date(due)}"
-    :unlink(_) => " from {locale.list(entry.behaviors)}"
-    :delete => ""
   }
 }
 

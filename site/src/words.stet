@@ -3,6 +3,7 @@ import locale
 import ../../src/behaviors { Cover }
 import ../../src/events { Named }
 import ../../src/roles { Role }
+import ../../src/rows { Removal }
 import ../../src/shown { Status, TestDetails }
 
 pub table role_title(role: Role) -> Str {
@@ -29,3 +30,18 @@ pub fn full_name(details: TestDetails) -> Text {
 }
 
 pub fn names_of(things: [Named]) -> Text { locale.list(things.map(thing => thing.name)) }
+
+pub table removal_verb(removal: Removal) -> Str {
+  :quarantine(_) => "quarantine"
+  :unlink(_)     => "unlink"
+  :delete        => "delete"
+}
+
+// What follows that verb and the test's name.
+pub fn removal_terms(removal: Removal, behavior: Str) -> Text {
+  match removal {
+    :quarantine(due) => " until {locale.date(due)}"
+    :unlink(_) => " from {behavior}"
+    :delete => ""
+  }
+}

@@ -1,0 +1,31 @@
+// The links to the team's screens, with a count beside those that need attention.
+import icons { Icon }
+import router
+import ../../src/behaviors
+
+pub view Navigation(is_lead: Bool) {
+  live totals = Server.behaviors.totals()
+  live waiting = @totals?.waiting else 0
+
+  <nav aria-label="Main">
+    <NavLink href="/" section="behaviors"><Icon name={icons.shield_check}/>"Behaviors"</NavLink>
+    <NavLink href="/tests" section="tests"><Icon name={icons.flask_conical}/>"Tests"</NavLink>
+    <NavLink href="/requests" section="requests">
+      <Icon name={icons.inbox}/>"Requests"
+      if @waiting > 0 { <span class="badge primary">"{@waiting}"</span> }
+    </NavLink>
+    <NavLink href="/history" section="history"><Icon name={icons.history}/>"History"</NavLink>
+    if is_lead {
+      <NavLink href="/people" section="people"><Icon name={icons.users}/>"People"</NavLink>
+    }
+  </nav>
+}
+
+// `section` is the first segment of the addresses that the link stands for.
+view NavLink(section: Str, children: view(), ...a) {
+  live is_current = (router.segments().first() else "behaviors") == section
+
+  <a aria-current={if @is_current { "page" }} ...>
+    children()
+  </a>
+}
