@@ -51,3 +51,14 @@ main section { border-top: 0; padding-top: 0 }
 .quote { padding-inline-start: .75rem; border-inline-start: 3px solid var(--border) }
 .byline { display: flex; align-items: center; gap: .75rem; overflow-wrap: anywhere }
 .ask { font-size: 1rem; font-weight: 550 }
+.due { white-space: nowrap }
+.due b { font-weight: 550 }
+.excerpt {
+  display: -webkit-box;
+  -webkit-box-orient: vertical;
+  -webkit-line-clamp: 2;
+  max-width: 18rem;
+  overflow: hidden;
+  overflow-wrap: anywhere;
+  color: var(--muted-foreground);
+}

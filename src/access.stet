@@ -61,6 +61,10 @@ pub fn Register.waiting_tests(self) -> List<(Text, Test)> {
   @db.tests.all_by(it => it.asked_at).to_list()
 }
 
+pub fn Register.quarantined_tests(self) -> List<(Text, Test)> {
+  @db.tests.all_by(it => it.due).to_list()
+}
+
 pub fn Register.test(self, id: Text) -> Test { @db.test(id) }
 
 pub fn Register.last_guard_of(self, test: Test) -> List<Named> { @named(@db.last_guard_of(test)) }

@@ -5,7 +5,7 @@ import ./dates
 import ./shown { ListedTest, TestDetails }
 import ./state { State }
 
-pub type Selection = all | waiting | of_behavior(id: Text)
+pub type Selection = all | waiting | quarantined | of_behavior(id: Text)
 
 export query list(
   user: User,
@@ -19,6 +19,7 @@ export query list(
   found = match selection {
     :all => register.tests()
     :waiting => register.waiting_tests()
+    :quarantined => register.quarantined_tests()
     :of_behavior(id) => register.tests_of(id)
   }
 

@@ -7,6 +7,7 @@ part rules
 part transitions
 
 import calls
+import time { Date }
 import unicode
 import server/backend { User }
 import server/members
@@ -41,6 +42,7 @@ pub data TestIndexes {
   linked: store.Index<Text>,
   guarding: store.Index<Text>,
   asked_at: store.Index<Moment>,
+  due: store.Index<Date>,
 }
 
 pub TestIndexes is store.Indexes<Text, Test> {
@@ -55,6 +57,7 @@ pub TestIndexes is store.Indexes<Text, Test> {
 
     @name.add_unique((unicode.name_key(test.suite), unicode.name_key(test.name)))
     if test.standing is :waiting(request) { @asked_at.add(request.asked_at) }
+    if test.standing is :quarantined(quarantine) { @due.add(quarantine.due) }
     for behavior_id in test.behavior_ids {
       @linked.add(behavior_id)
       if not test.is_quarantined() { @guarding.add(behavior_id) }

@@ -9,6 +9,7 @@ import ./behavior_screen
 import ./history_screen
 import ./overview_screen
 import ./people_screen
+import ./quarantine_screen
 import ./requests_screen
 import ./reset_screens
 import ./test_screen

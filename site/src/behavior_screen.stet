@@ -68,6 +68,8 @@ view Tests(behavior: Named, tests: List<ListedTest>) {
   live columns = [
     column("name", "Test", cell_class: "wrap"),
     column("status", "Status"),
+    column("due", "Due back"),
+    column("reason", "Reason", sortable: false, cell_class: "wrap"),
     actions_column("Actions", width: 150),
   ]
   var is_adding = false

@@ -5,11 +5,18 @@ import ../../src/behaviors
 
 pub view Navigation(is_lead: Bool) {
   live totals = Server.behaviors.totals()
+  live overdue = @totals?.overdue else 0
   live waiting = @totals?.waiting else 0
 
   <nav aria-label="Main">
     <NavLink href="/" section="behaviors"><Icon name={icons.shield_check}/>"Behaviors"</NavLink>
     <NavLink href="/tests" section="tests"><Icon name={icons.flask_conical}/>"Tests"</NavLink>
+    <NavLink href="/quarantine" section="quarantine">
+      <Icon name={icons.circle_pause}/>"Quarantine"
+      if @overdue > 0 {
+        <span class="badge danger" data-tip="Overdue">"{@overdue}"</span>
+      }
+    </NavLink>
     <NavLink href="/requests" section="requests">
       <Icon name={icons.inbox}/>"Requests"
       if @waiting > 0 { <span class="badge primary">"{@waiting}"</span> }

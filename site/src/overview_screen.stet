@@ -60,7 +60,7 @@ view Figures(totals: Totals, behavior_count: Int) {
     <div>
       <dt>"Overdue"</dt>
       <dd class.danger={totals.overdue > 0}>"{totals.overdue}"</dd>
-      <dd>"of {totals.quarantined} in quarantine"</dd>
+      <dd><a href="/quarantine">"of {totals.quarantined} in quarantine"</a></dd>
     </div>
     <div>
       <dt>"Requests"</dt>

@@ -6,6 +6,7 @@ import ../../src/events { Named }
 import ../../src/shown { ListedTest }
 import ./badges { StatusBadge }
 import ./layout { Shell }
+import ./quarantine_card { QuarantineCard }
 import ./removal_forms { DeleteDialog, UnlinkDialog }
 import ./request_card { RequestCard }
 import ./test_buttons { TestButtons }
@@ -46,6 +47,9 @@ view TestScreen(id: Text) at "/tests/{id}" in Shell {
     <EditTestDialog test={@listed.test} on.close={@is_editing = false}/>
   }
   if @listed.test.request is some(request) { <RequestCard listed={@listed} request={request}/> }
+  if @listed.test.quarantine is some(quarantine) {
+    <QuarantineCard listed={@listed} quarantine={quarantine}/>
+  }
   <Links listed={@listed}/>
   <section>
     <h2>"History"</h2>

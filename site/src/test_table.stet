@@ -1,8 +1,10 @@
 // A table of tests. Each screen chooses its columns from TestRow's fields.
 import fields
+import time { Date }
 import extra/data_table { Column }
 import ../../src/shown { ListedTest, Status }
 import ./badges { BehaviorChips, StatusBadge }
+import ./quarantine_card { DueDate }
 import ./test_buttons { TestButtons }
 
 // The fields before `listed` are what the table sorts, searches and filters by.
@@ -12,6 +14,9 @@ data TestRow {
   status: Status,
   behaviors: Text,
   times: Int,
+  due: Date?,
+  owner: Text,
+  reason: Text,
   listed: ListedTest,
 }
 
@@ -24,6 +29,9 @@ fn TestRow.new(listed: ListedTest) -> TestRow {
     status: listed.status,
     behaviors: listed.test.behaviors.map(behavior => behavior.name).join(", "),
     times: listed.times_quarantined,
+    due: listed.test.quarantine?.due,
+    owner: listed.test.quarantine?.owner else "",
+    reason: listed.test.quarantine?.reason else "",
     listed,
   }
 }
@@ -45,6 +53,9 @@ pub view TestTable(
           "name" => <NameCell row={row}/>
           "status" => <StatusBadge status={row.status}/>
           "behaviors" => <BehaviorChips listed={row.listed}/>
+          "due" => <DueDate listed={row.listed}/>
+          "owner" => <span class="owner">{row.owner}</span>
+          "reason" => <span class="excerpt">{row.reason}</span>
           "actions" => <TestButtons listed={row.listed} is_in_row={true}/>
           else => "{@table.cell_text(row, field)}"
         }
