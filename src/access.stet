@@ -75,6 +75,22 @@ pub fn Register.would_unguard(self, test: Test) -> List<Named> {
   @named(@db.would_unguard(test, request.removal))
 }
 
+pub fn Register.may_put_off(self, user: User, test: Test) -> Bool {
+  is_lead(user) or test.behavior_ids.all(id => @db.is_guarded(id))
+}
+
+// Anyone on the team may bring a return date forward.
+pub fn Register.check_may_reschedule(self, user: User, id: Text, due: Date) {
+  saved = @test(id)
+  if saved.standing is :quarantined(quarantine)
+      and due > quarantine.due
+      and not @may_put_off(user, saved) {
+    fail calls.forbidden(
+      "One of this test's behaviors is unguarded, so only a quality lead can put off its return."
+    )
+  }
+}
+
 pub fn Register.has(self, id: Text) -> Bool { @db.behaviors.has(id) or @db.tests.has(id) }
 
 pub fn Register.name_of(self, user_id: Str) -> Text { account.name_of(@db, user_id) }

@@ -1,8 +1,12 @@
-// Return dates, as the screens show them.
+// Return dates: how the screens show them, and who may move them.
 import test_tabs { css }
-import server/scenarios
+import server/scenarios { TestClient, wait }
+import ./account { signed_in }
+import ./fixtures { add_behavior, add_test, approving, listed, march, seen, switch_off }
+import ./history { sentences }
 import ./main { play }
 import ./people { developer }
+import ./removals
 import ./shop { open_shop }
 
 with scenarios
@@ -55,5 +59,59 @@ test "each screen says so when it has nothing to list" with test_tabs {
       ("/requests", "Nothing is waiting"),
     )
     expect developer("Ann").open_tab(path).is_visible(words)
+  })
+}
+
+// ## Moving a date
+
+fn move_date(client: TestClient, id: Str, day: Int) {
+  client.send(Server.removals.reschedule(seen(client, id), march(day), "Still looking"))
+}
+
+test "a date that has been moved still shows the first promise" with test_tabs {
+  play(() => {
+    (ann, bo) = (developer("Ann"), developer("Bo"))
+    pay = add_behavior(ann, "Paying")
+    (card, _) = (add_test(ann, "card", [copy pay]), add_test(ann, "cash", [pay]))
+    _ = switch_off(ann, card, until: 2)
+    wait(24h * 3)
+    tab = bo.open_tab("/tests/{card}")
+    expect tab.texts(css(".due > *")) == ["2 days overdue", "Mar 2"]
+    tab.click("Move the return date")
+    expect tab.count(css("dialog .alert")) == 0
+    tab.type("New return date", "2027-03-05")
+    tab.type("What has changed?", "The fix is in review.")
+    tab.click("Move it")
+    expect tab.texts(css(".due > *")) == ["Tomorrow", "Mar 5", "First promised Mar 2"]
+    expect tab.is_visible("Ann put this in quarantine") and tab.is_visible("In quarantine")
+    expect sentences(tab)[0] == "Bo moved the return of card to Mar 5, 2027"
+  })
+}
+
+test "while a behavior is unguarded, only a lead can put off its test's return" with test_tabs {
+  play(() => {
+    (ann, lead) = (developer("Ann"), signed_in("lead"))
+    card = add_test(ann, "card", [add_behavior(ann, "Paying")])
+    _ = switch_off(ann, card, until: 8)
+    lead.send(approving(lead, card))
+    tab = ann.open_tab("/tests/{card}")
+    tab.click("Move the return date")
+    expect tab.is_visible("With Paying unguarded, only the quality lead can make this later.")
+    expect move_date(ann, card, 9) fails e and e.kind is :forbidden
+    move_date(ann, card, 7)
+    move_date(lead, card, 20)
+    expect listed(ann, card).test.quarantine?.due == march(20)
+  })
+}
+
+test "a date can't be moved into the past, too far off, or for a test that's working" {
+  play(() => {
+    ann = developer("Ann")
+    card = add_test(ann, "card", [])
+    expect move_date(ann, card, 9) fails e and e.message.contains("isn't in quarantine")
+    _ = switch_off(ann, card, until: 8)
+    for day in [0, 8, 92] {
+      expect move_date(ann, card, day) fails e and e.field == "due"
+    }
   })
 }

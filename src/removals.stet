@@ -2,7 +2,7 @@
 // request if the test is a behavior's last guard.
 import calls { Seen }
 import time { Date }
-import server/backend { Now, ServerZone, Tx, User }
+import server/backend { ServerZone, Tx, User }
 import ./dates
 import ./rows { Note, Reason }
 import ./shown { Test, unchanged_id }
@@ -48,4 +48,19 @@ export mutation delete(
 export mutation restore(user: User, edit db: State, edit tx: Tx, seen: Seen<Test>, note: Note) {
   id = unchanged_id(db.register(user), seen)
   db.restore(edit tx, id, note)
+}
+
+export mutation reschedule(
+  user: User,
+  edit db: State,
+  edit tx: Tx,
+  zone: ServerZone,
+  seen: Seen<Test>,
+  due: Date,
+  reason: Reason,
+) {
+  id = unchanged_id(db.register(user), seen)
+  db.register(user).check_may_reschedule(user, id, due)
+  dates.check_return_date(due, dates.today(tx.now, zone))
+  db.reschedule(edit tx, id, due, reason)
 }

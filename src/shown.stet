@@ -39,6 +39,7 @@ pub data ListedTest {
   times_quarantined: Int,
   may_decide: Bool,
   may_withdraw: Bool,
+  may_put_off: Bool,
 }
 
 pub fn details_of(saved: rows.Test) -> TestDetails {
@@ -92,6 +93,7 @@ pub fn ListedTest.new(
     times_quarantined: register.times_quarantined(id),
     may_decide: state.is_lead(user),
     may_withdraw: state.may_withdraw(user, saved),
+    may_put_off: register.may_put_off(user, saved),
   }
 }
 

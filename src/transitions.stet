@@ -78,6 +78,18 @@ pub fn State.restore(edit self, edit tx: Tx, id: Text, note: Note) {
   @record_test(edit tx, :restored, id, saved, note: note)
 }
 
+pub fn State.reschedule(edit self, edit tx: Tx, id: Text, due: Date, reason: Reason) {
+  saved = @test(id)
+  var quarantine = saved.quarantine() else fail calls.invalid(not_in_quarantine)
+  if due == quarantine.due {
+    fail calls.invalid("That's already its return date.", field: "due")
+  }
+
+  quarantine.due = due
+  @tests.put(id, Test { ..saved, standing: :quarantined(quarantine) })
+  @record_test(edit tx, :rescheduled(due), id, saved, note: reason)
+}
+
 const not_in_quarantine = "This test isn't in quarantine any more."
 
 fn State.carry_out(edit self, id: Text, test: Test, request: Request, now: Moment) {

@@ -1,11 +1,19 @@
 // Why a test is switched off, and when it's due back.
 import avatar { Avatar }
+import calls { Seen }
+import icons { Icon }
 import locale
-import time { Date }
+import time
 import widgets/relative_time { RelativeTime }
-import ../../src/shown { ListedTest, Quarantine }
+import ../../src/removals
+import ../../src/shown { ListedTest, Quarantine, Test }
+import ./forms { Field, FormButtons, FormDialog, LongField }
+import ./words { names_of }
 
 pub view QuarantineCard(listed: ListedTest, quarantine: Quarantine) {
+  live decision = calls.deciding_on(listed.test)
+  var is_moving = false
+
   <article class="card stack">
     <div class="byline">
       <Avatar name={quarantine.owner}/>
@@ -16,7 +24,36 @@ pub view QuarantineCard(listed: ListedTest, quarantine: Quarantine) {
       <div class="end"><DueDate listed={listed}/></div>
     </div>
     <p class="quote prose">{quarantine.reason}</p>
+    <div class="row">
+      <button on.click={@is_moving = true}>
+        <Icon name={icons.calendar_clock}/>"Move the return date"
+      </button>
+    </div>
   </article>
+  if @is_moving {
+    <RescheduleDialog listed={listed} seen={@decision.seen} on.close={@is_moving = false}/>
+  }
+}
+
+view RescheduleDialog(listed: ListedTest, seen: Seen<Test>, on.close) {
+  <FormDialog title="Promise a new date" subject={listed.test.details.name} on.close={on.close()}>
+    <form
+      key={listed.id}
+      on.submit={
+        await Server.removals.reschedule(seen, form)
+        on.close()
+      }
+    >
+      if not listed.may_put_off {
+        <p class="alert warning">
+          "With {names_of(listed.unguarded)} unguarded, only the quality lead can make this later."
+        </p>
+      }
+      <Field label="New return date" name="due" type="date" required/>
+      <LongField label="What has changed?" name="reason" required/>
+      <FormButtons submit="Move it" on.cancel={on.close()}/>
+    </form>
+  </FormDialog>
 }
 
 // This draws nothing for a test that isn't in quarantine.
@@ -29,6 +66,9 @@ pub view DueDate(listed: ListedTest) {
       {countdown(days_left)}
     </b>
     <small>{locale.date(quarantine.due, :month_and_day)}</small>
+    if quarantine.first_due != quarantine.due {
+      <small>"First promised {locale.date(quarantine.first_due, :month_and_day)}"</small>
+    }
   </div>
 }
 

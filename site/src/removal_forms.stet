@@ -2,7 +2,6 @@
 // out of date, so it's the server's answer that says what happened.
 import calls { Seen }
 import router
-import time { Date }
 import widgets/toasts
 import ../../src/events { Named }
 import ../../src/removals
@@ -12,6 +11,8 @@ import ./forms { Field, FormButtons, FormDialog, LongField }
 import ./words { names_of }
 
 pub view QuarantineDialog(listed: ListedTest, on.close) {
+  live next_week = listed.today.plus_days(7) else listed.today
+
   <FormDialog title="Put in quarantine" subject={listed.test.details.name} on.close={on.close()}>
     // allow(unchecked-edit): The date is only a suggestion, and nothing is replaced.
     <form
@@ -24,7 +25,7 @@ pub view QuarantineDialog(listed: ListedTest, on.close) {
     >
       <LastGuardWarning behaviors={listed.last_guard_of}/>
       <LongField label="How does it fail?" name="reason" required autofocus/>
-      <ReturnDateField today={listed.today}/>
+      <Field label="Promise it back by" name="due" type="date" value="{@next_week}" required/>
       <FormButtons
         submit={submit_label("Switch it off", listed.last_guard_of)}
         on.cancel={on.close()}
@@ -74,16 +75,6 @@ pub view DeleteDialog(listed: ListedTest, seen: Seen<Test>, on.close) {
       <FormButtons submit={submit_label("Delete it", listed.last_guard_of)} on.cancel={on.close()}/>
     </form>
   </FormDialog>
-}
-
-pub view ReturnDateField(today: Date) {
-  <Field
-    label="Promise it back by"
-    name="due"
-    type="date"
-    value="{today.plus_days(7) else today}"
-    required
-  />
 }
 
 view LastGuardWarning(behaviors: [Named]) {
