@@ -62,3 +62,5 @@ main section { border-top: 0; padding-top: 0 }
   overflow-wrap: anywhere;
   color: var(--muted-foreground);
 }
+.note-form { display: grid; grid-template-columns: minmax(0, 1fr) auto; align-items: start; gap: .5rem }
+.note-form textarea { width: 100%; min-height: 0 }

@@ -99,6 +99,10 @@ fn State.check_test_name(self, id: Str, test: Test) {
 
 // ## The history
 
+pub fn State.add_note(edit self, edit tx: Tx, id: Text, note: Reason) {
+  @record_test(edit tx, :noted, id, @test(id), note: note)
+}
+
 fn State.record(
   edit self,
   edit tx: Tx,

@@ -1,6 +1,7 @@
 // What has happened to the register, newest first.
-import server/backend { User }
+import server/backend { Tx, User }
 import ./events { Action, Named }
+import ./rows { Reason }
 import ./state { Register, State }
 
 pub type Topic = everything | decisions | about(id: Text)
@@ -51,4 +52,9 @@ fn shown(register: Register, id: Text, saved: events.Event) -> Event {
 
 fn mention(register: Register, named: Named) -> Mention {
   Mention { id: if register.has(named.id) { named.id } else { none }, name: named.name }
+}
+
+export mutation add_note(user: User, edit db: State, edit tx: Tx, test_id: Text, note: Reason) {
+  state.check_on_team(user)
+  db.add_note(edit tx, test_id, note)
 }

@@ -3,6 +3,7 @@ import calls
 import icons { Icon }
 import ../../src/catalog
 import ../../src/events { Named }
+import ../../src/history
 import ../../src/shown { ListedTest }
 import ./badges { StatusBadge }
 import ./layout { Shell }
@@ -53,6 +54,7 @@ view TestScreen(id: Text) at "/tests/{id}" in Shell {
   <Links listed={@listed}/>
   <section>
     <h2>"History"</h2>
+    <NoteForm test_id={id}/>
     <Timeline topic={:about(id)}/>
   </section>
 }
@@ -105,4 +107,24 @@ view LinkRow(listed: ListedTest, behavior: Named) {
       />
     }
   </li>
+}
+
+view NoteForm(test_id: Text) {
+  <form
+    class="note-form"
+    on.submit={
+      await Server.history.add_note(test_id, form)
+      form.reset()
+    }
+  >
+    <div>
+      <textarea
+        name="note"
+        aria-label="Note"
+        placeholder="Seen it fail, or found a clue? Tell whoever looks next."
+        required
+      ></textarea>
+    </div>
+    <button>"Add note"</button>
+  </form>
 }
