@@ -40,7 +40,8 @@ fieldset[name=code] { display: contents }
 a.badge { height: auto; white-space: normal; text-decoration: none }
 
 main section { border-top: 0; padding-top: 0 }
-.find { flex: 0 1 14rem; min-width: 0 }
+.find { flex: 1 1 14rem; min-width: 0; margin: 0 }
+@media (min-width: 48rem) { .find { flex-grow: 0 } }
 .cards {
   display: grid;
   grid-template-columns: repeat(auto-fill, minmax(min(16rem, 100%), 1fr));
@@ -50,6 +51,9 @@ main section { border-top: 0; padding-top: 0 }
 }
 .quote { padding-inline-start: .75rem; border-inline-start: 3px solid var(--border) }
 .byline { display: flex; align-items: center; gap: .75rem; overflow-wrap: anywhere }
+.card p, .form-dialog p { margin-block: 0 }
+.alert { max-width: none }
+.columns { align-items: start }
 .ask { font-size: 1rem; font-weight: 550 }
 .due { white-space: nowrap }
 .due b { font-weight: 550 }
@@ -62,5 +66,3 @@ main section { border-top: 0; padding-top: 0 }
   overflow-wrap: anywhere;
   color: var(--muted-foreground);
 }
-.note-form { display: grid; grid-template-columns: minmax(0, 1fr) auto; align-items: start; gap: .5rem }
-.note-form textarea { width: 100%; min-height: 0 }

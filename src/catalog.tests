@@ -1,9 +1,10 @@
-import test_tabs { Role, css, role }
+import test_tabs { css, role }
 import server/scenarios { becomes_true, kill, start }
 import ./fixtures { add_behavior, add_test, listed }
 import ./history { sentences }
 import ./main { play }
 import ./people { developer }
+import ./shop { open_shop }
 
 with scenarios
 
@@ -80,8 +81,7 @@ test "a developer adds a test, links it to a second behavior, and renames it" wi
     expect tab.texts(role(:option)) == ["Searching"]
     tab.click(role(:option, "Searching"))
     tab.click("Link")
-    expect tab.texts(css(".links a, .links .badge"))
-      == ["Paying", "This is its last guard", "Searching"]
+    expect tab.texts(css(".links a, .links .badge")) == ["Paying", "Last guard", "Searching"]
 
     tab.click("Edit")
     tab.type("Name", "buys a cap")
@@ -90,6 +90,24 @@ test "a developer adds a test, links it to a second behavior, and renames it" wi
       "Ann edited the test buys a cap, which was called “buys a hat”",
       "Ann linked buys a hat to Searching",
       "Ann added the test buys a hat",
+    ]
+  })
+}
+
+test "the list gives each test's status, and how often it has been quarantined" with test_tabs {
+  play(() => {
+    tab = open_shop().tomas.open_tab("/tests")
+    cells = tab.texts(css("td .test-name, td .status, td:nth-of-type(4)"))
+    expect cells.chunks(3).map(row => row.join(" | ")) == [
+      "pays with a saved card | Overdue | 2",
+      "refunds part of an order | Overdue | 1",
+      "applies a coupon | In quarantine | 1",
+      "forgives a typo | In quarantine | 1",
+      "refunds a whole order | In quarantine | 1",
+      "buys from search to receipt | Waiting for the lead | 0",
+      "filters by size and color | Working | 0",
+      "signs in by a mailed link | Working | 0",
+      "signs in with a password | Working | 0",
     ]
   })
 }

@@ -15,7 +15,7 @@ test "the quarantine lists what's switched off, with the most overdue first" wit
   play(() => {
     tab = open_shop().priya.open_tab("/quarantine")
     expect tab.is_visible("5 tests are switched off, and 2 are overdue.")
-    expect tab.texts(css("nav .danger")) == ["2"]
+    expect tab.texts(css("nav .is-bad")) == ["2 overdue"]
     expect tab.texts(css("td .test-name")) == [
       "refunds part of an order",
       "pays with a saved card",

@@ -28,6 +28,7 @@ test "a newcomer sees the register once a lead lets them in" with scenarios, tes
     join_by_form(newcomer, "ann")
     expect newcomer.is_visible("You're nearly in")
     office = signed_in("lead").open_tab("/people")
+    expect office.texts(css("nav .badge")) == ["1 new"]
     office.click("Let in ann@example.com")
     expect office.texts(css("td .badge")) == ["Developer", "Quality lead"]
     expect becomes_true(15s, () => newcomer.is_visible("Add a behavior"))

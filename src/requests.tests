@@ -126,10 +126,10 @@ test "the lead sees what a request would cost, approves it, and everyone sees th
       "Tomas asks to quarantine buys from search to receipt until Mar 15, 2027",
       "This would leave Checking out unguarded.",
     ]
-    expect tab.texts(css("nav .primary")) == ["1"]
+    expect tab.texts(css("nav .is-waiting")) == ["1"]
     tab.click("Approve buys from search to receipt")
     tab.click("Approve it")
-    expect tab.is_visible("Nothing is waiting") and tab.count(css("nav .primary")) == 0
+    expect tab.is_visible("Nothing is waiting") and tab.count(css("nav .is-waiting")) == 0
     expect sentences(tab) == [
       "Quality Lead approved the request to quarantine buys from search to receipt until Mar 15, 2027, leaving Checking out unguarded",
       "Quality Lead approved the request to quarantine refunds a whole order until Mar 12, 2027, leaving Refunds unguarded",

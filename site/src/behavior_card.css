@@ -1,4 +1,4 @@
-.behavior { position: relative; display: grid; gap: .75rem; align-content: space-between; padding: 1rem }
+.behavior { position: relative; display: grid; gap: .75rem; align-content: start; padding: 1rem }
 .behavior:hover { border-color: var(--ink) }
 .behavior.is-bad {
   border-color: color-mix(in srgb, var(--ink) 45%, transparent);
@@ -6,6 +6,7 @@
 }
 .top { display: flex; justify-content: space-between; align-items: start; gap: .75rem; overflow-wrap: anywhere }
 h3 { margin: 0; font-size: 1rem }
+.top small { display: block; min-height: 1lh }
 h3 a { color: inherit; text-decoration: none }
 
 /* The link covers the whole card. */
@@ -39,3 +40,6 @@ h3 a::after { content: ""; position: absolute; inset: 0 }
   border: 1.5px solid;
   background: repeating-linear-gradient(135deg, currentColor 0 1.5px, transparent 0 5px);
 }
+
+.legend { display: flex; flex-wrap: wrap; gap: .25rem 1.25rem; color: var(--muted-foreground) }
+.legend [data-status] { display: inline-block; width: 1.5rem; height: .625rem; margin-inline-end: .5rem; border-radius: 3px }

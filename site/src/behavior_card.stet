@@ -2,6 +2,7 @@
 import icons { Icon }
 import locale
 import ../../src/behaviors { Behavior, Cover }
+import ../../src/shown { Status }
 import ./words { status_title }
 
 pub table cover_tone(cover: Cover) -> Literal {
@@ -65,5 +66,13 @@ pub view GuardMeter(behavior: Behavior) {
         <span class="primary">"{@waiting.with_noun("request", "requests")} waiting"</span>
       }
     </p>
+  </div>
+}
+
+pub view Legend() {
+  <div class="legend">
+    for status in [Status.working, Status.quarantined, Status.overdue] key status {
+      <small><span data-status={status.name}></span>{status_title(status)}</small>
+    }
   </div>
 }

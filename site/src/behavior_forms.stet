@@ -65,6 +65,7 @@ pub view LinkTestDialog(behavior: Named, on.close) {
   }
 
   <FormDialog title="Choose a guard" subject={behavior.name} on.close={on.close()}>
+    // allow(unchecked-edit): This only adds a link, and replaces none.
     <form on.submit={await link(form)}>
       <div class="picker">
         <label for="test-picker">"Test to link"</label>

@@ -2,6 +2,7 @@
 import icons { Icon }
 import router
 import ../../src/behaviors
+import ../../src/people
 
 pub view Navigation(is_lead: Bool) {
   live totals = Server.behaviors.totals()
@@ -14,18 +15,31 @@ pub view Navigation(is_lead: Bool) {
     <NavLink href="/quarantine" section="quarantine">
       <Icon name={icons.circle_pause}/>"Quarantine"
       if @overdue > 0 {
-        <span class="badge danger" data-tip="Overdue">"{@overdue}"</span>
+        <span class="badge is-bad">"{@overdue}"<span class="wide-only">" overdue"</span></span>
       }
     </NavLink>
     <NavLink href="/requests" section="requests">
       <Icon name={icons.inbox}/>"Requests"
-      if @waiting > 0 { <span class="badge primary">"{@waiting}"</span> }
+      if @waiting > 0 { <span class="badge is-waiting">"{@waiting}"</span> }
     </NavLink>
     <NavLink href="/history" section="history"><Icon name={icons.history}/>"History"</NavLink>
     if is_lead {
-      <NavLink href="/people" section="people"><Icon name={icons.users}/>"People"</NavLink>
+      <PeopleLink/>
     }
   </nav>
+}
+
+view PeopleLink() {
+  live everyone = Server.people.list()
+  live newcomers =
+    @everyone?.count(person => person.role is :newcomer and not person.is_disabled) else 0
+
+  <NavLink href="/people" section="people">
+    <Icon name={icons.users}/>"People"
+    if @newcomers > 0 {
+      <span class="badge is-off">"{@newcomers}"<span class="wide-only">" new"</span></span>
+    }
+  </NavLink>
 }
 
 // `section` is the first segment of the addresses that the link stands for.

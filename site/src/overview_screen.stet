@@ -2,7 +2,7 @@
 import icons { Icon }
 import text_search
 import ../../src/behaviors { Behavior, Cover, Totals }
-import ./behavior_card { BehaviorCard }
+import ./behavior_card { BehaviorCard, Legend }
 import ./behavior_forms { NewBehaviorDialog }
 import ./layout { Shell }
 import ./words { cover_title }
@@ -42,6 +42,7 @@ view OverviewScreen(edit search: Text = "") at "/" in Shell {
     for cover in Cover.all {
       <CoverGroup cover={cover} members={@found.filter(it => it.cover == cover)}/>
     }
+    <Legend/>
   }
 }
 

@@ -14,7 +14,7 @@ pub view QuarantineCard(listed: ListedTest, quarantine: Quarantine) {
   live decision = calls.deciding_on(listed.test)
   var is_moving = false
 
-  <article class="card stack">
+  <div class="card stack">
     <div class="byline">
       <Avatar name={quarantine.owner}/>
       <div class="two-lines">
@@ -29,7 +29,7 @@ pub view QuarantineCard(listed: ListedTest, quarantine: Quarantine) {
         <Icon name={icons.calendar_clock}/>"Move the return date"
       </button>
     </div>
-  </article>
+  </div>
   if @is_moving {
     <RescheduleDialog listed={listed} seen={@decision.seen} on.close={@is_moving = false}/>
   }

@@ -12,7 +12,7 @@ pub view RequestCard(listed: ListedTest, request: Request) {
   live has_lapsed = request.removal is :quarantine(due) and due < listed.today
   live unlinked = listed.test.behaviors.filter(it => request.removal == :unlink(it.id))
 
-  <article class="card stack request">
+  <div class="card stack request">
     <div class="byline">
       <Avatar name={request.author}/>
       <div class="two-lines">
@@ -30,7 +30,7 @@ pub view RequestCard(listed: ListedTest, request: Request) {
       <p class="alert warning">"Its return date has passed, so it can't be approved."</p>
     }
     <Answers listed={listed} has_lapsed={@has_lapsed}/>
-  </article>
+  </div>
 }
 
 view Cost(approval: Approval) {

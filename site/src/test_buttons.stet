@@ -31,7 +31,15 @@ pub view TestButtons(listed: ListedTest, is_in_row: Bool = false) {
       >
         <Icon name={icons.play}/>"Restore"
       </button>
-      :waiting => {}
+      :waiting => if is_in_row {
+        <a
+          class="button small ghost"
+          href="/tests/{listed.id}"
+          aria-label="See request for {@name}"
+        >
+          "See request"
+        </a>
+      }
     }
   </div>
   match @open {

@@ -51,12 +51,14 @@ view TestScreen(id: Text) at "/tests/{id}" in Shell {
   if @listed.test.quarantine is some(quarantine) {
     <QuarantineCard listed={@listed} quarantine={quarantine}/>
   }
-  <Links listed={@listed}/>
-  <section>
-    <h2>"History"</h2>
-    <NoteForm test_id={id}/>
-    <Timeline topic={:about(id)}/>
-  </section>
+  <div class="columns">
+    <Links listed={@listed}/>
+    <section>
+      <header><h2>"History"</h2></header>
+      <NoteForm test_id={id}/>
+      <Timeline topic={:about(id)}/>
+    </section>
+  </div>
 }
 
 view Links(listed: ListedTest) {
@@ -65,7 +67,9 @@ view Links(listed: ListedTest) {
   <section>
     <header>
       <h2>"Behaviors"</h2>
-      <button on.click={@is_linking = true}><Icon name={icons.link}/>"Link a behavior"</button>
+      <button class="small" on.click={@is_linking = true}>
+        <Icon name={icons.link}/>"Link a behavior"
+      </button>
     </header>
     if @is_linking {
       <LinkDialog test={listed.test} on.close={@is_linking = false}/>
@@ -87,7 +91,7 @@ view LinkRow(listed: ListedTest, behavior: Named) {
     <div><a href="/behaviors/{behavior.id}">{behavior.name}</a></div>
     if listed.unguarded.has(behavior) { <span class="badge danger">"Unguarded"</span> }
     if listed.last_guard_of.has(behavior) {
-      <span class="badge warning">"This is its last guard"</span>
+      <span class="badge warning">"Last guard"</span>
     }
     if listed.status is :working {
       <button
@@ -121,7 +125,7 @@ view NoteForm(test_id: Text) {
       <textarea
         name="note"
         aria-label="Note"
-        placeholder="Seen it fail, or found a clue? Tell whoever looks next."
+        placeholder="Seen it fail, or found a clue?"
         required
       ></textarea>
     </div>

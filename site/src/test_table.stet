@@ -31,7 +31,7 @@ fn TestRow.new(listed: ListedTest) -> TestRow {
     times: listed.times_quarantined,
     due: listed.test.quarantine?.due,
     owner: listed.test.quarantine?.owner else "",
-    reason: listed.test.quarantine?.reason else "",
+    reason: listed.test.quarantine?.reason else listed.test.request?.reason else "",
     listed,
   }
 }
@@ -45,9 +45,9 @@ pub view TestTable(
   live records = tests.map(listed => TestRow(listed))
   live table = data_table.table(@records, row => row.listed.id, columns, default_sort: sort)
 
-  <div class="stack tests">
+  <div class="stack">
     if has_toolbar { <data_table.Toolbar table={@table}/> }
-    <data_table.Table table={@table} label="Tests">
+    <data_table.Table table={@table} label="Tests" class="in-pane">
       view cell(row, field) {
         match field {
           "name" => <NameCell row={row}/>

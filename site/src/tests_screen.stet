@@ -16,7 +16,7 @@ view TestsScreen() at "/tests" in Shell {
     column("name", "Test", cell_class: "wrap", also_shows: ["suite"]),
     column("behaviors", "Behaviors", cell_class: "wrap"),
     column("status", "Status", options: @statuses),
-    column("times", "Quarantines", searchable: false),
+    column("times", "Times quarantined", searchable: false),
     actions_column("Actions", width: 140),
   ]
   var is_adding = false

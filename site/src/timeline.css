@@ -1,4 +1,4 @@
-.timeline { margin: 0; padding: 0; list-style: none }
+.timeline { margin: .75rem 0 0; padding: 0; list-style: none }
 li {
   position: relative;
   display: grid;
