@@ -72,6 +72,16 @@ pub State is saved_state.Stored {
     )
     proved require kept_requests
 
+    promises_are_own = tests.all_changes(before.tests, (_, old_test, new_test) => {
+      owner_id = owner_of(new_test) else return true
+      owner_id == tx.user_id
+        or owner_of(old_test) == owner_id
+        or request_of(old_test)?.author_id == owner_id
+    })
+
+    kept_promises = tx.keeps_rule("nobody promises a date in someone else's name", promises_are_own)
+    proved require kept_promises
+
     behaviors_stay = behaviors.all_changes(before.behaviors, (_, _, kept) => kept is not none)
     kept_behaviors = tx.keeps_rule("only a lead can delete a behavior", behaviors_stay or by_lead)
     proved require kept_behaviors
@@ -144,6 +154,8 @@ fn is_put_off(previous: Test, current: Test) -> Bool {
 }
 
 fn request_of(test: Test?) -> Request? { (try test).request() }
+
+fn owner_of(test: Test?) -> Text? { (try test).quarantine()?.owner_id }
 
 fn is_own(request: Request?, user_id: Str) -> Bool {
   request is none or request?.author_id == user_id

@@ -47,6 +47,9 @@ pub fn details_of(saved: rows.Test) -> TestDetails {
 }
 
 pub fn status_of(saved: rows.Test, today: Date) -> Status {
+  claim (result == :overdue)
+    == (saved.standing is :quarantined(it) and it.due.day_number() < today.day_number())
+
   match saved.standing {
     :working => :working
     :waiting(_) => :waiting

@@ -145,6 +145,12 @@ test "a request is made by its author, and ended by them or a lead" {
   expect broken_by_setting("lead", "password", asked_by("ann", :delete)) == rule
 }
 
+test "nobody promises a date in someone else's name" {
+  rule = "nobody promises a date in someone else's name"
+  expect broken_by_setting("bo", "card", quarantined(5, owner_id: "ann")) == rule
+  expect broken_by_setting("ann", "typos", quarantined(5, owner_id: "bo")) == rule
+}
+
 test "only a lead can delete a behavior, and only one that has no tests" {
   expect broken_by("lead", db => db.behaviors.remove("share")) is none
   expect broken_by("ann", db => db.behaviors.remove("share")) == "only a lead can delete a behavior"

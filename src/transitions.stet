@@ -11,6 +11,16 @@ pub fn State.ask(edit self, edit tx: Tx, id: Text, removal: Removal, reason: Rea
     if (old self).is_guarded(behavior_id) { @is_guarded(behavior_id) }
   }
 
+  // A working test can always be put up for quarantine.
+  claim if (old @tests).row(id)?.standing == :working and removal is :quarantine(_) { succeeds }
+
+  // The lead is asked exactly when this would take away a behavior's only guard.
+  claim if succeeds and (old @tests).row(id) is some(test) {
+    (result == :sent_to_lead) == any behavior_id in test.behavior_ids {
+      removal.affects(behavior_id) and (old self).guard_count(behavior_id) <= 1
+    }
+  }
+
   saved = @test(id)
   @check_removable(saved, removal)
   request = Request { removal, reason, author_id: tx.user_id, asked_at: tx.now }
@@ -46,6 +56,15 @@ fn State.check_removable(self, test: Test, removal: Removal) {
 }
 
 pub fn State.approve(edit self, edit tx: Tx, id: Text, note: Note) {
+  // Nothing is left unguarded but what the lead is warned of.
+  claim every behavior_id: Text {
+    if (old self).is_guarded(behavior_id) and not @is_guarded(behavior_id) {
+      (old @tests).row(id) is some(test)
+        and test.standing is :waiting(asked)
+        and (old self).would_unguard(test, asked.removal).has(behavior_id)
+    }
+  }
+
   saved = @test(id)
   request = waiting_request(saved)
   left_unguarded = @named(@would_unguard(saved, request.removal)).map(behavior => behavior.name)
