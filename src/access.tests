@@ -1,24 +1,20 @@
+import calls { Seen }
 import server/access_test { Customer }
-import server/scenarios { anonymous }
+import server/scenarios { TestClient, anonymous }
 import server/two_worlds
 import ./account { joined, signed_in }
-import ./behaviors { BehaviorDetails }
+import ./fixtures { add_behavior, add_test, march, seen }
 import ./main { play }
 import ./people { developer, invited }
+import ./removals
+import ./requests { Approval }
+import ./shown
 
 // The team shares one register, so what this finds is a route that lets in a newcomer or someone
 // who has left, or lets a developer do what's for a lead. It finds each export by itself.
 test "each route refuses those whom it isn't for" with scenarios {
   set_time_limit(5m)
-  access_test.run(play, set_up_users, [
-    :shared("/_calls/account/join"),
-    :shared("/_calls/reset/*"),
-    :shared("/_calls/behaviors/*"),
-    :shared("/_calls/catalog/*"),
-    :shared("/_calls/history/*"),
-    :shared("/_calls/removals/*"),
-    :shared("/_calls/requests/*"),
-  ])
+  access_test.run(play, set_up_users, [:shared("/*")])
 }
 
 // These play a scene twice, changing only a secret, and fail if any route then sends an outsider
@@ -33,17 +29,37 @@ test "only a lead can tell what someone's email address is" with scenarios {
       () => lead.post_call(Server.people.invite("Ann", "ann@example.com", :developer)),
       () => lead.post_call(Server.people.invite("Ann", "amy@example.com", :developer)),
     )
+
+    card = add_test(bo, "card", [add_behavior(bo, "Paying")])
+    for outsider in [copy bo, anonymous()] { try_each_decision(outsider, seen(bo, card)) }
   })
 }
 
 test "neither a newcomer nor a visitor can tell what's in the register" with scenarios {
   set_time_limit(5m)
   two_worlds.run(play, worlds => {
-    ann = developer("ann")
-    _ = worlds.secretly(owner: ann, outsiders: [joined("mal"), anonymous()], () => {
-      ann.post_call(Server.behaviors.add(BehaviorDetails { name: "Refunds" }))
+    (ann, mal) = (developer("ann"), joined("mal"))
+    card = add_test(ann, "card", [add_behavior(ann, "Paying")])
+    as_it_was = seen(ann, card)
+    _ = worlds.secretly(owner: ann, outsiders: [copy mal, anonymous()], () => {
+      _ = add_test(ann, "partial", [add_behavior(ann, "Refunds")])
+      ann.post_call(Server.removals.quarantine(card, "Times out", march(8)))
     })
+
+    for outsider in [mal, anonymous()] { try_each_decision(outsider, as_it_was) }
   })
+}
+
+// two_worlds can't make up these calls by itself.
+fn try_each_decision(client: TestClient, test: Seen<shown.Test>) {
+  approval = Seen.of(Approval { test: test.value, would_unguard: [] })
+  _ = client.post_call(Server.requests.approve(approval, ""))
+  _ = client.post_call(Server.requests.decline(test, "Why"))
+  _ = client.post_call(Server.requests.withdraw(test))
+  _ = client.post_call(Server.removals.restore(test, ""))
+  _ = client.post_call(Server.removals.reschedule(test, march(9), "Why"))
+  _ = client.post_call(Server.removals.unlink(test, test.value.behaviors[0].id, "Why"))
+  _ = client.post_call(Server.removals.delete(test, "Why"))
 }
 
 // What a newcomer may use comes after `except`, so that a route that's added later is refused too.
@@ -51,16 +67,25 @@ const only_for_the_team = """
   /_calls/* except /_calls/account/* /_calls/reset/* /_calls/session /_calls/sign_out
   """
 
+const only_for_leads = """
+  /_calls/people/* /_calls/requests/approve /_calls/requests/decline /_calls/behaviors/delete
+  """
+
 // This is called for each of two users, on one server.
 fn set_up_users(name: Str) -> Customer {
-  (lead, signed_out) = (signed_in("lead"), developer("old-{name}"))
+  (lead, user, signed_out) = (signed_in("lead"), developer(name), developer("old-{name}"))
   expect signed_out.post("/_calls/sign_out", "").status() == 204
   (leaver, leaver_id) = invited("left-{name}")
+  lead.send(Server.people.set_disabled(leaver_id, true))
   Customer {
-    people: [developer(name)],
-    staff: [copy lead],
+    people: [copy user],
+    staff: [lead],
     staff_only: ["/_calls/people/*"],
-    refused: [(signed_out, "/_calls/account/me"), (joined("new-{name}"), only_for_the_team)],
-    leavers: [(leaver, lead.new_call(Server.people.set_disabled(leaver_id, true)))],
+    refused: [
+      (user, only_for_leads),
+      (joined("new-{name}"), only_for_the_team),
+      (leaver, only_for_the_team),
+      (signed_out, "/_calls/account/me"),
+    ],
   }
 }

@@ -26,14 +26,7 @@ pub data Behavior {
 }
 
 // `quarantined` includes those that are overdue.
-pub data Totals {
-  today: Date,
-  unguarded: Int,
-  one_guard: Int,
-  quarantined: Int,
-  overdue: Int,
-  waiting: Int,
-}
+pub data Totals { unguarded: Int, one_guard: Int, quarantined: Int, overdue: Int, waiting: Int }
 
 fn cover_of(register: Register, id: Text) -> Cover {
   claim (result == :unguarded) == register.has_all_in_quarantine(id)
@@ -94,7 +87,6 @@ export query totals(user: User, db: State, now: Now, zone: ServerZone) -> Totals
   covers = register.behaviors().map(((id, _)) => cover_of(register, id))
   statuses = register.tests().map(((_, test)) => status_of(test, today))
   Totals {
-    today,
     unguarded: covers.count(cover => cover is :unguarded),
     one_guard: covers.count(cover => cover is :one_guard),
     quarantined: statuses.count(status => status is :quarantined | :overdue),

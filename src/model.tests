@@ -1,0 +1,163 @@
+// Compares the server with a plain model of NOTES.md, over random runs of what a team might do.
+import server/scenarios { TestClient, wait }
+import ./account { signed_in }
+import ./behaviors
+import ./catalog
+import ./fixtures { add_behavior, add_test, approving, march, seen, switch_off }
+import ./main { play }
+import ./people { developer }
+import ./removals
+import ./requests
+
+// With so few of each, random steps often meet at a last guard.
+type Person = ann | bo | lead
+type Feature = paying | searching
+type Check = card | journey | words
+type Days = Int where 0 <= it <= 2
+
+type Ask = quarantine(Days) | unlink(Feature) | delete
+
+type Move =
+  | ask(Ask)
+  | approve
+  | decline
+  | withdraw
+  | restore
+  | reschedule(Days)
+  | link(Feature)
+  | sleep
+
+data Step { who: Person, check: Check, move: Move }
+
+// Days are counted from the start of March.
+data Pending { author: Person, ask: Ask, day: Int }
+data Entry { features: List<Feature>, due: Int? = none, pending: Pending? = none }
+data Model { entries: Map<Check, Entry>, today: Int = 1 }
+
+fn Model.guards(self, feature: Feature) -> Int {
+  @entries.count((_, entry) => entry.due is none and entry.features.has(feature))
+}
+
+fn Model.carry_out(edit self, check: Check, pending: Pending) {
+  edit entry = @entries.get(check) else never
+  entry.pending = none
+  match pending.ask {
+    :quarantine(days) => entry.due = pending.day + days
+    :unlink(feature) => entry.features.retain(it => it != feature)
+    :delete => _ = @entries.swap_remove(check)
+  }
+}
+
+fn Model.allows(self, step: Step) -> Bool {
+  if step.move is :sleep { return true }
+  entry = @entries.get(step.check) else return false
+  is_free = entry.due is none and entry.pending is none
+  match step.move {
+    :ask(:unlink(feature)) => is_free and entry.features.has(feature)
+    :ask(_) => is_free
+    :approve => step.who is :lead
+      and entry.pending is some(pending)
+      and (pending.ask is not :quarantine(days) or pending.day + days >= @today)
+    :decline => step.who is :lead and entry.pending is not none
+    :withdraw => entry.pending?.author == step.who
+    :restore => entry.due is not none
+    :reschedule(days) => entry.due is some(due)
+      and due != @today + days
+      and (step.who is :lead or @today + days < due or entry.features.all(it => @guards(it) > 0))
+    :link(feature) => not entry.features.has(feature)
+    :sleep => true
+  }
+}
+
+fn Model.apply(edit self, step: Step) {
+  if step.move is :sleep {
+    @today += 1
+    return
+  }
+
+  var entry = copy (@entries.get(step.check) else never)
+  match step.move {
+    // The model tries the removal on a copy, and sees whether that leaves anything unguarded.
+    :ask(ask) => {
+      pending = Pending { author: step.who, ask, day: @today }
+      var tried = copy self
+      tried.carry_out(step.check, pending)
+      if Feature.all.all(it => @guards(it) == 0 or tried.guards(it) > 0) {
+        return @carry_out(step.check, pending)
+      }
+
+      entry.pending = pending
+    }
+    :approve => return @carry_out(step.check, entry.pending else never)
+    :decline | :withdraw => entry.pending = none
+    :restore => entry.due = none
+    :reschedule(days) => entry.due = @today + days
+    :link(feature) => entry.features.push(feature)
+    :sleep => {}
+  }
+
+  @entries[step.check] = entry
+}
+
+fn send(client: TestClient, id: Str, move: Move, feature_ids: [Text], today: Int) {
+  match move {
+    :ask(:quarantine(days)) => _ = switch_off(client, id, until: today + days)
+    :ask(:unlink(feature)) =>
+      _ = client.send(Server.removals.unlink(seen(client, id), feature_ids[Int(feature)], "Why"))
+    :ask(:delete) => _ = client.send(Server.removals.delete(seen(client, id), "Why"))
+    :approve => client.send(approving(client, id))
+    :decline => client.send(Server.requests.decline(seen(client, id), "Why"))
+    :withdraw => client.send(Server.requests.withdraw(seen(client, id)))
+    :restore => client.send(Server.removals.restore(seen(client, id), ""))
+    :reschedule(days) =>
+      client.send(Server.removals.reschedule(seen(client, id), march(today + days), "Why"))
+    :link(feature) => client.send(Server.catalog.link(id, [feature_ids[Int(feature)]]))
+    :sleep => wait(24h)
+  }
+}
+
+fn expect_same(model: Model, client: TestClient) {
+  counts = Feature.all.map(feature => model.guards(feature))
+  expect client.send(Server.behaviors.list()).map(behavior => behavior.guard_count) == counts
+  totals = client.send(Server.behaviors.totals())
+  expect totals.unguarded == counts.count(count => count == 0)
+  expect totals.one_guard == counts.count(count => count == 1)
+  expect totals.waiting == model.entries.count((_, entry) => entry.pending is not none)
+  expect totals.quarantined == model.entries.count((_, entry) => entry.due is not none)
+  expect totals.overdue
+    == model.entries.count((_, entry) => entry.due is some(due) and due < model.today)
+}
+
+table first_features(check: Check) -> List<Feature> {
+  :card    => [:paying]
+  :journey => [:paying, :searching]
+  :words   => [:searching]
+}
+
+test "the server allows what the model does, and counts as it does" (steps: [Step; 40])
+    with scenarios {
+  set_time_limit(5m)
+  play(() => {
+    clients = [developer("Ann"), developer("Bo"), signed_in("lead")]
+    feature_ids = Feature.all.map(feature => add_behavior(clients[0], feature.name))
+    check_ids = Check.all.map(check => {
+      add_test(clients[0], check.name, first_features(check).map(it => feature_ids[Int(it)]))
+    })
+
+    var model = Model {
+      entries: Map.of(Check.all, check => (check, Entry { features: first_features(check) })),
+    }
+
+    for step in steps {
+      (client, id) = (clients[Int(step.who)], check_ids[Int(step.check)])
+      if model.allows(step) {
+        send(client, id, step.move, feature_ids, model.today)
+        model.apply(step)
+        expect_same(model, client)
+      } else {
+        expect send(client, id, step.move, feature_ids, model.today) fails e
+          and e.kind is :invalid | :forbidden | :not_found
+      }
+    }
+  })
+}
