@@ -32,6 +32,10 @@ test "only a lead can tell what someone's email address is" with scenarios {
 
     card = add_test(bo, "card", [add_behavior(bo, "Paying")])
     for outsider in [copy bo, anonymous()] { try_each_decision(outsider, seen(bo, card)) }
+    spare = add_test(bo, "spare", [])
+    _ = bo.send(Server.removals.quarantine(spare, "Times out", march(8)))
+    bo.send(Server.removals.reschedule(seen(bo, spare), march(9), "Why"))
+    bo.send(Server.removals.restore(seen(bo, spare), ""))
   })
 }
 

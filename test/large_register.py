@@ -1,0 +1,85 @@
+#!/usr/bin/env python3
+"""Fills the built server with 2,000 tests, and has eight callers race to quarantine them all.
+
+Every behavior has to end up with one guard, which is waiting for the lead.
+"""
+import datetime
+import json
+import os
+import subprocess
+import time
+import urllib.request
+from concurrent.futures import ThreadPoolExecutor
+
+BEHAVIORS = 200
+TESTS_EACH = 10
+LEAD = {"email": "lead@example.com", "password": "a-password"}
+URL = os.environ["URL"].rstrip("/")
+
+browser = urllib.request.build_opener(
+    urllib.request.ProxyHandler({}), urllib.request.HTTPCookieProcessor()
+)
+
+
+def call(export, **arguments):
+    body = json.dumps(arguments).encode()
+    headers = {"content-type": "application/json"}
+    request = urllib.request.Request(f"{URL}/_calls/{export}", body, headers)
+    with browser.open(request, timeout=30) as reply:
+        return json.load(reply)
+
+
+def wait_for_server():
+    for _ in range(300):
+        try:
+            return browser.open(f"{URL}/healthz", timeout=5).close()
+        except OSError:
+            time.sleep(0.1)
+    raise SystemExit("The server didn't start.")
+
+
+def add_behavior_and_tests(number):
+    behavior_id = call("behaviors/add", details={"name": f"Behavior {number}"})
+    return [
+        call("catalog/add", details={"name": f"test {number}.{i}"}, behavior_ids=[behavior_id])
+        for i in range(TESTS_EACH)
+    ]
+
+
+def quarantine(test_id):
+    next_week = datetime.date.today() + datetime.timedelta(days=7)
+    call("removals/quarantine", id=test_id, reason="Times out", due=next_week.isoformat())
+
+
+def timed(export, **arguments):
+    start = time.monotonic()
+    result = call(export, **arguments)
+    print(f"{export} took {(time.monotonic() - start) * 1000:.0f} ms")
+    return result
+
+
+def play():
+    call("account/sign_in", **LEAD)
+    with ThreadPoolExecutor(8) as callers:
+        groups = list(callers.map(add_behavior_and_tests, range(BEHAVIORS)))
+        list(callers.map(quarantine, [test_id for group in groups for test_id in group]))
+
+    assert timed("behaviors/totals") == {
+        "unguarded": 0,
+        "one_guard": BEHAVIORS,
+        "quarantined": BEHAVIORS * (TESTS_EACH - 1),
+        "overdue": 0,
+        "waiting": BEHAVIORS,
+    }
+    assert [it["guard_count"] for it in timed("behaviors/list")] == [1] * BEHAVIORS
+    assert len(timed("catalog/list", selection="all")) == BEHAVIORS * TESTS_EACH
+
+
+settings = {"ADMIN_EMAIL": LEAD["email"], "ADMIN_PASSWORD": LEAD["password"]}
+server = subprocess.Popen([os.environ["PROGRAM"]], env=os.environ | settings)
+try:
+    wait_for_server()
+    play()
+finally:
+    server.terminate()
+    server.wait()
