@@ -1,7 +1,7 @@
 import test_tabs { css, role }
 import server/scenarios { becomes_true, wait }
 import ./account { signed_in }
-import ./fixtures { add_behavior, add_test }
+import ./fixtures { add_behavior, add_test, switch_off }
 import ./history { sentences }
 import ./main { play }
 import ./people { developer }
@@ -64,6 +64,29 @@ test "the overview counts each behavior's working tests, and puts the worst firs
     for status in ["overdue", "quarantined", "waiting"] {
       expect tab.count(css(".segments [data-status={status}]")) == 1
     }
+  })
+}
+
+// The shop has several figures that are equal. Here each is different.
+test "no figure is mistaken for another, and the next return is the earliest" with test_tabs {
+  play(() => {
+    ann = developer("Ann")
+    for name in ["Faxing", "Printing", "Sharing"] { _ = add_behavior(ann, name) }
+    pay = add_behavior(ann, "Paying")
+    _ = add_test(ann, "cash", [copy pay])
+    for day in [1, 2, 20, 6, 9] {
+      _ = switch_off(ann, add_test(ann, "due {day}", [copy pay]), until: day)
+    }
+
+    wait(48h)
+    tab = ann.open_tab("/")
+    expect tab.texts(css(".stats dt + dd")) == ["3", "1", "2", "0"]
+    expect tab.texts(css("nav .badge")) == ["2 overdue"]
+    expect tab.texts(css(".outlook span")) == ["2 overdue", "Next back Mar 6"]
+    segments = ["working", "overdue", "quarantined"].map(
+      status => tab.count(css(".segments [data-status={status}]"))
+    )
+    expect segments == [1, 2, 3]
   })
 }
 

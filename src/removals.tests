@@ -2,7 +2,7 @@ import tasks
 import test_tabs { css }
 import server/scenarios { becomes_true, kill, start, wait }
 import ./account { signed_in }
-import ./fixtures { add_behavior, add_test, listed, march, seen, status, switch_off }
+import ./fixtures { add_behavior, add_test, approving, listed, march, seen, status, switch_off }
 import ./history { sentences }
 import ./main { play }
 import ./people { developer }
@@ -192,6 +192,21 @@ test "of two developers who each see a spare guard, the second is told to wait" 
     expect becomes_true(10s, () => second.is_visible(sent_to_lead))
     expect second.texts(css("td .status")) == ["In quarantine", "Waiting for the lead"]
     expect second.texts(css(".tally")) == ["1 of 2 tests working"]
+  })
+}
+
+test "a developer is warned of a last guard, which only goes once that's approved" with test_tabs {
+  play(() => {
+    (ann, lead) = (developer("Ann"), signed_in("lead"))
+    card = add_test(ann, "card", [add_behavior(ann, "Paying")])
+    tab = ann.open_tab("/tests/{card}")
+    tab.click("Quarantine card")
+    expect tab.has_text(css("dialog .alert"), "This is the last guard of Paying,")
+    tab.type("How does it fail?", "Times out")
+    tab.click("Ask the lead")
+    expect tab.texts(css(".links .badge")) == ["Last guard"]
+    lead.send(approving(lead, card))
+    expect becomes_true(5s, () => tab.texts(css(".links .badge")) == ["Unguarded"])
   })
 }
 
