@@ -65,6 +65,20 @@ pub fn Test.guards(self, behavior_id: Text) -> Bool {
 
 // Returns the test as it is once the request has been carried out, or none if that deletes it.
 pub fn Test.after(self, request: Request, now: Moment) -> Test? {
+  // The rules and the mutations both call this, so only a claim would notice a mistake in it.
+  claim (result is none) == (request.removal is :delete)
+  claim if result is some(changed) and request.removal is :quarantine(promised) {
+    changed.standing is :quarantined(made)
+      and made.due == promised
+      and changed.behavior_ids == @behavior_ids
+  }
+
+  claim if result is some(changed) and request.removal is :unlink(unlinked) {
+    changed.standing is :working and every id: Text {
+      changed.behavior_ids.has(id) == (@behavior_ids.has(id) and id != unlinked)
+    }
+  }
+
   match request.removal {
     :quarantine(due) => {
       Request { reason, author_id: owner_id, .. } = request

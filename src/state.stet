@@ -2,6 +2,7 @@
 // no query can read them without asking access.stet.
 part access
 part changes
+part conditions
 part guards
 part rules
 part transitions

@@ -17,7 +17,8 @@ pub fn State.ask(edit self, edit tx: Tx, id: Text, removal: Removal, reason: Rea
   // The lead is asked exactly when this would take away a behavior's only guard.
   claim if succeeds and (old @tests).row(id) is some(test) {
     (result == :sent_to_lead) == any behavior_id in test.behavior_ids {
-      removal.affects(behavior_id) and (old self).guard_count(behavior_id) <= 1
+      (removal is :quarantine(_) | :delete or removal == :unlink(behavior_id))
+        and (old self).guard_count(behavior_id) <= 1
     }
   }
 

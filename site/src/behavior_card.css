@@ -4,7 +4,13 @@
   border-color: color-mix(in srgb, var(--ink) 45%, transparent);
   background: color-mix(in srgb, var(--ink) 5%, var(--card));
 }
-.top { display: flex; justify-content: space-between; align-items: start; gap: .75rem; overflow-wrap: anywhere }
+.top {
+  display: flex;
+  justify-content: space-between;
+  align-items: start;
+  gap: .75rem;
+  overflow-wrap: anywhere;
+}
 h3 { margin: 0; font-size: 1rem }
 .top small { display: block; min-height: 1lh }
 h3 a { color: inherit; text-decoration: none }
@@ -42,4 +48,10 @@ h3 a::after { content: ""; position: absolute; inset: 0 }
 }
 
 .legend { display: flex; flex-wrap: wrap; gap: .25rem 1.25rem; color: var(--muted-foreground) }
-.legend [data-status] { display: inline-block; width: 1.5rem; height: .625rem; margin-inline-end: .5rem; border-radius: 3px }
+.legend [data-status] {
+  display: inline-block;
+  width: 1.5rem;
+  height: .625rem;
+  margin-inline-end: .5rem;
+  border-radius: 3px;
+}

@@ -1,0 +1,123 @@
+// What each rule in rules.stet asks of a change, which took the State from `before` to `after`.
+part of state
+
+// A rule can't see the server's time zone, so it allows for any. The mutations know the exact day.
+const until_day_ends_everywhere = 36h
+
+fn is_register_unchanged(before: State, after: State) -> Bool {
+  after.behaviors.all_changes(before.behaviors, (_, _, _) => false)
+    and after.tests.all_changes(before.tests, (_, _, _) => false)
+    and after.history.all_changes(before.history, (_, _, _) => false)
+}
+
+fn keeps_last_guards(before: State, after: State, tx: Tx) -> Bool {
+  after.tests.all_changes(before.tests, (_, old_test, new_test) => {
+    previous = old_test else return true
+    leaves_guards(previous, new_test, after)
+      or (roles.is_lead(tx.role) and is_as_asked(previous, new_test, tx.now))
+  })
+}
+
+fn keeps_quarantined_tests(before: State, after: State) -> Bool {
+  after.tests.all_changes(before.tests, (_, old_test, new_test) => {
+    previous = old_test else return true
+    not previous.is_quarantined() or keeps_links(previous, new_test)
+  })
+}
+
+fn only_lead_prolongs_gaps(before: State, after: State, tx: Tx) -> Bool {
+  roles.is_lead(tx.role) or after.tests.all_changes(before.tests, (_, old_test, new_test) => {
+    (some(previous), some(current)) = (old_test, new_test) else return true
+    not is_put_off(previous, current) or current.behavior_ids.all(id => after.is_guarded(id))
+  })
+}
+
+fn sets_no_past_date(before: State, after: State, tx: Tx) -> Bool {
+  after.tests.all_new_values(
+    before.tests,
+    test => test.quarantine()?.due,
+    due => {
+      due is not some(day) or tx.now < day.start_of_day() + until_day_ends_everywhere
+    },
+  )
+}
+
+fn respects_authors(before: State, after: State, tx: Tx) -> Bool {
+  after.tests.all_changes(before.tests, (_, old_test, new_test) => {
+    (ended, begun) = (request_of(old_test), request_of(new_test))
+    ended == begun
+      or (is_own(begun, tx.user_id) and (roles.is_lead(tx.role) or is_own(ended, tx.user_id)))
+  })
+}
+
+fn respects_owners(before: State, after: State, tx: Tx) -> Bool {
+  after.tests.all_changes(before.tests, (_, old_test, new_test) => {
+    owner_id = owner_of(new_test) else return true
+    owner_id == tx.user_id
+      or owner_of(old_test) == owner_id
+      or request_of(old_test)?.author_id == owner_id
+  })
+}
+
+fn records_each_change(before: State, after: State) -> Bool {
+  after.tests.all_changes(before.tests, (id, _, _) => has_new_event(before, after, id))
+    and after.behaviors.all_changes(
+      before.behaviors,
+      (id, _, _) => has_new_event(before, after, id),
+    )
+}
+
+fn only_restoring_ends_quarantine(before: State, after: State) -> Bool {
+  after.tests.all_changes(before.tests, (id, old_test, new_test) => {
+    old_test?.is_quarantined() != true
+      or new_test?.is_quarantined() == true
+      or adds_event(before, after, event => event.subject.id == id and event.action is :restored)
+  })
+}
+
+fn only_adds_own_events(before: State, after: State, tx: Tx) -> Bool {
+  after.history.all_changes(before.history, (_, old_event, new_event) => {
+    old_event is none and new_event?.actor_id == tx.user_id and new_event?.at == tx.now
+  })
+}
+
+// ## Helpers
+
+// Whether each behavior that the test has stopped guarding still has another guard.
+fn leaves_guards(previous: Test, current: Test?, after: State) -> Bool {
+  previous.is_quarantined()
+    or previous.behavior_ids.all(id => current?.guards(id) == true or after.is_guarded(id))
+}
+
+// Whether a request was waiting, and just what it asked for has been done.
+fn is_as_asked(previous: Test, current: Test?, now: Moment) -> Bool {
+  previous.standing is :waiting(request) and current == previous.after(request, now)
+}
+
+fn keeps_links(previous: Test, current: Test?) -> Bool {
+  current is some(test) and previous.behavior_ids.all(id => test.behavior_ids.has(id))
+}
+
+fn is_put_off(previous: Test, current: Test) -> Bool {
+  previous.standing is :quarantined(was)
+    and current.standing is :quarantined(now)
+    and now.due > was.due
+}
+
+fn request_of(test: Test?) -> Request? { (try test).request() }
+
+fn owner_of(test: Test?) -> Text? { (try test).quarantine()?.owner_id }
+
+fn is_own(request: Request?, user_id: Str) -> Bool {
+  request is none or request?.author_id == user_id
+}
+
+fn has_new_event(before: State, after: State, id: Text) -> Bool {
+  adds_event(before, after, event => event.subject.id == id)
+}
+
+fn adds_event(before: State, after: State, is_wanted: fn(Event) -> Bool) -> Bool {
+  not after.history.all_changes(before.history, (_, _, added) => {
+    not (added is some(event) and is_wanted(event))
+  })
+}
