@@ -6,7 +6,8 @@ The brief doesn't settle these. Each says what the app does today.
 - **Is quarantine the only way of "removing" a guard?** No. Deleting a test, or unlinking it from a behavior, would do the same harm, so those wait for the lead too.
 - **May a lead approve their own request?** Yes, or a team with one lead would be stuck. It's still a request first, and the history shows both steps.
 - **May a return date be moved?** Yes, with a reason, even once it has passed. The test is then no longer overdue, but the date that was first promised stays on show.
-- **How far off may a return date be?** Up to 90 days, so that a promise means something.
+- **How far off may a return date be?** Up to 90 days from the day that it's promised, so that a promise means something.
+- **Does the app switch a test off in the test runner?** No. It's a register, and takes developers' word for which tests exist and what they guard. The Quarantine screen has a list of tests to skip, which can be copied.
 
 ## Rules that always hold
 Who may see and do what:
@@ -33,5 +34,7 @@ The register:
 - A test has at most one request at a time, and can't be quarantined, unlinked or deleted while that waits.
 - A request never goes through by itself. If another guard turns up, it says so, and its author can withdraw it and act without the lead.
 - A request whose return date has passed can only be declined or withdrawn.
-- Declining a request takes a reason.
+- A quarantine's owner is whoever asked for it, even after someone else has moved its date.
+- Unlinking, deleting and declining each take a reason.
+- The history gives tests and behaviors the names that they had at the time.
 - No two behaviors have the same name, and no two tests in one suite do. Capitals, and spaces at either end, don't count.
