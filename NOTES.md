@@ -38,3 +38,4 @@ The register:
 - Unlinking, deleting and declining each take a reason.
 - The history gives tests and behaviors the names that they had at the time.
 - No two behaviors have the same name, and no two tests in one suite do. Capitals, and spaces at either end, don't count.
+- People have to sign in again every 30 days.

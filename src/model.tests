@@ -138,7 +138,7 @@ test "the server allows what the model does, and counts as it does" (steps: [Ste
     with scenarios {
   set_time_limit(5m)
   play(() => {
-    clients = [developer("Ann"), developer("Bo"), signed_in("lead")]
+    var clients = [developer("Ann"), developer("Bo"), signed_in("lead")]
     feature_ids = Feature.all.map(feature => add_behavior(clients[0], feature.name))
     check_ids = Check.all.map(check => {
       add_test(clients[0], check.name, first_features(check).map(it => feature_ids[Int(it)]))
@@ -149,6 +149,11 @@ test "the server allows what the model does, and counts as it does" (steps: [Ste
     }
 
     for step in steps {
+      // A session lasts 30 days, and a run may last 40.
+      if model.today == 25 and step.move is :sleep {
+        clients = [signed_in("ann"), signed_in("bo"), signed_in("lead")]
+      }
+
       (client, id) = (clients[Int(step.who)], check_ids[Int(step.check)])
       if model.allows(step) {
         send(client, id, step.move, feature_ids, model.today)

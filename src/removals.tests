@@ -109,6 +109,17 @@ test "an overdue test stays in quarantine, through a restart, until someone rest
   })
 }
 
+test "a quarantine outlasts its owner's session, which ends after 30 days" {
+  play(() => {
+    ann = developer("Ann")
+    card = add_test(ann, "card", [])
+    _ = switch_off(ann, card)
+    wait(24h * 31)
+    expect status(ann, card) fails e and e.kind is :signed_out
+    expect status(signed_in("ann"), card) is :overdue
+  })
+}
+
 test "a day ends at midnight in the server's time zone" {
   play(() => {
     kill()
