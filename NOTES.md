@@ -27,6 +27,7 @@ The register:
 8. A lead's approval only counts for the behaviors that they were shown would be left unguarded.
 9. Only a lead can delete a behavior, and only one that has no tests.
 10. Every change to a test or a behavior goes in the history, which is never rewritten. Nobody acts in someone else's name.
+11. A quarantine's owner is whoever asked for it. While it runs, only its return date can change, and not its owner, reason, start or first promised date.
 
 ## Other rules that you'd notice
 - A quarantine is overdue from the day after its return date. Days are those of the server's time zone, so the whole team agrees.
@@ -34,7 +35,6 @@ The register:
 - A test has at most one request at a time, and can't be quarantined, unlinked or deleted while that waits.
 - A request never goes through by itself. If another guard turns up, it says so, and its author can withdraw it and act without the lead.
 - A request whose return date has passed can only be declined or withdrawn.
-- A quarantine's owner is whoever asked for it, even after someone else has moved its date.
 - Unlinking, deleting and declining each take a reason.
 - The history gives tests and behaviors the names that they had at the time.
 - No two behaviors have the same name, and no two tests in one suite do. Capitals, and spaces at either end, don't count.

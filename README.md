@@ -16,6 +16,8 @@ Open http://127.0.0.1:8081 and sign in with those, as the quality lead. Invite d
 - While a behavior is unguarded, only a lead can put off the return of its tests.
 - Only developers and leads change the register. Only a lead deletes a behavior, and never one that has tests.
 - Nobody makes a request or starts a quarantine in the name of someone who didn't ask for it. Only its author or a lead ends a request.
+- A waiting test keeps guarding all its behaviors until a lead approves, even if another guard has turned up.
+- A quarantine begins with its true start and first promised date. After that only its return date changes, and never its owner or its reason.
 - Each change to a test or a behavior adds an event about it to the history, in the caller's name. No event is ever edited or removed.
 
 It proves these of the functions that decide them. That the queries and mutations give those the right arguments, and pass on their answers, is only tested.

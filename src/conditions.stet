@@ -52,10 +52,41 @@ fn respects_authors(before: State, after: State, tx: Tx) -> Bool {
 
 fn respects_owners(before: State, after: State, tx: Tx) -> Bool {
   after.tests.all_changes(before.tests, (_, old_test, new_test) => {
-    owner_id = owner_of(new_test) else return true
-    owner_id == tx.user_id
-      or owner_of(old_test) == owner_id
-      or request_of(old_test)?.author_id == owner_id
+    owner_id = quarantine_of(new_test)?.owner_id else return true
+    previous = old_test else return owner_id == tx.user_id
+    match previous.standing {
+      :working => owner_id == tx.user_id
+      :waiting(request) => owner_id == request.author_id and is_as_asked(previous, new_test, tx.now)
+      :quarantined(running) => owner_id == running.owner_id
+    }
+  })
+}
+
+fn keeps_quarantine_terms(before: State, after: State) -> Bool {
+  after.tests.all_changes(before.tests, (_, old_test, new_test) => {
+    (some(was), some(now)) = (quarantine_of(old_test), quarantine_of(new_test)) else return true
+    now == Quarantine { ..was, due: now.due }
+  })
+}
+
+fn begins_with_true_dates(before: State, after: State, tx: Tx) -> Bool {
+  after.tests.all_changes(before.tests, (_, old_test, new_test) => {
+    current = new_test else return true
+    match current.standing {
+      :working => true
+      :waiting(request) => request_of(old_test) == request or request.asked_at == tx.now
+      :quarantined(quarantine) => old_test?.is_quarantined() == true
+        or (quarantine.started_at == tx.now and quarantine.first_due == quarantine.due)
+    }
+  })
+}
+
+fn keeps_waiting_tests(before: State, after: State, tx: Tx) -> Bool {
+  after.tests.all_changes(before.tests, (_, old_test, new_test) => {
+    previous = old_test else return true
+    previous.request() is none
+      or (keeps_links(previous, new_test) and quarantine_of(new_test) is none)
+      or (roles.is_lead(tx.role) and is_as_asked(previous, new_test, tx.now))
   })
 }
 
@@ -106,7 +137,7 @@ fn is_put_off(previous: Test, current: Test) -> Bool {
 
 fn request_of(test: Test?) -> Request? { (try test).request() }
 
-fn owner_of(test: Test?) -> Text? { (try test).quarantine()?.owner_id }
+fn quarantine_of(test: Test?) -> Quarantine? { (try test).quarantine() }
 
 fn is_own(request: Request?, user_id: Str) -> Bool {
   request is none or request?.author_id == user_id

@@ -67,9 +67,14 @@ pub fn Test.guards(self, behavior_id: Text) -> Bool {
 pub fn Test.after(self, request: Request, now: Moment) -> Test? {
   // The rules and the mutations both call this, so only a claim would notice a mistake in it.
   claim (result is none) == (request.removal is :delete)
+  claim if result is some(changed) { changed.name == @name and changed.suite == @suite }
   claim if result is some(changed) and request.removal is :quarantine(promised) {
     changed.standing is :quarantined(made)
       and made.due == promised
+      and made.first_due == promised
+      and made.reason == request.reason
+      and made.owner_id == request.author_id
+      and made.started_at == now
       and changed.behavior_ids == @behavior_ids
   }
 

@@ -52,6 +52,20 @@ pub State is saved_state.Stored {
     kept_promises = tx.keeps_rule("nobody promises a date in someone else's name", promises_are_own)
     proved require kept_promises
 
+    terms_stay = keeps_quarantine_terms(before, after)
+    kept_terms = tx.keeps_rule("a running quarantine only has its return date moved", terms_stay)
+    proved require kept_terms
+
+    starts_are_true = begins_with_true_dates(before, after, tx)
+    kept_starts =
+      tx.keeps_rule("a request or a quarantine begins with its true dates", starts_are_true)
+    proved require kept_starts
+
+    waiting_tests_stay = keeps_waiting_tests(before, after, tx)
+    kept_waiting =
+      tx.keeps_rule("a waiting test keeps guarding until a lead approves", waiting_tests_stay)
+    proved require kept_waiting
+
     behaviors_stay = behaviors.all_changes(before.behaviors, (_, _, kept) => kept is not none)
     kept_behaviors = tx.keeps_rule("only a lead can delete a behavior", behaviors_stay or by_lead)
     proved require kept_behaviors

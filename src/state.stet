@@ -17,7 +17,7 @@ import server/store
 import ./account
 import ./events { Action, Event, EventIndexes, Named }
 import ./roles { Role }
-import ./rows { Behavior, Group, Name, Note, Reason, Removal, Request, Test, UserName }
+import ./rows { Behavior, Group, Name, Note, Quarantine, Reason, Removal, Request, Test, UserName }
 
 pub type State {
   // By user id. Show these to others, and not email addresses.

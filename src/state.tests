@@ -22,10 +22,11 @@ fn asked_by(author_id: Str, removal: Removal = :quarantine(day(5))) -> Standing 
 }
 
 // Paying has two guards. Searching has one, and so has signing in, which Ann has asked to
-// quarantine. Refunds is unguarded, and sharing has no tests.
+// quarantine. Discounts has gained a second since she asked to delete its first. Refunds is
+// unguarded, and sharing has no tests.
 fn sample_state() -> State {
   var db = State {}
-  for id in ["pay", "search", "sign in", "refund", "share"] {
+  for id in ["pay", "search", "sign in", "discount", "refund", "share"] {
     db.behaviors.insert(id, Behavior { name: id })
   }
 
@@ -34,6 +35,8 @@ fn sample_state() -> State {
   put_test(edit db, "words", "search", :working)
   put_test(edit db, "typos", "search", quarantined(5))
   put_test(edit db, "password", "sign in", asked_by("ann"))
+  put_test(edit db, "coupon", "discount", asked_by("ann", :delete))
+  put_test(edit db, "voucher", "discount", :working)
   put_test(edit db, "partial", "refund", quarantined(5))
   db.history.insert("first", event_by("ann", "card"))
   db
@@ -149,6 +152,50 @@ test "nobody promises a date in someone else's name" {
   rule = "nobody promises a date in someone else's name"
   expect broken_by_setting("bo", "card", quarantined(5, owner_id: "ann")) == rule
   expect broken_by_setting("ann", "typos", quarantined(5, owner_id: "bo")) == rule
+}
+
+test "nobody takes over a quarantine, or starts one that its owner didn't ask for" {
+  rule = "nobody promises a date in someone else's name"
+  who = each("bo", "lead")
+  expect broken_by_setting(who, "typos", quarantined(5, owner_id: who)) == rule
+  expect broken_by_setting("lead", "coupon", quarantined(5, owner_id: each("ann", "lead"))) == rule
+}
+
+// Ann's quarantine until day 5, with one of its terms altered.
+fn altered(alter: fn(edit Quarantine)) -> Standing {
+  :quarantined(usual) = quarantined(5) else never
+  var quarantine = copy usual
+  alter(edit quarantine)
+  :quarantined(quarantine)
+}
+
+test "a running quarantine only has its return date moved" {
+  standing = each(
+    altered(it => { it.reason = "Slow" }),
+    altered(it => { it.started_at = now + 1h }),
+    altered(it => { it.first_due = day(6) }),
+  )
+  expect broken_by_setting(each("ann", "lead"), "typos", standing)
+    == "a running quarantine only has its return date moved"
+}
+
+test "a request or a quarantine begins with its true dates" {
+  standing = each(
+    altered(it => { it.started_at = now - 1h }),
+    altered(it => { it.first_due = day(6) }),
+    :waiting(Request { removal: :delete, reason: "Old", author_id: "ann", asked_at: now - 1h }),
+  )
+  expect broken_by_setting("ann", "card", standing)
+    == "a request or a quarantine begins with its true dates"
+}
+
+test "a waiting test keeps guarding until a lead approves, even if it's no longer the last guard" {
+  rule = "a waiting test keeps guarding until a lead approves"
+  expect broken_by("lead", db => db.tests.remove("coupon")) is none
+  expect broken_by("ann", db => db.tests.remove("coupon")) == rule
+  expect broken_by(each("ann", "bo", "lead"), db => {
+    put_test(edit db, "coupon", "share", asked_by("ann", :delete))
+  }) == rule
 }
 
 test "only a lead can delete a behavior, and only one that has no tests" {
