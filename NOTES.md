@@ -7,6 +7,7 @@ The brief doesn't settle these. Each says what the app does today.
 - **May a lead approve their own request?** Yes, or a team with one lead would be stuck. It's still a request first, and the history shows both steps.
 - **May a return date be moved?** Yes, with a reason, even once it has passed. The test is then no longer overdue, but the date that was first promised stays on show.
 - **How far off may a return date be?** Up to 90 days from the day that it's promised, so that a promise means something.
+- **May two people have the same name?** Yes. Anyone can change theirs, even to a colleague's, and a lead sets the name of someone they invite. Every screen shows an account's current name, even on old events, and the change isn't in the history. So rule 10 holds for accounts, but the screens can mislead. A borrowed name gives no rights.
 - **Does the app switch a test off in the test runner?** No. It's a register, and takes developers' word for which tests exist and what they guard. The Quarantine screen has a list of tests to skip, which can be copied.
 
 ## Rules that always hold

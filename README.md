@@ -18,7 +18,7 @@ Open http://127.0.0.1:8081 and sign in with those, as the quality lead. Invite d
 - Nobody makes a request or starts a quarantine in the name of someone who didn't ask for it. Only its author or a lead ends a request.
 - A waiting test keeps guarding all its behaviors until a lead approves, even if another guard has turned up.
 - A quarantine begins with its true start and first promised date. After that only its return date changes, and never its owner or its reason.
-- Each change to a test or a behavior adds an event about it to the history, in the caller's name. No event is ever edited or removed.
+- Each change to a test or a behavior adds an event about it to the history, under the caller's account. No event is ever edited or removed.
 
 It proves these of the functions that decide them. That the queries and mutations give those the right arguments, and pass on their answers, is only tested.
 - A behavior's guards are just its tests that are out of quarantine, and it's unguarded exactly when all its tests are in quarantine.
@@ -26,6 +26,8 @@ It proves these of the functions that decide them. That the queries and mutation
 - An approval leaves nothing unguarded beyond the list that's worked out for the lead.
 - A quarantine is overdue exactly when today is after its return date. A return date is accepted exactly when it's from today to 90 days ahead.
 - The register can be read by developers and leads, and by no newcomer.
+
+The proofs about who did something are about accounts, and not the names on the screen. Anyone can change their name to a colleague's, and their past events then show that name too.
 
 The proofs take Stet's store on trust, including that it makes changes one at a time.
 

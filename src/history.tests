@@ -1,8 +1,12 @@
+import calls { Edit }
 import test_tabs { BrowserTab, css }
 import server/scenarios { becomes_true }
-import ./fixtures { add_behavior, add_test }
+import ./account { signed_in }
+import ./fixtures { add_behavior, add_test, approving, seen, switch_off }
 import ./main { play }
 import ./people { developer }
+import ./removals
+import ./requests
 
 with scenarios
 
@@ -37,5 +41,75 @@ test "a note shows on its test and on that test's behavior, and on no other" wit
     expect becomes_true(5s, () => watcher.is_visible("Only fails on Mondays."))
     watcher.visit("/behaviors/{search}")
     expect sentences(watcher) == ["Ann added the behavior Searching"]
+  })
+}
+
+test "a withdrawal is told as one, with what had been asked for" with test_tabs {
+  play(() => {
+    ann = developer("Ann")
+    (pay, search) = (add_behavior(ann, "Paying"), add_behavior(ann, "Searching"))
+    journey = add_test(ann, "journey", [pay, copy search])
+    _ = switch_off(ann, journey)
+    ann.send(Server.requests.withdraw(seen(ann, journey)))
+    _ = ann.send(Server.removals.unlink(seen(ann, journey), search, "Mocked"))
+    ann.send(Server.requests.withdraw(seen(ann, journey)))
+    _ = ann.send(Server.removals.delete(seen(ann, journey), "Old"))
+    ann.send(Server.requests.withdraw(seen(ann, journey)))
+
+    tab = ann.open_tab("/tests/{journey}")
+    expect sentences(tab) == [
+      "Ann withdrew the request to delete journey",
+      "Ann asked to delete journey",
+      "Ann withdrew the request to unlink journey from Searching",
+      "Ann asked to unlink journey from Searching",
+      "Ann withdrew the request to quarantine journey until Mar 8, 2027",
+      "Ann asked to quarantine journey until Mar 8, 2027",
+      "Ann added the test journey",
+    ]
+    expect tab.texts(css(".timeline .note")) == ["Old", "Mocked", "Times out"]
+
+    // It isn't one of the lead's decisions.
+    tab.visit("/requests")
+    expect tab.is_visible("Nothing is waiting") and sentences(tab).is_empty()
+  })
+}
+
+test "a deleted test stays in the history, whether it went at once or by approval" with test_tabs {
+  play(() => {
+    (ann, bo, lead) = (developer("Ann"), developer("Bo"), signed_in("lead"))
+    pay = add_behavior(ann, "Paying")
+    (card, cash) = (add_test(ann, "card", [copy pay]), add_test(ann, "cash", [copy pay]))
+    _ = bo.send(Server.removals.delete(seen(bo, card), "Covered by cash"))
+    _ = bo.send(Server.removals.delete(seen(bo, cash), "We take no cash"))
+    lead.send(approving(lead, cash, "Write another soon"))
+
+    tab = ann.open_tab(if each(false, true) { "/behaviors/{pay}" } else { "/history" })
+    expect sentences(tab) == [
+      "Quality Lead approved the request to delete cash, leaving Paying unguarded",
+      "Bo asked to delete cash",
+      "Bo deleted the test card",
+      "Ann added the test cash",
+      "Ann added the test card",
+      "Ann added the behavior Paying",
+    ]
+    expect tab.texts(css(".timeline .note"))
+      == ["Write another soon", "We take no cash", "Covered by cash"]
+    expect tab.texts(css(".sentence a")) == ["Paying"]
+  })
+}
+
+// The rules are about accounts, and the screens show names. See the open questions in NOTES.md.
+test "taking a colleague's name changes what's shown, but gives none of their rights"
+    with test_tabs {
+  play(() => {
+    (ann, bo) = (developer("Ann"), developer("Bo"))
+    card = add_test(bo, "card", [add_behavior(ann, "Paying")])
+    _ = switch_off(ann, card)
+    name = each("Ann", "Quality Lead")
+    _ = bo.send(Server.account.rename(Edit.of("Bo", name)))
+    expect sentences(ann.open_tab("/tests/{card}"))
+      == ["Ann asked to quarantine card until Mar 8, 2027", "{name} added the test card"]
+    expect bo.send(Server.requests.withdraw(seen(bo, card))) fails e and e.kind is :forbidden
+    expect bo.send(approving(bo, card)) fails e and e.kind is :forbidden
   })
 }
