@@ -27,7 +27,7 @@ The register:
 7. Only a lead, or the person who asked, can end a request.
 8. A lead's approval only counts for the behaviors that they were shown would be left unguarded.
 9. Only a lead can delete a behavior, and only one that has no tests.
-10. Every change to a test or a behavior goes in the history, which is never rewritten. Nobody acts in someone else's name.
+10. Every change to a test or a behavior goes in the history as what it was, and the history is never rewritten. Nobody acts in someone else's name.
 11. A quarantine's owner is whoever asked for it. While it runs, only its return date can change, and not its owner, reason, start or first promised date.
 
 ## Other rules that you'd notice

@@ -19,6 +19,7 @@ Open http://127.0.0.1:8081 and sign in with those, as the quality lead. Invite d
 - A waiting test keeps guarding all its behaviors until a lead approves, even if another guard has turned up.
 - A quarantine begins with its true start and first promised date. After that only its return date changes, and never its owner or its reason.
 - Each change to a test or a behavior adds an event about it to the history, under the caller's account. No event is ever edited or removed.
+- An event says just what happened. A note can't stand for a change, an approval can't be recorded as anything else, and nothing is recorded that didn't happen.
 
 It proves these of the functions that decide them. That the queries and mutations give those the right arguments, and pass on their answers, is only tested.
 - A behavior's guards are just its tests that are out of quarantine, and it's unguarded exactly when all its tests are in quarantine.

@@ -91,11 +91,17 @@ fn keeps_waiting_tests(before: State, after: State, tx: Tx) -> Bool {
 }
 
 fn records_each_change(before: State, after: State) -> Bool {
-  after.tests.all_changes(before.tests, (id, _, _) => has_new_event(before, after, id))
+  after.tests.all_changes(before.tests, (id, _, _) => has_new_event(before, after, :a_test, id))
     and after.behaviors.all_changes(
       before.behaviors,
-      (id, _, _) => has_new_event(before, after, id),
+      (id, _, _) => has_new_event(before, after, :a_behavior, id),
     )
+}
+
+fn only_adds_true_events(before: State, after: State, tx: Tx) -> Bool {
+  after.history.all_changes(before.history, (_, _, added) => {
+    added is not some(event) or is_true(event, before, after, tx)
+  })
 }
 
 fn only_restoring_ends_quarantine(before: State, after: State) -> Bool {
@@ -143,8 +149,8 @@ fn is_own(request: Request?, user_id: Str) -> Bool {
   request is none or request?.author_id == user_id
 }
 
-fn has_new_event(before: State, after: State, id: Text) -> Bool {
-  adds_event(before, after, event => event.subject.id == id)
+fn has_new_event(before: State, after: State, changed: Changed, id: Text) -> Bool {
+  adds_event(before, after, event => event.subject.id == id and changed_by(event.action) == changed)
 }
 
 fn adds_event(before: State, after: State, is_wanted: fn(Event) -> Bool) -> Bool {

@@ -70,19 +70,23 @@ pub State is saved_state.Stored {
     kept_behaviors = tx.keeps_rule("only a lead can delete a behavior", behaviors_stay or by_lead)
     proved require kept_behaviors
 
-    kept_record =
-      tx.keeps_rule("every change goes in the history", records_each_change(before, after))
-    proved require kept_record
-
     kept_restoring = tx.keeps_rule(
       "a test only leaves quarantine when someone restores it",
       only_restoring_ends_quarantine(before, after),
     )
     proved require kept_restoring
 
+    kept_record =
+      tx.keeps_rule("every change goes in the history", records_each_change(before, after))
+    proved require kept_record
+
     history_is_true = only_adds_own_events(before, after, tx)
     kept_history = tx.keeps_rule("the history is never rewritten or forged", history_is_true)
     proved require kept_history
+
+    events_are_true = only_adds_true_events(before, after, tx)
+    kept_truth = tx.keeps_rule("an event says just what happened", events_are_true)
+    proved require kept_truth
   }
 
   fn invariants(before: State, after: State, edit checks: saved_state.Checks) {

@@ -6,6 +6,7 @@ part conditions
 part guards
 part rules
 part transitions
+part true_events
 
 import calls
 import time { Date }

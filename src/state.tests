@@ -4,6 +4,7 @@ import time { Date }
 import ./rows { Quarantine, Removal, Request, Standing }
 
 const now = Moment.epoch()
+const until_day_5 = Removal.quarantine(day(5))
 
 fn day(number: Int) -> Date { Date.from_day_number(number) }
 
@@ -17,7 +18,7 @@ fn quarantined(due: Int, owner_id: Str = "ann") -> Standing {
   })
 }
 
-fn asked_by(author_id: Str, removal: Removal = :quarantine(day(5))) -> Standing {
+fn asked_by(author_id: Str, removal: Removal = until_day_5) -> Standing {
   :waiting(Request { removal, reason: "Flaky", author_id, asked_at: now })
 }
 
@@ -61,25 +62,35 @@ fn broken_unrecorded(user_id: Str, make_edit: fn(edit State)) -> Text? {
   tx.broken_rule.map(rule => "{rule.text()}")
 }
 
-// The same, for an edit that's put in the history.
-fn broken_by(user_id: Str, make_edit: fn(edit State)) -> Text? {
+// The same, for an edit that's put in the history, as `told` of each row that it changes.
+fn broken_by(user_id: Str, make_edit: fn(edit State), told: Action = :noted) -> Text? {
   broken_unrecorded(user_id, db => {
+    was = copy db
     old_ids = db.tests.all().keys() + db.behaviors.all().keys()
     make_edit(edit db)
     for id in old_ids + db.tests.all().keys() + db.behaviors.all().keys() {
-      db.history.put(id, event_by(user_id, id))
+      if db.tests.get(id) != was.tests.get(id) or db.behaviors.get(id) != was.behaviors.get(id) {
+        db.history.put(id, event_by(user_id, id, told))
+      }
     }
   })
 }
 
 fn event_by(actor_id: Str, id: Str, action: Action = :noted) -> Event {
-  Event { at: now, actor_id, action, subject: Named { id, name: id } }
+  Event { at: now, actor_id, action, subject: Named { id, name: id }, note: "Flaky" }
 }
 
-fn broken_by_setting(user_id: Str, test_id: Str, standing: Standing) -> Text? {
-  broken_by(user_id, db => {
-    _ = db.tests.update(test_id, test => { test.standing = standing })
-  })
+fn broken_by_setting(
+  user_id: Str,
+  test_id: Str,
+  standing: Standing,
+  told: Action = :noted,
+) -> Text? {
+  broken_by(user_id, db => set_standing(edit db, test_id, standing), told: told)
+}
+
+fn set_standing(edit db: State, test_id: Str, standing: Standing) {
+  _ = db.tests.update(test_id, test => { test.standing = standing })
 }
 
 test "only a lead can set someone else's name" {
@@ -90,7 +101,11 @@ test "only a lead can set someone else's name" {
 
 test "only the team can change the register" {
   rule = "only the team can change the register"
-  expect broken_by("ann", db => db.behaviors.put("print", Behavior { name: "Printing" })) is none
+  expect broken_by(
+    "ann",
+    db => db.behaviors.put("print", Behavior { name: "print" }),
+    told: :behavior_added,
+  ) is none
   expect broken_by("mal", db => db.behaviors.put("print", Behavior { name: "Printing" })) == rule
   expect broken_by("mal", db => put_test(edit db, "links", "share", :working)) == rule
   expect broken_unrecorded("mal", db => db.history.put("next", event_by("mal", "card"))) == rule
@@ -99,8 +114,8 @@ test "only the team can change the register" {
 const last_guard_rule = "a last guard only goes by a request that a lead approves"
 
 test "a guard that isn't the last can go without a request" {
-  expect broken_by_setting("ann", "card", quarantined(5)) is none
-  expect broken_by("ann", db => db.tests.remove("card")) is none
+  expect broken_by_setting("ann", "card", quarantined(5), told: :removed(until_day_5)) is none
+  expect broken_by("ann", db => db.tests.remove("card"), told: :removed(:delete)) is none
 }
 
 test "nobody can take a last guard without a request, by any means" {
@@ -114,7 +129,8 @@ test "nobody can take a last guard without a request, by any means" {
 }
 
 test "only a lead can carry out a request, and only as it was asked" {
-  expect broken_by_setting("lead", "password", quarantined(5)) is none
+  approved = Action.approved(until_day_5, ["sign in"])
+  expect broken_by_setting("lead", "password", quarantined(5), told: approved) is none
   expect broken_by_setting("ann", "password", quarantined(5)) == last_guard_rule
   expect broken_by_setting("lead", "password", quarantined(6)) == last_guard_rule
   expect broken_by("lead", db => db.tests.remove("password")) == last_guard_rule
@@ -129,9 +145,9 @@ test "a test in quarantine isn't deleted or unlinked" {
 test "only a lead can keep a behavior unguarded for longer" {
   expect broken_by_setting("ann", "partial", quarantined(6))
     == "only a lead can keep a behavior unguarded for longer"
-  expect broken_by_setting("lead", "partial", quarantined(6)) is none
-  expect broken_by_setting("ann", "partial", quarantined(4)) is none
-  expect broken_by_setting("ann", "typos", quarantined(6)) is none
+  expect broken_by_setting("lead", "partial", quarantined(6), told: :rescheduled(day(6))) is none
+  expect broken_by_setting("ann", "partial", quarantined(4), told: :rescheduled(day(4))) is none
+  expect broken_by_setting("ann", "typos", quarantined(6), told: :rescheduled(day(6))) is none
 }
 
 test "a new return date hasn't passed" {
@@ -141,9 +157,10 @@ test "a new return date hasn't passed" {
 
 test "a request is made by its author, and ended by them or a lead" {
   rule = "a request is made by its author, and ended by them or a lead"
-  expect broken_by_setting("bo", "words", asked_by("bo")) is none
+  expect broken_by_setting("bo", "words", asked_by("bo"), told: :requested(until_day_5)) is none
   expect broken_by_setting(each("bo", "lead"), "words", asked_by("ann")) == rule
-  expect broken_by_setting(each("ann", "lead"), "password", :working) is none
+  expect broken_by_setting("ann", "password", :working, told: :withdrawn(until_day_5)) is none
+  expect broken_by_setting("lead", "password", :working, told: :declined(until_day_5)) is none
   expect broken_by_setting("bo", "password", each(Standing.working, asked_by("bo"))) == rule
   expect broken_by_setting("lead", "password", asked_by("ann", :delete)) == rule
 }
@@ -191,7 +208,7 @@ test "a request or a quarantine begins with its true dates" {
 
 test "a waiting test keeps guarding until a lead approves, even if it's no longer the last guard" {
   rule = "a waiting test keeps guarding until a lead approves"
-  expect broken_by("lead", db => db.tests.remove("coupon")) is none
+  expect broken_by("lead", db => db.tests.remove("coupon"), told: :approved(:delete, [])) is none
   expect broken_by("ann", db => db.tests.remove("coupon")) == rule
   expect broken_by(each("ann", "bo", "lead"), db => {
     put_test(edit db, "coupon", "share", asked_by("ann", :delete))
@@ -199,15 +216,16 @@ test "a waiting test keeps guarding until a lead approves, even if it's no longe
 }
 
 test "only a lead can delete a behavior, and only one that has no tests" {
-  expect broken_by("lead", db => db.behaviors.remove("share")) is none
+  expect broken_by("lead", db => db.behaviors.remove("share"), told: :behavior_deleted) is none
   expect broken_by("ann", db => db.behaviors.remove("share")) == "only a lead can delete a behavior"
-  expect broken_by("lead", db => db.behaviors.remove("refund"))
+  expect broken_by("lead", db => db.behaviors.remove("refund"), told: :behavior_deleted)
     == "a behavior that has tests isn't deleted"
 }
 
 test "a test is only linked to behaviors that exist" {
-  expect broken_by("ann", db => put_test(edit db, "links", "share", :working)) is none
-  expect broken_by("ann", db => put_test(edit db, "links", "fly", :working))
+  expect broken_by("ann", db => put_test(edit db, "links", "share", :working), told: :test_added)
+    is none
+  expect broken_by("ann", db => put_test(edit db, "links", "fly", :working), told: :test_added)
     == "a test is only linked to behaviors that exist"
 }
 
@@ -236,4 +254,109 @@ test "the history is never rewritten or forged" {
   expect broken_by("lead", db => db.history.put("first", event_by("lead", "card"))) == rule
   expect broken_by("lead", db => db.history.put("next", event_by("ann", "card"))) == rule
   expect broken_by("lead", db => db.history.put("next", backdated)) == rule
+}
+
+// ## What the history says of a change
+
+const truth_rule = "an event says just what happened"
+
+test "a note can't stand for a change" {
+  rule = "every change goes in the history"
+  expect broken_by_setting("ann", "card", quarantined(5), told: :noted) == rule
+  expect broken_by_setting("lead", "password", quarantined(5), told: :noted) == rule
+  expect broken_by("lead", db => db.behaviors.remove("share"), told: :noted) == rule
+}
+
+// Every kind of action, with right and wrong details for the sample's rows.
+fn sample_actions() -> List<Action> {
+  var actions: List<Action> = [
+    :behavior_added, :behavior_deleted, :test_added, :linked, :restored, :noted,
+  ]
+  for name in ["pay", "card"] { actions += [:behavior_edited(name), :test_edited(name)] }
+  for due in [day(5), day(6)] { actions.push(:rescheduled(due)) }
+  removals: List<Removal> = [
+    until_day_5,
+    :quarantine(day(6)),
+    :unlink("pay"),
+    :unlink("search"),
+    :delete,
+  ]
+  for it in removals {
+    actions += [:removed(it), :requested(it), :approved(it, []), :declined(it), :withdrawn(it)]
+  }
+
+  actions
+}
+
+// Returns the actions that the rules would let the history give for an edit.
+fn ways_to_tell(user_id: Str, make_edit: fn(edit State)) -> List<Action> {
+  sample_actions().filter(action => broken_by(user_id, make_edit, told: action) is none)
+}
+
+test "each change to a test's standing can be told in just one way" {
+  expect ways_to_tell("ann", db => set_standing(edit db, "card", quarantined(5)))
+    == [:removed(until_day_5)]
+  expect ways_to_tell("ann", db => set_standing(edit db, "words", asked_by("ann")))
+    == [:requested(until_day_5)]
+  expect ways_to_tell("ann", db => set_standing(edit db, "coupon", :working))
+    == [:withdrawn(:delete)]
+  expect ways_to_tell("lead", db => set_standing(edit db, "coupon", :working))
+    == [:declined(:delete)]
+  expect ways_to_tell("lead", db => db.tests.remove("coupon")) == [:approved(:delete, [])]
+  expect ways_to_tell("lead", db => db.tests.remove("card")) == [:removed(:delete)]
+  expect ways_to_tell("bo", db => set_standing(edit db, "typos", quarantined(6)))
+    == [:rescheduled(day(6))]
+  expect ways_to_tell("bo", db => set_standing(edit db, "typos", :working)) == [:restored]
+}
+
+fn ways_to_tell_saving(id: Str, test: Test) -> List<Action> {
+  ways_to_tell("ann", db => db.tests.put(id, test))
+}
+
+test "each addition or edit can be told in just one way" {
+  card = Test { name: "card", behavior_ids: ["pay"] }
+  expect ways_to_tell_saving("links", Test { name: "links" }) == [:test_added]
+  expect ways_to_tell_saving("card", Test { ..card, suite: "e2e" }) == [:test_edited("card")]
+  expect ways_to_tell_saving("card", Test { ..card, behavior_ids: ["pay", "share"] }) == [:linked]
+  expect ways_to_tell_saving("card", Test { ..card, behavior_ids: [] })
+    == [:removed(:unlink("pay"))]
+  expect ways_to_tell("ann", db => db.behaviors.put("fax", Behavior { name: "fax" }))
+    == [:behavior_added]
+  expect ways_to_tell("ann", db => db.behaviors.put("pay", Behavior { name: "pay", area: "Shop" }))
+    == [:behavior_edited("pay")]
+  expect ways_to_tell("lead", db => db.behaviors.remove("share")) == [:behavior_deleted]
+}
+
+test "no change can hide behind the event for another" {
+  test = each(
+    Test { name: "links", standing: quarantined(5) },
+    Test { name: "card", suite: "e2e", behavior_ids: ["pay"], standing: quarantined(5) },
+    Test { name: "card", behavior_ids: ["pay", "share"], standing: quarantined(5) },
+    Test { name: "card", behavior_ids: ["share"] },
+    Test { name: "typos", behavior_ids: ["search", "share"] },
+  )
+  expect ways_to_tell_saving(test.name, test).is_empty()
+}
+
+test "nothing but a note is told of a row that hasn't changed" {
+  (who, id) = (each("ann", "lead"), each("card", "password", "typos", "pay", "unheard of"))
+  for action in sample_actions() {
+    broken = broken_unrecorded(who, db => db.history.put("next", event_by(who, id, action)))
+    expect if action is :noted { broken is none } else { broken == truth_rule }
+  }
+}
+
+test "an event gives the true name and reason" {
+  event = event_by("ann", "card", :removed(until_day_5))
+  untrue = each(
+    Event { ..event, note: "Slow" },
+    Event { ..event, subject: Named { id: "card", name: "cash" } },
+  )
+  broken = broken_unrecorded("ann", db => {
+    set_standing(edit db, "card", quarantined(5))
+    db.history.put("next", untrue)
+  })
+
+  expect broken == truth_rule
+  expect ways_to_tell("ann", db => db.behaviors.put("pay", Behavior { name: "Buying" })).is_empty()
 }

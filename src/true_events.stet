@@ -1,0 +1,76 @@
+// What an event has to agree with, to be a true account of the change that added it.
+part of state
+
+// What an action changes. A note changes nothing, so it can't stand for a change.
+type Changed = a_behavior | a_test | neither
+
+fn changed_by(action: Action) -> Changed {
+  match action {
+    :behavior_added | :behavior_edited(_) | :behavior_deleted => :a_behavior
+    :noted => :neither
+    else => :a_test
+  }
+}
+
+fn is_true(event: Event, before: State, after: State, tx: Tx) -> Bool {
+  id = event.subject.id
+  match changed_by(event.action) {
+    :a_behavior => tells_of_behavior(event, before.behaviors.get(id), after.behaviors.get(id))
+    :a_test => tells_of_test(event, before.tests.get(id), after.tests.get(id), tx)
+    :neither => true
+  }
+}
+
+fn tells_of_behavior(event: Event, previous: Behavior?, current: Behavior?) -> Bool {
+  match (previous, current) {
+    (none, some(added)) => event.action is :behavior_added and event.subject.name == added.name
+    (some(was), some(edited)) => event.action == :behavior_edited(was.name)
+      and event.subject.name == edited.name
+      and edited != was
+    (some(gone), none) => event.action is :behavior_deleted and event.subject.name == gone.name
+    (none, none) => false
+  }
+}
+
+// Each action accounts for the whole of the new row, so that no other edit can hide behind it.
+fn tells_of_test(event: Event, old_test: Test?, current: Test?, tx: Tx) -> Bool {
+  if current == old_test or (current?.name else old_test?.name) != event.subject.name {
+    return false
+  }
+
+  previous = old_test else return event.action is :test_added and current?.standing == :working
+  match event.action {
+    :test_edited(old_name) => old_name == previous.name
+      and current is some(edited)
+      and edited == Test { ..previous, name: edited.name, suite: edited.suite }
+    :linked => keeps_links(previous, current)
+      and current is some(linked)
+      and linked == Test { ..previous, behavior_ids: linked.behavior_ids }
+    :removed(removal) => previous.standing is :working
+      and request_in(event, removal) is some(request)
+      and current == previous.after(request, tx.now)
+    :requested(removal) => previous.standing is :working
+      and request_in(event, removal) is some(request)
+      and current == Test { ..previous, standing: :waiting(request) }
+    :approved(removal, _) => roles.is_lead(tx.role)
+      and previous.request()?.removal == removal
+      and is_as_asked(previous, current, tx.now)
+    :declined(removal) => roles.is_lead(tx.role) and drops_request(previous, current, removal)
+    :withdrawn(removal) =>
+      previous.request()?.author_id == tx.user_id and drops_request(previous, current, removal)
+    :rescheduled(due) => previous.standing is :quarantined(was)
+      and current == Test { ..previous, standing: :quarantined(Quarantine { ..was, due }) }
+    :restored => previous.is_quarantined() and current == Test { ..previous, standing: :working }
+    :test_added | :noted | :behavior_added | :behavior_edited(_) | :behavior_deleted => false
+  }
+}
+
+// The request that the event says was made. Its note is the reason, so that can't be blank.
+fn request_in(event: Event, removal: Removal) -> Request? {
+  reason = try Reason.of(event.note)
+  Request { removal, reason, author_id: event.actor_id, asked_at: event.at }
+}
+
+fn drops_request(previous: Test, current: Test?, removal: Removal) -> Bool {
+  previous.request()?.removal == removal and current == Test { ..previous, standing: :working }
+}
