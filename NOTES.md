@@ -22,7 +22,7 @@ The register:
 2. A behavior never loses its last guard unless someone asked, and a lead approved just what they asked for.
 3. If two developers quarantine a behavior's last two tests at once, the second waits for the lead. A test keeps guarding while it waits.
 4. A test stays in quarantine, however overdue, until someone restores it. Until then it can't be deleted or unlinked.
-5. Every quarantine has a reason and a return date, which hasn't passed when it's promised or approved.
+5. Every quarantine has a reason and a return date, which hasn't passed when it's promised or approved, and is at most 90 days from the day that it's promised.
 6. While a behavior is unguarded, only a lead can put off the return of its tests.
 7. Only a lead, or the person who asked, can end a request.
 8. A lead's approval only counts for the behaviors that they were shown would be left unguarded.
@@ -31,7 +31,7 @@ The register:
 11. A quarantine's owner is whoever asked for it. While it runs, only its return date can change, and not its owner, reason, start or first promised date.
 
 ## Other rules that you'd notice
-- A quarantine is overdue from the day after its return date. Days are those of the server's time zone, so the whole team agrees.
+- A quarantine is overdue from the day after its return date. Days are those of the server's time zone, so the whole team agrees. A made-up zone that's beyond UTC−12 or UTC+14 counts as the nearer of those.
 - A test can guard any number of behaviors, or none.
 - A test has at most one request at a time, and can't be quarantined, unlinked or deleted while that waits.
 - A request never goes through by itself. If another guard turns up, it says so, and its author can withdraw it and act without the lead.

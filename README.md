@@ -18,6 +18,7 @@ Open http://127.0.0.1:8081 and sign in with those, as the quality lead. Invite d
 - Nobody makes a request or starts a quarantine in the name of someone who didn't ask for it. Only its author or a lead ends a request.
 - A waiting test keeps guarding all its behaviors until a lead approves, even if another guard has turned up.
 - A quarantine begins with its true start and first promised date. After that only its return date changes, and never its owner or its reason.
+- A return date, even in a request that's waiting, hasn't passed and is within 90 days when it's promised or moved. It still hasn't passed when it's approved. These rules can't see the server's time zone, so they allow for any: a day counts from 14 hours before it starts in UTC until 12 hours after it ends.
 - Each change to a test or a behavior adds an event about it to the history, under the caller's account. No event is ever edited or removed.
 - An event says just what happened. A note can't stand for a change, an approval can't be recorded as anything else, and nothing is recorded that didn't happen.
 

@@ -1,9 +1,6 @@
 // What each rule in rules.stet asks of a change, which took the State from `before` to `after`.
 part of state
 
-// A rule can't see the server's time zone, so it allows for any. The mutations know the exact day.
-const until_day_ends_everywhere = 36h
-
 fn is_register_unchanged(before: State, after: State) -> Bool {
   after.behaviors.all_changes(before.behaviors, (_, _, _) => false)
     and after.tests.all_changes(before.tests, (_, _, _) => false)
@@ -32,14 +29,24 @@ fn only_lead_prolongs_gaps(before: State, after: State, tx: Tx) -> Bool {
   })
 }
 
+// A rule can't see the server's time zone, so these two allow for any. The mutations know the exact
+// day, and have claims about that. An approval sets a quarantine's date, so that's tested again.
 fn sets_no_past_date(before: State, after: State, tx: Tx) -> Bool {
-  after.tests.all_new_values(
-    before.tests,
-    test => test.quarantine()?.due,
-    due => {
-      due is not some(day) or tx.now < day.start_of_day() + until_day_ends_everywhere
-    },
-  )
+  earliest_today = time.date(tx.now - 12h)
+  after.tests.all_changes(before.tests, (_, old_test, new_test) => {
+    due = return_date_of(new_test) else return true
+    is_as_it_was =
+      return_date_of(old_test) == due and old_test?.is_quarantined() == new_test?.is_quarantined()
+    is_as_it_was or time.days_between(earliest_today, due) >= 0
+  })
+}
+
+fn sets_no_distant_date(before: State, after: State, tx: Tx) -> Bool {
+  latest_today = time.date(tx.now + 14h)
+  after.tests.all_changes(before.tests, (_, old_test, new_test) => {
+    due = return_date_of(new_test) else return true
+    return_date_of(old_test) == due or time.days_between(latest_today, due) <= 90
+  })
 }
 
 fn respects_authors(before: State, after: State, tx: Tx) -> Bool {
@@ -144,6 +151,15 @@ fn is_put_off(previous: Test, current: Test) -> Bool {
 fn request_of(test: Test?) -> Request? { (try test).request() }
 
 fn quarantine_of(test: Test?) -> Quarantine? { (try test).quarantine() }
+
+// The date that a test is due back, or that its request promises.
+fn return_date_of(test: Test?) -> Date? {
+  match (try test).standing {
+    :waiting(Request { removal: :quarantine(due), .. }) => due
+    :quarantined(quarantine) => quarantine.due
+    else => none
+  }
+}
 
 fn is_own(request: Request?, user_id: Str) -> Bool {
   request is none or request?.author_id == user_id

@@ -4,7 +4,17 @@ import time { Date }
 import server/backend { ServerZone }
 import ../share/limits { max_quarantine_days }
 
-pub fn today(now: Moment, zone: ServerZone) -> Date { zone.to_local(now).date }
+// No place's clocks are further from UTC than these, though a slip in TZ can say so.
+const most_behind = 12h
+const most_ahead = 14h
+
+pub fn today(now: Moment, zone: ServerZone) -> Date {
+  spec seconds = zone.offset_at(now).seconds
+  claim if -12 * 3600 <= seconds <= 14 * 3600 { result == time.date(now + 1s * seconds) }
+
+  offset = 1s * zone.offset_at(now).seconds
+  time.date(now + offset.clamp(-most_behind, most_ahead))
+}
 
 pub fn is_overdue(due: Date, today: Date) -> Bool {
   // A test has the whole of its return date.

@@ -1,6 +1,6 @@
 // Return dates: how the screens show them, and who may move them.
 import test_tabs { css }
-import server/scenarios { TestClient, wait }
+import server/scenarios { TestClient, kill, start, wait }
 import ./account { signed_in }
 import ./fixtures { add_behavior, add_test, approving, listed, march, seen, switch_off }
 import ./history { sentences }
@@ -112,6 +112,38 @@ test "a date can't be moved into the past, too far off, or for a test that's wor
     _ = switch_off(ann, card, until: 8)
     for day in [0, 8, 92] {
       expect move_date(ann, card, day) fails e and e.field == "due"
+    }
+  })
+}
+
+// ## Time zones
+
+// A POSIX zone's number is its hours behind UTC. The last two are made up, as a wrong sign or a
+// slip in TZ would give. Each hour in UTC is just before or after that zone's midnight.
+test "in any time zone, a date can be promised and approved from today to 90 days ahead" {
+  play(() => {
+    (zone, utc, today) = each(
+      ("AOE12", 11h + 55m, 0),
+      ("AOE12", 12h, 1),
+      ("LINT-14", 9h + 55m, 1),
+      ("LINT-14", 10h, 2),
+      ("NZDT13", 12h, 1),
+      ("FAR-20", 9h + 55m, 1),
+    )
+    kill()
+    start(["TZ={zone}"])
+    (ann, lead) = (developer("Ann"), signed_in("lead"))
+    wait(utc - 9h)
+    for (due, moved) in [(today, today + 90), (today + 90, today)] {
+      id = add_test(ann, "test {due}", [add_behavior(ann, "Behavior {due}")])
+      expect listed(ann, id).today == march(today)
+      for day in [today - 1, today + 91] {
+        expect switch_off(ann, id, until: day) fails e and e.field == "due"
+      }
+
+      expect switch_off(ann, id, until: due) is :sent_to_lead
+      lead.send(approving(lead, id))
+      move_date(lead, id, moved)
     }
   })
 }

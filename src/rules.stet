@@ -39,7 +39,12 @@ pub State is saved_state.Stored {
     proved require kept_dates
 
     dates_are_ahead = sets_no_past_date(before, after, tx)
-    tx.guard_rule("a new return date hasn't passed", dates_are_ahead)
+    kept_ahead = tx.keeps_rule("a new return date hasn't passed", dates_are_ahead)
+    proved require kept_ahead
+
+    dates_are_near = sets_no_distant_date(before, after, tx)
+    kept_near = tx.keeps_rule("a new return date is within 90 days", dates_are_near)
+    proved require kept_near
 
     requests_are_own = respects_authors(before, after, tx)
     kept_requests = tx.keeps_rule(

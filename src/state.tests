@@ -54,9 +54,9 @@ table role_of(user_id: Str) -> Role {
 }
 
 // Returns the name of the first rule that the edit breaks, if any.
-fn broken_unrecorded(user_id: Str, make_edit: fn(edit State)) -> Text? {
+fn broken_unrecorded(user_id: Str, make_edit: fn(edit State), at: Moment = now) -> Text? {
   before = sample_state()
-  var after = copy before, tx = saved_state.fake_tx(user_id, now, role_of(user_id).rank())
+  var after = copy before, tx = saved_state.fake_tx(user_id, at, role_of(user_id).rank())
   make_edit(edit after)
   saved_state.run_rules(before, after, edit tx)
   tx.broken_rule.map(rule => "{rule.text()}")
@@ -153,6 +153,69 @@ test "only a lead can keep a behavior unguarded for longer" {
 test "a new return date hasn't passed" {
   expect broken_by_setting("ann", each("card", "typos"), quarantined(-2))
     == "a new return date hasn't passed"
+}
+
+type Promising = at_once | by_request | by_moving
+
+// Returns the rule that Ann breaks by promising a test back on day `due`.
+fn broken_by_promising(how: Promising, due: Int, at: Moment) -> Text? {
+  removal = Removal.quarantine(day(due))
+  (id, standing, action): (Str, Standing, Action) = match how {
+    :at_once => ("card", begun(at, due), :removed(removal))
+    :by_request => (
+      "words",
+      :waiting(Request { removal, reason: "Flaky", author_id: "ann", asked_at: at }),
+      :requested(removal),
+    )
+    :by_moving => ("typos", quarantined(due), :rescheduled(day(due)))
+  }
+
+  broken_at(at, "ann", id, standing, action)
+}
+
+fn begun(at: Moment, due: Int) -> Standing {
+  altered(it => {
+    it = Quarantine { ..it, started_at: at, first_due: day(due), due: day(due) }
+  })
+}
+
+fn broken_at(at: Moment, user_id: Str, id: Str, standing: Standing, action: Action) -> Text? {
+  broken_unrecorded(user_id, at: at, db => {
+    set_standing(edit db, id, standing)
+    db.history.put("next", Event { ..event_by(user_id, id, action), at })
+  })
+}
+
+test "a day can be promised until it has ended everywhere" {
+  how = each(Promising.at_once, :by_request, :by_moving)
+  expect broken_by_promising(how, 0, now + 36h - 1ms) is none
+  expect broken_by_promising(how, 0, now + 36h) == "a new return date hasn't passed"
+}
+
+test "a day can be promised once it's 90 days off somewhere" {
+  how = each(Promising.at_once, :by_request, :by_moving)
+  expect broken_by_promising(how, 91, now + 10h) is none
+  expect broken_by_promising(how, each(91, 2_000_000), now + 10h - 1ms)
+    == "a new return date is within 90 days"
+}
+
+test "a request whose date has passed can be ended, but not approved" {
+  (just_in_time, late) = (day(5).start_of_day() + 36h - 1ms, day(5).start_of_day() + 36h)
+  approved = Action.approved(until_day_5, ["sign in"])
+  expect broken_at(just_in_time, "lead", "password", begun(just_in_time, 5), approved) is none
+  expect broken_at(late, "lead", "password", begun(late, 5), approved)
+    == "a new return date hasn't passed"
+  expect broken_at(late, "lead", "password", :working, :declined(until_day_5)) is none
+}
+
+test "a test whose date has passed can still be edited" {
+  (id, at) = (each("typos", "password"), day(20).start_of_day())
+  broken = broken_unrecorded("bo", at: at, db => {
+    _ = db.tests.update(id, test => { test.suite = "e2e" })
+    db.history.put("next", Event { ..event_by("bo", id, :test_edited(id)), at })
+  })
+
+  expect broken is none
 }
 
 test "a request is made by its author, and ended by them or a lead" {
