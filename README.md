@@ -22,10 +22,13 @@ Open http://127.0.0.1:8081 and sign in with those, as the quality lead. Invite d
 - Each change to a test or a behavior adds an event about it to the history, under the caller's account. No event is ever edited or removed.
 - An event says just what happened. A note can't stand for a change, an approval can't be recorded as anything else, and nothing is recorded that didn't happen.
 
+It proves these of the mutations themselves, for anything that a caller can send:
+- An approval leaves no behavior unguarded beyond the list that the lead sent, and carries out just the request that they sent. That the page sends what it showed is only tested.
+- A date is only promised or moved if it's from today to 90 days ahead, and only approved if it hasn't passed. Here today is exactly that of the server's time zone.
+
 It proves these of the functions that decide them. That the queries and mutations give those the right arguments, and pass on their answers, is only tested.
 - A behavior's guards are just its tests that are out of quarantine, and it's unguarded exactly when all its tests are in quarantine.
 - A working test with no request can always be put up for quarantine. The lead is asked exactly when a removal would take a behavior's only guard, and asking never leaves a behavior unguarded.
-- An approval leaves nothing unguarded beyond the list that's worked out for the lead.
 - A quarantine is overdue exactly when today is after its return date. A return date is accepted exactly when it's from today to 90 days ahead.
 - The register can be read by developers and leads, and by no newcomer.
 

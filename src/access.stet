@@ -95,6 +95,15 @@ pub fn Register.has(self, id: Text) -> Bool { @db.behaviors.has(id) or @db.tests
 
 pub fn Register.name_of(self, user_id: Str) -> Text { account.name_of(@db, user_id) }
 
+// ## For claims
+
+// These let a mutation's claims speak of the private rows. No code can call them.
+pub spec fn State.saved_test(self, id: Text) -> Test? { @tests.row(id) }
+
+pub spec fn State.saved_behavior(self, id: Text) -> Behavior? { @behaviors.row(id) }
+
+pub spec fn State.has_guard(self, behavior_id: Text) -> Bool { @is_guarded(behavior_id) }
+
 // ## The history, newest first
 
 pub type Events = store.Page<(Text, Event)>

@@ -128,5 +128,10 @@ fn State.record_test(edit self, edit tx: Tx, action: Action, id: Text, test: Tes
 }
 
 fn State.named(self, behavior_ids: [Text]) -> List<Named> {
+  // No behavior that's in the register is left out.
+  claim every id in behavior_ids {
+    if @behaviors.row(id) is some(behavior) { result.has(Named { id, name: behavior.name }) }
+  }
+
   behavior_ids.filter_map(id => Named { id, name: (try @behaviors.get(id)).name })
 }

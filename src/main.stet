@@ -12,8 +12,12 @@ import server/earlier_pages
 import server/http
 import server/saved_state
 import ./people
+import ./requests
 import ./routes
 import ./state { database }
+
+// No other route can approve a request, and so skip the test of what the lead was shown.
+claim never uses state.State.approve except [requests.approve]
 
 fn main() {
   system.private_file_modes()  // so that this machine's other users can't read what it saves

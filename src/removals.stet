@@ -17,7 +17,9 @@ export mutation quarantine(
   reason: Reason,
   due: Date,
 ) -> Outcome {
-  claim if succeeds { 0 <= time.days_between(dates.today(old tx.now, zone), due) <= 90 }
+  claim if succeeds {
+    0 <= time.days_between(dates.today(old tx.now, zone), due) <= 90
+  }
 
   state.check_on_team(user)
   dates.check_return_date(due, dates.today(tx.now, zone))
@@ -61,7 +63,9 @@ export mutation reschedule(
   due: Date,
   reason: Reason,
 ) {
-  claim if succeeds { 0 <= time.days_between(dates.today(old tx.now, zone), due) <= 90 }
+  claim if succeeds {
+    0 <= time.days_between(dates.today(old tx.now, zone), due) <= 90
+  }
 
   id = unchanged_id(db.register(user), seen)
   db.register(user).check_may_reschedule(user, id, due)

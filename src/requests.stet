@@ -19,6 +19,31 @@ export mutation approve(
   seen: Seen<Approval>,
   note: Note,
 ) {
+  spec sent = seen.value
+
+  // Each behavior that this leaves unguarded is in the list that the lead sent.
+  claim every behavior_id: Text {
+    if (old db).saved_behavior(behavior_id) is some(behavior)
+        and (old db).has_guard(behavior_id)
+        and not db.has_guard(behavior_id) {
+      sent.would_unguard.has(Named { id: behavior_id, name: behavior.name })
+    }
+  }
+
+  // What's carried out is the request that they sent, and not one that has taken its place.
+  claim if succeeds {
+    (old db).saved_test(sent.test.id) is some(test)
+      and test.standing is :waiting(asked)
+      and sent.test.request is some(agreed)
+      and (agreed.removal, agreed.reason, agreed.asked_at)
+        == (asked.removal, asked.reason, asked.asked_at)
+      and db.saved_test(sent.test.id) == test.after(asked, old tx.now)
+  }
+
+  spec has_lapsed = sent.test.request?.removal is some(:quarantine(promised))
+    and promised.day_number() < dates.today((old tx).now, zone).day_number()
+  claim if has_lapsed { fails }
+
   state.check_lead(user, "approve a request")
   id = seen.value.test.id
   saved = db.register(user).test(id)
