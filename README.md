@@ -24,11 +24,14 @@ Open http://127.0.0.1:8081 and sign in with those, as the quality lead. Invite d
 
 It proves these of the mutations themselves, for anything that a caller can send:
 - An approval leaves no behavior unguarded beyond the list that the lead sent, and carries out just the request that they sent. That the page sends what it showed is only tested.
+- Anyone on the team can put up a working test for quarantine with a valid date, if it has no request. The reason and the date are saved as sent, and the reply truly says whether it's in quarantine or waiting.
+- Anyone on the team can restore a quarantined test, and a lead can approve a request whose date hasn't passed, as long as what they send is up to date.
+- A restored test guards all its behaviors again, and no behavior is left unguarded by a restore.
 - A date is only promised or moved if it's from today to 90 days ahead, and only approved if it hasn't passed. Here today is exactly that of the server's time zone.
 
 It proves these of the functions that decide them. That the queries and mutations give those the right arguments, and pass on their answers, is only tested.
 - A behavior's guards are just its tests that are out of quarantine, and it's unguarded exactly when all its tests are in quarantine.
-- A working test with no request can always be put up for quarantine. The lead is asked exactly when a removal would take a behavior's only guard, and asking never leaves a behavior unguarded.
+- The lead is asked exactly when a removal would take a behavior's only guard, and asking never leaves a behavior unguarded.
 - A quarantine is overdue exactly when today is after its return date. A return date is accepted exactly when it's from today to 90 days ahead.
 - The register can be read by developers and leads, and by no newcomer.
 

@@ -4,6 +4,7 @@ import calls { Seen }
 import time { Date }
 import server/backend { ServerZone, Tx, User }
 import ./dates
+import ./roles
 import ./rows { Note, Reason }
 import ./shown { Test, unchanged_id }
 import ./state { Outcome, State }
@@ -17,8 +18,20 @@ export mutation quarantine(
   reason: Reason,
   due: Date,
 ) -> Outcome {
+  // Anyone on the team can put a working test up for quarantine, for up to 90 days.
+  claim succeeds
+    == (roles.is_on_team(user.role)
+      and (old db).saved_test(id)?.standing == :working
+      and 0 <= time.days_between(dates.today(old tx.now, zone), due) <= 90)
+
+  // The answer is true, since they go by it to switch the test off. What's saved is what they sent.
   claim if succeeds {
-    0 <= time.days_between(dates.today(old tx.now, zone), due) <= 90
+    db.saved_test(id) is some(test) and match test.standing {
+      :working => false
+      :waiting(asked) =>
+        result == :sent_to_lead and asked.removal == :quarantine(due) and asked.reason == reason
+      :quarantined(made) => result == :done and made.due == due and made.reason == reason
+    }
   }
 
   state.check_on_team(user)
@@ -50,6 +63,26 @@ export mutation delete(
 }
 
 export mutation restore(user: User, edit db: State, edit tx: Tx, seen: Seen<Test>, note: Note) {
+  spec test_id = seen.value.id
+
+  // Anyone on the team whose screen is up to date can restore a test, however overdue it is.
+  claim succeeds
+    == (roles.is_on_team(user.role)
+      and (old db).saved_test(test_id) is some(test)
+      and test.standing is :quarantined(_)
+      and seen.value == Test((old db).register(user), test_id, test))
+
+  // It then works, and guards all its behaviors again.
+  claim if succeeds and (old db).saved_test(test_id) is some(test) {
+    db.saved_test(test_id) == rows.Test { ..test, standing: :working }
+      and every behavior_id in test.behavior_ids { db.has_guard(behavior_id) }
+  }
+
+  // No behavior is worse off for it.
+  claim every behavior_id: Text {
+    if (old db).has_guard(behavior_id) { db.has_guard(behavior_id) }
+  }
+
   id = unchanged_id(db.register(user), seen)
   db.restore(edit tx, id, note)
 }

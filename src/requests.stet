@@ -42,7 +42,14 @@ export mutation approve(
 
   spec has_lapsed = sent.test.request?.removal is some(:quarantine(promised))
     and promised.day_number() < dates.today((old tx).now, zone).day_number()
-  claim if has_lapsed { fails }
+
+  // A lead whose screen is up to date can always approve a request, unless its date has passed.
+  claim succeeds
+    == (state.is_lead(user)
+      and (old db).saved_test(sent.test.id) is some(test)
+      and test.standing is :waiting(_)
+      and sent == Approval((old db).register(user), sent.test.id, test)
+      and not has_lapsed)
 
   state.check_lead(user, "approve a request")
   id = seen.value.test.id
