@@ -21,6 +21,8 @@ Open http://127.0.0.1:8081 and sign in with those, as the quality lead. Invite d
 - A return date, even in a request that's waiting, hasn't passed and is within 90 days when it's promised or moved. It still hasn't passed when it's approved. These rules can't see the server's time zone, so they allow for any: a day counts from 14 hours before it starts in UTC until 12 hours after it ends.
 - Each change to a test or a behavior adds an event about it to the history, under the caller's account. No event is ever edited or removed.
 - An event says just what happened. A note can't stand for a change, an approval can't be recorded as anything else, and nothing is recorded that didn't happen.
+- An event is listed under each behavior that it costs a guard, and an approval names each that it leaves unguarded. Which other behaviors an event mentions is only tested.
+- Only a lead can set someone else's name.
 
 It proves these of the mutations themselves, for anything that a caller can send:
 - An approval leaves no behavior unguarded beyond the list that the lead sent, and carries out just the request that they sent. That the page sends what it showed is only tested.

@@ -111,6 +111,15 @@ fn only_adds_true_events(before: State, after: State, tx: Tx) -> Bool {
   })
 }
 
+// A behavior's own history has just the events that list it.
+fn records_each_loss(before: State, after: State) -> Bool {
+  after.history.all_changes(before.history, (_, _, added) => {
+    added is not some(event)
+      or changed_by(event.action) is not :a_test
+      or tells_of_losses(event, before, after)
+  })
+}
+
 fn only_restoring_ends_quarantine(before: State, after: State) -> Bool {
   after.tests.all_changes(before.tests, (id, old_test, new_test) => {
     old_test?.is_quarantined() != true

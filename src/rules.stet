@@ -14,7 +14,8 @@ pub State is saved_state.Stored {
     by_lead = roles.is_lead(tx.role)
 
     only_own_name = names.all_changes(before.names, (member_id, _, _) => member_id == tx.user_id)
-    tx.guard_rule("only a lead can set someone else's name", only_own_name or by_lead)
+    kept_names = tx.keeps_rule("only a lead can set someone else's name", only_own_name or by_lead)
+    proved require kept_names
 
     kept_team = tx.keeps_rule(
       "only the team can change the register",
@@ -92,6 +93,11 @@ pub State is saved_state.Stored {
     events_are_true = only_adds_true_events(before, after, tx)
     kept_truth = tx.keeps_rule("an event says just what happened", events_are_true)
     proved require kept_truth
+
+    losses_are_told = records_each_loss(before, after)
+    kept_losses =
+      tx.keeps_rule("an event names each behavior that it costs a guard", losses_are_told)
+    proved require kept_losses
   }
 
   fn invariants(before: State, after: State, edit checks: saved_state.Checks) {

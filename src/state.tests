@@ -4,6 +4,7 @@ import time { Date }
 import ./rows { Quarantine, Removal, Request, Standing }
 
 const now = Moment.epoch()
+const sample_behaviors: List<Text> = ["pay", "search", "sign in", "discount", "refund", "share"]
 const until_day_5 = Removal.quarantine(day(5))
 
 fn day(number: Int) -> Date { Date.from_day_number(number) }
@@ -27,9 +28,7 @@ fn asked_by(author_id: Str, removal: Removal = until_day_5) -> Standing {
 // unguarded, and sharing has no tests.
 fn sample_state() -> State {
   var db = State {}
-  for id in ["pay", "search", "sign in", "discount", "refund", "share"] {
-    db.behaviors.insert(id, Behavior { name: id })
-  }
+  for id in sample_behaviors { db.behaviors.insert(id, Behavior { name: id }) }
 
   put_test(edit db, "card", "pay", :working)
   put_test(edit db, "cash", "pay", :working)
@@ -77,7 +76,8 @@ fn broken_by(user_id: Str, make_edit: fn(edit State), told: Action = :noted) -> 
 }
 
 fn event_by(actor_id: Str, id: Str, action: Action = :noted) -> Event {
-  Event { at: now, actor_id, action, subject: Named { id, name: id }, note: "Flaky" }
+  behaviors = sample_behaviors.map(it => Named { id: it, name: it })
+  Event { at: now, actor_id, action, subject: Named { id, name: id }, behaviors, note: "Flaky" }
 }
 
 fn broken_by_setting(
@@ -422,4 +422,17 @@ test "an event gives the true name and reason" {
 
   expect broken == truth_rule
   expect ways_to_tell("ann", db => db.behaviors.put("pay", Behavior { name: "Buying" })).is_empty()
+}
+
+test "an event names each behavior that it costs a guard" {
+  rule = "an event names each behavior that it costs a guard"
+  unlisted = broken_unrecorded("ann", db => {
+    db.tests.remove("card")
+    db.history.put("next", Event { ..event_by("ann", "card", :removed(:delete)), behaviors: [] })
+  })
+
+  expect unlisted == rule
+  names: List<Text> = if each(false, true) { ["pay"] } else { [] }
+  expect broken_by_setting("lead", "password", quarantined(5), told: :approved(until_day_5, names))
+    == rule
 }

@@ -74,3 +74,17 @@ fn request_in(event: Event, removal: Removal) -> Request? {
 fn drops_request(previous: Test, current: Test?, removal: Removal) -> Bool {
   previous.request()?.removal == removal and current == Test { ..previous, standing: :working }
 }
+
+// Whether the event lists each behavior that its test has stopped guarding, and an approval names
+// each of those that's now unguarded.
+fn tells_of_losses(event: Event, before: State, after: State) -> Bool {
+  previous = before.tests.get(event.subject.id) else return true
+  current = after.tests.get(event.subject.id)
+  previous.is_quarantined() or previous.behavior_ids.all(id => {
+    if current?.guards(id) == true { return true }
+    behavior = after.behaviors.get(id) else return true
+    event.behaviors.has(Named { id, name: behavior.name })
+      and (after.is_guarded(id)
+        or (event.action is :approved(_, names) and names.has(behavior.name)))
+  })
+}
