@@ -8,6 +8,7 @@ import ./main { play }
 import ./people { developer }
 import ./removals
 import ./requests
+import ./shown { ListedTest }
 
 // With so few of each, random steps often meet at a last guard.
 type Person = ann | bo | lead
@@ -31,7 +32,15 @@ data Step { who: Person, check: Check, move: Move }
 
 // Days are counted from the start of March.
 data Pending { author: Person, ask: Ask, day: Int }
-data Entry { features: List<Feature>, due: Int? = none, pending: Pending? = none }
+data Promise { owner: Person, first_due: Int }
+
+data Entry {
+  features: List<Feature>,
+  due: Int? = none,
+  promise: Promise? = none,
+  pending: Pending? = none,
+}
+
 data Model { entries: Map<Check, Entry>, today: Int = 1 }
 
 fn Model.guards(self, feature: Feature) -> Int {
@@ -42,10 +51,20 @@ fn Model.carry_out(edit self, check: Check, pending: Pending) {
   edit entry = @entries.get(check) else never
   entry.pending = none
   match pending.ask {
-    :quarantine(days) => entry.due = pending.day + days
+    :quarantine(days) => {
+      entry.due = pending.day + days
+      entry.promise = Promise { owner: pending.author, first_due: pending.day + days }
+    }
     :unlink(feature) => entry.features.retain(it => it != feature)
     :delete => _ = @entries.swap_remove(check)
   }
+}
+
+// The model tries a removal on a copy, and sees what that leaves unguarded.
+fn Model.cost(self, check: Check, pending: Pending) -> List<Feature> {
+  var tried = copy self
+  tried.carry_out(check, pending)
+  Feature.all.filter(it => @guards(it) > 0 and tried.guards(it) == 0)
 }
 
 fn Model.allows(self, step: Step) -> Bool {
@@ -77,20 +96,14 @@ fn Model.apply(edit self, step: Step) {
 
   var entry = copy (@entries.get(step.check) else never)
   match step.move {
-    // The model tries the removal on a copy, and sees whether that leaves anything unguarded.
     :ask(ask) => {
       pending = Pending { author: step.who, ask, day: @today }
-      var tried = copy self
-      tried.carry_out(step.check, pending)
-      if Feature.all.all(it => @guards(it) == 0 or tried.guards(it) > 0) {
-        return @carry_out(step.check, pending)
-      }
-
+      if @cost(step.check, pending).is_empty() { return @carry_out(step.check, pending) }
       entry.pending = pending
     }
     :approve => return @carry_out(step.check, entry.pending else never)
     :decline | :withdraw => entry.pending = none
-    :restore => entry.due = none
+    :restore => entry = Entry { features: entry.features }
     :reschedule(days) => entry.due = @today + days
     :link(feature) => entry.features.push(feature)
     :sleep => {}
@@ -126,6 +139,31 @@ fn expect_same(model: Model, client: TestClient) {
   expect totals.quarantined == model.entries.count((_, entry) => entry.due is not none)
   expect totals.overdue
     == model.entries.count((_, entry) => entry.due is some(due) and due < model.today)
+
+  tests = client.send(Server.catalog.list(:all))
+  expect tests.size == model.entries.size
+  for listed in tests { expect_same_test(model, listed) }
+}
+
+fn expect_same_test(model: Model, listed: ListedTest) {
+  check = Check.from_name(listed.test.details.name) else never
+  entry = model.entries.get(check) else never
+  expect listed.test.behaviors.map(it => it.name) == entry.features.map(it => Text(it.name))
+  expect listed.test.request?.author == entry.pending.map(it => name_of(it.author))
+
+  quarantine = listed.test.quarantine
+  expect quarantine?.due == entry.due.map(due => march(due))
+  expect quarantine?.first_due == entry.promise.map(it => march(it.first_due))
+  expect quarantine?.owner == entry.promise.map(it => name_of(it.owner))
+
+  cost = entry.pending.map(pending => model.cost(check, pending)) else []
+  expect listed.would_unguard.map(it => it.name).sorted() == cost.map(it => Text(it.name))
+}
+
+table name_of(person: Person) -> Text {
+  :ann  => "Ann"
+  :bo   => "Bo"
+  :lead => "Quality Lead"
 }
 
 table first_features(check: Check) -> List<Feature> {

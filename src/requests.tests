@@ -115,6 +115,29 @@ test "of an approval and a withdrawal at the same time, just one takes effect" {
   })
 }
 
+test "an approval that races another quarantine costs no more than the lead was shown" {
+  play(() => {
+    (ann, lead) = (developer("Ann"), signed_in("lead"))
+    (pay, search) = (add_behavior(ann, "Paying"), add_behavior(ann, "Searching"))
+    (card, journey) = (add_test(ann, "card", [copy pay]), add_test(ann, "journey", [pay, search]))
+    _ = switch_off(ann, journey)
+    approval = approving(lead, journey)
+    simulate(only: [], () => {
+      replies = tasks.map_index(2, i => {
+        if i == 0 { return lead.post_call(approval) }
+        ann.post_call(Server.removals.quarantine(card, "Times out", march(8)))
+      })
+
+      statuses = (status(ann, journey), status(ann, card))
+      if replies[0].status() == 200 {
+        expect statuses == (:quarantined, :waiting) and replies[1].contains("sent_to_lead")
+      } else {
+        expect statuses == (:waiting, :quarantined) and replies[0].contains("changed_elsewhere")
+      }
+    })
+  })
+}
+
 // ## Through the page
 
 test "the lead sees what a request would cost, approves it, and everyone sees the gap"
