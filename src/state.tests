@@ -232,6 +232,7 @@ test "nobody promises a date in someone else's name" {
   rule = "nobody promises a date in someone else's name"
   expect broken_by_setting("bo", "card", quarantined(5, owner_id: "ann")) == rule
   expect broken_by_setting("ann", "typos", quarantined(5, owner_id: "bo")) == rule
+  expect broken_by("bo", db => put_test(edit db, "links", "share", quarantined(5))) == rule
 }
 
 test "nobody takes over a quarantine, or starts one that its owner didn't ask for" {
@@ -323,11 +324,12 @@ test "the history is never rewritten or forged" {
 
 const truth_rule = "an event says just what happened"
 
-test "a note can't stand for a change" {
+test "neither a note nor an event of the wrong kind can stand for a change" {
   rule = "every change goes in the history"
   expect broken_by_setting("ann", "card", quarantined(5), told: :noted) == rule
   expect broken_by_setting("lead", "password", quarantined(5), told: :noted) == rule
   expect broken_by("lead", db => db.behaviors.remove("share"), told: :noted) == rule
+  expect broken_by("lead", db => db.tests.remove("card"), told: :behavior_deleted) == rule
 }
 
 // Every kind of action, with right and wrong details for the sample's rows.
@@ -397,6 +399,9 @@ test "no change can hide behind the event for another" {
     Test { name: "card", behavior_ids: ["pay", "share"], standing: quarantined(5) },
     Test { name: "card", behavior_ids: ["share"] },
     Test { name: "typos", behavior_ids: ["search", "share"] },
+    Test { name: "typos", suite: "e2e", behavior_ids: ["search"], standing: quarantined(6) },
+    Test { name: "coupon", suite: "e2e", behavior_ids: ["discount"] },
+    Test { name: "coupon", behavior_ids: ["discount"], standing: asked_by("ann") },
   )
   expect ways_to_tell_saving(test.name, test).is_empty()
 }
@@ -409,7 +414,7 @@ test "nothing but a note is told of a row that hasn't changed" {
   }
 }
 
-test "an event gives the true name and reason" {
+test "an event gives a test its true name, and the true reason" {
   event = event_by("ann", "card", :removed(until_day_5))
   untrue = each(
     Event { ..event, note: "Slow" },
@@ -421,7 +426,20 @@ test "an event gives the true name and reason" {
   })
 
   expect broken == truth_rule
-  expect ways_to_tell("ann", db => db.behaviors.put("pay", Behavior { name: "Buying" })).is_empty()
+}
+
+test "an event gives a behavior its true name" {
+  for id in ["pay", "fax"] {
+    expect ways_to_tell("ann", db => db.behaviors.put(id, Behavior { name: "Buying" })).is_empty()
+  }
+
+  misnamed = broken_unrecorded("lead", db => {
+    db.behaviors.remove("share")
+    subject = Named { id: "share", name: "fax" }
+    db.history.put("next", Event { ..event_by("lead", "share", :behavior_deleted), subject })
+  })
+
+  expect misnamed == truth_rule
 }
 
 test "an event names each behavior that it costs a guard" {
