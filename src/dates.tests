@@ -85,6 +85,7 @@ test "a date that has been moved still shows the first promise" with test_tabs {
     expect tab.texts(css(".due > *")) == ["Tomorrow", "Mar 5", "First promised Mar 2"]
     expect tab.is_visible("Ann put this in quarantine") and tab.is_visible("In quarantine")
     expect sentences(tab)[0] == "Bo moved the return of card to Mar 5, 2027"
+    expect tab.texts(css(".timeline .note")) == ["The fix is in review.", "Times out"]
   })
 }
 

@@ -98,6 +98,8 @@ export mutation reschedule(
 ) {
   claim if succeeds {
     0 <= time.days_between(dates.today(old tx.now, zone), due) <= 90
+      and db.saved_test(seen.value.id)?.standing is some(:quarantined(moved))
+      and moved.due == due
   }
 
   id = unchanged_id(db.register(user), seen)
