@@ -20,7 +20,7 @@ Open http://127.0.0.1:8081 and sign in with those, as the quality lead. Invite d
 - A quarantine begins with its true start and first promised date. After that only its return date changes, and never its owner or its reason.
 - A return date, even in a request that's waiting, hasn't passed and is within 90 days when it's promised or moved. It still hasn't passed when it's approved. These rules can't see the server's time zone, so they allow for any: a day counts from 14 hours before it starts in UTC until 12 hours after it ends.
 - Each change to a test or a behavior adds an event about it to the history, under the caller's account. No event is ever edited or removed.
-- An event says just what happened. A note can't stand for a change, an approval can't be recorded as anything else, and nothing is recorded that didn't happen.
+- An event says just what was done. A note can't stand for a change, an approval can't be recorded as anything else, and no change is recorded that didn't happen. A request, or a removal that's made at once, is recorded with the reason that's saved. The words on other events are only tested.
 - An event is listed under each behavior that it costs a guard, and an approval names each that it leaves unguarded. Which other behaviors an event mentions is only tested.
 - Only a lead can set someone else's name.
 
@@ -29,23 +29,27 @@ It proves these of the mutations themselves, for anything that a caller can send
 - Anyone on the team can put up a working test for quarantine with a valid date, if it has no request. The reason and the date are saved as sent, and the reply truly says whether it's in quarantine or waiting.
 - Anyone on the team can restore a quarantined test, and a lead can approve a request whose date hasn't passed, as long as what they send is up to date.
 - A restored test guards all its behaviors again, and no behavior is left unguarded by a restore.
-- A date is only promised or moved if it's from today to 90 days ahead, and only approved if it hasn't passed. Here today is exactly that of the server's time zone.
+- A date is only promised or moved if it's from today to 90 days ahead, and only approved if it hasn't passed. Here there's no slack, and today is that of the server's time zone.
 
 It proves these of the functions that decide them. That the queries and mutations give those the right arguments, and pass on their answers, is only tested.
 - A behavior's guards are just its tests that are out of quarantine, and it's unguarded exactly when all its tests are in quarantine.
 - The lead is asked exactly when a removal would take a behavior's only guard, and asking never leaves a behavior unguarded.
-- A quarantine is overdue exactly when today is after its return date. A return date is accepted exactly when it's from today to 90 days ahead.
+- A quarantine is overdue exactly when today is after its return date.
 - The register can be read by developers and leads, and by no newcomer.
 
-The proofs about who did something are about accounts, and not the names on the screen. Anyone can change their name to a colleague's, and their past events then show that name too.
+### Where the proofs stop
+- They're about accounts, and not the names on the screen. Anyone can change their name to a colleague's, and their past events then show that name too.
+- They're about the changes that this version makes. Of the rows that another version saved, a start only checks that their links lead to behaviors that exist.
+- They take Stet's store on trust, including that it makes changes one at a time, and also its sign-in, its time zones and the machine's clock.
 
-The proofs take Stet's store on trust, including that it makes changes one at a time.
+## What's only checked at run time
+Names and reasons aren't blank, no text is too long, and no two behaviors, or two tests in a suite, have the same name.
 
 ## What's only tested
-`stet test --thorough --scripts` tests everything that the page shows, which day it is in the server's time zone, accounts and mail, and that outsiders learn nothing. It also tries people who act at once, screens that are out of date (such as an approval whose cost has grown), lost replies, crashes and restarts. src/model.tests compares the server with a plain model of the rules, and test/large_register.py, which needs Python 3, races eight callers over 2,000 tests.
+`stet test --thorough --scripts` tests everything that the page shows, that the queries send what the mutations count as up to date, that the other mutations accept valid calls and do what was sent, that TZ sets the time zone, accounts and mail, and that outsiders learn nothing. It also tries people who act at once, screens that are out of date (such as an approval whose cost has grown), lost replies, crashes and restarts. src/model.tests compares the server with a plain model of the rules, and test/large_register.py, which needs Python 3, races eight callers over 2,000 tests.
 
 ## Finding your way
-- **src/** is the server. Start with rows.stet for the data, rules.stet for the rules, and transitions.stet for a test's way through quarantine. The register's tables are private, and access.stet says who may read them.
+- **src/** is the server. Start with rows.stet for the data, rules.stet for the rules, and transitions.stet for a test's way through quarantine. What each rule asks is in conditions.stet and true_events.stet. The register's tables are private, and access.stet says who may read them.
 - **site/src/** is the page, with a file for each screen.
 - **src/shop.tests** sets up a realistic register. For a picture of it, give `open_shop().lead.open_tab("/").screenshot("overview")` to `stet eval src/main.stet`.
 
