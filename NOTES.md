@@ -38,5 +38,5 @@ The register:
 - A request whose return date has passed can only be declined or withdrawn.
 - Unlinking, deleting and declining each take a reason.
 - The history gives tests and behaviors the names that they had at the time.
-- No two behaviors have the same name, and no two tests in one suite do. Capitals, and spaces at either end, don't count.
+- No two behaviors have the same name, and no two tests have the same line in the skip list, which is `suite > name`. Capitals, and spaces at either end, don't count. The skip list leaves those spaces out, and has a space for a line break.
 - People have to sign in again every 30 days.

@@ -43,7 +43,7 @@ It proves these of the functions that decide them. That the queries and mutation
 - They take Stet's store on trust, including that it makes changes one at a time, and also its sign-in, its time zones and the machine's clock.
 
 ## What's only checked at run time
-Names and reasons aren't blank, no text is too long, and no two behaviors, or two tests in a suite, have the same name.
+Names and reasons aren't blank, no text is too long, no two behaviors have the same name, and no test is given another's line in the skip list. Two tests that an earlier version saved may share a line, until one is renamed.
 
 ## What's only tested
 `stet test --thorough --scripts` tests everything that the page shows, that the queries send what the mutations count as up to date, that the other mutations accept valid calls and do what was sent, that TZ sets the time zone, accounts and mail, and that outsiders learn nothing. It also tries people who act at once, screens that are out of date (such as an approval whose cost has grown), lost replies, crashes and restarts. src/model.tests compares the server with a plain model of the rules, and test/large_register.py, which needs Python 3, races eight callers over 2,000 tests.

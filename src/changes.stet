@@ -91,9 +91,11 @@ fn State.new_links(self, linked: [Text], wanted: [Text]) -> List<Text> {
   added
 }
 
+// If two tests had one line in the skip list, quarantining either would switch off both.
 fn State.check_test_name(self, id: Str, test: Test) {
-  if @tests.has_conflict(id, test) {
-    fail calls.invalid("That suite already has a test with this name.", field: "name")
+  namesakes = @tests.all_with_key(it => it.full_name, full_name_key(test)).keys()
+  if namesakes.any(other => other != id) {
+    fail calls.invalid("“{full_name(test.suite, test.name)}” is already listed.", field: "name")
   }
 }
 

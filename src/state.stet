@@ -15,6 +15,7 @@ import server/backend { User }
 import server/members
 import server/saved_state { Tx }
 import server/store
+import ../share/test_names { full_name }
 import ./account
 import ./events { Action, Event, EventIndexes, Named }
 import ./roles { Role }
@@ -41,6 +42,8 @@ pub BehaviorIndexes is store.Indexes<Text, Behavior> {
 // `linked` finds all of a behavior's tests, and `guarding` finds those that are switched on.
 pub data TestIndexes {
   name: store.Index<(Text, Text)>,
+  // This isn't a unique index, since older data may have a clash, which would stop a start.
+  full_name: store.Index<Text>,
   linked: store.Index<Text>,
   guarding: store.Index<Text>,
   asked_at: store.Index<Moment>,
@@ -58,6 +61,7 @@ pub TestIndexes is store.Indexes<Text, Test> {
     }
 
     @name.add_unique((unicode.name_key(test.suite), unicode.name_key(test.name)))
+    @full_name.add(full_name_key(test))
     if test.standing is :waiting(request) { @asked_at.add(request.asked_at) }
     if test.standing is :quarantined(quarantine) { @due.add(quarantine.due) }
     for behavior_id in test.behavior_ids {
@@ -66,6 +70,8 @@ pub TestIndexes is store.Indexes<Text, Test> {
     }
   }
 }
+
+fn full_name_key(test: Test) -> Text { unicode.name_key(full_name(test.suite, test.name)) }
 
 pub const database = saved_state.Database<State>.new()
 

@@ -1,5 +1,6 @@
 // Wording that several screens share.
 import locale
+import ../../share/test_names
 import ../../src/behaviors { Cover }
 import ../../src/events { Named }
 import ../../src/roles { Role }
@@ -25,9 +26,7 @@ pub table cover_title(cover: Cover) -> Str {
   :guarded   => "Guarded"
 }
 
-pub fn full_name(details: TestDetails) -> Text {
-  if details.suite.is_blank() { details.name } else { "{details.suite} > {details.name}" }
-}
+pub fn full_name(details: TestDetails) -> Text { test_names.full_name(details.suite, details.name) }
 
 pub fn names_of(things: [Named]) -> Text { locale.list(things.map(thing => thing.name)) }
 
