@@ -1,5 +1,5 @@
 import tasks
-import test_tabs { css }
+import test_tabs { BrowserTab, css }
 import server/scenarios { TestClient, becomes_true, wait }
 import ./account { signed_in }
 import ./fixtures { add_behavior, add_test, approving, listed, march, seen, status, switch_off }
@@ -230,5 +230,31 @@ test "Approve is offered through a request's return date, and no longer" with te
     wait(24h * days)
     tab = signed_in("lead").open_tab("/requests")
     expect tab.is_visible("Approve card") == (days == 7) and tab.is_visible("Decline card")
+  })
+}
+
+// Opens the lead's dialog for a request, which is then replaced while their page isn't looking.
+fn deciding_while(button: Str, replace_request: fn()) -> BrowserTab {
+  tab = signed_in("lead").open_tab("/requests")
+  tab.click(button)
+  tab.set_network(:offline)
+  replace_request()
+  tab.set_network(:ok)
+  wait(20s)
+  tab
+}
+
+test "a lead who is approving a quarantine sees that it has become a deletion" with test_tabs {
+  play(() => {
+    ann = developer("Ann")
+    card = waiting_test(ann)
+    tab = deciding_while("Approve card", () => {
+      ann.send(Server.requests.withdraw(seen(ann, card)))
+      _ = ann.send(Server.removals.delete(seen(ann, card), "Old"))
+    })
+
+    tab.click("Approve it")
+    expect status(ann, card) is :waiting and tab.has_text(css("dialog"), "has changed since")
+    expect tab.has_text(css("dialog"), "Ann asks to delete card")
   })
 }
