@@ -8,6 +8,7 @@ import ./main { play }
 import ./people { developer }
 import ./shop { open_shop }
 import ./removals
+import ./rows { Removal }
 
 with scenarios
 
@@ -256,5 +257,37 @@ test "a lead who is approving a quarantine sees that it has become a deletion" w
     tab.click("Approve it")
     expect status(ann, card) is :waiting and tab.has_text(css("dialog"), "has changed since")
     expect tab.has_text(css("dialog"), "Ann asks to delete card")
+  })
+}
+
+test "whichever part of a request is replaced, the dialog shows the one that it then decides"
+    with test_tabs {
+  set_time_limit(2m)
+  play(() => {
+    (ann, bo) = (developer("Ann"), developer("Bo"))
+    card = waiting_test(ann)
+    pay = copy listed(ann, card).test.behaviors[0].id
+    (verb, done) = each(("Approve", "approved"), ("Decline", "declined"))
+    (author, removal, reason, words) = each(
+      ("Bo", Removal.quarantine(march(8)), "Times out", "quarantine card until Mar 8, 2027"),
+      ("Ann", Removal.quarantine(march(8)), "Too slow", "quarantine card until Mar 8, 2027"),
+      ("Ann", Removal.quarantine(march(80)), "Times out", "quarantine card until May 19, 2027"),
+      ("Ann", Removal.unlink(pay), "Times out", "unlink card from Paying"),
+      ("Ann", Removal.delete, "Times out", "delete card"),
+    )
+    tab = deciding_while("{verb} card", () => {
+      ann.send(Server.requests.withdraw(seen(ann, card)))
+      _ = (if author == "Bo" { bo } else { ann }).send(match removal {
+        :quarantine(due) => Server.removals.quarantine(card, reason, due)
+        :unlink(behavior_id) => Server.removals.unlink(seen(ann, card), behavior_id, reason)
+        :delete => Server.removals.delete(seen(ann, card), reason)
+      })
+    })
+
+    tab.click("{verb} it")
+    expect status(ann, card) is :waiting
+    expect tab.texts(css("dialog .ask, dialog .quote")) == ["{author} asks to {words}", reason]
+    tab.click("{verb} it")
+    expect sentences(tab)[0].starts_with("Quality Lead {done} the request to {words}")
   })
 }
