@@ -238,6 +238,7 @@ test "Approve is offered through a request's return date, and no longer" with te
 fn deciding_while(button: Str, replace_request: fn()) -> BrowserTab {
   tab = signed_in("lead").open_tab("/requests")
   tab.click(button)
+  tab.type(css("dialog textarea"), "Write a second test.")
   tab.set_network(:offline)
   replace_request()
   tab.set_network(:ok)

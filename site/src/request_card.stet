@@ -10,27 +10,34 @@ import ./words { names_of, removal_terms, removal_verb }
 
 pub view RequestCard(listed: ListedTest, request: Request) {
   live has_lapsed = request.removal is :quarantine(due) and due < listed.today
-  live unlinked = listed.test.behaviors.filter(it => request.removal == :unlink(it.id))
 
   <div class="card stack request">
-    <div class="byline">
-      <Avatar name={request.author}/>
-      <div class="two-lines">
-        <p class="ask">
-          "{request.author} asks to {removal_verb(request.removal)} "
-          <a href="/tests/{listed.id}">{listed.test.details.name}</a>
-          {removal_terms(request.removal, names_of(@unlinked))}
-        </p>
-        <small><RelativeTime at={request.asked_at} is_past={true}/></small>
-      </div>
-    </div>
-    <p class="quote prose">{request.reason}</p>
+    <Ask test={listed.test}/>
     <Cost approval={Approval { test: listed.test, would_unguard: listed.would_unguard }}/>
     if @has_lapsed {
       <p class="alert warning">"Its return date has passed, so it can't be approved."</p>
     }
     <Answers listed={listed} has_lapsed={@has_lapsed}/>
   </div>
+}
+
+// A dialog shows this too, since it covers the card, and the request may be replaced while it's open.
+view Ask(test: Test) {
+  request = test.request else return
+  unlinked = test.behaviors.filter(it => request.removal == :unlink(it.id))
+
+  <div class="byline">
+    <Avatar name={request.author}/>
+    <div class="two-lines">
+      <p class="ask">
+        "{request.author} asks to {removal_verb(request.removal)} "
+        <a href="/tests/{test.id}">{test.details.name}</a>
+        {removal_terms(request.removal, names_of(unlinked))}
+      </p>
+      <small><RelativeTime at={request.asked_at} is_past={true}/></small>
+    </div>
+  </div>
+  <p class="quote prose">{request.reason}</p>
 }
 
 view Cost(approval: Approval) {
@@ -81,11 +88,7 @@ view Answers(listed: ListedTest, has_lapsed: Bool) {
 }
 
 view ApproveDialog(seen: Seen<Approval>, on.close) {
-  <FormDialog
-    title="Approve this request?"
-    subject={seen.value.test.details.name}
-    on.close={on.close()}
-  >
+  <FormDialog title="Approve this request?" on.close={on.close()}>
     <form
       key={seen.value.test.id}
       on.submit={
@@ -94,6 +97,7 @@ view ApproveDialog(seen: Seen<Approval>, on.close) {
         on.close()
       }
     >
+      <Ask test={seen.value.test}/>
       <Cost approval={seen.value}/>
       <LongField label="Any conditions? (optional)" name="note" autofocus/>
       <FormButtons submit="Approve it" on.cancel={on.close()}/>
@@ -102,7 +106,7 @@ view ApproveDialog(seen: Seen<Approval>, on.close) {
 }
 
 view DeclineDialog(seen: Seen<Test>, on.close) {
-  <FormDialog title="Decline this request?" subject={seen.value.details.name} on.close={on.close()}>
+  <FormDialog title="Decline this request?" on.close={on.close()}>
     <form
       key={seen.value.id}
       on.submit={
@@ -111,6 +115,7 @@ view DeclineDialog(seen: Seen<Test>, on.close) {
         on.close()
       }
     >
+      <Ask test={seen.value}/>
       <LongField label="What should they do instead?" name="reason" required autofocus/>
       <FormButtons submit="Decline it" on.cancel={on.close()}/>
     </form>
