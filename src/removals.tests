@@ -262,3 +262,16 @@ test "unlinking and deleting warn of a last guard, and only of that" with test_t
     expect tab.texts(css("td .test-name")) == ["journey", "cash"]
   })
 }
+
+test "a test that a colleague has just quarantined is restored at the first try" with test_tabs {
+  play(() => {
+    (ann, bo) = (developer("Ann"), developer("Bo"))
+    card = add_test(ann, "card", [])
+    tab = ann.open_tab("/tests")
+    _ = switch_off(bo, card)
+    wait(5s)
+    tab.click("Restore card")
+    tab.click("Switch it on")
+    expect status(ann, card) is :working
+  })
+}
