@@ -2,10 +2,12 @@ import tasks
 import test_tabs { css }
 import server/scenarios { becomes_true, kill, start, wait }
 import ./account { signed_in }
+import ./catalog
 import ./fixtures { add_behavior, add_test, approving, listed, march, seen, status, switch_off }
 import ./history { sentences }
 import ./main { play }
 import ./people { developer }
+import ./shown { Status }
 
 with scenarios
 
@@ -273,5 +275,47 @@ test "a test that a colleague has just quarantined is restored at the first try"
     tab.click("Restore card")
     tab.click("Switch it on")
     expect status(ann, card) is :working
+  })
+}
+
+test "a decision is stopped by a later change, but not by the one that brought its button"
+    with test_tabs {
+  set_time_limit(2m)
+  play(() => {
+    (lead, bo) = (signed_in("lead"), developer("Bo"))
+    (offered_when, button, submit) = each(
+      (Status.quarantined, "Restore card", "Switch it on"),
+      (Status.quarantined, "Move the return date", "Move it"),
+      (Status.waiting, "Approve card", "Approve it"),
+      (Status.waiting, "Decline card", "Decline it"),
+      (Status.working, "Delete", "Delete it"),
+      (Status.working, "Unlink Paying", "Unlink it"),
+    )
+    pay = add_behavior(bo, "Paying")
+    card = add_test(bo, "card", [copy pay])
+    if offered_when is not :waiting { _ = add_test(bo, "cash", [pay]) }
+    if offered_when is :working { _ = switch_off(bo, card) }
+
+    tab = lead.open_tab("/tests/{card}")
+    expect not tab.is_visible(button)
+    if offered_when is :working {
+      bo.send(Server.removals.restore(seen(bo, card), ""))
+    } else {
+      _ = switch_off(bo, card)
+    }
+
+    wait(3s)
+    tab.click(button)
+    tab.type(css("dialog textarea"), "Because")
+    if submit == "Move it" { tab.type("New return date", "2027-03-05") }
+    is_changed_again = each(false, true)
+    if is_changed_again {
+      bo.send(Server.catalog.link(card, [add_behavior(bo, "Searching")]))
+      wait(3s)
+    }
+
+    tab.click(submit)
+    expect tab.has_text(css("body"), "has changed since") == is_changed_again
+    expect sentences(tab)[0].starts_with("Quality Lead") != is_changed_again
   })
 }
