@@ -310,12 +310,14 @@ test "a decision is stopped by a later change, but not by the one that brought i
     if submit == "Move it" { tab.type("New return date", "2027-03-05") }
     is_changed_again = each(false, true)
     if is_changed_again {
-      bo.send(Server.catalog.link(card, [add_behavior(bo, "Searching")]))
+      search = add_behavior(bo, "Searching")
+      _ = add_test(bo, "words", [copy search])
+      bo.send(Server.catalog.link(card, [search]))
       wait(3s)
     }
 
     tab.click(submit)
     expect tab.has_text(css("body"), "has changed since") == is_changed_again
-    expect sentences(tab)[0].starts_with("Quality Lead") != is_changed_again
+    expect sentences(bo.open_tab("/history"))[0].starts_with("Quality Lead") != is_changed_again
   })
 }

@@ -7,30 +7,21 @@ import ../../src/shown { ListedTest, Test }
 import ./forms { FormButtons, FormDialog, LongField }
 import ./removal_forms { QuarantineDialog }
 
-type OpenDialog = quarantine | restore
-
 pub view TestButtons(listed: ListedTest, is_in_row: Bool = false) {
   live name = listed.test.details.name
-  live decision = calls.deciding_on(listed.test)
   live look: Literal = if is_in_row { "small" } else { "primary" }
-  var open: OpenDialog? = none
+  var is_quarantining = false
 
   <div class="actions">
     match listed.status {
       :working => <button
         class={@look}
         aria-label="Quarantine {@name}"
-        on.click={@open = :quarantine}
+        on.click={@is_quarantining = true}
       >
         <Icon name={icons.pause}/>"Quarantine"
       </button>
-      :quarantined | :overdue => <button
-        class={@look}
-        aria-label="Restore {@name}"
-        on.click={@open = :restore}
-      >
-        <Icon name={icons.play}/>"Restore"
-      </button>
+      :quarantined | :overdue => <RestoreButton test={listed.test} look={@look}/>
       :waiting => if is_in_row {
         <a
           class="button small ghost"
@@ -42,11 +33,18 @@ pub view TestButtons(listed: ListedTest, is_in_row: Bool = false) {
       }
     }
   </div>
-  match @open {
-    some(:quarantine) => <QuarantineDialog listed={listed} on.close={@open = none}/>
-    some(:restore) => <RestoreDialog seen={@decision.seen} on.close={@open = none}/>
-    none => {}
-  }
+  if @is_quarantining { <QuarantineDialog listed={listed} on.close={@is_quarantining = false}/> }
+}
+
+// The decision begins with its button, so that the quarantine which brought that doesn't stop it.
+view RestoreButton(test: Test, look: Literal) {
+  live decision = calls.deciding_on(test)
+  var is_restoring = false
+
+  <button class={look} aria-label="Restore {test.details.name}" on.click={@is_restoring = true}>
+    <Icon name={icons.play}/>"Restore"
+  </button>
+  if @is_restoring { <RestoreDialog seen={@decision.seen} on.close={@is_restoring = false}/> }
 }
 
 view RestoreDialog(seen: Seen<Test>, on.close) {

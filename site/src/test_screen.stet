@@ -17,9 +17,7 @@ import ./timeline { Timeline }
 view TestScreen(id: Text) at "/tests/{id}" in Shell {
   live listed = await Server.catalog.one(id)
   live details = @listed.test.details
-  live decision = calls.deciding_on(@listed.test)
   var is_editing = false
-  var is_deleting = false
 
   <title>{@details.name}</title>
   <header>
@@ -33,17 +31,10 @@ view TestScreen(id: Text) at "/tests/{id}" in Shell {
         }
       </p>
     </hgroup>
-    if @listed.status is :working {
-      <button class="ghost" on.click={@is_deleting = true}>
-        <Icon name={icons.trash}/>"Delete"
-      </button>
-    }
+    if @listed.status is :working { <DeleteButton listed={@listed}/> }
     <button on.click={@is_editing = true}><Icon name={icons.pencil}/>"Edit"</button>
     <TestButtons listed={@listed}/>
   </header>
-  if @is_deleting {
-    <DeleteDialog listed={@listed} seen={@decision.seen} on.close={@is_deleting = false}/>
-  }
   if @is_editing {
     <EditTestDialog test={@listed.test} on.close={@is_editing = false}/>
   }
@@ -59,6 +50,16 @@ view TestScreen(id: Text) at "/tests/{id}" in Shell {
       <Timeline topic={:about(id)}/>
     </section>
   </div>
+}
+
+view DeleteButton(listed: ListedTest) {
+  live decision = calls.deciding_on(listed.test)
+  var is_deleting = false
+
+  <button class="ghost" on.click={@is_deleting = true}><Icon name={icons.trash}/>"Delete"</button>
+  if @is_deleting {
+    <DeleteDialog listed={listed} seen={@decision.seen} on.close={@is_deleting = false}/>
+  }
 }
 
 view Links(listed: ListedTest) {
@@ -84,33 +85,31 @@ view Links(listed: ListedTest) {
 }
 
 view LinkRow(listed: ListedTest, behavior: Named) {
-  live decision = calls.deciding_on(listed.test)
-  var is_unlinking = false
-
   <li>
     <div><a href="/behaviors/{behavior.id}">{behavior.name}</a></div>
     if listed.unguarded.has(behavior) { <span class="badge danger">"Unguarded"</span> }
     if listed.last_guard_of.has(behavior) {
       <span class="badge warning">"Last guard"</span>
     }
-    if listed.status is :working {
-      <button
-        class="ghost small"
-        aria-label="Unlink {behavior.name}"
-        on.click={@is_unlinking = true}
-      >
-        "Unlink"
-      </button>
-    }
-    if @is_unlinking {
-      <UnlinkDialog
-        listed={listed}
-        seen={@decision.seen}
-        behavior={behavior}
-        on.close={@is_unlinking = false}
-      />
-    }
+    if listed.status is :working { <UnlinkButton listed={listed} behavior={behavior}/> }
   </li>
+}
+
+view UnlinkButton(listed: ListedTest, behavior: Named) {
+  live decision = calls.deciding_on(listed.test)
+  var is_unlinking = false
+
+  <button class="ghost small" aria-label="Unlink {behavior.name}" on.click={@is_unlinking = true}>
+    "Unlink"
+  </button>
+  if @is_unlinking {
+    <UnlinkDialog
+      listed={listed}
+      seen={@decision.seen}
+      behavior={behavior}
+      on.close={@is_unlinking = false}
+    />
+  }
 }
 
 view NoteForm(test_id: Text) {
