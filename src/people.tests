@@ -1,6 +1,6 @@
 import test_tabs { css, open_tab }
-import server/scenarios { TestClient, anonymous, becomes_true, checkpoint }
-import ./account { join_by_form, mailed_code, signed_in }
+import server/scenarios { TestClient, anonymous, becomes_true, checkpoint, wait }
+import ./account { join_by_form, joined, mailed_code, signed_in }
 import ./main { play }
 import ./people
 import ./reset
@@ -16,10 +16,12 @@ pub fn invited(name: Str, role: Role = :developer) -> (TestClient, Text) {
 
 pub fn developer(name: Str) -> TestClient { invited(name).0 }
 
-fn id_of(lead: TestClient, name: Str) -> Text {
+fn id_of(lead: TestClient, name: Str) -> Text { person(lead, name).id }
+
+fn person(lead: TestClient, name: Str) -> Person {
   email: Text = "{name.lower_ascii()}@example.com"
   everyone = lead.send(Server.people.list())
-  copy (everyone.first_where(it => it.email == email) else panic("not listed")).id
+  copy (everyone.first_where(it => it.email == email) else panic("not listed"))
 }
 
 test "a newcomer sees the register once a lead lets them in" with scenarios, test_tabs {
@@ -72,5 +74,19 @@ test "a lead can disable another, even the first, but not themselves" with scena
     ann.send(Server.people.set_disabled(id_of(ann, "lead"), true))
     expect first.send(Server.people.list()) fails e and e.kind is :signed_out
     expect ann.send(Server.people.set_disabled(ann_id, true)) fails e and e.kind is :forbidden
+  })
+}
+
+test "letting someone in doesn't demote them, if they've just been made a lead"
+    with scenarios, test_tabs {
+  play(() => {
+    (_, (bo, _), lead) = (joined("ann"), invited("bo", :lead), signed_in("lead"))
+    (slow, quick) = (lead.open_tab("/people"), bo.open_tab("/people"))
+    slow.set_network(:late_request(5s))
+    slow.click("Let in ann@example.com")
+    quick.click("Change ann@example.com")
+    quick.click("Make quality lead")
+    wait(10s)
+    expect person(lead, "ann").role is :lead
   })
 }
