@@ -90,3 +90,35 @@ test "letting someone in doesn't demote them, if they've just been made a lead"
     expect person(lead, "ann").role is :lead
   })
 }
+
+table Decision | label: Str {
+  to_developer | "Make developer"
+  to_lead      | "Make quality lead"
+  disable      | "Disable account"
+}
+
+fn Decision.holds_of(self, person: Person) -> Bool {
+  match self {
+    :to_developer => person.role is :developer
+    :to_lead => person.role is :lead
+    :disable => person.is_disabled
+  }
+}
+
+test "of two leads' decisions about someone, the first holds, and the second holds or is refused"
+    with scenarios, test_tabs {
+  set_time_limit(2m)
+  play(() => {
+    (_, (bo, _), lead) = (joined("ann"), invited("bo", :lead), signed_in("lead"))
+    (first, second) = (Decision.all[each(0..3)], Decision.all[each(0..3)])
+    (slow, quick) = (lead.open_tab("/people"), bo.open_tab("/people"))
+    slow.set_network(:late_request(5s))
+    for tab in [slow, quick] { tab.click("Change ann@example.com") }
+    slow.click(second.label)
+    quick.click(first.label)
+    wait(20s)
+    ann = person(lead, "ann")
+    expect first.holds_of(ann)
+    expect second.holds_of(ann) or slow.has_text(css("body"), "has changed since")
+  })
+}
