@@ -5,9 +5,10 @@ import server/two_worlds
 import ./account { joined, signed_in }
 import ./fixtures { add_behavior, add_test, march, seen }
 import ./main { play }
-import ./people { developer, invited }
+import ./people { HeldRole, developer, invited }
 import ./removals
 import ./requests { Approval }
+import ./roles { Role }
 import ./shown
 
 // The team shares one register, so what this finds is a route that lets in a newcomer or someone
@@ -81,6 +82,12 @@ fn set_up_users(name: Str) -> Customer {
   expect signed_out.post("/_calls/sign_out", "").status() == 204
   (leaver, leaver_id) = invited("left-{name}")
   lead.send(Server.people.set_disabled(leaver_id, true))
+
+  // access_test can't make up a change of role that works.
+  for (held, role) in [(Role.developer, Role.lead), (Role.lead, Role.developer)] {
+    lead.send(Server.people.set_role(Seen.of(HeldRole { id: leaver_id, role: held }), role))
+  }
+
   Customer {
     people: [copy user],
     staff: [lead],

@@ -3,6 +3,7 @@
 //
 // Nothing here sets a password or an address, since whoever can do that can sign in as anyone.
 // People choose their own passwords, by a link that's mailed to them.
+import calls { Seen }
 import fields
 import server/backend { After, Staff, Tx }
 import server/members
@@ -72,7 +73,19 @@ export mutation withdraw(lead: Staff, edit db: State, edit tx: Tx, id: Text) {
   db.names.remove(id)
 }
 
-export mutation set_role(lead: Staff, edit _db: State, edit tx: Tx, id: Text, role: Role) {
+// What a lead replaces. It has no name, or someone could dodge a demotion by changing theirs.
+pub data HeldRole { id: Text, role: Role }
+
+export mutation set_role(
+  lead: Staff,
+  edit _db: State,
+  edit tx: Tx,
+  seen: Seen<HeldRole>,
+  role: Role,
+) {
+  id = seen.value.id
+  member = tx.members.get(id) else fail calls.not_found()
+  seen.check_unchanged(HeldRole { id, role: roles.with_rank(member.role) })
   members.set_role(edit tx, id, role.rank(), members.as_staff(lead), database)
 }
 

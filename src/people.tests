@@ -64,7 +64,8 @@ test "a developer can't invite anyone, or give themselves a role" with scenarios
     (ann, ann_id) = invited("ann")
     inviting = Server.people.invite("cy", "cy@example.com", :developer)
     expect ann.send(inviting) fails e and e.kind is :forbidden
-    expect ann.send(Server.people.set_role(ann_id, :lead)) fails e and e.kind is :forbidden
+    held = Seen.of(HeldRole { id: ann_id, role: :developer })
+    expect ann.send(Server.people.set_role(held, :lead)) fails e and e.kind is :forbidden
   })
 }
 
@@ -120,5 +121,14 @@ test "of two leads' decisions about someone, the first holds, and the second hol
     ann = person(lead, "ann")
     expect first.holds_of(ann)
     expect second.holds_of(ann) or slow.has_text(css("body"), "has changed since")
+  })
+}
+
+test "a lead who has been disabled can still be demoted" with scenarios {
+  play(() => {
+    ((_, id), lead) = (invited("ann", :lead), signed_in("lead"))
+    lead.send(Server.people.set_disabled(id, true))
+    lead.send(Server.people.set_role(Seen.of(HeldRole { id, role: :lead }), :developer))
+    expect person(lead, "ann").role is :developer
   })
 }
