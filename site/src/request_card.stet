@@ -21,7 +21,8 @@ pub view RequestCard(listed: ListedTest, request: Request) {
   </div>
 }
 
-// A dialog shows this too, since it covers the card, and the request may be replaced while it's open.
+// A dialog shows this too, since it covers the card, and the request may be replaced while it's
+// open.
 view Ask(test: Test) {
   request = test.request else return
   unlinked = test.behaviors.filter(it => request.removal == :unlink(it.id))

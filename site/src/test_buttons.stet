@@ -33,7 +33,9 @@ pub view TestButtons(listed: ListedTest, is_in_row: Bool = false) {
       }
     }
   </div>
-  if @is_quarantining { <QuarantineDialog listed={listed} on.close={@is_quarantining = false}/> }
+  if @is_quarantining {
+    <QuarantineDialog listed={listed} on.close={@is_quarantining = false}/>
+  }
 }
 
 // The decision begins with its button, so that the quarantine which brought that doesn't stop it.
@@ -44,7 +46,9 @@ view RestoreButton(test: Test, look: Literal) {
   <button class={look} aria-label="Restore {test.details.name}" on.click={@is_restoring = true}>
     <Icon name={icons.play}/>"Restore"
   </button>
-  if @is_restoring { <RestoreDialog seen={@decision.seen} on.close={@is_restoring = false}/> }
+  if @is_restoring {
+    <RestoreDialog seen={@decision.seen} on.close={@is_restoring = false}/>
+  }
 }
 
 view RestoreDialog(seen: Seen<Test>, on.close) {
