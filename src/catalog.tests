@@ -32,6 +32,19 @@ test "two tests can only share a name in different suites" {
   })
 }
 
+test "a name can't be made of spaces that have no width" {
+  play(() => {
+    ann = developer("Ann")
+    card = add_test(ann, "card", [])
+    for blank in ["\u{200b}", " \u{200c}\u{200d} ", "\u{2060}"] {
+      expect add_behavior(ann, blank) fails e and e.field == "name"
+      expect add_test(ann, blank, []) fails e and e.field == "name"
+      hiding = Edit.of(TestDetails { name: "card" }, TestDetails { name: blank })
+      expect ann.send(Server.catalog.update(card, hiding)) fails e and e.field == "name"
+    }
+  })
+}
+
 test "an edit from a screen that's out of date doesn't undo someone else's" {
   play(() => {
     (ann, bo) = (developer("Ann"), developer("Bo"))

@@ -321,3 +321,14 @@ test "a decision is stopped by a later change, but not by the one that brought i
     expect sentences(bo.open_tab("/history"))[0].starts_with("Quality Lead") != is_changed_again
   })
 }
+
+test "a reason can't be made of spaces that have no width" with test_tabs {
+  play(() => {
+    ann = developer("Ann")
+    tab = ann.open_tab("/tests/{add_test(ann, "card", [])}")
+    tab.click("Quarantine card")
+    tab.type("How does it fail?", "\u{200b}")
+    tab.click("Switch it off")
+    expect tab.is_visible("Write a few words, in up to 1,000 characters.")
+  })
+}
