@@ -1,6 +1,6 @@
 // The leads' list of accounts. For anyone else the query is refused, and they get the error page.
 import avatar { Avatar }
-import calls { Seen }
+import calls
 import icons { Icon }
 import extra/data_table { actions_column, column }
 import widgets/menus { Menu, MenuItem }
@@ -60,14 +60,14 @@ view RoleBadges(person: Person) {
 }
 
 view PersonActions(person: Person) {
-  live held = HeldRole { id: person.id, role: person.role }
+  live decision = calls.deciding_on(HeldRole { id: person.id, role: person.role })
 
   <div class="actions">
     if person.role is :newcomer and not person.is_disabled {
       <button
         class="small"
         aria-label="Let in {person.email}"
-        on.click={await Server.people.set_role(Seen.of(@held), :developer)}
+        on.click={await Server.people.set_role(@decision.seen, :developer)}
       >
         "Let in"
       </button>
@@ -75,7 +75,7 @@ view PersonActions(person: Person) {
     <Menu class="ghost icon small" aria-label="Change {person.email}">
       view label() { <Icon name={icons.ellipsis}/> }
       for role in [Role.developer, Role.lead].filter(it => it != person.role) key role {
-        <MenuItem on.click={await Server.people.set_role(Seen.of(@held), role)}>
+        <MenuItem on.click={await Server.people.set_role(@decision.seen, role)}>
           "Make {role_title(role).lower_ascii()}"
         </MenuItem>
       }
