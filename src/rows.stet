@@ -14,9 +14,13 @@ pub type Group = Text where it.char_count() <= 200, "Keep this to 200 characters
 
 pub type Note = Text where it.char_count() <= 1_000, "Keep this to 1,000 characters."
 
-pub type Reason = Text
+// Older data may have a reason that's all zero-width spaces, which a new one can't be.
+pub type SavedReason = Text
   where not unicode.trim(it).is_empty() and it.char_count() <= 1_000,
     "Write a few words, in up to 1,000 characters."
+
+pub type Reason = SavedReason
+  where not it.is_blank(), "Write a few words, in up to 1,000 characters."
 
 pub data Behavior { name: Name, area: Group = "", description: Note = "" }
 
@@ -37,12 +41,12 @@ pub fn Removal.affects(self, behavior_id: Text) -> Bool {
   if self is :unlink(unlinked) { unlinked == behavior_id } else { true }
 }
 
-pub data Request { removal: Removal, reason: Reason, author_id: Text, asked_at: Moment }
+pub data Request { removal: Removal, reason: SavedReason, author_id: Text, asked_at: Moment }
 
 // `first_due` is the return date that its owner promised, and `due` is where that has been moved
 // to.
 pub data Quarantine {
-  reason: Reason,
+  reason: SavedReason,
   owner_id: Text,
   started_at: Moment,
   first_due: Date,
