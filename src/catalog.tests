@@ -124,3 +124,14 @@ test "the list gives each test's status, and how often it has been quarantined" 
     ]
   })
 }
+
+test "a behavior's long name doesn't push the list's buttons out of the window" with test_tabs {
+  play(() => {
+    ann = developer("Ann")
+    _ = add_test(ann, "card", [add_behavior(ann, "pay_by_card_".repeat(16))])
+    tab = ann.open_tab("/tests")
+    tab.resize(1280, 800)
+    button = tab.bounding_box("Quarantine card")
+    expect button.x + button.width <= 1280.0
+  })
+}
