@@ -1,6 +1,7 @@
 import test_tabs { css, role }
 import server/scenarios { becomes_true, kill, start }
-import ./fixtures { add_behavior, add_test, listed }
+import ./account { signed_in }
+import ./fixtures { add_behavior, add_test, listed, switch_off }
 import ./history { sentences }
 import ./main { play }
 import ./people { developer }
@@ -133,5 +134,41 @@ test "a behavior's long name doesn't push the list's buttons out of the window" 
     tab.resize(1280, 800)
     button = tab.bounding_box("Quarantine card")
     expect button.x + button.width <= 1280.0
+  })
+}
+
+test "each screen fits its window, when every text is one word of the greatest length"
+    with test_tabs {
+  set_time_limit(3m)
+  play(() => {
+    (lead, word) = (signed_in("lead"), "w".repeat(199))
+    _ = lead.send(Server.account.rename(Edit.of("Quality Lead", Text(word[..100]))))
+    pay = add_behavior(lead, word, word)
+    ids = List.filled_by(2, i => add_test(lead, "{word}{i}", [copy pay], word))
+    for id in ids { _ = switch_off(lead, id, reason: word.repeat(5)) }
+
+    tab = lead.open_tab("/")
+    paths: List<Text> = [
+      "/",
+      "/tests",
+      "/quarantine",
+      "/requests",
+      "/history",
+      "/people",
+      "/behaviors/{pay}",
+    ]
+    var too_wide = List<(Text, Int)>()
+    for width in [1280, 390] {
+      tab.resize(width, 800)
+      for path in paths + ids.map(id => Text("/tests/{id}")) {
+        tab.visit(path)
+        if tab.overflows_horizontally(css("html"))
+            or tab.bounding_boxes(css("button")).any(box => box.x + box.width > F64(width)) {
+          too_wide.push((path, width))
+        }
+      }
+    }
+
+    expect too_wide == []
   })
 }
