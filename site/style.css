@@ -19,7 +19,7 @@ fieldset[name=code] { display: contents }
 
 /* A dialog that's opened from a table's row would otherwise take on the cell's text styles. */
 .form-dialog { width: 34rem; white-space: normal; text-align: start; font-weight: normal }
-.form-dialog hgroup { margin-bottom: 1rem; overflow-wrap: anywhere }
+.form-dialog hgroup { margin-bottom: 1rem }
 
 /* Each state has one color, wherever it's drawn. */
 .is-good { --ink: light-dark(#15803d, #4ade80) }
@@ -36,7 +36,10 @@ fieldset[name=code] { display: contents }
 .test-name { color: inherit; font-weight: 550; text-decoration: none }
 .test-name:hover, a.badge:hover { text-decoration: underline }
 .suite { font-family: ui-monospace, monospace; font-size: .75rem }
-.test-name, .suite, h1 { overflow-wrap: anywhere }
+.test-name, .suite, h1, hgroup, a.badge, .alert, .owner, .person { overflow-wrap: anywhere }
+.owner, .person { width: max-content; white-space: normal }
+.owner { display: inline-block; max-width: 10rem }
+.person { max-width: 15rem }
 a.badge { height: auto; white-space: normal; text-decoration: none }
 
 main section { border-top: 0; padding-top: 0 }
