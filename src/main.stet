@@ -12,12 +12,16 @@ import server/earlier_pages
 import server/http
 import server/saved_state
 import ./people
+import ./removals
 import ./requests
 import ./routes
 import ./state { database }
 
 // No other route can approve a request, and so skip the test of what the lead was shown.
 claim never uses state.State.approve except [requests.approve]
+
+// The rules can't tell who asked for a restore, so no other route may end a quarantine on the side.
+claim never uses state.State.restore except [removals.restore]
 
 fn main() {
   system.private_file_modes()  // so that this machine's other users can't read what it saves

@@ -78,6 +78,11 @@ export mutation restore(user: User, edit db: State, edit tx: Tx, seen: Seen<Test
       and every behavior_id in test.behavior_ids { db.has_guard(behavior_id) }
   }
 
+  // No other test leaves quarantine with it.
+  claim every other: Text {
+    if other != test_id { db.saved_test(other) == (old db).saved_test(other) }
+  }
+
   // No behavior is worse off for it.
   claim every behavior_id: Text {
     if (old db).has_guard(behavior_id) { db.has_guard(behavior_id) }

@@ -40,6 +40,11 @@ export mutation approve(
       and db.saved_test(sent.test.id) == test.after(asked, old tx.now)
   }
 
+  // No other request goes through with it.
+  claim every other: Text {
+    if other != sent.test.id { db.saved_test(other) == (old db).saved_test(other) }
+  }
+
   spec has_lapsed = sent.test.request?.removal is some(:quarantine(promised))
     and promised.day_number() < dates.today((old tx).now, zone).day_number()
 
