@@ -30,6 +30,7 @@ pub data Totals { unguarded: Int, one_guard: Int, quarantined: Int, overdue: Int
 
 fn cover_of(register: Register, id: Text) -> Cover {
   claim (result == :unguarded) == register.has_all_in_quarantine(id)
+  claim (result == :one_guard) == (register.guard_count(id) == 1)
 
   match register.guard_count(id) {
     0 => :unguarded

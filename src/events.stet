@@ -54,6 +54,10 @@ pub data EventIndexes {
 
 pub EventIndexes is store.Indexes<Text, Event> {
   fn add_keys(edit self, _id: Text, event: Event) {
+    // An event is listed under its subject, and under each behavior that it names.
+    claim @concerns.has(event.subject.id)
+    claim every behavior in event.behaviors { @concerns.has(behavior.id) }
+
     @concerns.add(event.subject.id)
     for behavior in event.behaviors { @concerns.add(behavior.id) }
     if event.action is :removed(:quarantine(_)) | :approved(:quarantine(_), _) {

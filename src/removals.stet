@@ -47,6 +47,14 @@ export mutation unlink(
   behavior_id: Text,
   reason: Reason,
 ) -> Outcome {
+  // The answer is true, as it is for a quarantine.
+  claim if succeeds {
+    db.saved_test(seen.value.id) is some(test) and match result {
+      :done => not test.behavior_ids.has(behavior_id)
+      :sent_to_lead => test.standing is :waiting(asked) and asked.removal == :unlink(behavior_id)
+    }
+  }
+
   id = unchanged_id(db.register(user), seen)
   db.ask(edit tx, id, :unlink(behavior_id), reason)
 }
@@ -58,6 +66,15 @@ export mutation delete(
   seen: Seen<Test>,
   reason: Reason,
 ) -> Outcome {
+  // The answer is true, since they go by it to delete the test's code.
+  claim if succeeds {
+    match db.saved_test(seen.value.id) {
+      none => result == :done
+      some(test) =>
+        result == :sent_to_lead and test.standing is :waiting(asked) and asked.removal is :delete
+    }
+  }
+
   id = unchanged_id(db.register(user), seen)
   db.ask(edit tx, id, :delete, reason)
 }
