@@ -4,11 +4,13 @@
 The brief doesn't settle these. Each says what the app does today.
 - **Is a behavior with no tests unguarded?** Yes. Nothing guards it, and it has no test that's out of quarantine.
 - **Is quarantine the only way of "removing" a guard?** No. Deleting a test, or unlinking it from a behavior, would do the same harm, so those wait for the lead too.
-- **May a lead approve their own request?** Yes, or a team with one lead would be stuck. It's still a request first, and the history shows both steps.
-- **May a return date be moved?** Yes, with a reason, even once it has passed. The test is then no longer overdue, but the date that was first promised stays on show.
+- **May a lead approve their own request?** Yes, or a team with one lead would be stuck. It's still a request first, and the history shows both steps. The alternative is to require another lead whenever there is one.
+- **May a return date be moved?** Yes, with a reason, even once it has passed. The test is then no longer overdue, but the date that was first promised stays on show. While its behaviors have other guards, any developer can do that again and again, so a test need never be overdue. The brief's "an overdue test stays there" may mean that it stays overdue. The alternative is to count from the first promise, or to ask the lead.
 - **How far off may a return date be?** Up to 90 days from the day that it's promised, so that a promise means something.
-- **May two people have the same name?** Yes. Anyone can change theirs, even to a colleague's, and a lead sets the name of someone they invite. Every screen shows an account's current name, even on old events, and the change isn't in the history. So rule 10 holds for accounts, but the screens can mislead. A borrowed name gives no rights.
+- **May two people have the same name?** Yes. Anyone can change theirs, even to a colleague's, and a lead sets the name of someone they invite. Every screen shows an account's current name, even on old events, and the change isn't in the history. So rule 10 holds for accounts, but the screens can mislead. A borrowed name gives no rights. The alternative is that only a lead changes the name of someone on the team.
 - **Does the app switch a test off in the test runner?** No. It's a register, and takes developers' word for which tests exist and what they guard. The Quarantine screen has a list of tests to skip, which can be copied.
+- **May a developer get round the lead by editing the register?** They can. After adding a made-up test to a behavior, they can quarantine its real last guard at once. Or they can rename that guard, and give its name to a quarantined test, which puts it in the skip list. The history shows each step. The alternative is that a lead confirms new guards, and that a quarantined test can't be renamed.
+- **May anyone create an account?** Yes, and they see nothing until they're let in. But a newcomer can only be disabled, not removed, and no account's calls are limited. The alternative is invitations only (share/joining.stet).
 
 ## Rules that always hold
 Who may see and do what:
@@ -39,4 +41,5 @@ The register:
 - Unlinking, deleting and declining each take a reason.
 - The history gives tests and behaviors the names that they had at the time.
 - No two behaviors have the same name, and no two tests have the same line in the skip list, which is `suite > name`. Capitals, and spaces at either end, don't count. The skip list leaves those spaces out, and has a space for a line break.
+- A change of role is refused if another lead has changed that role since it was shown.
 - People have to sign in again every 30 days.

@@ -12,7 +12,7 @@ Open http://127.0.0.1:8081 and sign in with those, as the quality lead. Invite d
 ## What's proved
 `stet prove --thorough` proves these of every mutation, and the server checks them again at each change:
 - A behavior only loses its last guard when a lead carries out a request that was waiting, just as it was asked.
-- A test only leaves quarantine by a restore that the history records. Until then it isn't deleted or unlinked.
+- A test only leaves quarantine by a restore that the history records. Until then it isn't deleted or unlinked. The compiler also checks that no route but Restore calls the function that does so.
 - While a behavior is unguarded, only a lead can put off the return of its tests.
 - Only developers and leads change the register. Only a lead deletes a behavior, and never one that has tests.
 - Nobody makes a request or starts a quarantine in the name of someone who didn't ask for it. Only its author or a lead ends a request.
@@ -21,32 +21,34 @@ Open http://127.0.0.1:8081 and sign in with those, as the quality lead. Invite d
 - A return date, even in a request that's waiting, hasn't passed and is within 90 days when it's promised or moved. It still hasn't passed when it's approved. These rules can't see the server's time zone, so they allow for any: a day counts from 14 hours before it starts in UTC until 12 hours after it ends.
 - Each change to a test or a behavior adds an event about it to the history, under the caller's account. No event is ever edited or removed.
 - An event says just what was done. A note can't stand for a change, an approval can't be recorded as anything else, and no change is recorded that didn't happen. A request, or a removal that's made at once, is recorded with the reason that's saved. The words on other events are only tested.
-- An event is listed under each behavior that it costs a guard, and an approval names each that it leaves unguarded. Which other behaviors an event mentions is only tested.
+- An event is filed under each behavior that it costs a guard, and an approval names each that it leaves unguarded. Which other behaviors an event mentions is only tested, and so is reading a behavior's history back.
 - Only a lead can set someone else's name.
 
 It proves these of the mutations themselves, for anything that a caller can send:
-- An approval leaves no behavior unguarded beyond the list that the lead sent, and carries out just the request that they sent. That the page sends what it showed is only tested.
+- An approval leaves no behavior unguarded beyond the list that the lead sent, and carries out just the request that they sent. It changes no other test. That the page sends what it showed is only tested.
 - Anyone on the team can put up a working test for quarantine with a valid date, if it has no request. The reason and the date are saved as sent, and the reply truly says whether it's in quarantine or waiting.
+- The reply to an unlinking or a deletion truly says whether it's done or waiting.
 - Anyone on the team can restore a quarantined test, and a lead can approve a request whose date hasn't passed, as long as what they send is up to date.
-- A restored test guards all its behaviors again, and no behavior is left unguarded by a restore.
+- A restored test guards all its behaviors again. A restore changes no other test, and leaves no behavior unguarded that had a guard.
 - A date is only promised or moved if it's from today to 90 days ahead, and only approved if it hasn't passed. Here there's no slack, and today is that of the server's time zone.
 
 It proves these of the functions that decide them. That the queries and mutations give those the right arguments, and pass on their answers, is only tested.
-- A behavior's guards are just its tests that are out of quarantine, and it's unguarded exactly when all its tests are in quarantine.
+- A behavior's guards are just its tests that are out of quarantine, and it's unguarded exactly when all its tests are in quarantine. It has "one guard left" exactly when one is counted.
 - The lead is asked exactly when a removal would take a behavior's only guard, and asking never leaves a behavior unguarded.
 - A quarantine is overdue exactly when today is after its return date.
 - The register can be read by developers and leads, and by no newcomer.
 
 ### Where the proofs stop
 - They're about accounts, and not the names on the screen. Anyone can change their name to a colleague's, and their past events then show that name too.
+- They're about the register's rows, and not the tests that really run. A developer can add a made-up guard, or rename a quarantined test, and so switch off a real last guard without the lead.
 - They're about the changes that this version makes. Of the rows that another version saved, a start only checks that their links lead to behaviors that exist.
 - They take Stet's store on trust, including that it makes changes one at a time, and also its sign-in, its time zones and the machine's clock.
 
 ## What's only checked at run time
-Names and reasons aren't blank, no text is too long, no two behaviors have the same name, and no test is given another's line in the skip list. Two tests that an earlier version saved may share a line, until one is renamed.
+A new name or reason isn't all spaces, no text is too long, no two behaviors have the same name, and no test is given another's line in the skip list. Two tests that an earlier version saved may share a line, until one is renamed.
 
 ## What's only tested
-`stet test --thorough --scripts` tests everything that the page shows, that the queries send what the mutations count as up to date, that the other mutations accept valid calls and do what was sent, that TZ sets the time zone, accounts and mail, and that outsiders learn nothing. It also tries people who act at once, screens that are out of date (such as an approval whose cost has grown), lost replies, crashes and restarts. src/model.tests compares the server with a plain model of the rules, and test/large_register.py, which needs Python 3, races eight callers over 2,000 tests.
+`stet test --thorough --scripts` tests everything that the page shows, that the queries send what the mutations count as up to date, that the other mutations accept valid calls and do what was sent, that TZ sets the time zone, accounts and mail, and that outsiders learn nothing. It also tries people who act at once, screens that are out of date (such as an approval whose cost has grown), lost replies, crashes and restarts. src/model.tests compares the server with a plain model of the rules, and test/large_register.py, which needs Python 3, races eight callers over 2,000 tests. The tests that long texts fit the window need Chromium.
 
 ## Finding your way
 - **src/** is the server. Start with rows.stet for the data, rules.stet for the rules, and transitions.stet for a test's way through quarantine. What each rule asks is in conditions.stet and true_events.stet. The register's tables are private, and access.stet says who may read them.
