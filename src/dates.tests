@@ -2,6 +2,7 @@
 import test_tabs { css }
 import server/scenarios { TestClient, kill, start, wait }
 import ./account { signed_in }
+import ./behaviors
 import ./fixtures { add_behavior, add_test, approving, listed, march, seen, switch_off }
 import ./history { sentences }
 import ./main { play }
@@ -114,6 +115,52 @@ test "a date can't be moved into the past, too far off, or for a test that's wor
     for day in [0, 8, 92] {
       expect move_date(ann, card, day) fails e and e.field == "due"
     }
+  })
+}
+
+// Paying has two tests, and on March 1 Ann quarantines one until March 8. Returns that one's id.
+fn quarantined_card() -> Text {
+  ann = developer("Ann")
+  pay = add_behavior(ann, "Paying")
+  (card, _) = (add_test(ann, "card", [copy pay]), add_test(ann, "wallet", [pay]))
+  expect switch_off(ann, card, until: 8) is :done
+  card
+}
+
+test "only a lead can move an overdue test's date" with test_tabs {
+  play(() => {
+    (card, bo) = (quarantined_card(), developer("Bo"))
+    wait(24h * 8)
+    history = sentences(bo.open_tab("/history"))
+    expect move_date(bo, card, 16) fails e and e.kind is :forbidden
+    expect bo.send(Server.behaviors.totals()).overdue == 1
+    expect sentences(bo.open_tab("/history")) == history
+
+    move_date(signed_in("lead"), card, 16)
+    expect bo.send(Server.behaviors.totals()).overdue == 0
+    expect bo.open_tab("/tests/{card}").is_visible("First promised Mar 8")
+  })
+}
+
+test "a developer can put off a return to 90 days after the quarantine began, and no further" {
+  play(() => {
+    (card, bo, lead) = (quarantined_card(), developer("Bo"), signed_in("lead"))
+    (may, june) = (61, 92)  // Days are counted from the start of March.
+    wait(24h * 4)
+    for day in [may + 31, june + 4] {
+      expect move_date(bo, card, day) fails e and e.message.contains("May 30, 2027")
+    }
+
+    move_date(bo, card, may + 30)
+    expect move_date(lead, card, june + 4) fails e and e.field == "due"
+    move_date(lead, card, june + 3)
+    move_date(bo, card, june + 1)
+    expect move_date(bo, card, june + 2) fails e and e.message.contains("May 30, 2027")
+
+    // A new quarantine has 90 days of its own.
+    bo.send(Server.removals.restore(seen(bo, card), ""))
+    _ = switch_off(bo, card)
+    move_date(bo, card, june + 3)
   })
 }
 
