@@ -29,8 +29,9 @@ fn only_lead_prolongs_gaps(before: State, after: State, tx: Tx) -> Bool {
   })
 }
 
-// A rule can't see the server's time zone, so these two allow for any. The mutations know the exact
-// day, and have claims about that. An approval sets a quarantine's date, so that's tested again.
+// A rule can't see the server's time zone, so these four allow for any. The mutations know the
+// exact day, and have claims about that. An approval sets a quarantine's date, so that's tested
+// again.
 fn sets_no_past_date(before: State, after: State, tx: Tx) -> Bool {
   earliest_today = time.date(tx.now - 12h)
   after.tests.all_changes(before.tests, (_, old_test, new_test) => {
@@ -46,6 +47,22 @@ fn sets_no_distant_date(before: State, after: State, tx: Tx) -> Bool {
   after.tests.all_changes(before.tests, (_, old_test, new_test) => {
     due = return_date_of(new_test) else return true
     return_date_of(old_test) == due or time.days_between(latest_today, due) <= 90
+  })
+}
+
+fn only_lead_moves_passed_dates(before: State, after: State, tx: Tx) -> Bool {
+  earliest_today = time.date(tx.now - 12h)
+  roles.is_lead(tx.role) or after.tests.all_changes(before.tests, (_, old_test, new_test) => {
+    (some(was), some(now)) = (quarantine_of(old_test), quarantine_of(new_test)) else return true
+    now.due == was.due or time.days_between(earliest_today, was.due) >= 0
+  })
+}
+
+fn only_lead_prolongs_past_limit(before: State, after: State, tx: Tx) -> Bool {
+  roles.is_lead(tx.role) or after.tests.all_changes(before.tests, (_, old_test, new_test) => {
+    (some(was), some(now)) = (quarantine_of(old_test), quarantine_of(new_test)) else return true
+    latest_first_day = time.date(was.started_at + 14h)
+    now.due <= was.due or time.days_between(latest_first_day, now.due) <= 90
   })
 }
 

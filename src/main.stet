@@ -23,6 +23,9 @@ claim never uses state.State.approve except [requests.approve]
 // The rules can't tell who asked for a restore, so no other route may end a quarantine on the side.
 claim never uses state.State.restore except [removals.restore]
 
+// The rules can't see the time zone, so no other route may move a date and skip the exact test.
+claim never uses state.State.reschedule except [removals.reschedule]
+
 fn main() {
   system.private_file_modes()  // so that this machine's other users can't read what it saves
   host = settings.host("HOST") else "127.0.0.1"

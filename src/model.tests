@@ -16,6 +16,14 @@ type Feature = paying | searching
 type Check = card | journey | words
 type Days = Int where 0 <= it <= 2
 
+// How many days from today a date is moved to. Each is near one end of what's allowed.
+type Ahead = soon(Days) | short_of_limit(Days)
+
+table Ahead.days(self) -> Int {
+  :soon(days)           => days
+  :short_of_limit(days) => 90 - days
+}
+
 type Ask = quarantine(Days) | unlink(Feature) | delete
 
 type Move =
@@ -24,7 +32,7 @@ type Move =
   | decline
   | withdraw
   | restore
-  | reschedule(Days)
+  | reschedule(Ahead)
   | link(Feature)
   | sleep
 
@@ -32,7 +40,7 @@ data Step { who: Person, check: Check, move: Move }
 
 // Days are counted from the start of March.
 data Pending { author: Person, ask: Ask, day: Int }
-data Promise { owner: Person, first_due: Int }
+data Promise { owner: Person, began: Int, first_due: Int }
 
 data Entry {
   features: List<Feature>,
@@ -53,7 +61,11 @@ fn Model.carry_out(edit self, check: Check, pending: Pending) {
   match pending.ask {
     :quarantine(days) => {
       entry.due = pending.day + days
-      entry.promise = Promise { owner: pending.author, first_due: pending.day + days }
+      entry.promise = Promise {
+        owner: pending.author,
+        began: @today,
+        first_due: pending.day + days,
+      }
     }
     :unlink(feature) => entry.features.retain(it => it != feature)
     :delete => _ = @entries.swap_remove(check)
@@ -80,12 +92,17 @@ fn Model.allows(self, step: Step) -> Bool {
     :decline => step.who is :lead and entry.pending is not none
     :withdraw => entry.pending?.author == step.who
     :restore => entry.due is not none
-    :reschedule(days) => entry.due is some(due)
-      and due != @today + days
-      and (step.who is :lead or @today + days < due or entry.features.all(it => @guards(it) > 0))
+    :reschedule(ahead) => @allows_moving(step.who, entry, @today + ahead.days())
     :link(feature) => not entry.features.has(feature)
     :sleep => true
   }
+}
+
+fn Model.allows_moving(self, who: Person, entry: Entry, to: Int) -> Bool {
+  (some(due), some(promise)) = (entry.due, entry.promise) else return false
+  if who is :lead { return to != due }
+  if due < @today { return false }
+  to < due or (due < to <= promise.began + 90 and entry.features.all(it => @guards(it) > 0))
 }
 
 fn Model.apply(edit self, step: Step) {
@@ -104,7 +121,7 @@ fn Model.apply(edit self, step: Step) {
     :approve => return @carry_out(step.check, entry.pending else never)
     :decline | :withdraw => entry.pending = none
     :restore => entry = Entry { features: entry.features }
-    :reschedule(days) => entry.due = @today + days
+    :reschedule(ahead) => entry.due = @today + ahead.days()
     :link(feature) => entry.features.push(feature)
     :sleep => {}
   }
@@ -122,8 +139,8 @@ fn send(client: TestClient, id: Str, move: Move, feature_ids: [Text], today: Int
     :decline => client.send(Server.requests.decline(seen(client, id), "Why"))
     :withdraw => client.send(Server.requests.withdraw(seen(client, id)))
     :restore => client.send(Server.removals.restore(seen(client, id), ""))
-    :reschedule(days) =>
-      client.send(Server.removals.reschedule(seen(client, id), march(today + days), "Why"))
+    :reschedule(ahead) =>
+      client.send(Server.removals.reschedule(seen(client, id), march(today + ahead.days()), "Why"))
     :link(feature) => client.send(Server.catalog.link(id, [feature_ids[Int(feature)]]))
     :sleep => wait(24h)
   }

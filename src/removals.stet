@@ -124,6 +124,33 @@ export mutation reschedule(
       and moved.due == due
   }
 
+  spec test_id = seen.value.id
+  spec this_day = dates.today((old tx).now, zone)
+
+  // Whatever a developer sends, each test that was overdue is left as it was.
+  claim every other: Text {
+    if not roles.is_lead(user.role)
+        and (old db).saved_test(other) is some(test)
+        and shown.status_of(test, this_day) is :overdue {
+      db.saved_test(other) == test
+    }
+  }
+
+  // A lead can move any date. A developer can move one that hasn't passed: forward, or, while its
+  // behaviors are guarded, to at most 90 days after the day that the quarantine began.
+  claim succeeds
+    == (roles.is_on_team(user.role)
+      and (old db).saved_test(test_id) is some(test)
+      and test.standing is :quarantined(was)
+      and seen.value == Test((old db).register(user), test_id, test)
+      and due != was.due
+      and 0 <= time.days_between(this_day, due) <= 90
+      and (roles.is_lead(user.role)
+        or (time.days_between(this_day, was.due) >= 0
+          and (due < was.due
+            or (time.days_between(dates.today(was.started_at, zone), due) <= 90
+              and every behavior_id in test.behavior_ids { (old db).has_guard(behavior_id) })))))
+
   id = unchanged_id(db.register(user), seen)
   db.register(user).check_may_reschedule(user, id, due)
   dates.check_return_date(due, dates.today(tx.now, zone))

@@ -47,6 +47,14 @@ pub State is saved_state.Stored {
     kept_near = tx.keeps_rule("a new return date is within 90 days", dates_are_near)
     proved require kept_near
 
+    overdue_stays = only_lead_moves_passed_dates(before, after, tx)
+    kept_overdue = tx.keeps_rule("only a lead can move an overdue test's date", overdue_stays)
+    proved require kept_overdue
+
+    limit_holds = only_lead_prolongs_past_limit(before, after, tx)
+    kept_limit = tx.keeps_rule("only a lead can stretch a quarantine past 90 days", limit_holds)
+    proved require kept_limit
+
     requests_are_own = respects_authors(before, after, tx)
     kept_requests = tx.keeps_rule(
       "a request is made by its author, and ended by them or a lead",

@@ -157,7 +157,8 @@ test "a new return date hasn't passed" {
 
 type Promising = at_once | by_request | by_moving
 
-// Returns the rule that Ann breaks by promising a test back on day `due`.
+// Returns the rule that's broken by promising a test back on day `due`. The lead does the moving,
+// since a developer has a tighter limit.
 fn broken_by_promising(how: Promising, due: Int, at: Moment) -> Text? {
   removal = Removal.quarantine(day(due))
   (id, standing, action): (Str, Standing, Action) = match how {
@@ -170,7 +171,7 @@ fn broken_by_promising(how: Promising, due: Int, at: Moment) -> Text? {
     :by_moving => ("typos", quarantined(due), :rescheduled(day(due)))
   }
 
-  broken_at(at, "ann", id, standing, action)
+  broken_at(at, if how is :by_moving { "lead" } else { "ann" }, id, standing, action)
 }
 
 fn begun(at: Moment, due: Int) -> Standing {
@@ -197,6 +198,25 @@ test "a day can be promised once it's 90 days off somewhere" {
   expect broken_by_promising(how, 91, now + 10h) is none
   expect broken_by_promising(how, each(91, 2_000_000), now + 10h - 1ms)
     == "a new return date is within 90 days"
+}
+
+// Returns the rule that's broken by moving a date. The quarantine began on day 0, until day 5.
+fn broken_by_moving(user_id: Str, due: Int, at: Moment) -> Text? {
+  broken_at(at, user_id, "typos", quarantined(due), :rescheduled(day(due)))
+}
+
+test "only a lead can move a date that has ended everywhere" {
+  late = day(5).start_of_day() + 36h
+  expect broken_by_moving("ann", 9, late - 1ms) is none
+  expect broken_by_moving("ann", 9, late) == "only a lead can move an overdue test's date"
+  expect broken_by_moving("lead", 9, late) is none
+}
+
+test "only a lead can stretch a quarantine past 90 days" {
+  at = day(4).start_of_day()
+  expect broken_by_moving("ann", 90, at) is none
+  expect broken_by_moving("ann", 91, at) == "only a lead can stretch a quarantine past 90 days"
+  expect broken_by_moving("lead", 91, at) is none
 }
 
 test "a request whose date has passed can be ended, but not approved" {
