@@ -5,8 +5,6 @@ The brief doesn't settle these. Each says what the app does today.
 - **Is a behavior with no tests unguarded?** Yes. Nothing guards it, and it has no test that's out of quarantine.
 - **Is quarantine the only way of "removing" a guard?** No. Deleting a test, or unlinking it from a behavior, would do the same harm, so those wait for the lead too.
 - **May a lead approve their own request?** Yes, or a team with one lead would be stuck. It's still a request first, and the history shows both steps. The alternative is to require another lead whenever there is one.
-- **May a return date be moved?** Yes, with a reason, even once it has passed. The test is then no longer overdue, but the date that was first promised stays on show. While its behaviors have other guards, any developer can do that again and again, so a test need never be overdue. The brief's "an overdue test stays there" may mean that it stays overdue. The alternative is to count from the first promise, or to ask the lead.
-- **How far off may a return date be?** Up to 90 days from the day that it's promised, so that a promise means something.
 - **May two people have the same name?** Yes. Anyone can change theirs, even to a colleague's, and a lead sets the name of someone they invite. Every screen shows an account's current name, even on old events, and the change isn't in the history. So rule 10 holds for accounts, but the screens can mislead. A borrowed name gives no rights. The alternative is that only a lead changes the name of someone on the team.
 - **Does the app switch a test off in the test runner?** No. It's a register, and takes developers' word for which tests exist and what they guard. The Quarantine screen has a list of tests to skip, which can be copied.
 - **May a developer get round the lead by editing the register?** They can. After adding a made-up test to a behavior, they can quarantine its real last guard at once. Or they can rename that guard, and give its name to a quarantined test, which puts it in the skip list. The history shows each step. The alternative is that a lead confirms new guards, and that a quarantined test can't be renamed.
@@ -16,8 +14,8 @@ The brief doesn't settle these. Each says what the app does today.
 Who may see and do what:
 - A **visitor** can only sign in, join, or reset a password.
 - A **newcomer** has joined, and can't see or change the register until a quality lead lets them in.
-- A **developer** sees the whole register. They add and edit behaviors and tests, quarantine, restore, link, unlink and delete tests, move return dates, write notes, and withdraw their own requests.
-- A **quality lead** also approves and declines requests, deletes behaviors, and manages people. Only leads see email addresses.
+- A **developer** sees the whole register. They add and edit behaviors and tests, quarantine, restore, link, unlink and delete tests, move return dates that haven't passed, write notes, and withdraw their own requests.
+- A **quality lead** also approves and declines requests, moves overdue dates, deletes behaviors, and manages people. Only leads see email addresses.
 
 The register:
 1. A behavior is unguarded exactly when all its tests are in quarantine.
@@ -31,9 +29,13 @@ The register:
 9. Only a lead can delete a behavior, and only one that has no tests.
 10. Every change to a test or a behavior goes in the history as what it was, and the history is never rewritten. Nobody acts in someone else's name.
 11. A quarantine's owner is whoever asked for it. While it runs, only its return date can change, and not its owner, reason, start or first promised date.
+12. An overdue test stays overdue until someone restores it or a lead moves its date.
+13. No developer puts off a return beyond 90 days after the day that the quarantine began.
 
 ## Other rules that you'd notice
 - A quarantine is overdue from the day after its return date. Days are those of the server's time zone, so the whole team agrees. A made-up zone that's beyond UTC−12 or UTC+14 counts as the nearer of those.
+- Moving a return date takes a reason, and the date that was first promised stays on show. Anyone on the team can bring forward one that hasn't passed, even to a day that's beyond a developer's limit.
+- A quarantine that waited for the lead begins when it's approved. Restoring a test and quarantining it again begins a new one.
 - A test can guard any number of behaviors, or none.
 - A test has at most one request at a time, and can't be quarantined, unlinked or deleted while that waits.
 - A request never goes through by itself. If another guard turns up, it says so, and its author can withdraw it and act without the lead.

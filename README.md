@@ -19,6 +19,7 @@ Open http://127.0.0.1:8081 and sign in with those, as the quality lead. Invite d
 - A waiting test keeps guarding all its behaviors until a lead approves, even if another guard has turned up.
 - A quarantine begins with its true start and first promised date. After that only its return date changes, and never its owner or its reason.
 - A return date, even in a request that's waiting, hasn't passed and is within 90 days when it's promised or moved. It still hasn't passed when it's approved. These rules can't see the server's time zone, so they allow for any: a day counts from 14 hours before it starts in UTC until 12 hours after it ends.
+- Only a lead moves a date that has passed, or puts one off beyond 90 days after the quarantine began. These allow for any time zone too.
 - Each change to a test or a behavior adds an event about it to the history, under the caller's account. No event is ever edited or removed.
 - An event says just what was done. A note can't stand for a change, an approval can't be recorded as anything else, and no change is recorded that didn't happen. A request, or a removal that's made at once, is recorded with the reason that's saved. The words on other events are only tested.
 - An event is filed under each behavior that it costs a guard, and an approval names each that it leaves unguarded. Which other behaviors an event mentions is only tested, and so is reading a behavior's history back.
@@ -31,6 +32,7 @@ It proves these of the mutations themselves, for anything that a caller can send
 - Anyone on the team can restore a quarantined test, and a lead can approve a request whose date hasn't passed, as long as what they send is up to date.
 - A restored test guards all its behaviors again. A restore changes no other test, and leaves no behavior unguarded that had a guard.
 - A date is only promised or moved if it's from today to 90 days ahead, and only approved if it hasn't passed. Here there's no slack, and today is that of the server's time zone.
+- Within those days, a lead whose screen is up to date can move any return date. A developer can just if it hasn't passed, and they either bring it forward, or put it off to at most 90 days after the quarantine's first day while its behaviors are guarded. Their move changes no overdue test. The compiler checks that no other route calls the function that moves a date.
 
 It proves these of the functions that decide them. That the queries and mutations give those the right arguments, and pass on their answers, is only tested.
 - A behavior's guards are just its tests that are out of quarantine, and it's unguarded exactly when all its tests are in quarantine. It has "one guard left" exactly when one is counted.

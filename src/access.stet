@@ -22,6 +22,17 @@ pub fn check_may_withdraw(user: User, test: Test) {
   }
 }
 
+pub fn may_reschedule(user: User, test: Test, today: Date) -> Bool {
+  test.standing is :quarantined(quarantine)
+    and (is_lead(user) or not dates.is_overdue(quarantine.due, today))
+}
+
+// The last day to which they can put off a test's return. A lead has no such day.
+pub fn last_day_for(user: User, test: Test, zone: ServerZone) -> Date? {
+  if is_lead(user) { return none }
+  dates.last_day((try test.quarantine()).started_at, zone)
+}
+
 // ## Behaviors and tests
 
 // The right to read the register. Only `State.register` makes one, so no query can skip its test.
@@ -79,14 +90,32 @@ pub fn Register.may_put_off(self, user: User, test: Test) -> Bool {
   is_lead(user) or test.behavior_ids.all(id => @db.is_guarded(id))
 }
 
-// Anyone on the team may bring a return date forward.
-pub fn Register.check_may_reschedule(self, user: User, id: Text, due: Date) {
+// Anyone on the team may bring forward a return date that hasn't passed.
+pub fn Register.check_may_reschedule(
+  self,
+  user: User,
+  id: Text,
+  due: Date,
+  today: Date,
+  zone: ServerZone,
+) {
   saved = @test(id)
-  if saved.standing is :quarantined(quarantine)
-      and due > quarantine.due
-      and not @may_put_off(user, saved) {
+  quarantine = saved.quarantine() else return
+  if not may_reschedule(user, saved, today) {
+    fail calls.forbidden("This test is overdue, so only a quality lead can move its return date.")
+  }
+
+  if due <= quarantine.due { return }
+  if not @may_put_off(user, saved) {
     fail calls.forbidden(
       "One of this test's behaviors is unguarded, so only a quality lead can put off its return."
+    )
+  }
+
+  if last_day_for(user, saved, zone) is some(last_day) and time.days_between(last_day, due) > 0 {
+    fail calls.invalid(
+      "Only a quality lead can put this off beyond {dates.in_words(last_day)}.",
+      field: "due",
     )
   }
 }

@@ -23,6 +23,13 @@ pub fn is_overdue(due: Date, today: Date) -> Bool {
   time.days_between(today, due) < 0
 }
 
+// The last day to which a developer can put off the return of a quarantine that began then.
+pub fn last_day(started_at: Moment, zone: ServerZone) -> Date {
+  today(started_at, zone).plus_days(max_quarantine_days) else panic("the calendar ends in 9999")
+}
+
+pub fn in_words(day: Date) -> Text { "{time.month_names[day.month - 1]} {day.day}, {day.year}" }
+
 pub fn check_return_date(due: Date, today: Date) {
   claim succeeds == (0 <= due.day_number() - today.day_number() <= 90)
 

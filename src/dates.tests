@@ -1,5 +1,5 @@
 // Return dates: how the screens show them, and who may move them.
-import test_tabs { css }
+import test_tabs { BrowserTab, css }
 import server/scenarios { TestClient, kill, start, wait }
 import ./account { signed_in }
 import ./behaviors
@@ -75,17 +75,17 @@ test "a date that has been moved still shows the first promise" with test_tabs {
     pay = add_behavior(ann, "Paying")
     (card, _) = (add_test(ann, "card", [copy pay]), add_test(ann, "cash", [pay]))
     _ = switch_off(ann, card, until: 2)
-    wait(24h * 3)
+    wait(24h)
     tab = bo.open_tab("/tests/{card}")
-    expect tab.texts(css(".due > *")) == ["2 days overdue", "Mar 2"]
+    expect tab.texts(css(".due > *")) == ["Today", "Mar 2"]
     tab.click("Move the return date")
     expect tab.count(css("dialog .alert")) == 0
-    tab.type("New return date", "2027-03-05")
+    tab.type("New return date", "2027-03-03")
     tab.type("What has changed?", "The fix is in review.")
     tab.click("Move it")
-    expect tab.texts(css(".due > *")) == ["Tomorrow", "Mar 5", "First promised Mar 2"]
+    expect tab.texts(css(".due > *")) == ["Tomorrow", "Mar 3", "First promised Mar 2"]
     expect tab.is_visible("Ann put this in quarantine") and tab.is_visible("In quarantine")
-    expect sentences(tab)[0] == "Bo moved the return of card to Mar 5, 2027"
+    expect sentences(tab)[0] == "Bo moved the return of card to Mar 3, 2027"
     expect tab.texts(css(".timeline .note")) == ["The fix is in review.", "Times out"]
   })
 }
@@ -164,7 +164,81 @@ test "a developer can put off a return to 90 days after the quarantine began, an
   })
 }
 
+fn enter_date(tab: BrowserTab, day: Int) {
+  tab.click("Move the return date")
+  tab.type("New return date", "{march(day)}")
+  tab.type("What has changed?", "Still looking")
+}
+
+test "a developer has no button to move an overdue date, until a lead has moved it" with test_tabs {
+  play(() => {
+    (card, bo) = (quarantined_card(), developer("Bo"))
+    wait(24h * 8)
+    (tab, office) = (bo.open_tab("/tests/{card}"), signed_in("lead").open_tab("/tests/{card}"))
+    expect tab.texts(css(".due > *")) == ["1 day overdue", "Mar 8"]
+    expect tab.is_visible("Only a quality lead can move an overdue test's date.")
+    expect not tab.is_visible("Move the return date")
+
+    enter_date(office, 16)
+    expect not office.has_text(css("dialog"), "May 30")
+    office.click("Move it")
+    wait(5s)
+    enter_date(tab, 17)
+    tab.click("Move it")
+    expect tab.texts(css(".due > *")) == ["In 8 days", "Mar 17", "First promised Mar 8"]
+  })
+}
+
+test "a developer's move counts until midnight, whenever its dialog was opened" with test_tabs {
+  play(() => {
+    (zone, to_midnight) = each(("UTC0", 15h), ("JST-9", 6h))
+    start(["TZ={zone}"])
+    (card, bo) = (quarantined_card(), developer("Bo"))
+    wait(24h * 7 + to_midnight - 2m)
+    tab = bo.open_tab("/tests/{card}")
+    enter_date(tab, 16)
+    is_late = each(false, true)
+    wait(if is_late { 5m } else { 1m })
+    tab.click("Move it")
+    expect tab.has_text(css("body"), "This test is overdue, so only a quality lead") == is_late
+    expect listed(bo, card).test.quarantine?.due == march(if is_late { 8 } else { 16 })
+
+    if is_late { tab.click("Cancel") }
+    expect tab.is_visible("Move the return date") != is_late
+    tab.click("Restore card")
+    tab.click("Switch it on")
+    expect listed(bo, card).status is :working
+  })
+}
+
+test "the dialog and its refusal give a developer's last day" with test_tabs {
+  play(() => {
+    (card, bo) = (quarantined_card(), developer("Bo"))
+    wait(24h * 4)
+    tab = bo.open_tab("/tests/{card}")
+    enter_date(tab, 92)
+    expect tab.has_text(css("dialog"), "You can't put this off beyond May 30, 2027,")
+    tab.click("Move it")
+    expect tab.is_visible("Only a quality lead can put this off beyond May 30, 2027.")
+    tab.type("New return date", "2027-05-30")
+    tab.click("Move it")
+    expect tab.texts(css(".due small")) == ["May 30", "First promised Mar 8"]
+  })
+}
+
 // ## Time zones
+
+test "a quarantine's 90 days count from its first day in the server's time zone" {
+  play(() => {
+    (zone, first_day) = each(("AOE12", 0), ("LINT-14", 2))
+    start(["TZ={zone}"])
+    wait(2h)
+    (card, bo) = (quarantined_card(), developer("Bo"))
+    wait(60h)
+    expect move_date(bo, card, first_day + 91) fails e and e.field == "due"
+    move_date(bo, card, first_day + 90)
+  })
+}
 
 // A POSIX zone's number is its hours behind UTC. The last two are made up, as a wrong sign or a
 // slip in TZ would give. Each hour in UTC is just before or after that zone's midnight.

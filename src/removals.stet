@@ -152,7 +152,8 @@ export mutation reschedule(
               and every behavior_id in test.behavior_ids { (old db).has_guard(behavior_id) })))))
 
   id = unchanged_id(db.register(user), seen)
-  db.register(user).check_may_reschedule(user, id, due)
-  dates.check_return_date(due, dates.today(tx.now, zone))
+  today = dates.today(tx.now, zone)
+  db.register(user).check_may_reschedule(user, id, due, today, zone)
+  dates.check_return_date(due, today)
   db.reschedule(edit tx, id, due, reason)
 }

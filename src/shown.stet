@@ -2,7 +2,7 @@
 // of ids.
 import calls { Seen }
 import time { Date }
-import server/backend { User }
+import server/backend { ServerZone, User }
 import ./dates
 import ./events { Named }
 import ./rows { Group, Name, Removal }
@@ -39,7 +39,9 @@ pub data ListedTest {
   times_quarantined: Int,
   may_decide: Bool,
   may_withdraw: Bool,
+  may_reschedule: Bool,
   may_put_off: Bool,
+  last_day: Date?,  // to which a developer can put off its return
 }
 
 pub fn details_of(saved: rows.Test) -> TestDetails {
@@ -84,6 +86,7 @@ pub fn ListedTest.new(
   id: Text,
   saved: rows.Test,
   today: Date,
+  zone: ServerZone,
 ) -> ListedTest {
   ListedTest {
     id,
@@ -96,7 +99,9 @@ pub fn ListedTest.new(
     times_quarantined: register.times_quarantined(id),
     may_decide: state.is_lead(user),
     may_withdraw: state.may_withdraw(user, saved),
+    may_reschedule: state.may_reschedule(user, saved, today),
     may_put_off: register.may_put_off(user, saved),
+    last_day: state.last_day_for(user, saved, zone),
   }
 }
 

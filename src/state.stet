@@ -11,12 +11,13 @@ part true_events
 import calls
 import time { Date }
 import unicode
-import server/backend { User }
+import server/backend { ServerZone, User }
 import server/members
 import server/saved_state { Tx }
 import server/store
 import ../share/test_names { full_name }
 import ./account
+import ./dates
 import ./events { Action, Event, EventIndexes, Named }
 import ./roles { Role }
 import ./rows { Behavior, Group, Name, Note, Quarantine, Reason, Removal, Request, Test, UserName }

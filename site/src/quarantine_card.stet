@@ -5,13 +5,13 @@ import icons { Icon }
 import locale
 import time
 import widgets/relative_time { RelativeTime }
+import ../../share/limits { max_quarantine_days }
 import ../../src/removals
 import ../../src/shown { ListedTest, Quarantine, Test }
 import ./forms { Field, FormButtons, FormDialog, LongField }
 import ./words { names_of }
 
 pub view QuarantineCard(listed: ListedTest, quarantine: Quarantine) {
-  live decision = calls.deciding_on(listed.test)
   var is_moving = false
 
   <div class="card stack">
@@ -24,14 +24,26 @@ pub view QuarantineCard(listed: ListedTest, quarantine: Quarantine) {
       <div class="end"><DueDate listed={listed}/></div>
     </div>
     <p class="quote prose">{quarantine.reason}</p>
-    <div class="row">
-      <button on.click={@is_moving = true}>
-        <Icon name={icons.calendar_clock}/>"Move the return date"
-      </button>
-    </div>
+    // A dialog that's open at midnight stays, so that what's sent gets an answer.
+    if listed.may_reschedule or @is_moving {
+      <RescheduleButton listed={listed} is_open={edit @is_moving}/>
+    } else {
+      <p class="muted">"Only a quality lead can move an overdue test's date."</p>
+    }
   </div>
-  if @is_moving {
-    <RescheduleDialog listed={listed} seen={@decision.seen} on.close={@is_moving = false}/>
+}
+
+// The decision begins with its button, so that a lead's move which brought that doesn't stop it.
+view RescheduleButton(listed: ListedTest, edit is_open: Bool) {
+  live decision = calls.deciding_on(listed.test)
+
+  <div class="row">
+    <button on.click={@is_open = true}>
+      <Icon name={icons.calendar_clock}/>"Move the return date"
+    </button>
+  </div>
+  if @is_open {
+    <RescheduleDialog listed={listed} seen={@decision.seen} on.close={@is_open = false}/>
   }
 }
 
@@ -47,6 +59,10 @@ view RescheduleDialog(listed: ListedTest, seen: Seen<Test>, on.close) {
       if not listed.may_put_off {
         <p class="alert warning">
           "With {names_of(listed.unguarded)} unguarded, only the quality lead can make this later."
+        </p>
+      } else if listed.may_reschedule and listed.last_day is some(last_day) {
+        <p class="muted">
+          "You can't put this off beyond {locale.date(last_day)}, which is {max_quarantine_days} days after its quarantine began."
         </p>
       }
       <Field label="New return date" name="due" type="date" required/>
