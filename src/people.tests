@@ -16,6 +16,11 @@ pub fn invited(name: Str, role: Role = :developer) -> (TestClient, Text) {
 
 pub fn developer(name: Str) -> TestClient { invited(name).0 }
 
+pub fn give_role(lead: TestClient, name: Str, role: Role) {
+  held = person(lead, name)
+  lead.send(Server.people.set_role(Seen.of(HeldRole { id: held.id, role: held.role }), role))
+}
+
 fn id_of(lead: TestClient, name: Str) -> Text { person(lead, name).id }
 
 fn person(lead: TestClient, name: Str) -> Person {
