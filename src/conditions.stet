@@ -1,6 +1,15 @@
 // What each rule in rules.stet asks of a change, which took the State from `before` to `after`.
 part of state
 
+// A rule can't see the role that someone had before, so people.set_role has the claim about letting
+// them in.
+fn gives_no_taken_name(before: State, after: State, tx: Tx) -> Bool {
+  after.names.all_changes(before.names, (id, _, new_name) => {
+    name = new_name else return true
+    not is_on_team(tx.members, id) or not after.is_name_taken(tx.members, id, name)
+  })
+}
+
 fn is_register_unchanged(before: State, after: State) -> Bool {
   after.behaviors.all_changes(before.behaviors, (_, _, _) => false)
     and after.tests.all_changes(before.tests, (_, _, _) => false)

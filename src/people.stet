@@ -78,11 +78,16 @@ pub data HeldRole { id: Text, role: Role }
 
 export mutation set_role(
   lead: Staff,
-  edit _db: State,
+  edit db: State,
   edit tx: Tx,
   seen: Seen<HeldRole>,
   role: Role,
 ) {
+  // Nobody is let in under a name that the team has.
+  claim if succeeds and seen.value.role is :newcomer and role is not :newcomer {
+    not db.has_namesake(tx.members, seen.value.id)
+  }
+
   id = seen.value.id
   member = tx.members.get(id) else fail calls.not_found()
   seen.check_unchanged(HeldRole { id, role: roles.with_rank(member.role) })

@@ -21,9 +21,9 @@ pub fn give_role(lead: TestClient, name: Str, role: Role) {
   lead.send(Server.people.set_role(Seen.of(HeldRole { id: held.id, role: held.role }), role))
 }
 
-fn id_of(lead: TestClient, name: Str) -> Text { person(lead, name).id }
+pub fn id_of(lead: TestClient, name: Str) -> Text { person(lead, name).id }
 
-fn person(lead: TestClient, name: Str) -> Person {
+pub fn person(lead: TestClient, name: Str) -> Person {
   email: Text = "{name.lower_ascii()}@example.com"
   everyone = lead.send(Server.people.list())
   copy (everyone.first_where(it => it.email == email) else panic("not listed"))

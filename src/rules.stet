@@ -13,9 +13,14 @@ pub State is saved_state.Stored {
     State { names, behaviors, tests: _, history: _ } = after
     by_lead = roles.is_lead(tx.role)
 
-    only_own_name = names.all_changes(before.names, (member_id, _, _) => member_id == tx.user_id)
-    kept_names = tx.keeps_rule("only a lead can set someone else's name", only_own_name or by_lead)
+    only_joining =
+      names.all_changes(before.names, (id, old_name, _) => old_name is none and id == tx.user_id)
+    kept_names = tx.keeps_rule("only a lead can change a name", only_joining or by_lead)
     proved require kept_names
+
+    names_are_free = gives_no_taken_name(before, after, tx)
+    kept_distinct = tx.keeps_rule("nobody on the team is given a teammate's name", names_are_free)
+    proved require kept_distinct
 
     kept_team = tx.keeps_rule(
       "only the team can change the register",

@@ -5,6 +5,7 @@ part changes
 part conditions
 part guards
 part rules
+part team
 part transitions
 part true_events
 
@@ -12,7 +13,7 @@ import calls
 import time { Date }
 import unicode
 import server/backend { ServerZone, User }
-import server/members
+import server/members { Members }
 import server/saved_state { Tx }
 import server/store
 import ../share/test_names { full_name }
@@ -24,13 +25,20 @@ import ./rows { Behavior, Group, Name, Note, Quarantine, Reason, Removal, Reques
 
 pub type State {
   // By user id. Show these to others, and not email addresses.
-  pub names: store.Table<Text, UserName> = store.Table(),
+  pub names: store.Table<Text, UserName, store.InMemory, NameIndexes> = store.Table(),
   behaviors: store.Table<Text, Behavior, store.InMemory, BehaviorIndexes> = store.Table(),
   tests: store.Table<Text, Test, store.InMemory, TestIndexes> = store.Table(),
   history: store.Table<Text, Event, store.InMemory, EventIndexes> = store.Table(),
 }
 
 pub State is store.Tables
+
+// This isn't a unique index, since a newcomer may have any name, and older data may have a clash.
+pub data NameIndexes { name: store.Index<Text> }
+
+pub NameIndexes is store.Indexes<Text, UserName> {
+  fn add_keys(edit self, _id: Text, name: UserName) { @name.add(unicode.name_key(name)) }
+}
 
 pub data BehaviorIndexes { name: store.Index<Text> }
 

@@ -28,6 +28,7 @@ fn asked_by(author_id: Str, removal: Removal = until_day_5) -> Standing {
 // unguarded, and sharing has no tests.
 fn sample_state() -> State {
   var db = State {}
+  db.names.insert("ann", "Ann")
   for id in sample_behaviors { db.behaviors.insert(id, Behavior { name: id }) }
 
   put_test(edit db, "card", "pay", :working)
@@ -93,10 +94,13 @@ fn set_standing(edit db: State, test_id: Str, standing: Standing) {
   _ = db.tests.update(test_id, test => { test.standing = standing })
 }
 
-test "only a lead can set someone else's name" {
-  expect broken_by(each("ann", "lead"), db => db.names.put("ann", "Ann")) is none
-  expect broken_by("bo", db => db.names.put("ann", "Ann"))
-    == "only a lead can set someone else's name"
+test "people choose a name on joining, and then only a lead can change it" {
+  rule = "only a lead can change a name"
+  expect broken_by(each("mal", "lead"), db => db.names.put("mal", "Mal")) is none
+  expect broken_by("bo", db => db.names.put("mal", "Mal")) == rule
+  who = each("ann", "bo")
+  expect broken_by(who, db => db.names.put("ann", "Annie")) == rule
+  expect broken_by(who, db => db.names.remove("ann")) == rule
 }
 
 test "only the team can change the register" {
