@@ -10,6 +10,7 @@ import server/compression
 import server/config
 import server/earlier_pages
 import server/http
+import server/members
 import server/saved_state
 import ./people
 import ./removals
@@ -25,6 +26,10 @@ claim never uses state.State.restore except [removals.restore]
 
 // The rules can't see the time zone, so no other route may move a date and skip the exact test.
 claim never uses state.State.reschedule except [removals.reschedule]
+
+// Nor can they tell when someone is let in, so no other code may do that and skip the test of their
+// name.
+claim never uses members.set_role except [people.set_role, people.Invitation.save]
 
 fn main() {
   system.private_file_modes()  // so that this machine's other users can't read what it saves

@@ -27,6 +27,17 @@ test "nobody is invited or let in under a name that the team has" {
   })
 }
 
+test "a new ADMIN_EMAIL adds a lead under the first free name" {
+  play(() => {
+    _ = joined("mal", called: "Quality Lead 2")
+    lead = signed_in("lead")
+    lead.send(Server.people.invite("QUALITY LEAD 3", "bo@example.com", :developer))
+    for name in ["second", "third", "third"] { start(["ADMIN_EMAIL={name}@example.com"]) }
+    expect lead.send(Server.people.list()).filter(it => it.role is :lead).map(it => it.name)
+      == ["Quality Lead", "Quality Lead 2", "Quality Lead 4"]
+  })
+}
+
 // ## Any run of changes to the team
 
 // `meaning` is the same for the spellings of one name.

@@ -21,7 +21,7 @@ pub fn add_first_lead() {
     "ADMIN_PASSWORD",
     database,
     Role.lead.rank(),
-    (draft, lead) => { draft.state.names.insert(lead.id, "Quality Lead") },
+    (draft, lead) => { draft.state.name_new_lead(draft.tx.members, lead.id) },
   )
 }
 
@@ -63,7 +63,8 @@ Invitation is backend.Change {
   fn save(self, lead: Staff, edit db: State, edit tx: Tx) {
     member = password_reset.invite(edit tx, @email, members.as_staff(lead), database)
     members.set_role(edit tx, member.id, @role.rank(), members.as_staff(lead), database)
-    db.names.put(member.id, @name)
+    db.set_name(edit tx, member.id, @name)
+    check_if_let_in(db, tx, member)
   }
 }
 
@@ -92,6 +93,13 @@ export mutation set_role(
   member = tx.members.get(id) else fail calls.not_found()
   seen.check_unchanged(HeldRole { id, role: roles.with_rank(member.role) })
   members.set_role(edit tx, id, role.rank(), members.as_staff(lead), database)
+  check_if_let_in(db, tx, member)
+}
+
+// `was` is the account before its role was set. Someone who was on the team already isn't tested,
+// so that a clash in older data doesn't keep them from being promoted or demoted.
+fn check_if_let_in(db: State, tx: Tx, was: members.Member) {
+  if not roles.is_on_team(was.role) { db.check_no_namesake(tx.members, was.id) }
 }
 
 // For someone who has left. They're signed out and can't sign in, and their rows stay.

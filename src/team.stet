@@ -24,3 +24,37 @@ fn State.is_name_taken(self, accounts: Members, id: Text, name: Str) -> Bool {
 pub spec fn State.has_namesake(self, accounts: Members, id: Text) -> Bool {
   @names.row(id) is some(name) and @is_name_taken(accounts, id, name)
 }
+
+pub fn State.check_no_namesake(self, accounts: Members, id: Text) {
+  name = @names.get(id) else return
+  if is_on_team(accounts, id) and @is_name_taken(accounts, id, name) {
+    fail calls.invalid(
+      "Someone on the team is already called “{unicode.trim(name)}”, so one of them needs another name.",
+      field: "name",
+    )
+  }
+}
+
+pub fn State.set_name(edit self, edit tx: Tx, id: Text, name: UserName) {
+  if @names.get(id) == name { return }
+  @names.put(id, name)
+  @check_no_namesake(tx.members, id)
+}
+
+// A newcomer may have any name, so that joining tells them nothing about the team's.
+pub fn State.name_newcomer(edit self, accounts: Members, id: Text, name: UserName) {
+  require not is_on_team(accounts, id)
+
+  @names.insert(id, name)
+}
+
+// Gives them the first free name of "Quality Lead", "Quality Lead 2" and so on.
+pub fn State.name_new_lead(edit self, accounts: Members, id: Text) {
+  var name: UserName = "Quality Lead", number = 1
+  while @is_name_taken(accounts, id, name) {
+    number += 1
+    name = "Quality Lead {number}"
+  }
+
+  @names.insert(id, name)
+}
