@@ -5,7 +5,6 @@ The brief doesn't settle these. Each says what the app does today.
 - **Is a behavior with no tests unguarded?** Yes. Nothing guards it, and it has no test that's out of quarantine.
 - **Is quarantine the only way of "removing" a guard?** No. Deleting a test, or unlinking it from a behavior, would do the same harm, so those wait for the lead too.
 - **May a lead approve their own request?** Yes, or a team with one lead would be stuck. It's still a request first, and the history shows both steps. The alternative is to require another lead whenever there is one.
-- **May two people have the same name?** Yes. Anyone can change theirs, even to a colleague's, and a lead sets the name of someone they invite. Every screen shows an account's current name, even on old events, and the change isn't in the history. So rule 10 holds for accounts, but the screens can mislead. A borrowed name gives no rights. The alternative is that only a lead changes the name of someone on the team.
 - **Does the app switch a test off in the test runner?** No. It's a register, and takes developers' word for which tests exist and what they guard. The Quarantine screen has a list of tests to skip, which can be copied.
 - **May a developer get round the lead by editing the register?** They can. After adding a made-up test to a behavior, they can quarantine its real last guard at once. Or they can rename that guard, and give its name to a quarantined test, which puts it in the skip list. The history shows each step. The alternative is that a lead confirms new guards, and that a quarantined test can't be renamed.
 - **May anyone create an account?** Yes, and they see nothing until they're let in. But a newcomer can only be disabled, not removed, and no account's calls are limited. The alternative is invitations only (share/joining.stet).
@@ -32,6 +31,11 @@ The register:
 12. An overdue test stays overdue until someone restores it or a lead moves its date.
 13. No developer puts off a return beyond 90 days after the day that the quarantine began.
 
+People:
+
+14. People choose a name on joining, or are given one when invited. After that only a lead changes it, and the history records who did, the old name and the new.
+15. No change gives two people on the team the same name, counting those who are invited or disabled.
+
 ## Other rules that you'd notice
 - A quarantine is overdue from the day after its return date. Days are those of the server's time zone, so the whole team agrees. A made-up zone that's beyond UTC−12 or UTC+14 counts as the nearer of those.
 - Moving a return date takes a reason, and the date that was first promised stays on show. Anyone on the team can bring forward one that hasn't passed, even to a day that's beyond a developer's limit.
@@ -41,7 +45,10 @@ The register:
 - A request never goes through by itself. If another guard turns up, it says so, and its author can withdraw it and act without the lead.
 - A request whose return date has passed can only be declined or withdrawn.
 - Unlinking, deleting and declining each take a reason.
-- The history gives tests and behaviors the names that they had at the time.
+- The history gives tests and behaviors the names that they had at the time, and whoever acted the name that they have now.
 - No two behaviors have the same name, and no two tests have the same line in the skip list, which is `suite > name`. Capitals, and spaces at either end, don't count. The skip list leaves those spaces out, and has a space for a line break.
+- People's names are compared as behaviors' are. Joining is never refused for a clash, and a newcomer's name blocks nobody. It's tested when they're let in, and not when they're renamed.
+- Inviting someone again under another name renames them.
+- If older data has two people with one name, they work and are managed as usual. Either can only be renamed to a name that's free.
 - A change of role is refused if another lead has changed that role since it was shown.
 - People have to sign in again every 30 days.

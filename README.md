@@ -7,7 +7,7 @@ This needs Node 22.15 or later.
 
     ADMIN_EMAIL=you@example.com ADMIN_PASSWORD=a-long-password stet run --watch
 
-Open http://127.0.0.1:8081 and sign in with those, as the quality lead. Invite developers from the People screen, or let them in there once they've joined. `stet run` prints the mail that it would send. The server also starts with no settings, but then has no lead to let anyone in. Any lead can demote or disable any other.
+Open http://127.0.0.1:8081 and sign in with those, as the quality lead. Invite developers from the People screen, or let them in there once they've joined. `stet run` prints the mail that it would send. The server also starts with no settings, but then has no lead to let anyone in. Any lead can demote or disable any other, and rename anyone.
 
 ## What's proved
 `stet prove --thorough` proves these of every mutation, and the server checks them again at each change:
@@ -23,7 +23,8 @@ Open http://127.0.0.1:8081 and sign in with those, as the quality lead. Invite d
 - Each change to a test or a behavior adds an event about it to the history, under the caller's account. No event is ever edited or removed.
 - An event says just what was done. A note can't stand for a change, an approval can't be recorded as anything else, and no change is recorded that didn't happen. A request, or a removal that's made at once, is recorded with the reason that's saved. The words on other events are only tested.
 - An event is filed under each behavior that it costs a guard, and an approval names each that it leaves unguarded. Which other behaviors an event mentions is only tested, and so is reading a behavior's history back.
-- Only a lead can set someone else's name.
+- Only a lead changes a name once it's set, or sets someone else's. Each renaming adds an event under that lead's account, with the true old name and new one.
+- Nobody on the team is given a name that someone else on it has.
 
 It proves these of the mutations themselves, for anything that a caller can send:
 - An approval leaves no behavior unguarded beyond the list that the lead sent, and carries out just the request that they sent. It changes no other test. That the page sends what it showed is only tested.
@@ -33,6 +34,7 @@ It proves these of the mutations themselves, for anything that a caller can send
 - A restored test guards all its behaviors again. A restore changes no other test, and leaves no behavior unguarded that had a guard.
 - A date is only promised or moved if it's from today to 90 days ahead, and only approved if it hasn't passed. Here there's no slack, and today is that of the server's time zone.
 - Within those days, a lead whose screen is up to date can move any return date. A developer can just if it hasn't passed, and they either bring it forward, or put it off to at most 90 days after the quarantine's first day while its behaviors are guarded. Their move changes no overdue test. The compiler checks that no other route calls the function that moves a date.
+- A change of role never lets in a newcomer whose name someone on the team has. The compiler checks that the only other code that sets a role is an invitation. That it makes the same test when it's sent again with a higher role is only tested, and so is that a free name is accepted.
 
 It proves these of the functions that decide them. That the queries and mutations give those the right arguments, and pass on their answers, is only tested.
 - A behavior's guards are just its tests that are out of quarantine, and it's unguarded exactly when all its tests are in quarantine. It has "one guard left" exactly when one is counted.
@@ -41,13 +43,13 @@ It proves these of the functions that decide them. That the queries and mutation
 - The register can be read by developers and leads, and by no newcomer.
 
 ### Where the proofs stop
-- They're about accounts, and not the names on the screen. Anyone can change their name to a colleague's, and their past events then show that name too.
+- Two people's names count as one only if they differ in capitals, in spaces at either end, or in how an accent was typed. Others may still look alike, and a name that someone has given up can go to someone else.
 - They're about the register's rows, and not the tests that really run. A developer can add a made-up guard, or rename a quarantined test, and so switch off a real last guard without the lead.
 - They're about the changes that this version makes. Of the rows that another version saved, a start only checks that their links lead to behaviors that exist.
 - They take Stet's store on trust, including that it makes changes one at a time, and also its sign-in, its time zones and the machine's clock.
 
 ## What's only checked at run time
-A new name or reason isn't all spaces, no text is too long, no two behaviors have the same name, and no test is given another's line in the skip list. Two tests that an earlier version saved may share a line, until one is renamed.
+A new name or reason isn't all spaces, no text is too long, no two behaviors have the same name, and no test is given another's line in the skip list. Two tests that an earlier version saved may share a line, and two people a name, until one is renamed.
 
 ## What's only tested
 `stet test --thorough --scripts` tests everything that the page shows, that the queries send what the mutations count as up to date, that the other mutations accept valid calls and do what was sent, that TZ sets the time zone, accounts and mail, and that outsiders learn nothing. It also tries people who act at once, screens that are out of date (such as an approval whose cost has grown), lost replies, crashes and restarts. src/model.tests compares the server with a plain model of the rules, and test/large_register.py, which needs Python 3, races eight callers over 2,000 tests. The tests that long texts fit the window need Chromium.
@@ -66,6 +68,6 @@ For a hosting service, run `stet release --verify --target x86_64-linux-gnu` and
 - HOST=0.0.0.0 serves other machines, and PORT is 8080 by default. HOSTS lists the names that people call it by, separated by commas, such as notes.example.com or a router's nas.lan or nas.fritz.box. The server refuses any other, apart from an address or a local name such as localhost.
 - STET_BEHIND_PROXY=https says that a proxy in front of it handles TLS. With no proxy, as on a local network, set it to `none`. Passwords and cookies then travel unencrypted.
 - DATA is the folder that it saves in, which has to be on a disk that lasts. After the first start, set DATA_THERE=1, so that it won't start empty if that disk is missing. Back it up with `out/backup --from FOLDER --to NEW_FOLDER`, and never with cp.
-- ADMIN_EMAIL and ADMIN_PASSWORD add the first quality lead. Use an address that's yours, since its mail can reset the password. If no lead can sign in, a new address adds another.
+- ADMIN_EMAIL and ADMIN_PASSWORD add the first quality lead. Use an address that's yours, since its mail can reset the password. If no lead can sign in, a new address adds another, under the first free name of "Quality Lead", "Quality Lead 2" and so on.
 - SMTP is the mail relay's HOST:PORT, and SMTP_LOGIN is user:password@HOST if it needs a login. MAIL_FROM is the sender's address, and SITE_URL is where a mail's links lead.
 - TZ is the team's time zone, such as Europe/Berlin, which decides when a quarantine becomes overdue. It's the machine's by default.

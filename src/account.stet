@@ -1,5 +1,5 @@
 // Joining, signing in, and a user's own account.
-import calls { Edit }
+import calls
 import server/backend { Password, Session, User }
 import ../share/joining { anyone_may_join }
 import ./account_mail
@@ -15,12 +15,6 @@ pub data Me { name: UserName, role: Role }
 
 export query me(user: User, db: State) -> Me {
   Me { name: name_of(db, user.id), role: roles.with_rank(user.role) }
-}
-
-export mutation rename(user: User, edit db: State, name: Edit<UserName>) -> UserName {
-  new_name = name.over(name_of(db, user.id))
-  db.names.put(user.id, new_name)
-  new_name
 }
 
 // The page calls this twice: the first call mails a code, and the second brings it. Without that, a

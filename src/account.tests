@@ -1,5 +1,5 @@
 // Scenes get their users from `joined`, `signed_in` and `join_by_form`, and from people.tests.
-import test_tabs { BrowserTab, css, open_tab }
+import test_tabs { BrowserTab, open_tab }
 import server/scenarios {
   Checkpoint, Reply, TestClient, anonymous, as_user, becomes_true, checkpoint, last_as_reply,
 }
@@ -80,15 +80,5 @@ test "nobody joins without the code that was mailed to their address" with scena
     refusal = if anyone_may_join { "That code is wrong" } else { "You need an invitation" }
     expect post_join("bo", code).contains(refusal)
     expect anonymous().send(Server.account.sign_in("bo@example.com", "a-password")) fails _
-  })
-}
-
-test "the first lead puts their own name in place of the one they're given"
-    with scenarios, test_tabs {
-  play(() => {
-    tab = signed_in("lead").open_tab("/account")
-    tab.type("Your name", "Mina")
-    tab.click("Change name")
-    expect tab.has_text(css(".me"), "Mina")
   })
 }

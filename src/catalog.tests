@@ -4,7 +4,7 @@ import ./account { signed_in }
 import ./fixtures { add_behavior, add_test, listed, switch_off }
 import ./history { sentences }
 import ./main { play }
-import ./people { developer }
+import ./people { developer, give_name }
 import ./shop { open_shop }
 
 with scenarios
@@ -142,7 +142,7 @@ test "each screen fits its window, when every text is one word of the greatest l
   set_time_limit(3m)
   play(() => {
     (lead, word) = (signed_in("lead"), "w".repeat(199))
-    _ = lead.send(Server.account.rename(Edit.of("Quality Lead", Text(word[..100]))))
+    give_name(lead, "lead", word[..100])
     pay = add_behavior(lead, word, word)
     ids = List.filled_by(2, i => add_test(lead, "{word}{i}", [copy pay], word))
     for id in ids { _ = switch_off(lead, id, reason: word.repeat(5)) }

@@ -131,6 +131,12 @@ fn records_each_change(before: State, after: State) -> Bool {
     )
 }
 
+fn records_each_renaming(before: State, after: State) -> Bool {
+  after.names.all_changes(before.names, (id, old_name, new_name) => {
+    old_name is none or new_name is none or has_new_event(before, after, :a_name, id)
+  })
+}
+
 fn only_adds_true_events(before: State, after: State, tx: Tx) -> Bool {
   after.history.all_changes(before.history, (_, _, added) => {
     added is not some(event) or is_true(event, before, after, tx)

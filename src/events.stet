@@ -4,7 +4,7 @@ import time { Date }
 import server/store
 import ./rows { Removal }
 
-// A test or a behavior.
+// A test, a behavior or a person.
 pub data Named { key id: Text, name: Text }
 
 pub type Action =
@@ -22,6 +22,7 @@ pub type Action =
   | rescheduled(due: Date)
   | restored
   | noted
+  | person_renamed(old_name: Text)
 
 // What's done to a test concerns all its behaviors, unless that's unlinking it from one.
 pub fn Action.concerns(self, behavior_id: Text) -> Bool {
@@ -45,7 +46,7 @@ pub data Event {
   note: Text = "",
 }
 
-// All but `is_decision` go by the id of a test or a behavior.
+// All but `is_decision` go by the id of a subject or a behavior.
 pub data EventIndexes {
   concerns: store.Index<Text>,
   quarantined: store.Index<Text>,

@@ -6,7 +6,8 @@ import ./state { Register, State }
 
 pub type Topic = everything | decisions | about(id: Text)
 
-// A test or a behavior, under the name that it had. `id` is none if it has since been deleted.
+// An event's subject, under the name that it had. `id` is none if it has no screen, since it's a
+// person or has been deleted.
 pub data Mention { id: Text?, name: Text }
 
 pub data Event {

@@ -1,4 +1,3 @@
-import calls { Edit }
 import test_tabs { BrowserTab, css }
 import server/scenarios { becomes_true }
 import ./account { signed_in }
@@ -95,21 +94,5 @@ test "a deleted test stays in the history, whether it went at once or by approva
     expect tab.texts(css(".timeline .note"))
       == ["Write another soon", "We take no cash", "Covered by cash"]
     expect tab.texts(css(".sentence a")) == ["Paying"]
-  })
-}
-
-// The rules are about accounts, and the screens show names. See the open questions in NOTES.md.
-test "taking a colleague's name changes what's shown, but gives none of their rights"
-    with test_tabs {
-  play(() => {
-    (ann, bo) = (developer("Ann"), developer("Bo"))
-    card = add_test(bo, "card", [add_behavior(ann, "Paying")])
-    _ = switch_off(ann, card)
-    name = each("Ann", "Quality Lead")
-    _ = bo.send(Server.account.rename(Edit.of("Bo", name)))
-    expect sentences(ann.open_tab("/tests/{card}"))
-      == ["Ann asked to quarantine card until Mar 8, 2027", "{name} added the test card"]
-    expect bo.send(Server.requests.withdraw(seen(bo, card))) fails e and e.kind is :forbidden
-    expect bo.send(approving(bo, card)) fails e and e.kind is :forbidden
   })
 }

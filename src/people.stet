@@ -1,9 +1,9 @@
-// What quality leads do to other people's accounts. Nobody can change their own, so a lead is
+// What quality leads do to people's accounts. Nobody can demote or disable themselves, so a lead is
 // always left.
 //
 // Nothing here sets a password or an address, since whoever can do that can sign in as anyone.
 // People choose their own passwords, by a link that's mailed to them.
-import calls { Seen }
+import calls { Edit, Seen }
 import fields
 import server/backend { After, Staff, Tx }
 import server/members
@@ -27,12 +27,12 @@ pub fn add_first_lead() {
 
 pub data Person {
   key id: Text,
-  name: Text,
+  name: UserName,
   email: Text,
   role: Role,
   is_invited: Bool,
   is_disabled: Bool,
-  may_change: Bool,
+  may_change: Bool,  // in more than their name
 }
 
 pub Person is fields.Fields
@@ -74,7 +74,20 @@ export mutation withdraw(lead: Staff, edit db: State, edit tx: Tx, id: Text) {
   db.names.remove(id)
 }
 
-// What a lead replaces. It has no name, or someone could dodge a demotion by changing theirs.
+export mutation rename(
+  _: Staff,
+  edit db: State,
+  edit tx: Tx,
+  id: Text,
+  change: Edit<UserName>,
+) -> UserName {
+  if tx.members.get(id) is none { fail calls.not_found() }
+  name = change.over(account.name_of(db, id))
+  db.set_name(edit tx, id, name)
+  name
+}
+
+// What a lead replaces.
 pub data HeldRole { id: Text, role: Role }
 
 export mutation set_role(
@@ -85,7 +98,9 @@ export mutation set_role(
   role: Role,
 ) {
   // Nobody is let in under a name that the team has.
-  claim if succeeds and seen.value.role is :newcomer and role is not :newcomer {
+  claim if succeeds
+      and (old tx).members.get(seen.value.id) is some(was)
+      and not roles.is_on_team(was.role) {
     not db.has_namesake(tx.members, seen.value.id)
   }
 

@@ -21,6 +21,11 @@ pub fn give_role(lead: TestClient, name: Str, role: Role) {
   lead.send(Server.people.set_role(Seen.of(HeldRole { id: held.id, role: held.role }), role))
 }
 
+pub fn give_name(lead: TestClient, name: Str, new_name: Str) {
+  held = person(lead, name)
+  _ = lead.send(Server.people.rename(held.id, Edit.of(held.name, new_name)))
+}
+
 pub fn id_of(lead: TestClient, name: Str) -> Text { person(lead, name).id }
 
 pub fn person(lead: TestClient, name: Str) -> Person {

@@ -99,6 +99,10 @@ pub State is saved_state.Stored {
       tx.keeps_rule("every change goes in the history", records_each_change(before, after))
     proved require kept_record
 
+    kept_renamings =
+      tx.keeps_rule("every renaming goes in the history", records_each_renaming(before, after))
+    proved require kept_renamings
+
     history_is_true = only_adds_own_events(before, after, tx)
     kept_history = tx.keeps_rule("the history is never rewritten or forged", history_is_true)
     proved require kept_history

@@ -361,7 +361,10 @@ fn sample_actions() -> List<Action> {
   var actions: List<Action> = [
     :behavior_added, :behavior_deleted, :test_added, :linked, :restored, :noted,
   ]
-  for name in ["pay", "card"] { actions += [:behavior_edited(name), :test_edited(name)] }
+  for name in ["pay", "card"] {
+    actions += [:behavior_edited(name), :test_edited(name), :person_renamed(name)]
+  }
+
   for due in [day(5), day(6)] { actions.push(:rescheduled(due)) }
   removals: List<Removal> = [
     until_day_5,
@@ -450,6 +453,19 @@ test "an event gives a test its true name, and the true reason" {
   })
 
   expect broken == truth_rule
+}
+
+test "a renaming goes in the history, with the true old name and new one" {
+  expect broken_by("lead", db => db.names.put("ann", "Annie"))
+    == "every renaming goes in the history"
+  (old_name, name) = (each("Ann", "Bo"), each("Annie", "Bo"))
+  broken = broken_unrecorded("lead", db => {
+    db.names.put("ann", "Annie")
+    event = event_by("lead", "ann", :person_renamed(old_name))
+    db.history.put("next", Event { ..event, subject: Named { id: "ann", name } })
+  })
+
+  expect if old_name == "Ann" and name == "Annie" { broken is none } else { broken == truth_rule }
 }
 
 test "an event gives a behavior its true name" {

@@ -20,9 +20,9 @@ fn State.is_name_taken(self, accounts: Members, id: Text, name: Str) -> Bool {
   namesakes.any(other => other != id and is_on_team(accounts, other))
 }
 
-// Whether someone else on the team has this person's name.
+// Whether this person is on the team, along with someone else who has their name.
 pub spec fn State.has_namesake(self, accounts: Members, id: Text) -> Bool {
-  @names.row(id) is some(name) and @is_name_taken(accounts, id, name)
+  is_on_team(accounts, id) and @names.row(id) is some(name) and @is_name_taken(accounts, id, name)
 }
 
 pub fn State.check_no_namesake(self, accounts: Members, id: Text) {
@@ -35,9 +35,15 @@ pub fn State.check_no_namesake(self, accounts: Members, id: Text) {
   }
 }
 
+// This also serves an invitation, which renames someone if it's sent again under another name.
 pub fn State.set_name(edit self, edit tx: Tx, id: Text, name: UserName) {
-  if @names.get(id) == name { return }
+  was = @names.get(id)
+  if was == name { return }
   @names.put(id, name)
+  if was is some(old_name) {
+    @record(edit tx, :person_renamed(old_name), Named { id, name })
+  }
+
   @check_no_namesake(tx.members, id)
 }
 

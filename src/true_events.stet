@@ -2,12 +2,13 @@
 part of state
 
 // What an action changes. A note changes nothing, so it can't stand for a change.
-type Changed = a_behavior | a_test | neither
+type Changed = a_behavior | a_test | a_name | nothing
 
 fn changed_by(action: Action) -> Changed {
   match action {
     :behavior_added | :behavior_edited(_) | :behavior_deleted => :a_behavior
-    :noted => :neither
+    :person_renamed(_) => :a_name
+    :noted => :nothing
     else => :a_test
   }
 }
@@ -17,8 +18,14 @@ fn is_true(event: Event, before: State, after: State, tx: Tx) -> Bool {
   match changed_by(event.action) {
     :a_behavior => tells_of_behavior(event, before.behaviors.get(id), after.behaviors.get(id))
     :a_test => tells_of_test(event, before.tests.get(id), after.tests.get(id), tx)
-    :neither => true
+    :a_name => tells_of_name(event, before.names.get(id), after.names.get(id))
+    :nothing => true
   }
+}
+
+fn tells_of_name(event: Event, previous: UserName?, current: UserName?) -> Bool {
+  (some(was), some(now)) = (previous, current) else return false
+  event.action == :person_renamed(was) and event.subject.name == now and now != was
 }
 
 fn tells_of_behavior(event: Event, previous: Behavior?, current: Behavior?) -> Bool {
@@ -61,7 +68,12 @@ fn tells_of_test(event: Event, old_test: Test?, current: Test?, tx: Tx) -> Bool 
     :rescheduled(due) => previous.standing is :quarantined(was)
       and current == Test { ..previous, standing: :quarantined(Quarantine { ..was, due }) }
     :restored => previous.is_quarantined() and current == Test { ..previous, standing: :working }
-    :test_added | :noted | :behavior_added | :behavior_edited(_) | :behavior_deleted => false
+    :test_added
+      | :noted
+      | :behavior_added
+      | :behavior_edited(_)
+      | :behavior_deleted
+      | :person_renamed(_) => false
   }
 }
 

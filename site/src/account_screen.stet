@@ -1,7 +1,6 @@
 // A user's own account.
-import editing { Draft }
 import widgets/toasts
-import ../../src/account { UserName }
+import ../../src/account { Me }
 import ./forms { Field }
 import ./layout { Shell }
 import ./words { role_title }
@@ -12,26 +11,22 @@ view AccountScreen() at "/account" in Shell {
   <title>"Your account"</title>
   <header><hgroup><h1>"Your account"</h1><p>{role_title(@me.role)}</p></hgroup></header>
   <div class="columns">
-    <NameForm name={@me.name}/>
+    <NameCard me={@me}/>
     <PasswordForm/>
   </div>
 }
 
-view NameForm(name: UserName) {
-  var draft = Draft.of(name)
-
-  <form
-    class="card"
-    edits={edit @draft}
-    key={1}
-    on.submit={
-      await Server.account.rename(form)
-      toasts.show("Your name has been changed.", kind: :success)
-    }
-  >
-    <Field label="Your name" value={edit @draft} required autocomplete="name"/>
-    <footer><button>"Change name"</button></footer>
-  </form>
+view NameCard(me: Me) {
+  <div class="card stack">
+    <hgroup><p>"Your name"</p><h2>{me.name}</h2></hgroup>
+    <p class="muted">
+      if me.role is :lead {
+        "You can change it on " <a href="/people">"the People screen"</a> "."
+      } else {
+        "Only a quality lead can change it."
+      }
+    </p>
+  </div>
 }
 
 view PasswordForm() {

@@ -1,6 +1,7 @@
 // The leads' list of accounts. For anyone else the query is refused, and they get the error page.
 import avatar { Avatar }
 import calls
+import editing { Draft }
 import icons { Icon }
 import extra/data_table { actions_column, column }
 import widgets/menus { Menu, MenuItem }
@@ -38,7 +39,7 @@ view PeopleScreen() at "/people" in Shell {
       match field {
         "name" => <span class="person"><Avatar name={person.name}/>{person.name}</span>
         "role" => <RoleBadges person={person}/>
-        "actions" => if person.may_change { <PersonActions person={person}/> }
+        "actions" => <PersonActions person={person}/>
         else => "{person.email}"
       }
     }
@@ -61,6 +62,7 @@ view RoleBadges(person: Person) {
 
 view PersonActions(person: Person) {
   live decision = calls.deciding_on(HeldRole { id: person.id, role: person.role })
+  var is_renaming = false
 
   <div class="actions">
     if person.role is :newcomer and not person.is_disabled {
@@ -74,21 +76,46 @@ view PersonActions(person: Person) {
     }
     <Menu class="ghost icon small" aria-label="Change {person.email}">
       view label() { <Icon name={icons.ellipsis}/> }
-      for role in [Role.developer, Role.lead].filter(it => it != person.role) key role {
-        <MenuItem on.click={await Server.people.set_role(@decision.seen, role)}>
-          "Make {role_title(role).lower_ascii()}"
+      <MenuItem on.click={@is_renaming = true}>"Rename"</MenuItem>
+      if person.may_change {
+        for role in [Role.developer, Role.lead].filter(it => it != person.role) key role {
+          <MenuItem on.click={await Server.people.set_role(@decision.seen, role)}>
+            "Make {role_title(role).lower_ascii()}"
+          </MenuItem>
+        }
+        <MenuItem on.click={await Server.people.set_disabled(person.id, not person.is_disabled)}>
+          if person.is_disabled { "Enable account" } else { "Disable account" }
         </MenuItem>
-      }
-      <MenuItem on.click={await Server.people.set_disabled(person.id, not person.is_disabled)}>
-        if person.is_disabled { "Enable account" } else { "Disable account" }
-      </MenuItem>
-      if person.is_invited {
-        <MenuItem on.click={await Server.people.withdraw(person.id)}>
-          "Withdraw invitation"
-        </MenuItem>
+        if person.is_invited {
+          <MenuItem on.click={await Server.people.withdraw(person.id)}>
+            "Withdraw invitation"
+          </MenuItem>
+        }
       }
     </Menu>
   </div>
+  if @is_renaming {
+    <RenameDialog person={person} on.close={@is_renaming = false}/>
+  }
+}
+
+view RenameDialog(person: Person, on.close) {
+  var draft = Draft.of(person.name)
+
+  <FormDialog title="Change a name" subject={person.email} on.close={on.close()}>
+    <form
+      edits={edit @draft}
+      key={person.id}
+      on.submit={
+        await Server.people.rename(person.id, form)
+        on.close()
+      }
+    >
+      <Field label="New name" value={edit @draft} required autocomplete="off" autofocus/>
+      <p class="muted">"All that they've done will show under this name."</p>
+      <FormButtons submit="Save" on.cancel={on.close()}/>
+    </form>
+  </FormDialog>
 }
 
 view InviteDialog(on.close) {

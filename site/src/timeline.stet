@@ -72,6 +72,7 @@ fn verb(action: Action) -> Text {
     :rescheduled(_) => "moved the return of"
     :restored => "restored"
     :noted => "wrote a note on"
+    :person_renamed(old_name) => "renamed {old_name} to"
   }
 }
 
@@ -104,7 +105,7 @@ table tone(action: Action) -> Literal {
 view ActionIcon(action: Action) {
   match action {
     :behavior_added | :test_added => <Icon name={icons.plus}/>
-    :behavior_edited(_) | :test_edited(_) => <Icon name={icons.pencil}/>
+    :behavior_edited(_) | :test_edited(_) | :person_renamed(_) => <Icon name={icons.pencil}/>
     :behavior_deleted | :removed(:delete) => <Icon name={icons.trash}/>
     :linked => <Icon name={icons.link}/>
     :removed(:unlink(_)) => <Icon name={icons.unlink}/>
