@@ -1,15 +1,21 @@
 // Each row's buttons have to be in view, with no scrolling sideways. These tests need Chromium.
 import test_tabs { BrowserTab, css }
 import server/scenarios
+import ./account { joined }
+import ./fixtures { add_behavior, add_test, switch_off }
 import ./main { play }
+import ./people { give_name }
 import ./shop { open_shop }
 
 with scenarios, test_tabs
 
-// Whether each button in a table's rows is within the window's width.
+// Whether each button in a table's rows is within the window's width, and that of the box that the
+// table scrolls in.
 fn are_in_view(tab: BrowserTab, width: Int) -> List<Bool> {
-  boxes = tab.bounding_boxes(css("td .actions > button, td .actions > .button"))
-  boxes.map(box => box.width > 0.0 and box.x >= 0.0 and box.x + box.width <= F64(width))
+  frame = tab.bounding_box(css("div:has(> table)"))
+  (left, right) = (max(frame.x, 0.0), min(frame.x + frame.width, F64(width)))
+  boxes = tab.bounding_boxes(css("td .actions :is(button, a)"))
+  boxes.map(box => left <= box.x and box.x + box.width <= right)
 }
 
 test "the shop's five Restore buttons are in view, in a window that's opened narrow or narrowed" {
@@ -23,5 +29,36 @@ test "the shop's five Restore buttons are in view, in a window that's opened nar
       tab.resize(width, 800)
       expect are_in_view(tab, width) == List.filled(5, true)
     }
+  })
+}
+
+// These are on each side of where the layout changes, with a few in between.
+const all_widths = [1600, 1280, 1101, 1100, 1024, 960, 900, 800, 768, 767, 700, 641, 640, 500, 390]
+
+test "every table's buttons are in view at any width, however long its texts are" {
+  set_time_limit(5m)
+  play(() => {
+    (lead, word) = (open_shop().lead, "w".repeat(199))
+    give_name(lead, "lead", word[..100])
+    _ = joined(word[..64], called: word[..100])
+    long = add_behavior(lead, word)
+    ids = List.filled_by(3, i => add_test(lead, "{word}{i}", [copy long], word))
+    for id in ids { _ = switch_off(lead, id, until: 20, reason: word.repeat(5)) }
+
+    tab = lead.open_tab("/")
+    paths: List<Text> = ["/tests", "/quarantine", "/people", "/behaviors/{long}"]
+    var out_of_view = List<(Text, Int)>()
+    for path in paths {
+      for run in [all_widths.sorted(), all_widths.sorted().reversed()] {
+        tab.resize(run[0], 800)
+        tab.visit(path)
+        for width in run {
+          tab.resize(width, 800)
+          if are_in_view(tab, width).has(false) { out_of_view.push((path, width)) }
+        }
+      }
+    }
+
+    expect out_of_view == []
   })
 }
