@@ -51,4 +51,5 @@ People:
 - Inviting someone again under another name renames them.
 - If older data has two people with one name, they work and are managed as usual. Either can only be renamed to a name that's free.
 - A change of role is refused if another lead has changed that role since it was shown.
+- Each row's buttons are in view in any window from 390 pixels wide. A narrow table's rows become cards.
 - People have to sign in again every 30 days.

@@ -52,7 +52,7 @@ It proves these of the functions that decide them. That the queries and mutation
 A new name or reason isn't all spaces, no text is too long, no two behaviors have the same name, and no test is given another's line in the skip list. Two tests that an earlier version saved may share a line, and two people a name, until one is renamed.
 
 ## What's only tested
-`stet test --thorough --scripts` tests everything that the page shows, that the queries send what the mutations count as up to date, that the other mutations accept valid calls and do what was sent, that TZ sets the time zone, accounts and mail, and that outsiders learn nothing. It also tries people who act at once, screens that are out of date (such as an approval whose cost has grown), lost replies, crashes and restarts. src/model.tests compares the server with a plain model of the rules, and test/large_register.py, which needs Python 3, races eight callers over 2,000 tests. The tests that long texts fit the window need Chromium.
+`stet test --thorough --scripts` tests everything that the page shows, that the queries send what the mutations count as up to date, that the other mutations accept valid calls and do what was sent, that TZ sets the time zone, accounts and mail, and that outsiders learn nothing. It also tries people who act at once, screens that are out of date (such as an approval whose cost has grown), lost replies, crashes and restarts. src/model.tests compares the server with a plain model of the rules, and test/large_register.py, which needs Python 3, races eight callers over 2,000 tests. The tests that long texts and each table's buttons fit the window need Chromium.
 
 ## Finding your way
 - **src/** is the server. Start with rows.stet for the data, rules.stet for the rules, and transitions.stet for a test's way through quarantine. What each rule asks is in conditions.stet and true_events.stet. The register's tables are private, and access.stet says who may read them.

@@ -17,6 +17,13 @@ fieldset[name=code] { display: contents }
 .chips { display: inline-flex; flex-wrap: wrap; align-items: center; gap: .25rem .375rem }
 .actions { display: flex; align-items: center; justify-content: end; gap: .375rem }
 
+/* A narrow table becomes cards. If a wider one still has to scroll, its buttons stay in view. */
+td:has(.actions) {
+  position: sticky;
+  inset-inline-end: 0;
+  background: linear-gradient(var(--row-background, transparent) 0 0), var(--background);
+}
+
 /* A dialog that's opened from a table's row would otherwise take on the cell's text styles. */
 .form-dialog { width: 34rem; white-space: normal; text-align: start; font-weight: normal }
 .form-dialog hgroup { margin-bottom: 1rem }
@@ -36,7 +43,7 @@ fieldset[name=code] { display: contents }
 .test-name { color: inherit; font-weight: 550; text-decoration: none }
 .test-name:hover, a.badge:hover { text-decoration: underline }
 .suite { font-family: ui-monospace, monospace; font-size: .75rem }
-.test-name, .suite, h1, hgroup, a.badge, .alert, .owner, .person { overflow-wrap: anywhere }
+.test-name, .suite, h1, hgroup, a.badge, .alert, .owner, .person, .email { overflow-wrap: anywhere }
 .owner, .person { width: max-content; white-space: normal }
 .owner { display: inline-block; max-width: 10rem }
 .person { max-width: 15rem }

@@ -32,8 +32,10 @@ test "the shop's five Restore buttons are in view, in a window that's opened nar
   })
 }
 
-// These are on each side of where the layout changes, with a few in between.
-const all_widths = [1600, 1280, 1101, 1100, 1024, 960, 900, 800, 768, 767, 700, 641, 640, 500, 390]
+// A table has least room at about 1080, where it stops being cards. The side bar comes at 768.
+const all_widths = [
+  1600, 1280, 1101, 1100, 1080, 1024, 960, 900, 800, 768, 767, 700, 641, 640, 500, 390,
+]
 
 test "every table's buttons are in view at any width, however long its texts are" {
   set_time_limit(5m)

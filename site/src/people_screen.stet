@@ -15,7 +15,7 @@ view PeopleScreen() at "/people" in Shell {
   live everyone = await Server.people.list()
   live columns = [
     column("name", "Name"),
-    column("email", "Email"),
+    column("email", "Email", cell_class: "wrap"),
     column("role", "Role"),
     actions_column("Actions", width: 150),
   ]
@@ -34,13 +34,13 @@ view PeopleScreen() at "/people" in Shell {
     </button>
   </header>
   if @is_inviting { <InviteDialog on.close={@is_inviting = false}/> }
-  <data_table.DataTable table={@table} label="People">
+  <data_table.DataTable table={@table} label="People" class="in-pane">
     view cell(person, field) {
       match field {
         "name" => <span class="person"><Avatar name={person.name}/>{person.name}</span>
         "role" => <RoleBadges person={person}/>
         "actions" => <PersonActions person={person}/>
-        else => "{person.email}"
+        else => <span class="email">{person.email}</span>
       }
     }
   </data_table.DataTable>

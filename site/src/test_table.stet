@@ -43,20 +43,11 @@ pub view TestTable(
   has_toolbar: Bool = true,
 ) {
   live records = tests.map(listed => TestRow(listed))
-
-  // A window that's too wide for cards may be too narrow for every column, and the buttons matter
-  // more.
-  var is_tight = Window.matches_media("(min-width: 641px) and (max-width: 1100px)")
-  live fitted = columns.map(column => Column {
-    ..column,
-    hidden: @is_tight and column.field is "reason" | "times",
-  })
-
-  live table = data_table.table(@records, row => row.listed.id, @fitted, default_sort: sort)
+  live table = data_table.table(@records, row => row.listed.id, columns, default_sort: sort)
 
   <div class="stack">
     if has_toolbar { <data_table.Toolbar table={@table}/> }
-    <data_table.Table table={@table} label="Tests">
+    <data_table.Table table={@table} label="Tests" class="in-pane">
       view cell(row, field) {
         match field {
           "name" => <NameCell row={row}/>
