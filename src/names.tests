@@ -1,5 +1,4 @@
 // People's names: who may change one, and that each means one person on the team.
-import calls { Edit }
 import tasks
 import test_tabs { BrowserTab, css }
 import server/scenarios { TestClient, start }
@@ -7,7 +6,7 @@ import ./account { joined, signed_in }
 import ./fixtures { add_behavior, add_test, approving, seen, switch_off }
 import ./history { sentences }
 import ./main { play }
-import ./people { developer, give_name, give_role, id_of, invited, person }
+import ./people { developer, give_name, give_role, id_of, invited, person, renaming }
 import ./requests
 import ./roles { Role }
 
@@ -23,8 +22,7 @@ fn rename_by_form(office: BrowserTab, name: Str, new_name: Str) {
 test "a developer can't rename themselves, even to a name that's free" with test_tabs {
   play(() => {
     (_, (bo, bo_id)) = (developer("Ann"), invited("Bo"))
-    expect bo.send(Server.people.rename(bo_id, Edit.of("Bo", each("Ann", "Bob")))) fails e
-      and e.kind is :forbidden
+    expect bo.send(renaming(bo_id, "Bo", each("Ann", "Bob"))) fails e and e.kind is :forbidden
     tab = bo.open_tab("/account")
     expect tab.texts(css("main h2, main button")) == ["Bo", "Change password"]
     expect tab.is_visible("Only a quality lead can change it.")
@@ -39,6 +37,7 @@ test "a lead renames someone to a free name, and the history says so" with test_
     office = lead.open_tab("/people")
     rename_by_form(office, "bo", " aNN ")
     expect office.has_text(css("dialog"), "Someone on the team is already called “aNN”,")
+    expect office.attribute("New name", "aria-invalid") == "true"
     office.type("New name", "Bob")
     office.click("Save")
     expect sentences(bo.open_tab("/history"))
@@ -80,8 +79,7 @@ test "a name that a colleague used to have gives none of their rights" {
 test "of two leads who rename two people to one name at once, just one succeeds" {
   play(() => {
     leads = [signed_in("lead"), invited("Cy", :lead).0]
-    renamings =
-      ["Ann", "Bo"].map(name => Server.people.rename(invited(name).1, Edit.of(name, "Sam")))
+    renamings = ["Ann", "Bo"].map(name => renaming(invited(name).1, name, "Sam"))
     simulate(only: [], () => {
       replies = tasks.map_index(2, i => leads[i].post_call(renamings[i]))
       expect replies.count(reply => reply.status() == 200) == 1
@@ -95,7 +93,7 @@ test "a renaming that comes late doesn't undo another, or outlive a withdrawn in
   play(() => {
     lead = signed_in("lead")
     lead.send(Server.people.invite("Bo", "bo@example.com", :developer))
-    late = Server.people.rename(id_of(lead, "bo"), Edit.of("Bo", "Bob"))
+    late = renaming(id_of(lead, "bo"), "Bo", "Bob")
     give_name(lead, "bo", "Boris")
     expect lead.send(late) fails e and e.code == "changed_elsewhere"
     lead.send(Server.people.withdraw(id_of(lead, "bo")))

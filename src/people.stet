@@ -74,17 +74,19 @@ export mutation withdraw(lead: Staff, edit db: State, edit tx: Tx, id: Text) {
   db.names.remove(id)
 }
 
+pub data PersonDetails { name: UserName }
+
 export mutation rename(
   _: Staff,
   edit db: State,
   edit tx: Tx,
   id: Text,
-  change: Edit<UserName>,
-) -> UserName {
+  change: Edit<PersonDetails>,
+) -> PersonDetails {
   if tx.members.get(id) is none { fail calls.not_found() }
-  name = change.over(account.name_of(db, id))
-  db.set_name(edit tx, id, name)
-  name
+  details = change.over(PersonDetails { name: account.name_of(db, id) })
+  db.set_name(edit tx, id, details.name)
+  details
 }
 
 // What a lead replaces.

@@ -23,7 +23,11 @@ pub fn give_role(lead: TestClient, name: Str, role: Role) {
 
 pub fn give_name(lead: TestClient, name: Str, new_name: Str) {
   held = person(lead, name)
-  _ = lead.send(Server.people.rename(held.id, Edit.of(held.name, new_name)))
+  _ = lead.send(renaming(held.id, held.name, new_name))
+}
+
+pub fn renaming(id: Str, old_name: Str, name: Str) -> calls.ExportCall<PersonDetails> {
+  Server.people.rename(id, Edit.of(PersonDetails { name: old_name }, PersonDetails { name }))
 }
 
 pub fn id_of(lead: TestClient, name: Str) -> Text { person(lead, name).id }

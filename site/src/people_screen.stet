@@ -5,7 +5,7 @@ import editing { Draft }
 import icons { Icon }
 import extra/data_table { actions_column, column }
 import widgets/menus { Menu, MenuItem }
-import ../../src/people { HeldRole, Person }
+import ../../src/people { HeldRole, Person, PersonDetails }
 import ../../src/roles { Role }
 import ./forms { Field, FormButtons, FormDialog }
 import ./layout { Shell }
@@ -100,7 +100,7 @@ view PersonActions(person: Person) {
 }
 
 view RenameDialog(person: Person, on.close) {
-  var draft = Draft.of(person.name)
+  var draft = Draft.of(PersonDetails { name: person.name })
 
   <FormDialog title="Change a name" subject={person.email} on.close={on.close()}>
     <form
@@ -111,7 +111,7 @@ view RenameDialog(person: Person, on.close) {
         on.close()
       }
     >
-      <Field label="New name" value={edit @draft} required autocomplete="off" autofocus/>
+      <Field label="New name" value={edit @draft.name} required autocomplete="off" autofocus/>
       <p class="muted">"All that they've done will show under this name."</p>
       <FormButtons submit="Save" on.cancel={on.close()}/>
     </form>
