@@ -10,6 +10,12 @@ fn gives_no_taken_name(before: State, after: State, tx: Tx) -> Bool {
   })
 }
 
+fn gives_only_visible_names(before: State, after: State) -> Bool {
+  after.names.all_new_values(before.names, name => name, name => is_visible(name))
+    and after.behaviors.all_new_values(before.behaviors, it => it.name, name => is_visible(name))
+    and after.tests.all_new_values(before.tests, it => it.name, name => is_visible(name))
+}
+
 fn is_register_unchanged(before: State, after: State) -> Bool {
   after.behaviors.all_changes(before.behaviors, (_, _, _) => false)
     and after.tests.all_changes(before.tests, (_, _, _) => false)

@@ -22,6 +22,9 @@ pub State is saved_state.Stored {
     kept_distinct = tx.keeps_rule("nobody on the team is given a teammate's name", names_are_free)
     proved require kept_distinct
 
+    kept_visible = tx.keeps_rule("a new name is visible", gives_only_visible_names(before, after))
+    proved require kept_visible
+
     kept_team = tx.keeps_rule(
       "only the team can change the register",
       is_register_unchanged(before, after) or roles.is_on_team(tx.role),

@@ -17,6 +17,7 @@ import server/members { Members }
 import server/saved_state { Tx }
 import server/store
 import ../share/test_names { full_name }
+import ../share/visibility { is_visible }
 import ./account
 import ./dates
 import ./events { Action, Event, EventIndexes, Named }

@@ -103,6 +103,13 @@ test "people choose a name on joining, and then only a lead can change it" {
   expect broken_by(who, db => db.names.remove("ann")) == rule
 }
 
+test "a new name is visible" {
+  (rule, name) = ("a new name is visible", "\u{3164}")
+  expect broken_by("lead", db => db.names.put("ann", name)) == rule
+  expect broken_by("lead", db => db.behaviors.put("pay", Behavior { name })) == rule
+  expect broken_by("lead", db => db.tests.put("links", Test { name })) == rule
+}
+
 test "only the team can change the register" {
   rule = "only the team can change the register"
   expect broken_by(
