@@ -45,6 +45,7 @@ People:
 - A request never goes through by itself. If another guard turns up, it says so, and its author can withdraw it and act without the lead.
 - A request whose return date has passed can only be declined or withdrawn.
 - Unlinking, deleting and declining each take a reason.
+- A new name, reason or note on a test can't be invisible, even on joining. One in older data stays until it's changed, and doesn't stop other edits.
 - The history gives tests and behaviors the names that they had at the time, and whoever acted the name that they have now.
 - No two behaviors have the same name, and no two tests have the same line in the skip list, which is `suite > name`. Capitals, and spaces at either end, don't count. The skip list leaves those spaces out, and has a space for a line break.
 - People's names are compared as behaviors' are. Joining is never refused for a clash, and a newcomer's name blocks nobody. It's tested when they're let in, and not when they're renamed.

@@ -25,6 +25,7 @@ Open http://127.0.0.1:8081 and sign in with those, as the quality lead. Invite d
 - An event is filed under each behavior that it costs a guard, and an approval names each that it leaves unguarded. Which other behaviors an event mentions is only tested, and so is reading a behavior's history back.
 - Only a lead changes a name once it's set, or sets someone else's. Each renaming adds an event under that lead's account, with the true old name and new one.
 - Nobody on the team is given a name that someone else on it has.
+- A new name of a test, a behavior or a person has something in it besides white space, control characters, Unicode's default-ignorable characters and U+2800. That's the limit of "visible" here, so any other character is accepted, even if a font draws nothing for it. Which characters are in that list is only tested, on every one.
 
 It proves these of the mutations themselves, for anything that a caller can send:
 - An approval leaves no behavior unguarded beyond the list that the lead sent, and carries out just the request that they sent. It changes no other test. That the page sends what it showed is only tested.
@@ -49,7 +50,7 @@ It proves these of the functions that decide them. That the queries and mutation
 - They take Stet's store on trust, including that it makes changes one at a time, and also its sign-in, its time zones and the machine's clock.
 
 ## What's only checked at run time
-A new name or reason isn't all spaces, no text is too long, no two behaviors have the same name, and no test is given another's line in the skip list. Two tests that an earlier version saved may share a line, and two people a name, until one is renamed.
+A new reason has something visible in it, as a name does. No text is too long, no two behaviors have the same name, and no test is given another's line in the skip list. Two tests that an earlier version saved may share a line, and two people a name, until one is renamed.
 
 ## What's only tested
 `stet test --thorough --scripts` tests everything that the page shows, that the queries send what the mutations count as up to date, that the other mutations accept valid calls and do what was sent, that TZ sets the time zone, accounts and mail, and that outsiders learn nothing. It also tries people who act at once, screens that are out of date (such as an approval whose cost has grown), lost replies, crashes and restarts. src/model.tests compares the server with a plain model of the rules, and test/large_register.py, which needs Python 3, races eight callers over 2,000 tests. The tests that long texts and each table's buttons fit the window need Chromium.

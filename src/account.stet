@@ -31,6 +31,7 @@ export mutation join(
   safe to repeat
 
   if not anyone_may_join { fail calls.forbidden("You need an invitation to join.") }
+  state.check_visible(name)
   account_mail.check_can_send()
   backend.sign_up_with_code(edit session, email, password, code, database, (draft, user) => {
     draft.state.name_newcomer(draft.tx.members, user.id, name)

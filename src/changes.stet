@@ -34,15 +34,16 @@ pub fn State.delete_behavior(edit self, edit tx: Tx, id: Text) {
 }
 
 fn State.check_behavior_name(self, id: Str, behavior: Behavior) {
-  check_not_blank(behavior.name)
+  if @behaviors.get(id)?.name != behavior.name { check_visible(behavior.name) }
   if @behaviors.has_conflict(id, behavior) {
     fail calls.invalid("There's already a behavior with that name.", field: "name")
   }
 }
 
-// A Name may be all zero-width spaces, so that one in older data can still be read and edited.
-fn check_not_blank(name: Name) {
-  if name.is_blank() { fail calls.invalid("Enter a name.", field: "name") }
+// The saved types allow an invisible name, so that a row in older data can still be read and
+// edited. This is for a new one.
+pub fn check_visible(name: Str) {
+  if not is_visible(name) { fail calls.invalid("Enter a name.", field: "name") }
 }
 
 // ## Tests
@@ -99,7 +100,7 @@ fn State.new_links(self, linked: [Text], wanted: [Text]) -> List<Text> {
 
 // If two tests had one line in the skip list, quarantining either would switch off both.
 fn State.check_test_name(self, id: Str, test: Test) {
-  check_not_blank(test.name)
+  if @tests.get(id)?.name != test.name { check_visible(test.name) }
   namesakes = @tests.all_with_key(it => it.full_name, full_name_key(test)).keys()
   if namesakes.any(other => other != id) {
     fail calls.invalid("“{full_name(test.suite, test.name)}” is already listed.", field: "name")

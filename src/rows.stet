@@ -1,6 +1,7 @@
 // The rows that the server saves. A form shows the message that follows each `where`.
 import time { Date }
 import unicode
+import ../share/visibility { is_visible }
 
 pub type UserName = Text
   where not it.is_blank() and it.char_count() <= 100, "Enter a name of up to 100 characters."
@@ -14,13 +15,12 @@ pub type Group = Text where it.char_count() <= 200, "Keep this to 200 characters
 
 pub type Note = Text where it.char_count() <= 1_000, "Keep this to 1,000 characters."
 
-// Older data may have a reason that's all zero-width spaces, which a new one can't be.
+// Older data may have a reason that's invisible, which a new one can't be.
 pub type SavedReason = Text
   where not unicode.trim(it).is_empty() and it.char_count() <= 1_000,
     "Write a few words, in up to 1,000 characters."
 
-pub type Reason = SavedReason
-  where not it.is_blank(), "Write a few words, in up to 1,000 characters."
+pub type Reason = SavedReason where is_visible(it), "Write a few words, in up to 1,000 characters."
 
 pub data Behavior { name: Name, area: Group = "", description: Note = "" }
 

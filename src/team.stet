@@ -1,6 +1,8 @@
 // People's names. The screens show those in place of accounts, so each has to mean one person.
 part of state
 
+type NewName = UserName where is_visible(it)
+
 // Someone who is invited or disabled counts, and a newcomer doesn't.
 fn is_on_team(accounts: Members, id: Str) -> Bool {
   accounts.get(id) is some(member) and roles.is_on_team(member.role)
@@ -39,6 +41,7 @@ pub fn State.check_no_namesake(self, accounts: Members, id: Text) {
 pub fn State.set_name(edit self, edit tx: Tx, id: Text, name: UserName) {
   was = @names.get(id)
   if was == name { return }
+  check_visible(name)
   @names.put(id, name)
   if was is some(old_name) {
     @record(edit tx, :person_renamed(old_name), Named { id, name })
@@ -48,7 +51,7 @@ pub fn State.set_name(edit self, edit tx: Tx, id: Text, name: UserName) {
 }
 
 // A newcomer may have any name, so that joining tells them nothing about the team's.
-pub fn State.name_newcomer(edit self, accounts: Members, id: Text, name: UserName) {
+pub fn State.name_newcomer(edit self, accounts: Members, id: Text, name: NewName) {
   require not is_on_team(accounts, id)
 
   @names.insert(id, name)
@@ -56,7 +59,7 @@ pub fn State.name_newcomer(edit self, accounts: Members, id: Text, name: UserNam
 
 // Gives them the first free name of "Quality Lead", "Quality Lead 2" and so on.
 pub fn State.name_new_lead(edit self, accounts: Members, id: Text) {
-  var name: UserName = "Quality Lead", number = 1
+  var name: NewName = "Quality Lead", number = 1
   while @is_name_taken(accounts, id, name) {
     number += 1
     name = "Quality Lead {number}"
