@@ -4,38 +4,13 @@
 Every behavior has to end up with one guard, which is waiting for the lead.
 """
 import datetime
-import json
-import os
-import subprocess
 import time
-import urllib.request
 from concurrent.futures import ThreadPoolExecutor
+
+from built_server import LEAD, call, running
 
 BEHAVIORS = 200
 TESTS_EACH = 10
-LEAD = {"email": "lead@example.com", "password": "a-password"}
-URL = os.environ["URL"].rstrip("/")
-
-browser = urllib.request.build_opener(
-    urllib.request.ProxyHandler({}), urllib.request.HTTPCookieProcessor()
-)
-
-
-def call(export, **arguments):
-    body = json.dumps(arguments).encode()
-    headers = {"content-type": "application/json"}
-    request = urllib.request.Request(f"{URL}/_calls/{export}", body, headers)
-    with browser.open(request, timeout=30) as reply:
-        return json.load(reply)
-
-
-def wait_for_server():
-    for _ in range(300):
-        try:
-            return browser.open(f"{URL}/healthz", timeout=5).close()
-        except OSError:
-            time.sleep(0.1)
-    raise SystemExit("The server didn't start.")
 
 
 def add_behavior_and_tests(number):
@@ -75,11 +50,5 @@ def play():
     assert len(timed("catalog/list", selection="all")) == BEHAVIORS * TESTS_EACH
 
 
-settings = {"ADMIN_EMAIL": LEAD["email"], "ADMIN_PASSWORD": LEAD["password"]}
-server = subprocess.Popen([os.environ["PROGRAM"]], env=os.environ | settings)
-try:
-    wait_for_server()
+with running():
     play()
-finally:
-    server.terminate()
-    server.wait()

@@ -1,0 +1,43 @@
+"""Runs the built server for a script, and calls its exports."""
+import contextlib
+import json
+import os
+import subprocess
+import time
+import urllib.request
+
+LEAD = {"email": "lead@example.com", "password": "a-password"}
+URL = os.environ["URL"].rstrip("/")
+
+browser = urllib.request.build_opener(
+    urllib.request.ProxyHandler({}), urllib.request.HTTPCookieProcessor()
+)
+
+
+def call(export, **arguments):
+    body = json.dumps(arguments).encode()
+    headers = {"content-type": "application/json"}
+    request = urllib.request.Request(f"{URL}/_calls/{export}", body, headers)
+    with browser.open(request, timeout=30) as reply:
+        return json.load(reply)
+
+
+def wait_for_server():
+    for _ in range(300):
+        try:
+            return browser.open(f"{URL}/healthz", timeout=5).close()
+        except OSError:
+            time.sleep(0.1)
+    raise SystemExit("The server didn't start.")
+
+
+@contextlib.contextmanager
+def running():
+    settings = {"ADMIN_EMAIL": LEAD["email"], "ADMIN_PASSWORD": LEAD["password"], "SMTP": "log"}
+    server = subprocess.Popen([os.environ["PROGRAM"]], env=os.environ | settings)
+    try:
+        wait_for_server()
+        yield
+    finally:
+        server.terminate()
+        server.wait()
