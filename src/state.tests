@@ -103,6 +103,28 @@ test "people choose a name on joining, and then only a lead can change it" {
   expect broken_by(who, db => db.names.remove("ann")) == rule
 }
 
+test "nobody on the team is given a teammate's name" {
+  held = [Role.all[each(0..3)], Role.all[each(0..3)]]
+  var tx = saved_state.fake_tx("lead", now, Role.lead.rank()), ids = List<Text>()
+  for i, role in held {
+    member = members.add_account(edit tx, "user{i}", members.no_password(), database)
+    members.set_role(edit tx, member.id, role.rank(), members.allowed_by_app(), database)
+    ids.push(member.id)
+  }
+
+  var before = State {}
+  before.names.insert(ids[0], "Ann")
+  var after = copy before
+  after.names.insert(ids[1], " aNN ")
+  saved_state.run_rules(before, after, edit tx)
+  broken = tx.broken_rule.map(rule => Text("{rule.text()}"))
+  expect if held.has(:newcomer) {
+    broken is none
+  } else {
+    broken == "nobody on the team is given a teammate's name"
+  }
+}
+
 test "a new name is visible" {
   (rule, name) = ("a new name is visible", "\u{3164}")
   expect broken_by("lead", db => db.names.put("ann", name)) == rule
