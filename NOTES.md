@@ -1,20 +1,14 @@
 # Notes
 
 ## Open questions
-The brief doesn't settle these. Each says what the app does today.
-- **Is a behavior with no tests unguarded?** Yes. Nothing guards it, and it has no test that's out of quarantine.
-- **Is quarantine the only way of "removing" a guard?** No. Deleting a test, or unlinking it from a behavior, would do the same harm, so those wait for the lead too.
-- **May a lead approve their own request?** Yes, or a team with one lead would be stuck. It's still a request first, and the history shows both steps. The alternative is to require another lead whenever there is one.
-- **Does the app switch a test off in the test runner?** No. It's a register, and takes developers' word for which tests exist and what they guard. The Quarantine screen has a list of tests to skip, which can be copied.
-- **May a developer get round the lead by editing the register?** They can. After adding a made-up test to a behavior, they can quarantine its real last guard at once. Or they can rename that guard, and give its name to a quarantined test, which puts it in the skip list. The history shows each step. The alternative is that a lead confirms new guards, and that a quarantined test can't be renamed.
-- **May anyone create an account?** Yes, and they see nothing until they're let in. But a newcomer can only be disabled, not removed, and no account's calls are limited. The alternative is invitations only (share/joining.stet).
+- **Should two people's names clash if they differ only by an invisible character?** Today they don't, since they're compared as behaviors' names are. So a lead can let in "Ann" followed by a zero-width space, who then looks just like Ann. The alternative is to ignore such characters when comparing.
 
 ## Rules that always hold
 Who may see and do what:
 - A **visitor** can only sign in, join, or reset a password.
 - A **newcomer** has joined, and can't see or change the register until a quality lead lets them in.
 - A **developer** sees the whole register. They add and edit behaviors and tests, quarantine, restore, link, unlink and delete tests, move return dates that haven't passed, write notes, and withdraw their own requests.
-- A **quality lead** also approves and declines requests, moves overdue dates, deletes behaviors, and manages people. Only leads see email addresses.
+- A **quality lead** also approves and declines requests, moves overdue dates, deletes behaviors, and manages and renames people. Only leads see email addresses.
 
 The register:
 1. A behavior is unguarded exactly when all its tests are in quarantine.
@@ -37,6 +31,12 @@ People:
 15. No change gives two people on the team the same name, counting those who are invited or disabled.
 
 ## Other rules that you'd notice
+- A behavior with no tests is unguarded.
+- Deleting a last guard, or unlinking it, waits for the lead just as quarantining it does.
+- A lead may approve their own request. It's still a request first, and the history shows both steps.
+- Anyone may create an account. A newcomer can be disabled but not removed, and no account's calls are limited.
+- The app doesn't switch a test off in the test runner. The Quarantine screen has a list of tests to skip, which can be copied.
+- The register takes developers' word for which tests exist and what they guard. No lead confirms a new guard, and a quarantined test can be renamed, since the skip list has to follow a real renaming.
 - A quarantine is overdue from the day after its return date. Days are those of the server's time zone, so the whole team agrees. A made-up zone that's beyond UTC−12 or UTC+14 counts as the nearer of those.
 - Moving a return date takes a reason, and the date that was first promised stays on show. Anyone on the team can bring forward one that hasn't passed, even to a day that's beyond a developer's limit.
 - A quarantine that waited for the lead begins when it's approved. Restoring a test and quarantining it again begins a new one.

@@ -1,6 +1,6 @@
 # Flaky Test Quarantine
 
-A register of unreliable tests that have been switched off, which shows the product behaviors that are left with nothing guarding them. Developers list the tests that guard each behavior, and quarantine one that fails at random, with a promised return date. Removing a behavior's last guard becomes a request for the quality lead. Every screen follows other people's changes as they happen. [NOTES.md](NOTES.md) has the rules, and the questions that the brief left open.
+A register of unreliable tests that have been switched off, which shows the product behaviors that are left with nothing guarding them. Developers list the tests that guard each behavior, and quarantine one that fails at random, with a promised return date. Removing a behavior's last guard becomes a request for the quality lead. Every screen follows other people's changes as they happen. [NOTES.md](NOTES.md) has the rules, and one open question.
 
 ## Starting it
 This needs Node 22.15 or later.
@@ -45,7 +45,7 @@ It proves these of the functions that decide them. That the queries and mutation
 
 ### Where the proofs stop
 - Two people's names count as one only if they differ in capitals, in spaces at either end, or in how an accent was typed. Others may still look alike, and a name that someone has given up can go to someone else.
-- They're about the register's rows, and not the tests that really run. A developer can add a made-up guard, or rename a quarantined test, and so switch off a real last guard without the lead.
+- They're about the register's rows, and not the tests that really run. A developer can add a made-up guard, or rename a quarantined test, and so switch off a real last guard without the lead. They can also restore an overdue test and quarantine it again, which begins a new 90 days. The history shows each step.
 - They're about the changes that this version makes. Of the rows that another version saved, a start only checks that their links lead to behaviors that exist.
 - They take Stet's store on trust, including that it makes changes one at a time, and also its sign-in, its time zones and the machine's clock.
 
