@@ -25,6 +25,11 @@ pub fn is_overdue(due: Date, today: Date) -> Bool {
 
 // The last day to which a developer can put off the return of a quarantine that began then.
 pub fn last_day(started_at: Moment, zone: ServerZone) -> Date {
+  claim time.days_between(today(started_at, zone), result) == 90
+
+  // The rules can't see the zone, and go by the one that's furthest ahead.
+  claim time.days_between(time.date(started_at + 14h), result) <= 90
+
   today(started_at, zone).plus_days(max_quarantine_days) else panic("the calendar ends in 9999")
 }
 

@@ -66,10 +66,26 @@ pub fn State.approve(edit self, edit tx: Tx, id: Text, note: Note) {
     }
   }
 
+  // Its event names each behavior that it costs a guard. The proof of that rule rests on this.
+  claim if succeeds {
+    every key: Text {
+      if @history.row(key) is some(event) and (old @history).row(key) != event {
+        tells_of_losses(event, old self, self)
+      }
+    }
+  }
+
   saved = @test(id)
   request = waiting_request(saved)
-  left_unguarded = @named(@would_unguard(saved, request.removal)).map(behavior => behavior.name)
+  left_unguarded = @behavior_names(@would_unguard(saved, request.removal))
   @carry_out(id, saved, request, tx.now)
+  prove every behavior_id in saved.behavior_ids {
+    if @tests.row(id)?.guards(behavior_id) != true and @behaviors.row(behavior_id) is some(lost) {
+      request.removal.affects(behavior_id)
+        and (@is_guarded(behavior_id) or left_unguarded.has(lost.name))
+    }
+  }
+
   @record_test(edit tx, :approved(request.removal, left_unguarded), id, saved, note: note)
 }
 
