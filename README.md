@@ -24,7 +24,7 @@ Open http://127.0.0.1:8081 and sign in with those, as the quality lead. Invite d
 - An event says just what was done. A note can't stand for a change, an approval can't be recorded as anything else, and no change is recorded that didn't happen. A request, or a removal that's made at once, is recorded with the reason that's saved. The words on other events are only tested.
 - An event is filed under each behavior that it costs a guard, and an approval names each that it leaves unguarded. Which other behaviors an event mentions is only tested, and so is reading a behavior's history back.
 - Only a lead changes a name once it's set, or sets someone else's. Each renaming adds an event under that lead's account, with the true old name and new one.
-- Nobody on the team is given a name that someone else on it has.
+- Nobody on the team is given a name that someone else on it has. Letting someone in is in the next list.
 - A new name of a test, a behavior or a person has something in it besides white space, control characters, Unicode's default-ignorable characters and U+2800. That's the limit of "visible" here, so any other character is accepted, even if a font draws nothing for it. Which characters are in that list is only tested, on every one.
 
 It proves these of the mutations themselves, for anything that a caller can send:
@@ -34,7 +34,7 @@ It proves these of the mutations themselves, for anything that a caller can send
 - Anyone on the team can restore a quarantined test, and a lead can approve a request whose date hasn't passed, as long as what they send is up to date.
 - A restored test guards all its behaviors again. A restore changes no other test, and leaves no behavior unguarded that had a guard.
 - A date is only promised or moved if it's from today to 90 days ahead, and only approved if it hasn't passed. Here there's no slack, and today is that of the server's time zone.
-- Within those days, a lead whose screen is up to date can move any return date. A developer can just if it hasn't passed, and they either bring it forward, or put it off to at most 90 days after the quarantine's first day while its behaviors are guarded. Their move changes no overdue test. The compiler checks that no other route calls the function that moves a date.
+- Within those days, a lead whose screen is up to date can move any return date. A developer can only move one that hasn't passed. They can always bring it forward, and can put it off exactly when the test's behaviors are guarded and the new date is at most 90 days after the quarantine's first day. Their move changes no overdue test. The compiler checks that no other route calls the function that moves a date.
 - A change of role never lets in a newcomer whose name someone on the team has. The compiler checks that the only other code that sets a role is an invitation. That it makes the same test when it's sent again with a higher role is only tested, and so is that a free name is accepted.
 
 It proves these of the functions that decide them. That the queries and mutations give those the right arguments, and pass on their answers, is only tested.
