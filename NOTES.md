@@ -1,14 +1,15 @@
 # Notes
 
 ## Open questions
-- **Should two people's names clash if they differ only by an invisible character?** Today they don't, since they're compared as behaviors' names are. So a lead can let in "Ann" followed by a zero-width space, who then looks just like Ann. The alternative is to ignore such characters when comparing.
+None.
 
 ## Rules that always hold
 Who may see and do what:
 - A **visitor** can only sign in, join, or reset a password.
 - A **newcomer** has joined, and can't see or change the register until a quality lead lets them in.
-- A **developer** sees the whole register. They add and edit behaviors and tests, quarantine, restore, link, unlink and delete tests, move return dates that haven't passed, write notes, and withdraw their own requests.
-- A **quality lead** also approves and declines requests, moves overdue dates, deletes behaviors, and manages and renames people. Only leads see email addresses.
+- A **developer** sees the whole register, and what the test runner has reported. They add and edit behaviors and tests, quarantine, restore, link, unlink and delete tests, move return dates that haven't passed, write notes, and withdraw their own requests.
+- A **quality lead** also approves and declines requests, moves overdue dates, deletes behaviors, manages and renames people, and creates and revokes keys. Only leads see email addresses and the list of keys.
+- A **key** reads the skip list and sends reports, and nothing else. Those two routes take nothing but a key, which works until it's revoked, even if its lead has left.
 
 The register:
 1. A behavior is unguarded exactly when all its tests are in quarantine.
@@ -30,12 +31,19 @@ People:
 14. People choose a name on joining, or are given one when invited. After that only a lead changes it, and the history records who did, the old name and the new.
 15. No change gives two people on the team the same name, counting those who are invited or disabled.
 
+The test runner:
+
+16. No report or key adds, deletes, links, unlinks, quarantines or restores a test, or changes a request or a date.
+17. A report counts whole and once, or not at all.
+18. Marks are advice. They change no count of guards, nor who has to ask the lead.
+19. A key's secret is shown once, and never saved. The history has who created or revoked each key, under its label.
+
 ## Other rules that you'd notice
 - A behavior with no tests is unguarded.
 - Deleting a last guard, or unlinking it, waits for the lead just as quarantining it does.
 - A lead may approve their own request. It's still a request first, and the history shows both steps.
 - Anyone may create an account. A newcomer can be disabled but not removed, and no account's calls are limited.
-- The app doesn't switch a test off in the test runner. The Quarantine screen has a list of tests to skip, which can be copied.
+- The app doesn't switch a test off in the test runner. The runner fetches the skip list, or someone copies it from the Quarantine screen.
 - The register takes developers' word for which tests exist and what they guard. No lead confirms a new guard, and a quarantined test can be renamed, since the skip list has to follow a real renaming.
 - A quarantine is overdue from the day after its return date. Days are those of the server's time zone, so the whole team agrees. A made-up zone that's beyond UTC−12 or UTC+14 counts as the nearer of those.
 - Moving a return date takes a reason, and the date that was first promised stays on show. Anyone on the team can bring forward one that hasn't passed, even to a day that's beyond a developer's limit.
@@ -48,9 +56,28 @@ People:
 - A new name, reason or note on a test can't be invisible, even on joining. One in older data stays until it's changed, and doesn't stop other edits.
 - The history gives tests and behaviors the names that they had at the time, and whoever acted the name that they have now.
 - No two behaviors have the same name, and no two tests have the same line in the skip list, which is `suite > name`. Capitals, and spaces at either end, don't count. The skip list leaves those spaces out, and has a space for a line break.
-- People's names are compared as behaviors' are. Joining is never refused for a clash, and a newcomer's name blocks nobody. It's tested when they're let in, and not when they're renamed.
+- People's names are compared as behaviors' are, so an invisible character makes two names differ. Joining is never refused for a clash, and a newcomer's name blocks nobody. It's tested when they're let in, and not when they're renamed.
 - Inviting someone again under another name renames them.
 - If older data has two people with one name, they work and are managed as usual. Either can only be renamed to a name that's free.
 - A change of role is refused if another lead has changed that role since it was shown.
 - Each row's buttons are in view in any window from 390 pixels wide. A narrow table's rows become cards.
 - People have to sign in again every 30 days.
+
+Keys and reports:
+- A key's label is held to the rules for a name, but two keys may share one.
+- A `testcase` matches a listed test by its skip-list line. If older data has two tests with one line, both get its result, and the reply counts one.
+- An unmatched `testcase` is ignored if the register would refuse its name or suite, or if it has no name. A report that has only those is still accepted.
+- An entry failed if it has a `failure` or `error` child, and otherwise was skipped if it has a `skipped` child, or else passed. A test's entries give it one result: passed, failed, or flaky if they did both. Skipped entries give none.
+- An accepted RUN is remembered for good, and its capitals count. Other bytes under it get 409, even if they aren't a valid report.
+- A test keeps its last 20 results in order of arrival, also when it's renamed, and loses them when it's deleted. They aren't in the history.
+
+Marks:
+- **Flaky:** it's out of quarantine, and its kept results since any latest restore include a flaky one, or switch between passed and failed at least three times.
+- **Ready to return:** it's in quarantine, and has 10 or more results since that began, of which the last 10 passed.
+- **Not running:** it's out of quarantine, and more than 168 hours have passed since the latest of its last result, its adding, its last restore and the register's first report. Before any report, no test has this mark.
+- A test that's waiting for the lead is out of quarantine.
+- A guarded behavior whose guards are all Not running says "No guard is running", and the overview counts those.
+
+Unlisted tests:
+- The Runner screen offers a test for 168 hours after its latest report, if it was unlisted then and still is. So a test that's deleted or renamed is only offered under its old name once it's reported again.
+- Those that are added together each go in the history, and start without results. One that was listed meanwhile is left as it is.
