@@ -24,6 +24,11 @@ td:has(.actions) {
   background: linear-gradient(var(--row-background, transparent) 0 0), var(--background);
 }
 
+/* The search box shrinks before a button has to go on a second row. */
+@media (min-width: 641px) {
+  .table-tools > :first-child { flex: 1 1 7rem; min-width: 0; max-width: 18rem }
+}
+
 /* A dialog that's opened from a table's row would otherwise take on the cell's text styles. */
 .form-dialog { width: 34rem; white-space: normal; text-align: start; font-weight: normal }
 .form-dialog hgroup { margin-bottom: 1rem }
@@ -66,6 +71,7 @@ main section { border-top: 0; padding-top: 0 }
 .columns { align-items: start }
 .ask { font-size: 1rem; font-weight: 550 }
 .due { white-space: nowrap }
+td .due { padding-block: 0 }
 .due b { font-weight: 550 }
 .excerpt {
   display: -webkit-box;

@@ -1,4 +1,5 @@
-// Each row's buttons have to be in view, with no scrolling sideways. These tests need Chromium.
+// How tables are laid out. Above all, each row's buttons have to be in view, with no scrolling
+// sideways. These tests need Chromium.
 import test_tabs { BrowserTab, css }
 import server/scenarios
 import ./account { joined }
@@ -62,5 +63,32 @@ test "every table's buttons are in view at any width, however long its texts are
     }
 
     expect out_of_view == []
+  })
+}
+
+// A phone's toolbar is laid out otherwise, and has no Columns button.
+test "a table's Columns button is on the same row as its search box" {
+  set_time_limit(2m)
+  play(() => {
+    tab = open_shop().priya.open_tab(each("/quarantine", "/tests"))
+    for width in all_widths.filter(it => it > 640) {
+      tab.resize(width, 800)
+      expect (width, tab.bounding_box("Columns").y) == (width, tab.bounding_box("Search").y)
+    }
+  })
+}
+
+// On a card, a cell's label is drawn at its top.
+test "a card's due date is in line with its label, as its owner is" {
+  set_time_limit(2m)
+  play(() => {
+    tab = open_shop().priya.open_tab("/quarantine")
+    tab.resize(each(800, 390), 800)
+    drops = [".due b", ".owner"].map(value => {
+      cell = tab.bounding_boxes(css("td:has({value})"))[0]
+      tab.bounding_boxes(css("td {value}"))[0].y - cell.y
+    })
+
+    expect drops[0] == drops[1]
   })
 }

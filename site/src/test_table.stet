@@ -46,7 +46,7 @@ pub view TestTable(
   live table = data_table.table(@records, row => row.listed.id, columns, default_sort: sort)
 
   <div class="stack">
-    if has_toolbar { <data_table.Toolbar table={@table}/> }
+    if has_toolbar { <data_table.Toolbar table={@table} class="table-tools"/> }
     <data_table.Table table={@table} label="Tests" class="in-pane">
       view cell(row, field) {
         match field {
