@@ -140,6 +140,14 @@ test "nobody is invited or let in under a name that the team has" {
   })
 }
 
+test "an invisible character makes two names differ" {
+  play(() => {
+    (_, _, lead) = (developer("Ann"), joined("kim", called: "Ann\u{200b}"), signed_in("lead"))
+    give_role(lead, "kim", :developer)
+    expect person(lead, "kim").role is :developer
+  })
+}
+
 test "a new ADMIN_EMAIL adds a lead under the first free name" {
   play(() => {
     _ = joined("mal", called: "Quality Lead 2")
