@@ -33,6 +33,9 @@ pub fn last_day_for(user: User, test: Test, zone: ServerZone) -> Date? {
   dates.last_day((try test.quarantine()).started_at, zone)
 }
 
+// The owner of the test runner's keys, for server/api_keys.
+pub const runner_team = "runner"
+
 // ## Behaviors and tests
 
 // The right to read the register. Only `State.register` makes one, so no query can skip its test.

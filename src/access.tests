@@ -74,6 +74,7 @@ const only_for_the_team = """
 
 const only_for_leads = """
   /_calls/people/* /_calls/requests/approve /_calls/requests/decline /_calls/behaviors/delete
+  /_calls/keys/*
   """
 
 // This is called for each of two users, on one server.
@@ -91,7 +92,7 @@ fn set_up_users(name: Str) -> Customer {
   Customer {
     people: [copy user],
     staff: [lead],
-    staff_only: ["/_calls/people/*"],
+    staff_only: ["/_calls/people/*", "/_calls/keys/*"],
     refused: [
       (user, only_for_leads),
       (joined("new-{name}"), only_for_the_team),

@@ -113,6 +113,12 @@ pub fn State.add_note(edit self, edit tx: Tx, id: Text, note: Reason) {
   @record_test(edit tx, :noted, id, @test(id), note: note)
 }
 
+pub fn State.record_key(edit self, edit tx: Tx, action: Action, key: Named) {
+  require action is :key_created | :key_revoked
+
+  @record(edit tx, action, key)
+}
+
 fn State.record(
   edit self,
   edit tx: Tx,

@@ -4,7 +4,7 @@ import time { Date }
 import server/store
 import ./rows { Removal }
 
-// A test, a behavior or a person.
+// A test, a behavior, a person or a key.
 pub data Named { key id: Text, name: Text }
 
 pub type Action =
@@ -23,6 +23,8 @@ pub type Action =
   | restored
   | noted
   | person_renamed(old_name: Text)
+  | key_created
+  | key_revoked
 
 // What's done to a test concerns all its behaviors, unless that's unlinking it from one.
 pub fn Action.concerns(self, behavior_id: Text) -> Bool {

@@ -7,7 +7,7 @@ import ./state { Register, State }
 pub type Topic = everything | decisions | about(id: Text)
 
 // An event's subject, under the name that it had. `id` is none if it has no screen, since it's a
-// person or has been deleted.
+// person or a key, or has been deleted.
 pub data Mention { id: Text?, name: Text }
 
 pub data Event {

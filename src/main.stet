@@ -4,6 +4,7 @@
 import cores
 import settings
 import system
+import server/api_keys
 import server/backend
 import server/built_page
 import server/compression
@@ -12,6 +13,7 @@ import server/earlier_pages
 import server/http
 import server/members
 import server/saved_state
+import ./keys
 import ./people
 import ./removals
 import ./requests
@@ -30,6 +32,11 @@ claim never uses state.State.reschedule except [removals.reschedule]
 // Nor can they tell when someone is let in, so no other code may do that and skip the test of their
 // name.
 claim never uses members.set_role except [people.set_role, people.Invitation.save]
+
+// Nor can they see the keys, so no other code may add or revoke one and leave that out of the
+// history.
+claim never uses api_keys.add except [keys.NewKey.save]
+claim never uses api_keys.revoke except [keys.revoke, api_keys.add]
 
 fn main() {
   system.private_file_modes()  // so that this machine's other users can't read what it saves

@@ -6,6 +6,7 @@ import ./account_mail
 import ./behaviors
 import ./catalog
 import ./history
+import ./keys
 import ./people
 import ./removals
 import ./requests
@@ -25,6 +26,7 @@ pub fn add(edit router: backend.Router) {
   behaviors.add_routes(edit router)
   catalog.add_routes(edit router)
   history.add_routes(edit router)
+  keys.add_routes(edit router)
   people.add_routes(edit router)
   removals.add_routes(edit router)
   requests.add_routes(edit router)

@@ -497,6 +497,12 @@ test "a renaming goes in the history, with the true old name and new one" {
   expect if old_name == "Ann" and name == "Annie" { broken is none } else { broken == truth_rule }
 }
 
+test "only a lead is said to have created or revoked a key" {
+  (who, action) = (each("ann", "lead"), each(Action.key_created, Action.key_revoked))
+  broken = broken_unrecorded(who, db => db.history.put("next", event_by(who, "nightly", action)))
+  expect if who == "lead" { broken is none } else { broken == truth_rule }
+}
+
 test "an event gives a behavior its true name" {
   for id in ["pay", "fax"] {
     expect ways_to_tell("ann", db => db.behaviors.put(id, Behavior { name: "Buying" })).is_empty()

@@ -2,12 +2,13 @@
 part of state
 
 // What an action changes. A note changes nothing, so it can't stand for a change.
-type Changed = a_behavior | a_test | a_name | nothing
+type Changed = a_behavior | a_test | a_name | a_key | nothing
 
 fn changed_by(action: Action) -> Changed {
   match action {
     :behavior_added | :behavior_edited(_) | :behavior_deleted => :a_behavior
     :person_renamed(_) => :a_name
+    :key_created | :key_revoked => :a_key
     :noted => :nothing
     else => :a_test
   }
@@ -19,6 +20,7 @@ fn is_true(event: Event, before: State, after: State, tx: Tx) -> Bool {
     :a_behavior => tells_of_behavior(event, before.behaviors.get(id), after.behaviors.get(id))
     :a_test => tells_of_test(event, before.tests.get(id), after.tests.get(id), tx)
     :a_name => tells_of_name(event, before.names.get(id), after.names.get(id))
+    :a_key => roles.is_lead(tx.role)  // A rule can't see which keys there were before.
     :nothing => true
   }
 }
@@ -73,7 +75,9 @@ fn tells_of_test(event: Event, old_test: Test?, current: Test?, tx: Tx) -> Bool 
       | :behavior_added
       | :behavior_edited(_)
       | :behavior_deleted
-      | :person_renamed(_) => false
+      | :person_renamed(_)
+      | :key_created
+      | :key_revoked => false
   }
 }
 

@@ -12,6 +12,7 @@ import ./people_screen
 import ./quarantine_screen
 import ./requests_screen
 import ./reset_screens
+import ./runner_screen
 import ./test_screen
 import ./tests_screen
 

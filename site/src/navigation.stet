@@ -22,6 +22,7 @@ pub view Navigation(is_lead: Bool) {
       <Icon name={icons.inbox}/>"Requests"
       if @waiting > 0 { <span class="badge is-waiting">"{@waiting}"</span> }
     </NavLink>
+    <NavLink href="/runner" section="runner"><Icon name={icons.plug}/>"Runner"</NavLink>
     <NavLink href="/history" section="history"><Icon name={icons.history}/>"History"</NavLink>
     if is_lead {
       <PeopleLink/>

@@ -73,6 +73,8 @@ fn verb(action: Action) -> Text {
     :restored => "restored"
     :noted => "wrote a note on"
     :person_renamed(old_name) => "renamed {old_name} to"
+    :key_created => "created the key"
+    :key_revoked => "revoked the key"
   }
 }
 
@@ -116,5 +118,6 @@ view ActionIcon(action: Action) {
     :rescheduled(_) => <Icon name={icons.calendar_clock}/>
     :restored => <Icon name={icons.play}/>
     :noted => <Icon name={icons.message_square}/>
+    :key_created | :key_revoked => <Icon name={icons.key_round}/>
   }
 }
