@@ -33,8 +33,22 @@ pub fn last_day_for(user: User, test: Test, zone: ServerZone) -> Date? {
   dates.last_day((try test.quarantine()).started_at, zone)
 }
 
+// ## The test runner
+
 // The owner of the test runner's keys, for server/api_keys.
 pub const runner_team = "runner"
+
+// The right to read the skip list and to send a report. Only `admit_runner` makes one.
+pub check Runner {}
+
+pub fn admit_runner(accounts: Members, caller: http.SignedIn<Text>) -> Runner {
+  if api_keys.team_of(accounts, caller) != runner_team { fail error.new(401) }
+  Runner {}
+}
+
+pub fn State.skip_list(self, _: Runner) -> List<Text> {
+  @tests.all_by(it => it.due).values().map(test => full_name(test.suite, test.name)).sorted()
+}
 
 // ## Behaviors and tests
 

@@ -9,6 +9,7 @@ import ./people { HeldRole, developer, invited }
 import ./removals
 import ./requests { Approval }
 import ./roles { Role }
+import ./runner { new_runner }
 import ./shown
 
 // The team shares one register, so what this finds is a route that lets in a newcomer or someone
@@ -89,14 +90,16 @@ fn set_up_users(name: Str) -> Customer {
     lead.send(Server.people.set_role(Seen.of(HeldRole { id: leaver_id, role: held }), role))
   }
 
+  runner = new_runner(lead, "key-{name}")
   Customer {
-    people: [copy user],
+    people: [copy user, copy runner],
     staff: [lead],
     staff_only: ["/_calls/people/*", "/_calls/keys/*"],
     refused: [
       (user, only_for_leads),
       (joined("new-{name}"), only_for_the_team),
       (leaver, only_for_the_team),
+      (runner, "/_calls/* except /_calls/account/sign_in /_calls/account/join /_calls/reset/*"),
       (signed_out, "/_calls/account/me"),
     ],
   }

@@ -11,6 +11,7 @@ import ./people
 import ./removals
 import ./requests
 import ./reset
+import ./runner
 import ./state { database }
 
 // To keep one user from filling the server, add `calls_per_tenant` (`stet doc OVERLOAD`).
@@ -31,6 +32,7 @@ pub fn add(edit router: backend.Router) {
   removals.add_routes(edit router)
   requests.add_routes(edit router)
   reset.add_routes(edit router)
+  runner.add_routes(edit router)
   backend.add_sign_out(edit router, database)
   router.background(() => account_mail.send_codes(database))
   router.background(() => account_mail.send_links(database))

@@ -10,9 +10,12 @@ part transitions
 part true_events
 
 import calls
+import error
 import time { Date }
 import unicode
+import server/api_keys
 import server/backend { ServerZone, User }
+import server/http
 import server/members { Members }
 import server/saved_state { Tx }
 import server/store

@@ -1,0 +1,94 @@
+import server/scenarios { TestClient, anonymous, as_user, kill, start, wait }
+import ./account { signed_in }
+import ./catalog
+import ./fixtures { add_behavior, add_test, approving, seen, status, switch_off }
+import ./keys
+import ./main { play }
+import ./people { developer }
+import ./removals
+
+with scenarios
+
+// Returns a client that has nothing but a new key.
+pub fn new_runner(lead: TestClient, label: Str = "CI") -> TestClient {
+  as_user(label).with_header("authorization", "Bearer {lead.send(Server.keys.create(label))}")
+}
+
+// Ann and Bo are developers, and Paying has the tests "card" and "wallet", in the suite "pay".
+pub data Team {
+  ann: TestClient,
+  bo: TestClient,
+  lead: TestClient,
+  runner: TestClient,
+  paying: Text,
+  card: Text,
+  wallet: Text,
+}
+
+pub fn Team.new() -> Team {
+  (ann, bo, lead) = (developer("Ann"), developer("Bo"), signed_in("lead"))
+  paying = add_behavior(ann, "Paying")
+  card = add_test(ann, "card", [copy paying], "pay")
+  wallet = add_test(ann, "wallet", [copy paying], "pay")
+  Team { ann, bo, runner: new_runner(lead), lead, paying, card, wallet }
+}
+
+pub fn skip_list_for(runner: TestClient) -> Text {
+  reply = runner.get("/runner/skip-list")
+  expect reply.status() == 200
+
+  // Stet's server gives an empty body no type.
+  expect reply.body.is_empty() or reply.header("content-type") == "text/plain; charset=utf-8"
+  reply.body
+}
+
+test "the skip list has what's in quarantine, however overdue, and nothing that's waiting" {
+  play(() => {
+    Team { ann, bo, lead, runner, card, wallet, .. } = Team()
+    expect skip_list_for(runner) == ""
+    expect switch_off(ann, card, until: 8) is :done
+    expect switch_off(bo, wallet, until: 20) is :sent_to_lead
+    expect skip_list_for(runner) == "pay > card\n"
+    wait(24h * 8)
+    expect skip_list_for(runner) == "pay > card\n"
+    lead.send(approving(lead, wallet))
+    expect skip_list_for(runner) == "pay > card\npay > wallet\n"
+    ann.send(Server.removals.restore(seen(ann, card), ""))
+    expect skip_list_for(runner) == "pay > wallet\n"
+  })
+}
+
+test "the skip list is in the order of its lines, and not of its dates" {
+  play(() => {
+    Team { ann, runner, card, .. } = Team()
+    _ = switch_off(ann, card, until: 2)
+    _ = switch_off(ann, add_test(ann, " cash\nback ", []), until: 9)
+    expect skip_list_for(runner) == "cash back\npay > card\n"
+  })
+}
+
+test "a key can't list the tests, restore one, approve a request or create another key" {
+  play(() => {
+    Team { ann, bo, lead, runner, card, wallet, .. } = Team()
+    _ = switch_off(ann, card)
+    _ = switch_off(bo, wallet)
+    replies = [
+      runner.post_call(Server.catalog.list(:all)),
+      runner.post_call(Server.removals.restore(seen(ann, card), "")),
+      runner.post_call(approving(lead, wallet)),
+      runner.post_call(Server.keys.create("Another")),
+    ]
+    expect replies.map(reply => reply.status()) == [401, 401, 401, 401]
+    expect status(ann, card) is :quarantined and status(ann, wallet) is :waiting
+  })
+}
+
+test "the runner's routes take nothing but a key, and not even a lead's session" {
+  play(() => {
+    lead = Team().lead
+    made_up = anonymous().with_header("authorization", "Bearer ftq_{"0".repeat(40)}")
+    for client in [anonymous(), made_up, lead] {
+      expect client.get("/runner/skip-list").status() == 401
+    }
+  })
+}
