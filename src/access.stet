@@ -141,6 +141,14 @@ pub fn Register.has(self, id: Text) -> Bool { @db.behaviors.has(id) or @db.tests
 
 pub fn Register.name_of(self, user_id: Str) -> Text { account.name_of(@db, user_id) }
 
+// ## What the test runner has reported
+
+pub fn Register.results_of(self, test_id: Text) -> List<Result> { @db.results_of(test_id) }
+
+pub fn Register.run_of(self, result: Result) -> Text {
+  (@db.reports.find(it => it.number, result.report) else panic("a report is never removed")).0
+}
+
 // ## For claims
 
 // These let a mutation's claims speak of the private rows. No code can call them.

@@ -7,6 +7,7 @@ import ./fixtures { add_behavior, add_test, march, seen }
 import ./main { play }
 import ./people { HeldRole, developer, invited }
 import ./removals
+import ./reports { put_report, report_of }
 import ./requests { Approval }
 import ./roles { Role }
 import ./runner { new_runner }
@@ -91,6 +92,10 @@ fn set_up_users(name: Str) -> Customer {
   }
 
   runner = new_runner(lead, "key-{name}")
+  behavior_ids = ["Paying", "Refunds"].map(it => add_behavior(user, "{it}-{name}"))
+  _ = add_test(user, "card-{name}", behavior_ids, "pay")
+  report = report_of([("card-{name}", :passed), ("cash-{name}", :failed)])
+  expect put_report(runner, "build-{name}", report).status() == 200
   Customer {
     people: [copy user, copy runner],
     staff: [lead],

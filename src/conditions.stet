@@ -172,7 +172,18 @@ fn only_adds_own_events(before: State, after: State, tx: Tx) -> Bool {
   })
 }
 
+fn only_reports_give_results(before: State, after: State) -> Bool {
+  is_reporting = adds_report(before, after)
+  after.results.all_changes(before.results, (id, _, kept) => {
+    if kept is none { not after.tests.has(id) } else { is_reporting }
+  })
+}
+
 // ## Helpers
+
+fn adds_report(before: State, after: State) -> Bool {
+  not after.reports.all_changes(before.reports, (_, old_report, _) => old_report is not none)
+}
 
 // Whether each behavior that the test has stopped guarding still has another guard.
 fn leaves_guards(previous: Test, current: Test?, after: State) -> Bool {

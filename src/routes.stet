@@ -9,6 +9,7 @@ import ./history
 import ./keys
 import ./people
 import ./removals
+import ./reports
 import ./requests
 import ./reset
 import ./runner
@@ -30,6 +31,7 @@ pub fn add(edit router: backend.Router) {
   keys.add_routes(edit router)
   people.add_routes(edit router)
   removals.add_routes(edit router)
+  reports.add_routes(edit router)
   requests.add_routes(edit router)
   reset.add_routes(edit router)
   runner.add_routes(edit router)

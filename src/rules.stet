@@ -10,7 +10,7 @@ pub State is saved_state.Stored {
 
   fn rules(before: State, after: State, edit tx: Tx) {
     // A new table won't compile until it's listed here, as a reminder to give it rules.
-    State { names, behaviors, tests: _, history: _ } = after
+    State { names, behaviors, tests: _, history: _, reports, results: _ } = after
     by_lead = roles.is_lead(tx.role)
 
     only_joining =
@@ -118,6 +118,22 @@ pub State is saved_state.Stored {
     kept_losses =
       tx.keeps_rule("an event names each behavior that it costs a guard", losses_are_told)
     proved require kept_losses
+
+    kept_apart = tx.keeps_rule(
+      "a report changes nothing in the register",
+      not adds_report(before, after) or is_register_unchanged(before, after),
+    )
+    proved require kept_apart
+
+    reports_stay = reports.all_old_rows(before.reports, _ => false)
+    kept_reports = tx.keeps_rule("an accepted report is never replaced or forgotten", reports_stay)
+    proved require kept_reports
+
+    kept_results = tx.keeps_rule(
+      "results only come with a new report, and only go with their test",
+      only_reports_give_results(before, after),
+    )
+    proved require kept_results
   }
 
   fn invariants(before: State, after: State, edit checks: saved_state.Checks) {

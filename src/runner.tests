@@ -1,11 +1,14 @@
+import tasks
 import server/scenarios { TestClient, anonymous, as_user, kill, start, wait }
 import ./account { signed_in }
 import ./catalog
 import ./fixtures { add_behavior, add_test, approving, seen, status, switch_off }
 import ./keys
 import ./main { play }
-import ./people { developer }
+import ./people { developer, id_of, invited }
 import ./removals
+import ./reports { put_report, report_of, verdicts }
+import ./history
 
 with scenarios
 
@@ -89,6 +92,46 @@ test "the runner's routes take nothing but a key, and not even a lead's session"
     made_up = anonymous().with_header("authorization", "Bearer ftq_{"0".repeat(40)}")
     for client in [anonymous(), made_up, lead] {
       expect client.get("/runner/skip-list").status() == 401
+      expect put_report(client, "build-1", report_of([("card", :passed)])).status() == 401
     }
+  })
+}
+
+test "a key outlasts its lead, and works until it's revoked, after which its results stay" {
+  play(() => {
+    Team { ann, lead, runner, card, .. } = Team()
+    (lea, _) = invited("Lea", :lead)
+    lea.send(Server.people.set_disabled(id_of(lead, "lead"), true))
+    kill()
+    start([])
+    expect put_report(runner, "build-1", report_of([("card", :passed)])).status() == 200
+
+    spare = new_runner(lea, "Spare")
+    lea.send(Server.keys.revoke(lea.send(Server.keys.list())[0].id))
+    expect runner.get("/runner/skip-list").status() == 401
+    for run in ["build-1", "build-2"] {
+      expect put_report(runner, run, report_of([("card", :passed)])).status() == 401
+    }
+
+    expect skip_list_for(spare) == ""
+    expect verdicts(ann, card) == [:passed]
+    events = ann.send(Server.history.page(:everything, "")).events
+    expect events.filter(it => it.subject.name == "CI").map(it => (it.actor, it.action))
+      == [("Lea", :key_revoked), ("Quality Lead", :key_created)]
+  })
+}
+
+test "a report that's still arriving when its key is revoked is refused" {
+  play(() => {
+    Team { ann, lead, runner, card, .. } = Team()
+    (reply, _) = tasks.all(
+      () => put_report(runner.with_slow_body(4s), "build-1", report_of([("card", :passed)])),
+      () => {
+        wait(2s)
+        lead.send(Server.keys.revoke(lead.send(Server.keys.list())[0].id))
+      },
+    )
+
+    expect reply.status() == 401 and verdicts(ann, card) == []
   })
 }

@@ -4,6 +4,7 @@ part access
 part changes
 part conditions
 part guards
+part reporting
 part rules
 part team
 part transitions
@@ -24,6 +25,7 @@ import ../share/visibility { is_visible }
 import ./account
 import ./dates
 import ./events { Action, Event, EventIndexes, Named }
+import ./results { Counts, Report, ReportIndexes, Reported, Result, Run, line_key, with_result }
 import ./roles { Role }
 import ./rows { Behavior, Group, Name, Note, Quarantine, Reason, Removal, Request, Test, UserName }
 
@@ -33,6 +35,8 @@ pub type State {
   behaviors: store.Table<Text, Behavior, store.InMemory, BehaviorIndexes> = store.Table(),
   tests: store.Table<Text, Test, store.InMemory, TestIndexes> = store.Table(),
   history: store.Table<Text, Event, store.InMemory, EventIndexes> = store.Table(),
+  reports: store.Table<Text, Report, store.InMemory, ReportIndexes> = store.Table(),  // by RUN
+  results: store.Table<Text, List<Result>> = store.Table(),  // by the test's id
 }
 
 pub State is store.Tables
@@ -84,7 +88,7 @@ pub TestIndexes is store.Indexes<Text, Test> {
   }
 }
 
-fn full_name_key(test: Test) -> Text { unicode.name_key(full_name(test.suite, test.name)) }
+fn full_name_key(test: Test) -> Text { line_key(test.suite, test.name) }
 
 pub const database = saved_state.Database<State>.new()
 

@@ -529,3 +529,46 @@ test "an event names each behavior that it costs a guard" {
   expect broken_by_setting("lead", "password", quarantined(5), told: :approved(until_day_5, names))
     == rule
 }
+
+// ## Reports
+
+const passed_once: List<Result> = [Result { report: 0, at: now, verdict: :passed }]
+
+fn put_report(edit db: State, run: Str) {
+  counts = Counts { matched: 1, unlisted: 0 }
+  db.reports.put(run, Report { number: db.reports.size(), at: now, digest: [0; 32], counts })
+  db.results.put("card", passed_once)
+}
+
+// As `broken_unrecorded`, once the sample has had a report.
+fn broken_after_report(make_edit: fn(edit State)) -> Text? {
+  var before = sample_state(), tx = saved_state.fake_tx("key:1", now)
+  put_report(edit before, "build-1")
+  var after = copy before
+  make_edit(edit after)
+  saved_state.run_rules(before, after, edit tx)
+  tx.broken_rule.map(rule => "{rule.text()}")
+}
+
+test "a report changes nothing in the register, even if a lead sends it" {
+  broken = broken_by("lead", told: :restored, db => {
+    put_report(edit db, "build-1")
+    set_standing(edit db, "typos", :working)
+  })
+
+  expect broken == "a report changes nothing in the register"
+}
+
+test "an accepted report is never replaced or forgotten" {
+  rule = "an accepted report is never replaced or forgotten"
+  expect broken_after_report(db => put_report(edit db, "build-2")) is none
+  expect broken_after_report(db => put_report(edit db, "build-1")) == rule
+  expect broken_after_report(db => db.reports.remove("build-1")) == rule
+}
+
+test "results only come with a new report, and only go with their test" {
+  rule = "results only come with a new report, and only go with their test"
+  expect broken_after_report(db => db.results.put(each("card", "cash"), passed_once + passed_once))
+    == rule
+  expect broken_after_report(db => db.results.remove("card")) == rule
+}

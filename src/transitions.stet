@@ -131,6 +131,9 @@ const not_in_quarantine = "This test isn't in quarantine any more."
 fn State.carry_out(edit self, id: Text, test: Test, request: Request, now: Moment) {
   match test.after(request, now) {
     some(changed) => @tests.put(id, changed)
-    none => @tests.remove(id)
+    none => {
+      @tests.remove(id)
+      @results.remove(id)
+    }
   }
 }

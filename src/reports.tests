@@ -1,0 +1,173 @@
+// Sending reports: what's counted, what's refused, and that each counts once.
+import tasks
+import server/scenarios { Reply, TestClient, kill, start, stored_rows }
+import ./fixtures { add_test, seen }
+import ./history
+import ./junit { Ending }
+import ./main { play }
+import ./runner { Team, new_runner }
+import ./behaviors
+import ./catalog
+import ./removals
+
+with scenarios
+
+pub fn put_report(runner: TestClient, run: Str, report: Str) -> Reply {
+  runner.with_header("content-type", "application/xml")
+    .call_with_bytes("PUT", "/runner/runs/{run}", report)
+}
+
+// Each entry is a name in the suite "pay".
+pub fn report_of(entries: [(Str, Ending)]) -> Text {
+  cases = entries.map(((name, ending)) => {
+    "<testcase classname='pay' name='{name}'>{child_for(ending)}</testcase>"
+  })
+
+  "<testsuite>{cases.join("")}</testsuite>"
+}
+
+table child_for(ending: Ending) -> Str {
+  :passed  => ""
+  :skipped => "<skipped/>"
+  :failed  => "<failure/>"
+}
+
+pub fn verdicts(client: TestClient, test_id: Str) -> List<Verdict> {
+  client.send(Server.reports.results_of(test_id)).map(result => result.verdict)
+}
+
+pub const mixed_report = """
+  <testsuites><testsuite name="all">
+    <testcase classname="PAY" name=" Card "><failure message="timed out"/></testcase>
+    <testcase classname="pay" name="card"><system-out>ok</system-out></testcase>
+    <testcase name="pay &gt; wallet"><error/></testcase>
+    <testcase classname="pay" name="wallet"><skipped/></testcase>
+    <testsuite name="inner"><testcase classname="pay" name="cash"/></testsuite>
+    <testcase classname="pay" name="gift"><skipped/></testcase>
+    <testcase classname="pay" name=" "/>
+  </testsuite></testsuites>
+  """
+
+const two_of_each = `{"matched":2,"unlisted":2}`
+
+test "a report gives each listed test one result, and changes nothing else" {
+  play(() => {
+    Team { ann, runner, paying, card, wallet, .. } = Team()
+    history_before = ann.send(Server.history.page(:everything, ""))
+    reply = put_report(runner, "build-7", mixed_report)
+    expect reply.status() == 200 and reply.body == two_of_each
+    expect verdicts(ann, card) == [:flaky] and verdicts(ann, wallet) == [:failed]
+    expect ann.send(Server.behaviors.one(paying)).guard_count == 2
+    expect ann.send(Server.catalog.list(:all)).size == 2
+    expect ann.send(Server.history.page(:everything, "")) == history_before
+  })
+}
+
+test "a RUN that's sent again gets its first reply, or 409, and changes nothing" {
+  play(() => {
+    Team { ann, lead, runner, card, .. } = Team()
+    runners = [copy runner, new_runner(lead, "Spare")]
+    replies = simulate(
+      only: [],
+      () => tasks.map_index(2, i => put_report(runners[i], "build-7", mixed_report)),
+    )
+    expect replies.all(reply => reply.body == two_of_each)
+
+    cash = add_test(ann, "cash", [], "pay")
+    kill()
+    start([])
+    expect put_report(runner, "build-7", mixed_report).body == two_of_each
+    for other in [report_of([("card", :passed)]), "{mixed_report}\n", "<broken"] {
+      expect put_report(runner, "build-7", other).status() == 409
+    }
+
+    expect verdicts(ann, card) == [:flaky] and verdicts(ann, cash) == []
+  })
+}
+
+test "of two different reports under one RUN at once, just one counts" {
+  play(() => {
+    Team { ann, runner, card, wallet, .. } = Team()
+    sent = [report_of([("card", :passed)]), report_of([("wallet", :passed)])]
+    simulate(only: [], () => {
+      statuses = tasks.map_index(2, i => put_report(runner, "build-7", sent[i]).status())
+      expect (statuses, verdicts(ann, card).size, verdicts(ann, wallet).size) is ([200, 409], 1, 0)
+        | ([409, 200], 0, 1)
+    })
+  })
+}
+
+test "a report counts whole and once, even if the server crashes or its disk fails" {
+  play(() => {
+    Team { ann, runner, card, wallet, .. } = Team()
+    first = simulate(() => put_report(runner, "build-7", mixed_report))
+    saved = verdicts(ann, card) + verdicts(ann, wallet)
+    expect saved == [:flaky, :failed] or (saved == [] and first.end is not :status(200))
+    expect put_report(runner, "build-7", mixed_report).body == two_of_each
+    expect verdicts(ann, card) + verdicts(ann, wallet) == [:flaky, :failed]
+  })
+}
+
+test "a refused report saves nothing, and leaves its RUN free" {
+  play(() => {
+    Team { ann, runner, card, .. } = Team()
+    cut_short = put_report(runner, "build-8", mixed_report.cut_last('\n').0)
+    expect cut_short.status() == 400 and cut_short.contains("the document ends too soon")
+    empty = put_report(runner, "build-8", "<testsuites/>")
+    expect empty.status() == 400 and empty.contains("The report has no testcase.")
+    expect put_report(runner, "build-8", mixed_report.pad_end(10_000_001)).status() == 413
+    expect verdicts(ann, card) == []
+    expect put_report(runner, "build-8", mixed_report).body == two_of_each
+  })
+}
+
+test "a RUN is 1 to 100 ASCII letters, digits, hyphens or underscores" {
+  play(() => {
+    Team { ann, runner, card, .. } = Team()
+    for run in ["", "a.b", "a/b", "a%20b", "%C3%A9", "x".repeat(101)] {
+      reply = put_report(runner, run, mixed_report)
+      expect (run, reply.status()) == (run, 400) and reply.contains("RUN is 1 to 100")
+    }
+
+    // Stet's server refuses these itself.
+    for (run, reason) in [("a%2Fb", "an encoded slash"), ("a%0A", "a control byte")] {
+      reply = put_report(runner, run, mixed_report)
+      expect reply.status() == 400 and reply.contains(reason)
+    }
+
+    runs: List<Text> = ["z", "Z", "aZ09-_", "x".repeat(100)]
+    for run in runs { expect put_report(runner, run, mixed_report).status() == 200 }
+    expect ann.send(Server.reports.results_of(card)).map(result => result.run) == runs
+  })
+}
+
+test "a name that the register would refuse is ignored, unless it matches" {
+  play(() => {
+    Team { ann, runner, .. } = Team()
+    word = "w".repeat(200)
+    long = add_test(ann, word, [], word)
+    cases: List<Text> = [
+      "name='{word} > {word}'",
+      "name='{word}w'",
+      "name='a' classname='{word}w'",
+      "name='{"w".repeat(100_000)}'",
+      "name='\u{3164}'",
+      "classname='pay'",
+      "name='{"\u{1d160}".repeat(200)}' classname='{"\u{1d160}".repeat(200)}'",
+    ]
+    report = "<testsuite>{cases.map(it => "<testcase {it}/>").join("")}</testsuite>"
+    expect put_report(runner, "build-1", report).body == `{"matched":1,"unlisted":1}`
+    expect verdicts(ann, long) == [:passed]
+    expect put_report(runner, "build-2", "<testcase/>").body == `{"matched":0,"unlisted":0}`
+  })
+}
+
+test "a deleted test's results go with it" {
+  play(() => {
+    Team { ann, runner, card, .. } = Team()
+    _ = put_report(runner, "build-1", mixed_report)
+    expect ann.send(Server.removals.delete(seen(ann, card), "Replaced")) is :done
+    expect stored_rows("results").size == 1
+    expect verdicts(ann, add_test(ann, "card", [], "pay")) == []
+  })
+}

@@ -1,0 +1,73 @@
+// What the test runner's reports say, and what's saved of them.
+import unicode
+import server/store
+import ../share/test_names { full_name }
+import ../share/visibility { is_visible }
+import ./junit { Ending, Entry }
+import ./rows { Group, Name }
+
+// ## What's saved
+
+const run_letters = ascii_set_where(c => c is 'a'..='z' | 'A'..='Z' | '0'..='9' | '-' | '_')
+
+// What a build job calls a report.
+pub type Run = Text where 1 <= it.size <= 100 and it.bytes.all(byte => run_letters.has(byte))
+
+// How many of a report's distinct tests were in the register, and how many weren't.
+pub data Counts { matched: Int, unlisted: Int }
+
+// Reports are numbered from 0, in order of arrival. `digest` is the SHA-256 of its bytes.
+pub data Report { number: Int, at: Moment, digest: [u8; 32], counts: Counts }
+
+pub data ReportIndexes { number: store.Index<Int> }
+
+pub ReportIndexes is store.Indexes<Text, Report> {
+  fn add_keys(edit self, _run: Text, report: Report) { @number.add_unique(report.number) }
+}
+
+pub type Verdict = passed | failed | flaky
+
+// This has its report's number and not its RUN, since each report rewrites all of a test's results.
+pub data Result { report: Int, at: Moment, verdict: Verdict }
+
+const max_results = 20
+
+// Results are kept oldest first.
+pub fn with_result(kept: [Result], latest: Result) -> List<Result> {
+  claim result == (kept + [latest])[max(kept.size + 1 - 20, 0)..]
+
+  kept[max(kept.size - (max_results - 1), 0)..] + [latest]
+}
+
+// ## What one report says
+
+pub data Spelling { name: Name, suite: Group }
+
+// All of a report's entries for one test. `spelling` is the first that the register would accept.
+pub data Reported { verdict: Verdict? = none, spelling: Spelling? = none }
+
+// Two names are one test's if they have the same key.
+pub fn line_key(suite: Str, name: Str) -> Text { unicode.name_key(full_name(suite, name)) }
+
+pub fn by_line_key(entries: [Entry]) -> Map<Text, Reported> {
+  var tests = Map<Text, Reported>()
+  for entry in entries {
+    edit reported = tests.get_or_insert(line_key(entry.suite, entry.name), Reported {})
+    reported.verdict = combined(reported.verdict, entry.ending)
+    if reported.spelling is none { reported.spelling = spelling_of(entry) }
+  }
+
+  tests
+}
+
+table combined(so_far: Verdict?, ending: Ending) -> Verdict? {
+  _                     | :skipped => so_far
+  none or some(:passed) | :passed  => :passed
+  none or some(:failed) | :failed  => :failed
+  _                     | _        => :flaky
+}
+
+fn spelling_of(entry: Entry) -> Spelling? {
+  if not is_visible(entry.name) { return none }
+  Spelling { name: try Name.of(entry.name), suite: try Group.of(entry.suite) }
+}
