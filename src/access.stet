@@ -143,6 +143,11 @@ pub fn Register.name_of(self, user_id: Str) -> Text { account.name_of(@db, user_
 
 // ## What the test runner has reported
 
+// With its RUN.
+pub fn Register.latest_report(self) -> (Text, Report)? {
+  @db.reports.find(it => it.number, @db.reports.size() - 1)
+}
+
 pub fn Register.results_of(self, test_id: Text) -> List<Result> { @db.results_of(test_id) }
 
 pub fn Register.run_of(self, result: Result) -> Text {

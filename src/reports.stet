@@ -3,6 +3,13 @@ import server/backend { User }
 import ./results { Verdict }
 import ./state { State }
 
+pub data Arrival { run: Text, at: Moment, matched: Int, unlisted: Int }
+
+export query latest(user: User, db: State) -> Arrival? {
+  (run, report) = try db.register(user).latest_report()
+  Arrival { run, at: report.at, matched: report.counts.matched, unlisted: report.counts.unlisted }
+}
+
 pub data RunResult { key run: Text, at: Moment, verdict: Verdict }
 
 // The oldest comes first.

@@ -1,6 +1,8 @@
 // Sending reports: what's counted, what's refused, and that each counts once.
 import tasks
-import server/scenarios { Reply, TestClient, kill, start, stored_rows }
+import test_tabs { css }
+import server/scenarios { Reply, TestClient, kill, start, stored_rows, wait }
+import ./account { joined }
 import ./fixtures { add_test, seen }
 import ./history
 import ./junit { Ending }
@@ -169,5 +171,59 @@ test "a deleted test's results go with it" {
     expect ann.send(Server.removals.delete(seen(ann, card), "Replaced")) is :done
     expect stored_rows("results").size == 1
     expect verdicts(ann, add_test(ann, "card", [], "pay")) == []
+  })
+}
+
+// ## Through the page
+
+test "a test's screen shows its results as they come, with their RUNs and times" with test_tabs {
+  play(() => {
+    Team { ann, runner, card, .. } = Team()
+    tab = ann.open_tab("/tests/{card}")
+    expect tab.is_visible("The test runner hasn't reported a result for this test.")
+    for (run, report) in [
+      ("b-9", report_of([("card", :passed)])),
+      ("b-3", report_of([("card", :failed), ("card", :failed)])),
+      ("b-4", report_of([("card", :skipped), ("wallet", :failed)])),
+      ("b-5", report_of([("card", :passed), ("card", :skipped), ("card", :failed)])),
+      ("b-1", report_of([("card", :skipped), ("card", :passed)])),
+    ] {
+      _ = put_report(runner, run, report)
+      wait(1h)
+    }
+
+    expect tab.texts(css(".results li > *")).chunks(3).map(row => row.join(" | ")) == [
+      "Passed | b-1 | Mar 1, 2027, 1:00 PM",
+      "Flaky | b-5 | Mar 1, 2027, 12:00 PM",
+      "Failed | b-3 | Mar 1, 2027, 10:00 AM",
+      "Passed | b-9 | Mar 1, 2027, 9:00 AM",
+    ]
+    expect tab.has_text(css(".result-counts"), "2 passed, 1 failed, 1 flaky.")
+    expect tab.count(css(".strip > span")) == 4
+    expect tab.count(css(".strip > .is-good + .is-bad + .is-off + .is-good")) == 1
+  })
+}
+
+test "the team sees when the latest report came, and a newcomer sees nothing of the Runner screen"
+    with test_tabs {
+  play(() => {
+    Team { bo, runner, .. } = Team()
+    tab = bo.open_tab("/runner")
+    expect tab.is_visible("No report has come yet.")
+    _ = put_report(runner, "b-9", mixed_report)
+    wait(1h)
+    _ = put_report(runner, "b-1", report_of([("card", :passed), ("a", :passed), ("b", :failed)]))
+    wait(2h + 5m)
+
+    // Neither a repeat nor a refusal is a new report.
+    _ = put_report(runner, "b-9", mixed_report)
+    _ = put_report(runner, "b-2", "<testsuites/>")
+    tab.reload()
+    expect tab.texts(css(".latest")) == [
+      "The latest report, b-1, came 2 hours ago (Mar 1, 2027, 10:00 AM). It had 1 listed test and 2 unlisted.",
+    ]
+
+    outside = joined("mal").open_tab("/runner")
+    expect not outside.screen().contains("Runner") and not outside.received_text().contains(`"b-1"`)
   })
 }

@@ -1,21 +1,24 @@
-// One test, with what it guards and what has happened to it.
+// One test, with what it guards, its results and what has happened to it.
 import calls
 import icons { Icon }
 import ../../src/catalog
 import ../../src/events { Named }
 import ../../src/history
+import ../../src/reports
 import ../../src/shown { ListedTest }
 import ./badges { StatusBadge }
 import ./layout { Shell }
 import ./quarantine_card { QuarantineCard }
 import ./removal_forms { DeleteDialog, UnlinkDialog }
 import ./request_card { RequestCard }
+import ./result_list { ResultList }
 import ./test_buttons { TestButtons }
 import ./test_forms { EditTestDialog, LinkDialog }
 import ./timeline { Timeline }
 
 view TestScreen(id: Text) at "/tests/{id}" in Shell {
   live listed = await Server.catalog.one(id)
+  live results = await Server.reports.results_of(id)
   live details = @listed.test.details
   var is_editing = false
 
@@ -43,7 +46,10 @@ view TestScreen(id: Text) at "/tests/{id}" in Shell {
     <QuarantineCard listed={@listed} quarantine={quarantine}/>
   }
   <div class="columns">
-    <Links listed={@listed}/>
+    <div class="stack">
+      <Links listed={@listed}/>
+      <ResultList results={@results}/>
+    </div>
     <section>
       <header><h2>"History"</h2></header>
       <NoteForm test_id={id}/>
