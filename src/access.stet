@@ -150,6 +150,10 @@ pub fn Register.latest_report(self) -> (Text, Report)? {
 
 pub fn Register.results_of(self, test_id: Text) -> List<Result> { @db.results_of(test_id) }
 
+pub fn Register.marks_of(self, id: Text, test: Test, now: Moment) -> List<Mark> {
+  @db.marks_of(id, test, now)
+}
+
 pub fn Register.run_of(self, result: Result) -> Text {
   (@db.reports.find(it => it.number, result.report) else panic("a report is never removed")).0
 }

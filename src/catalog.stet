@@ -23,12 +23,12 @@ export query list(
     :of_behavior(id) => register.tests_of(id)
   }
 
-  found.map(((id, saved)) => ListedTest(user, register, id, saved, today, zone))
+  found.map(((id, saved)) => ListedTest(user, register, id, saved, now, today, zone))
 }
 
 export query one(user: User, db: State, now: Now, zone: ServerZone, id: Text) -> ListedTest {
   register = db.register(user)
-  ListedTest(user, register, id, register.test(id), dates.today(now, zone), zone)
+  ListedTest(user, register, id, register.test(id), now, dates.today(now, zone), zone)
 }
 
 export mutation add(

@@ -52,6 +52,8 @@ pub data Event {
 pub data EventIndexes {
   concerns: store.Index<Text>,
   quarantined: store.Index<Text>,
+  // A test begins a spell each time that it's added, quarantined or restored.
+  began_spell: store.Index<Text>,
   is_decision: store.Index<Bool>,
 }
 
@@ -65,8 +67,10 @@ pub EventIndexes is store.Indexes<Text, Event> {
     for behavior in event.behaviors { @concerns.add(behavior.id) }
     if event.action is :removed(:quarantine(_)) | :approved(:quarantine(_), _) {
       @quarantined.add(event.subject.id)
+      @began_spell.add(event.subject.id)
     }
 
+    if event.action is :test_added | :restored { @began_spell.add(event.subject.id) }
     if event.action is :approved(_, _) | :declined(_) { @is_decision.add(true) }
   }
 }

@@ -1,4 +1,4 @@
-// Taking in the test runner's reports.
+// Taking in the test runner's reports, and marking tests by them.
 part of state
 
 pub fn State.accepted(self, _: Runner, run: Run) -> Report? { @reports.get(run) }
@@ -27,7 +27,8 @@ pub fn State.accept_report(
     counts.matched += 1
     verdict = reported.verdict else continue
     for id in ids {
-      @results.put(id, with_result(@results_of(id), Result { report: number, at: now, verdict }))
+      latest = Result { report: number, at: now, verdict, spell: @spell_of(id) }
+      @results.put(id, with_result(@results_of(id), latest))
     }
   }
 
@@ -37,3 +38,21 @@ pub fn State.accept_report(
 }
 
 fn State.results_of(self, test_id: Text) -> List<Result> { @results.get(test_id) else [] }
+
+fn State.spell_of(self, test_id: Text) -> Int { @history.count_by(it => it.began_spell, test_id) }
+
+fn State.marks_of(self, id: Text, test: Test, now: Moment) -> List<Mark> {
+  (kept, spell) = (@results_of(id), @spell_of(id))
+  verdicts = kept.filter(result => result.spell == spell).map(result => result.verdict)
+  marks_for(test.is_quarantined(), verdicts, @silent_since(id, kept).map(since => now - since))
+}
+
+// The latest of the register's first report, the start of the test's spell, and its last result.
+fn State.silent_since(self, id: Text, kept: [Result]) -> Moment? {
+  var since = (try @reports.find(it => it.number, 0)).1.at
+  for began in @history.all_with_key(it => it.began_spell, id).reversed().limit(1) {
+    since = max(since, began.value().at)
+  }
+
+  if kept.last() is some(result) { max(since, result.at) } else { since }
+}

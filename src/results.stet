@@ -28,7 +28,9 @@ pub ReportIndexes is store.Indexes<Text, Report> {
 pub type Verdict = passed | failed | flaky
 
 // This has its report's number and not its RUN, since each report rewrites all of a test's results.
-pub data Result { report: Int, at: Moment, verdict: Verdict }
+// `spell` is how many times the test had been added, quarantined or restored. That tells which
+// results came since the last of those, even if the clock can't.
+pub data Result { report: Int, at: Moment, verdict: Verdict, spell: Int }
 
 const max_results = 20
 

@@ -5,6 +5,7 @@ import time { Date }
 import server/backend { ServerZone, User }
 import ./dates
 import ./events { Named }
+import ./marks { Mark }
 import ./rows { Group, Name, Removal }
 import ./state { Register }
 
@@ -27,11 +28,12 @@ pub data Test {
 // The most pressing comes first.
 pub type Status = overdue | quarantined | waiting | working
 
-// A test, with the facts that follow from the date, the other tests, and who is looking.
+// A test, with the facts that follow from the date, its results, the other tests, and who is looking.
 pub data ListedTest {
   key id: Text,
   test: Test,
   status: Status,
+  marks: List<Mark>,
   today: Date,
   last_guard_of: List<Named>,
   unguarded: List<Named>,
@@ -85,6 +87,7 @@ pub fn ListedTest.new(
   register: Register,
   id: Text,
   saved: rows.Test,
+  now: Moment,
   today: Date,
   zone: ServerZone,
 ) -> ListedTest {
@@ -92,6 +95,7 @@ pub fn ListedTest.new(
     id,
     test: Test(register, id, saved),
     status: status_of(saved, today),
+    marks: register.marks_of(id, saved, now),
     today,
     last_guard_of: register.last_guard_of(saved),
     unguarded: register.named(saved.behavior_ids.filter(it => register.guard_count(it) == 0)),

@@ -25,6 +25,7 @@ import ../share/visibility { is_visible }
 import ./account
 import ./dates
 import ./events { Action, Event, EventIndexes, Named }
+import ./marks { Mark, marks_for }
 import ./results { Counts, Report, ReportIndexes, Reported, Result, Run, line_key, with_result }
 import ./roles { Role }
 import ./rows { Behavior, Group, Name, Note, Quarantine, Reason, Removal, Request, Test, UserName }

@@ -532,7 +532,7 @@ test "an event names each behavior that it costs a guard" {
 
 // ## Reports
 
-const passed_once: List<Result> = [Result { report: 0, at: now, verdict: :passed }]
+const passed_once: List<Result> = [Result { report: 0, at: now, verdict: :passed, spell: 1 }]
 
 fn put_report(edit db: State, run: Str) {
   counts = Counts { matched: 1, unlisted: 0 }

@@ -6,7 +6,7 @@ import ../../src/events { Named }
 import ../../src/history
 import ../../src/reports
 import ../../src/shown { ListedTest }
-import ./badges { StatusBadge }
+import ./badges { MarkBadges, StatusBadge }
 import ./layout { Shell }
 import ./quarantine_card { QuarantineCard }
 import ./removal_forms { DeleteDialog, UnlinkDialog }
@@ -28,6 +28,7 @@ view TestScreen(id: Text) at "/tests/{id}" in Shell {
       <h1>{@details.name}</h1>
       <p class="facts">
         <StatusBadge status={@listed.status}/>
+        <MarkBadges marks={@listed.marks}/>
         if not @details.suite.is_blank() { <span class="suite">{@details.suite}</span> }
         if @listed.times_quarantined > 0 {
           <span>"Quarantined {@listed.times_quarantined.with_noun("time", "times")}"</span>

@@ -2,8 +2,9 @@
 import fields
 import time { Date }
 import extra/data_table { Column }
+import ../../src/marks { Mark }
 import ../../src/shown { ListedTest, Status }
-import ./badges { BehaviorChips, StatusBadge }
+import ./badges { BehaviorChips, MarkBadges, StatusBadge }
 import ./quarantine_card { DueDate }
 import ./test_buttons { TestButtons }
 
@@ -12,6 +13,7 @@ data TestRow {
   name: Text,
   suite: Text,
   status: Status,
+  marks: List<Mark>,
   behaviors: Text,
   times: Int,
   due: Date?,
@@ -27,6 +29,7 @@ fn TestRow.new(listed: ListedTest) -> TestRow {
     name: listed.test.details.name,
     suite: listed.test.details.suite,
     status: listed.status,
+    marks: listed.marks,
     behaviors: listed.test.behaviors.map(behavior => behavior.name).join(", "),
     times: listed.times_quarantined,
     due: listed.test.quarantine?.due,
@@ -52,6 +55,7 @@ pub view TestTable(
         match field {
           "name" => <NameCell row={row}/>
           "status" => <StatusBadge status={row.status}/>
+          "marks" => <MarkBadges marks={row.marks}/>
           "behaviors" => <BehaviorChips listed={row.listed}/>
           "due" => <DueDate listed={row.listed}/>
           "owner" => <span class="owner">{row.owner}</span>
@@ -69,5 +73,6 @@ view NameCell(row: TestRow) {
   <div class="two-lines">
     <a class="test-name" href="/tests/{row.listed.id}">{row.name}</a>
     if not row.suite.is_blank() { <small class="suite">{row.suite}</small> }
+    <MarkBadges marks={row.marks}/>
   </div>
 }

@@ -2,20 +2,24 @@
 import icons { Icon }
 import extra/data_table { FilterOption, actions_column, column }
 import ../../src/catalog
+import ../../src/marks { Mark }
 import ../../src/shown { Status }
 import ./layout { Shell }
 import ./test_forms { NewTestDialog }
 import ./test_table { TestTable }
-import ./words { status_title }
+import ./words { mark_title, status_title }
 
 view TestsScreen() at "/tests" in Shell {
   live tests = await Server.catalog.list(:all)
   live statuses =
     Status.all.map(status => FilterOption { value: status.name, label: status_title(status) })
+  live marks = Mark.all.map(mark => FilterOption { value: mark.name, label: mark_title(mark) })
   live columns = [
     column("name", "Test", cell_class: "wrap", also_shows: ["suite"]),
     column("behaviors", "Behaviors", cell_class: "wrap"),
     column("status", "Status", options: @statuses),
+    // Marks show under a test's name, so this is for their filter.
+    column("marks", "Marks", options: @marks, hidden: true),
     column("times", "Times quarantined", searchable: false),
     actions_column("Actions", width: 140),
   ]

@@ -3,6 +3,7 @@ import locale
 import ../../share/test_names
 import ../../src/behaviors { Cover }
 import ../../src/events { Named }
+import ../../src/marks { Mark }
 import ../../src/roles { Role }
 import ../../src/rows { Removal }
 import ../../src/shown { Status, TestDetails }
@@ -18,6 +19,12 @@ pub table status_title(status: Status) -> Str {
   :quarantined => "In quarantine"
   :waiting     => "Waiting for the lead"
   :working     => "Working"
+}
+
+pub table mark_title(mark: Mark) -> Str {
+  :flaky           => "Flaky"
+  :ready_to_return => "Ready to return"
+  :not_running     => "Not running"
 }
 
 pub table cover_title(cover: Cover) -> Str {

@@ -1,0 +1,36 @@
+// What a test's results suggest. Marks are advice, and none is saved.
+import ./results { Verdict }
+
+pub type Mark = flaky | ready_to_return | not_running
+
+const switches_when_flaky = 3
+const passes_to_return = 10
+const longest_silence = 168h
+
+// `verdicts` are the test's kept results since it was last added, quarantined or restored, oldest
+// first. `silence` is how long nothing has been heard of it, or none before the first report.
+pub fn marks_for(is_quarantined: Bool, verdicts: [Verdict], silence: Duration?) -> List<Mark> {
+  var marks = List<Mark>()
+  if is_quarantined {
+    if has_recovered(verdicts) { marks.push(:ready_to_return) }
+  } else {
+    if is_flaky(verdicts) { marks.push(:flaky) }
+    if silence is some(span) and span > longest_silence { marks.push(:not_running) }
+  }
+
+  marks
+}
+
+fn is_flaky(verdicts: [Verdict]) -> Bool {
+  var switches = 0
+  for i in 1..verdicts.size {
+    if verdicts[i] != verdicts[i - 1] { switches += 1 }
+  }
+
+  verdicts.has(:flaky) or switches >= switches_when_flaky
+}
+
+fn has_recovered(verdicts: [Verdict]) -> Bool {
+  verdicts.size >= passes_to_return
+    and verdicts[verdicts.size - passes_to_return..].all(verdict => verdict is :passed)
+}

@@ -1,0 +1,159 @@
+import calls { Edit }
+import test_tabs { BrowserTab, css }
+import server/scenarios { TestClient, checkpoint, move_clock, wait }
+import ./account { signed_in }
+import ./behaviors
+import ./catalog
+import ./fixtures { add_test, approving, listed, seen, status, switch_off }
+import ./junit { Ending }
+import ./main { play }
+import ./removals
+import ./reports { mixed_report, put_report, report_of, verdicts }
+import ./runner { Team, skip_list_for }
+import ./shown { TestDetails }
+
+with scenarios
+
+// Sends a report under a new RUN.
+pub fn report(runner: TestClient, entries: [(Str, Ending)]) {
+  expect put_report(runner, "build-{Random.below(1 << 50)}", report_of(entries)).status() == 200
+}
+
+fn repeat(runner: TestClient, times: Int, name: Str, ending: Ending) {
+  for _ in 0..times { report(runner, [(name, ending)]) }
+}
+
+fn marks_of(client: TestClient, id: Str) -> List<Mark> { listed(client, id).marks }
+
+test "one flaky result marks a test, and one failure doesn't" {
+  play(() => {
+    Team { ann, runner, card, wallet, .. } = Team()
+    _ = put_report(runner, "build-7", mixed_report)
+    expect marks_of(ann, card) == [:flaky] and marks_of(ann, wallet) == []
+  })
+}
+
+test "a test is Flaky from its third switch, until the first of them is no longer kept"
+    with test_tabs {
+  play(() => {
+    Team { ann, runner, card, .. } = Team()
+    for ending in [Ending.passed, :failed, :failed, :passed] { report(runner, [("card", ending)]) }
+    expect marks_of(ann, card) == []
+    report(runner, [("card", :failed)])
+    expect marks_of(ann, card) == [:flaky]
+    repeat(runner, 17, "card", :passed)
+    tab = ann.open_tab("/tests/{card}")
+    expect tab.texts(css(".marks .badge")) == ["Flaky"]
+    report(runner, [("card", :passed)])
+    tab.reload()
+    expect tab.texts(css(".marks .badge")) == []
+    expect tab.count(css(".results li")) == 20 and tab.count(css(".strip > span")) == 20
+  })
+}
+
+test "ten passes in quarantine make a test Ready to return, even under a new name" with test_tabs {
+  play(() => {
+    Team { ann, bo, runner, card, .. } = Team()
+    repeat(runner, 10, "card", :passed)
+    _ = switch_off(ann, card, until: 2)
+    expect marks_of(ann, card) == []
+    repeat(runner, 9, "card", :passed)
+    report(runner, [("card", :skipped)])
+    expect marks_of(ann, card) == []
+
+    was = TestDetails { name: "card", suite: "pay" }
+    _ = ann.send(Server.catalog.update(card, Edit.of(was, TestDetails { ..was, name: "visa" })))
+    wait(48h)
+    report(runner, [("visa", :passed)])
+    expect ann.open_tab("/quarantine").texts(css("td .marks .badge")) == ["Ready to return"]
+    expect status(ann, card) is :overdue and skip_list_for(runner) == "pay > visa\n"
+
+    report(runner, [("visa", :passed), ("visa", :failed)])
+    expect marks_of(ann, card) == []
+    bo.send(Server.removals.restore(seen(bo, card), ""))
+    expect marks_of(ann, card) == [] and verdicts(ann, card).size == 20
+  })
+}
+
+test "a test that waited for the lead only counts its passes from the approval" {
+  play(() => {
+    Team { ann, lead, runner, card, wallet, .. } = Team()
+    _ = switch_off(ann, wallet)
+    expect switch_off(ann, card) is :sent_to_lead
+    report(runner, [("card", :passed), ("card", :failed)])
+    repeat(runner, 10, "card", :passed)
+    expect marks_of(ann, card) == [:flaky]
+    lead.send(approving(lead, card))
+    repeat(runner, 9, "card", :passed)
+    expect marks_of(ann, card) == []
+    report(runner, [("card", :passed)])
+    expect marks_of(ann, card) == [:ready_to_return]
+  })
+}
+
+test "results from before a restore don't count, even if the clock is set back" {
+  play(() => {
+    Team { ann, runner, card, .. } = Team()
+    _ = switch_off(ann, card)
+    report(runner, [("card", :passed), ("card", :failed)])
+    move_clock(-1h)
+    ann.send(Server.removals.restore(seen(ann, card), ""))
+    expect marks_of(ann, card) == []
+    move_clock(-1h)
+    report(runner, [("card", :passed), ("card", :failed)])
+    expect marks_of(ann, card) == [:flaky]
+  })
+}
+
+test "Not running takes more than 168 hours" {
+  expect marks_for(false, [], 168h) == [] and marks_for(false, [], 168h + 1ms) == [:not_running]
+}
+
+test "a test that's added or restored has its own 168 hours" {
+  play(() => {
+    Team { ann, runner, card, wallet, .. } = Team()
+    report(runner, [("card", :passed)])
+    _ = switch_off(ann, card)
+    move_clock(100h)
+    cash = add_test(ann, "cash", [])
+    move_clock(10h)
+    ann.send(Server.removals.restore(seen(ann, card), ""))
+    for (hours, expected) in [(57, 0), (2, 1), (98, 1), (2, 2), (8, 2), (2, 3)] {
+      move_clock(1h * hours)
+      are_marked =
+        [copy wallet, copy cash, copy card].map(id => marks_of(ann, id) == [:not_running])
+      expect are_marked == List.filled_by(3, i => i < expected)
+    }
+  })
+}
+
+fn names_in(tab: BrowserTab) -> List<Text> { tab.texts(css("td .test-name")) }
+
+test "every table shows the marks, and the Tests screen filters by each" with test_tabs {
+  play(() => {
+    Team { ann, runner, paying, wallet, .. } = Team()
+    for name in ["cash", "gift", "visa"] { _ = add_test(ann, name, [], "pay") }
+    report(runner, [("card", :passed), ("card", :failed)])
+    _ = switch_off(ann, wallet, until: 20)
+    move_clock(169h)
+    repeat(runner, 10, "wallet", :passed)
+    report(runner, [("cash", :passed), ("cash", :failed), ("visa", :passed)])
+
+    tab = ann.open_tab("/behaviors/{paying}")
+    expect tab.texts(css("td .test-name, td .marks .badge"))
+      == ["wallet", "Ready to return", "card", "Flaky", "Not running"]
+
+    tab.visit("/tests")
+    expect tab.count(css("td .marks .badge")) == 5
+    tab.click(css("button", text: "Marks"))
+    tab.click("Flaky")
+    expect names_in(tab) == ["card", "cash"]
+    tab.click("Not running")
+    expect names_in(tab) == ["card", "cash", "gift"]
+    tab.click("Flaky")
+    expect names_in(tab) == ["card", "gift"]
+    tab.click("Not running")
+    tab.click("Ready to return")
+    expect names_in(tab) == ["wallet"]
+  })
+}
