@@ -154,6 +154,10 @@ pub fn Register.marks_of(self, id: Text, test: Test, now: Moment) -> List<Mark> 
   @db.marks_of(id, test, now)
 }
 
+pub fn Register.has_idle_guards(self, behavior_id: Text, now: Moment) -> Bool {
+  @db.has_idle_guards(behavior_id, now)
+}
+
 pub fn Register.run_of(self, result: Result) -> Text {
   (@db.reports.find(it => it.number, result.report) else panic("a report is never removed")).0
 }

@@ -20,13 +20,21 @@ pub data Behavior {
   details: BehaviorDetails,
   cover: Cover,
   guard_count: Int,
+  is_idle: Bool,  // It has guards, and none of them is running.
   tests: List<LinkedTest>,
   next_return: Date?,  // the earliest return date that hasn't passed
   may_delete: Bool,
 }
 
 // `quarantined` includes those that are overdue.
-pub data Totals { unguarded: Int, one_guard: Int, quarantined: Int, overdue: Int, waiting: Int }
+pub data Totals {
+  unguarded: Int,
+  one_guard: Int,
+  idle: Int,
+  quarantined: Int,
+  overdue: Int,
+  waiting: Int,
+}
 
 fn cover_of(register: Register, id: Text) -> Cover {
   claim (result == :unguarded) == register.has_all_in_quarantine(id)
@@ -44,6 +52,7 @@ fn Behavior.new(
   register: Register,
   id: Text,
   saved: rows.Behavior,
+  now: Moment,
   today: Date,
 ) -> Behavior {
   linked = register.tests_of(id)
@@ -53,6 +62,7 @@ fn Behavior.new(
     details: details_of(saved),
     cover: cover_of(register, id),
     guard_count: register.guard_count(id),
+    is_idle: register.has_idle_guards(id, now),
     tests: linked.map(((test_id, test)) => LinkedTest {
       id: test_id,
       name: test.name,
@@ -74,22 +84,24 @@ fn row_for(details: BehaviorDetails) -> rows.Behavior {
 export query list(user: User, db: State, now: Now, zone: ServerZone) -> List<Behavior> {
   register = db.register(user)
   today = dates.today(now, zone)
-  register.behaviors().map(((id, saved)) => Behavior(user, register, id, saved, today))
+  register.behaviors().map(((id, saved)) => Behavior(user, register, id, saved, now, today))
 }
 
 export query one(user: User, db: State, now: Now, zone: ServerZone, id: Text) -> Behavior {
   register = db.register(user)
-  Behavior(user, register, id, register.behavior(id), dates.today(now, zone))
+  Behavior(user, register, id, register.behavior(id), now, dates.today(now, zone))
 }
 
 export query totals(user: User, db: State, now: Now, zone: ServerZone) -> Totals {
   register = db.register(user)
   today = dates.today(now, zone)
-  covers = register.behaviors().map(((id, _)) => cover_of(register, id))
+  ids = register.behaviors().map(((id, _)) => id)
+  covers = ids.map(id => cover_of(register, id))
   statuses = register.tests().map(((_, test)) => status_of(test, today))
   Totals {
     unguarded: covers.count(cover => cover is :unguarded),
     one_guard: covers.count(cover => cover is :one_guard),
+    idle: ids.count(id => register.has_idle_guards(id, now)),
     quarantined: statuses.count(status => status is :quarantined | :overdue),
     overdue: statuses.count(status => status is :overdue),
     waiting: statuses.count(status => status is :waiting),

@@ -51,6 +51,8 @@ test "the overview counts each behavior's working tests, and puts the worst firs
       "of 6 behaviors",
       "2",
       "with no test to spare",
+      "0",
+      "for over a week",
       "2",
       "of 5 in quarantine",
       "1",
@@ -80,7 +82,7 @@ test "no figure is mistaken for another, and the next return is the earliest" wi
 
     wait(48h)
     tab = ann.open_tab("/")
-    expect tab.texts(css(".stats dt + dd")) == ["3", "1", "2", "0"]
+    expect tab.texts(css(".stats dt + dd")) == ["3", "1", "0", "2", "0"]
     expect tab.texts(css("nav .badge")) == ["2 overdue"]
     expect tab.texts(css(".outlook span")) == ["2 overdue", "Next back Mar 6"]
     segments = ["working", "overdue", "quarantined"].map(
@@ -97,7 +99,7 @@ test "an overview that's left open overnight shows what has become overdue" with
     tab = shop.priya.open_tab("/?search=catalog")
     expect tab.is_visible("Next back Mar 10")
     expect becomes_true(10m, () => tab.is_visible("1 overdue"))
-    expect tab.texts(css(".stats dt + dd")) == ["2", "2", "3", "1"]
+    expect tab.texts(css(".stats dt + dd")) == ["2", "2", "0", "3", "1"]
   })
 }
 

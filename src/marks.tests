@@ -1,10 +1,11 @@
 import calls { Edit }
 import test_tabs { BrowserTab, css }
+import time
 import server/scenarios { TestClient, checkpoint, move_clock, wait }
 import ./account { signed_in }
-import ./behaviors
+import ./behaviors { Totals }
 import ./catalog
-import ./fixtures { add_test, approving, listed, seen, status, switch_off }
+import ./fixtures { add_behavior, add_test, approving, listed, seen, status, switch_off }
 import ./junit { Ending }
 import ./main { play }
 import ./removals
@@ -124,6 +125,67 @@ test "a test that's added or restored has its own 168 hours" {
         [copy wallet, copy cash, copy card].map(id => marks_of(ann, id) == [:not_running])
       expect are_marked == List.filled_by(3, i => i < expected)
     }
+  })
+}
+
+// Moves the clock on to this time, and signs Ann in again, since a session only lasts 30 days.
+fn ann_at(when: Str) -> TestClient {
+  target = time.parse("2027-{when}:00Z") else panic("that isn't a time")
+  move_clock(Duration.from_ms(target.ms() - checkpoint().at))
+  signed_in("ann")
+}
+
+const warning = "No guard is running"
+
+test "a behavior whose guards are all Not running says so, and still counts as guarded"
+    with test_tabs {
+  play(() => {
+    Team { runner, paying, card, wallet, .. } = Team()
+    var ann = ann_at("03-31T09:00")
+    expect marks_of(ann, card) == [] and marks_of(ann, wallet) == []
+    ann = ann_at("04-01T09:00")
+    report(runner, [("card", :passed), ("wallet", :skipped)])
+    ann = ann_at("04-03T09:00")
+    report(runner, [("card", :failed)])
+
+    ann = ann_at("04-08T08:59")
+    expect marks_of(ann, card) == [] and marks_of(ann, wallet) == []
+    ann = ann_at("04-08T09:01")
+    expect marks_of(ann, card) == [] and marks_of(ann, wallet) == [:not_running]
+    expect not ann.send(Server.behaviors.one(paying)).is_idle
+
+    ann = ann_at("04-10T09:01")
+    expect marks_of(ann, card) == [:not_running] and marks_of(ann, wallet) == [:not_running]
+    (overview, screen) = (ann.open_tab("/"), ann.open_tab("/behaviors/{paying}"))
+    expect overview.has_text(css("[data-cover=guarded] .behavior"), warning)
+    expect overview.texts(css(".stats dt"))[..3]
+      == ["Unguarded", "One guard left", "No guard running"]
+    expect overview.texts(css(".stats dt + dd")) == ["0", "0", "1", "0", "0"]
+    expect screen.is_visible(warning) and screen.texts(css(".tally")) == ["2 of 2 tests working"]
+
+    expect switch_off(ann, wallet, until: 50) is :done
+    expect marks_of(ann, wallet) == []
+    report(runner, [("card", :skipped), ("wallet", :passed)])
+    wait(3s)
+    expect overview.is_visible(warning) and screen.is_visible(warning)
+    report(runner, [("card", :failed)])
+    wait(3s)
+    expect not overview.is_visible(warning) and not screen.is_visible(warning)
+    expect overview.texts(css(".stats dt + dd")) == ["0", "1", "0", "0", "0"]
+  })
+}
+
+test "a behavior that's unguarded isn't also said to have no guard running" {
+  play(() => {
+    Team { ann, lead, runner, card, wallet, .. } = Team()
+    _ = add_behavior(ann, "Refunds")
+    report(runner, [("card", :passed)])
+    move_clock(169h)
+    _ = switch_off(ann, wallet, until: 20)
+    expect switch_off(ann, card, until: 20) is :sent_to_lead
+    expect ann.send(Server.behaviors.list()).map(it => it.is_idle) == [true, false]
+    lead.send(approving(lead, card))
+    expect ann.send(Server.behaviors.totals()) is Totals { unguarded: 2, idle: 0, .. }
   })
 }
 

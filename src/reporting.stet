@@ -47,6 +47,14 @@ fn State.marks_of(self, id: Text, test: Test, now: Moment) -> List<Mark> {
   marks_for(test.is_quarantined(), verdicts, @silent_since(id, kept).map(since => now - since))
 }
 
+// Whether the behavior has guards, and each of them is Not running.
+fn State.has_idle_guards(self, behavior_id: Text, now: Moment) -> Bool {
+  ids = @tests.all_with_key(it => it.guarding, behavior_id).keys()
+  not ids.is_empty() and ids.all(id => {
+    @tests.get(id) is some(guard) and @marks_of(id, guard, now).has(:not_running)
+  })
+}
+
 // The latest of the register's first report, the start of the test's spell, and its last result.
 fn State.silent_since(self, id: Text, kept: [Result]) -> Moment? {
   var since = (try @reports.find(it => it.number, 0)).1.at

@@ -42,6 +42,7 @@ def play():
     assert timed("behaviors/totals") == {
         "unguarded": 0,
         "one_guard": BEHAVIORS,
+        "idle": 0,
         "quarantined": BEHAVIORS * (TESTS_EACH - 1),
         "overdue": 0,
         "waiting": BEHAVIORS,

@@ -58,6 +58,7 @@ pub view GuardMeter(behavior: Behavior) {
       }
     </div>
     <p class="outlook">
+      if behavior.is_idle { <strong class="danger">"No guard is running"</strong> }
       if @overdue > 0 { <span class="danger">"{@overdue} overdue"</span> }
       if behavior.next_return is some(due) {
         <span>"Next back {locale.date(due, :month_and_day)}"</span>

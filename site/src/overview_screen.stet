@@ -59,6 +59,11 @@ view Figures(totals: Totals, behavior_count: Int) {
       <dd>"with no test to spare"</dd>
     </div>
     <div>
+      <dt>"No guard running"</dt>
+      <dd class.danger={totals.idle > 0}>"{totals.idle}"</dd>
+      <dd><a href="/runner">"for over a week"</a></dd>
+    </div>
+    <div>
       <dt>"Overdue"</dt>
       <dd class.danger={totals.overdue > 0}>"{totals.overdue}"</dd>
       <dd><a href="/quarantine">"of {totals.quarantined} in quarantine"</a></dd>
