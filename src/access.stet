@@ -148,6 +148,13 @@ pub fn Register.latest_report(self) -> (Text, Report)? {
   @db.reports.find(it => it.number, @db.reports.size() - 1)
 }
 
+// They come in the order of their line keys.
+pub fn Register.unlisted(self, now: Moment) -> List<(Text, Unlisted)> {
+  var found = @db.unlisted.all().to_list()
+  found.retain(((line, test)) => now - test.reported_at <= offered_for and not @db.is_listed(line))
+  found
+}
+
 pub fn Register.results_of(self, test_id: Text) -> List<Result> { @db.results_of(test_id) }
 
 pub fn Register.marks_of(self, id: Text, test: Test, now: Moment) -> List<Mark> {

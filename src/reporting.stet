@@ -20,11 +20,14 @@ pub fn State.accept_report(
     // Older data may have two tests with one line.
     ids = @tests.all_with_key(it => it.full_name, line).keys()
     if ids.is_empty() {
-      if reported.spelling is not none { counts.unlisted += 1 }
+      spelling = reported.spelling else continue
+      counts.unlisted += 1
+      @unlisted.put(line, Unlisted { spelling, reported_at: now })
       continue
     }
 
     counts.matched += 1
+    @unlisted.remove(line)
     verdict = reported.verdict else continue
     for id in ids {
       latest = Result { report: number, at: now, verdict, spell: @spell_of(id) }
@@ -32,9 +35,31 @@ pub fn State.accept_report(
     }
   }
 
+  // This clears more than the report has added, but never so much that the change is too large.
+  _ = @unlisted.remove_range_by(
+    it => it.reported_at,
+    :before(now - offered_for),
+    limit: counts.unlisted + 1_000,
+  )
+
   report = Report { number, at: now, digest, counts }
   @reports.insert(run, report)
   report
+}
+
+fn State.is_listed(self, line: Text) -> Bool { @tests.count_by(it => it.full_name, line) > 0 }
+
+// Adds each of these that's still unlisted, and returns how many that was.
+pub fn State.add_unlisted(edit self, edit tx: Tx, lines: [Text], behavior_ids: [Text]) -> Int {
+  var added = 0
+  for line in lines {
+    spelling = @unlisted.get(line)?.spelling else continue
+    if @is_listed(line) { continue }
+    _ = @add_test(edit tx, spelling.name, spelling.suite, behavior_ids)
+    added += 1
+  }
+
+  added
 }
 
 fn State.results_of(self, test_id: Text) -> List<Result> { @results.get(test_id) else [] }

@@ -1,5 +1,8 @@
 // What the test runner has reported, as the page shows it.
-import server/backend { User }
+import fields
+import text_search
+import extra/data_table { Query, ServerPage }
+import server/backend { Now, Tx, User }
 import ./results { Verdict }
 import ./state { State }
 
@@ -17,4 +20,42 @@ export query results_of(user: User, db: State, test_id: Text) -> List<RunResult>
   register = db.register(user)
   register.results_of(test_id)
     .map(saved => RunResult { run: register.run_of(saved), at: saved.at, verdict: saved.verdict })
+}
+
+pub data UnlistedTest { key line: Text, name: Text, suite: Text, reported_at: Moment }
+
+pub UnlistedTest is fields.Fields
+
+// One report can have hundreds of thousands, so the server searches them, and sends a page.
+export query unlisted(user: User, db: State, now: Now, query: Query) -> ServerPage<UnlistedTest> {
+  var found = db.register(user).unlisted(now)
+  words = query.search_words()
+  found.retain(((line, _)) => words.all(word => text_search.contains(line, word)))
+  order = query.order("name")
+  if order.field == "reported_at" { found.sort_by(((_, test)) => test.reported_at) }
+  if order.is_descending { found.reverse() }
+
+  ServerPage { rows, total, .. } = query.page_of(found)
+  ServerPage {
+    rows: rows.map(((line, saved)) => UnlistedTest {
+      line,
+      name: saved.spelling.name,
+      suite: saved.spelling.suite,
+      reported_at: saved.reported_at,
+    }),
+    total,
+    query,
+  }
+}
+
+// Returns how many were added. One that has been listed meanwhile is left as it is.
+export mutation add_unlisted(
+  user: User,
+  edit db: State,
+  edit tx: Tx,
+  lines: List<Text>,
+  behavior_ids: List<Text>,
+) -> Int {
+  state.check_on_team(user)
+  db.add_unlisted(edit tx, lines, behavior_ids)
 }

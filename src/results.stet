@@ -41,9 +41,20 @@ pub fn with_result(kept: [Result], latest: Result) -> List<Result> {
   kept[max(kept.size - (max_results - 1), 0)..] + [latest]
 }
 
-// ## What one report says
-
 pub data Spelling { name: Name, suite: Group }
+
+// A test that wasn't in the register when it was last reported.
+pub data Unlisted { spelling: Spelling, reported_at: Moment }
+
+pub data UnlistedIndexes { reported_at: store.Index<Moment> }
+
+pub UnlistedIndexes is store.Indexes<Text, Unlisted> {
+  fn add_keys(edit self, _line: Text, test: Unlisted) { @reported_at.add(test.reported_at) }
+}
+
+pub const offered_for = 168h
+
+// ## What one report says
 
 // All of a report's entries for one test. `spelling` is the first that the register would accept.
 pub data Reported { verdict: Verdict? = none, spelling: Spelling? = none }

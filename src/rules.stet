@@ -10,7 +10,7 @@ pub State is saved_state.Stored {
 
   fn rules(before: State, after: State, edit tx: Tx) {
     // A new table won't compile until it's listed here, as a reminder to give it rules.
-    State { names, behaviors, tests: _, history: _, reports, results: _ } = after
+    State { names, behaviors, tests: _, history: _, reports, results: _, unlisted: _ } = after
     by_lead = roles.is_lead(tx.role)
 
     only_joining =

@@ -28,7 +28,8 @@ pub data Test {
 // The most pressing comes first.
 pub type Status = overdue | quarantined | waiting | working
 
-// A test, with the facts that follow from the date, its results, the other tests, and who is looking.
+// A test, with the facts that follow from the date, its results, the other tests, and who is
+// looking.
 pub data ListedTest {
   key id: Text,
   test: Test,

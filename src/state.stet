@@ -26,7 +26,10 @@ import ./account
 import ./dates
 import ./events { Action, Event, EventIndexes, Named }
 import ./marks { Mark, marks_for }
-import ./results { Counts, Report, ReportIndexes, Reported, Result, Run, line_key, with_result }
+import ./results {
+  Counts, Report, ReportIndexes, Reported, Result, Run, Unlisted, UnlistedIndexes, line_key,
+  offered_for, with_result,
+}
 import ./roles { Role }
 import ./rows { Behavior, Group, Name, Note, Quarantine, Reason, Removal, Request, Test, UserName }
 
@@ -38,6 +41,8 @@ pub type State {
   history: store.Table<Text, Event, store.InMemory, EventIndexes> = store.Table(),
   reports: store.Table<Text, Report, store.InMemory, ReportIndexes> = store.Table(),  // by RUN
   results: store.Table<Text, List<Result>> = store.Table(),  // by the test's id
+  // by line key
+  unlisted: store.Table<Text, Unlisted, store.InMemory, UnlistedIndexes> = store.Table(),
 }
 
 pub State is store.Tables

@@ -26,7 +26,9 @@ pub view ResultList(results: List<RunResult>) {
       <div class="strip" aria-hidden="true">
         for result in results { <Square result={result}/> }
       </div>
-      <p class="result-counts muted">"{summary(results)}. The newest is at the end of the strip."</p>
+      <p class="result-counts muted">
+        "{summary(results)}. The newest is at the end of the strip."
+      </p>
       <ol class="results">
         for result in results.reversed() {
           <li>

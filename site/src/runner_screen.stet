@@ -1,19 +1,40 @@
 // What the test runner has reported, and the keys that it signs in with.
 import locale
+import extra/data_table { Query }
 import widgets/relative_time { RelativeTime }
 import ../../src/account
 import ../../src/reports { Arrival }
 import ./key_list { KeyList }
 import ./layout { Shell }
+import ./unlisted_tests { UnlistedTests }
 
-view RunnerScreen() at "/runner" in Shell {
+view RunnerScreen(
+  edit search: Text = "",
+  edit sort: Text = "",
+  edit page: Int = 1,
+  edit page_size: Int = 25,
+) at "/runner" in Shell {
   live me = await Server.account.me()
   live latest = await Server.reports.latest()
+  live query = Query { search: @search, sort: @sort, page: @page, page_size: @page_size }
+  live unlisted = await Server.reports.unlisted(Query {
+    search: @search,
+    sort: @sort,
+    page: @page,
+    page_size: @page_size,
+  })
 
   <title>"Runner"</title>
   <header>
     <hgroup><h1>"Runner"</h1><LatestReport latest={@latest}/></hgroup>
   </header>
+  <section>
+    <UnlistedTests
+      found={@unlisted}
+      query={@query}
+      on.query={(@search, _, @sort, @page, @page_size) = value.parts()}
+    />
+  </section>
   <section>
     if @me.role is :lead {
       <KeyList/>

@@ -75,7 +75,7 @@ view TestFields(edit details: Draft<TestDetails>) {
   />
 }
 
-view BehaviorPicker(initial: [Named] = [], excluded: [Named] = []) {
+pub view BehaviorPicker(initial: [Named] = [], excluded: [Named] = []) {
   var chosen = initial.map(behavior => Option { value: behavior.id, label: behavior.name })
   var typed = ""
   live known = Server.behaviors.list()
