@@ -5,6 +5,8 @@ import ./fixtures { add_behavior, add_test, listed, switch_off }
 import ./history { sentences }
 import ./main { play }
 import ./people { developer, give_name }
+import ./reports { put_report }
+import ./runner { new_runner }
 import ./shop { open_shop }
 
 with scenarios
@@ -146,6 +148,9 @@ test "each screen fits its window, when every text is one word of the greatest l
     pay = add_behavior(lead, word, word)
     ids = List.filled_by(2, i => add_test(lead, "{word}{i}", [copy pay], word))
     for id in ids { _ = switch_off(lead, id, reason: word.repeat(5)) }
+    cases = List.filled_by(3, i => "<testcase classname='{word}' name='{word}{i}'/>")
+    report = "<testsuite>{cases.join("")}</testsuite>"
+    expect put_report(new_runner(lead, word), word[..100], report).status() == 200
 
     tab = lead.open_tab("/")
     paths: List<Text> = [
@@ -153,6 +158,7 @@ test "each screen fits its window, when every text is one word of the greatest l
       "/tests",
       "/quarantine",
       "/requests",
+      "/runner",
       "/history",
       "/people",
       "/behaviors/{pay}",

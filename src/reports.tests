@@ -1,7 +1,7 @@
 // Sending reports: what's counted, what's refused, and that each counts once.
 import tasks
 import test_tabs { css }
-import server/scenarios { Reply, TestClient, kill, start, stored_rows, wait }
+import server/scenarios { Reply, TestClient, kill, move_clock, start, stored_rows, wait }
 import ./account { joined }
 import ./fixtures { add_test, seen }
 import ./history
@@ -189,9 +189,10 @@ test "a test's screen shows its results as they come, with their RUNs and times"
       ("b-1", report_of([("card", :skipped), ("card", :passed)])),
     ] {
       _ = put_report(runner, run, report)
-      wait(1h)
+      move_clock(1h)
     }
 
+    wait(1s)
     expect tab.texts(css(".results li > *")).chunks(3).map(row => row.join(" | ")) == [
       "Passed | b-1 | Mar 1, 2027, 1:00 PM",
       "Flaky | b-5 | Mar 1, 2027, 12:00 PM",
@@ -211,16 +212,16 @@ test "the team sees when the latest report came, and a newcomer sees nothing of 
     tab = bo.open_tab("/runner")
     expect tab.is_visible("No report has come yet.")
     _ = put_report(runner, "b-9", mixed_report)
-    wait(1h)
+    move_clock(1h)
     _ = put_report(runner, "b-1", report_of([("card", :passed), ("a", :passed), ("b", :failed)]))
-    wait(2h + 5m)
+    move_clock(2h + 5m)
 
     // Neither a repeat nor a refusal is a new report.
     _ = put_report(runner, "b-9", mixed_report)
     _ = put_report(runner, "b-2", "<testsuites/>")
     tab.reload()
     expect tab.texts(css(".latest")) == [
-      "The latest report, b-1, came 2 hours ago (Mar 1, 2027, 10:00 AM). It had 1 listed test and 2 unlisted.",
+      "The latest report came on Mar 1, 2027, 10:00 AM (2 hours ago). It was b-1, with 1 listed test and 2 unlisted.",
     ]
 
     outside = joined("mal").open_tab("/runner")

@@ -14,7 +14,7 @@ with scenarios
 
 // Returns a client that has nothing but a new key.
 pub fn new_runner(lead: TestClient, label: Str = "CI") -> TestClient {
-  as_user(label).with_header("authorization", "Bearer {lead.send(Server.keys.create(label))}")
+  as_user("runner").with_header("authorization", "Bearer {lead.send(Server.keys.create(label))}")
 }
 
 // Ann and Bo are developers, and Paying has the tests "card" and "wallet", in the suite "pay".

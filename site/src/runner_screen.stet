@@ -48,10 +48,10 @@ view RunnerScreen(
 view LatestReport(latest: Arrival?) {
   <p class="latest">
     if latest is some(report) {
-      "The latest report, {report.run}, came "
+      "The latest report came on {locale.date_time(report.at)} ("
       <RelativeTime at={report.at} is_past={true}/>
-      " ({locale.date_time(report.at)}). "
-      "It had {report.matched.with_noun("listed test", "listed tests")} and {report.unlisted.with_commas()} unlisted."
+      "). It was {report.run}, "
+      "with {report.matched.with_noun("listed test", "listed tests")} and {report.unlisted.with_commas()} unlisted."
     } else {
       "No report has come yet."
     }
