@@ -223,8 +223,14 @@ fn is_own(request: Request?, user_id: Str) -> Bool {
   request is none or request?.author_id == user_id
 }
 
+// This goes by the index, since a change that adds thousands of tests asks it about each.
 fn has_new_event(before: State, after: State, changed: Changed, id: Text) -> Bool {
-  adds_event(before, after, event => event.subject.id == id and changed_by(event.action) == changed)
+  after.history.all_with_key(it => it.concerns, id).keys().any(key => {
+    not before.history.has(key)
+      and after.history.get(key) is some(event)
+      and event.subject.id == id
+      and changed_by(event.action) == changed
+  })
 }
 
 fn adds_event(before: State, after: State, is_wanted: fn(Event) -> Bool) -> Bool {

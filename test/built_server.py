@@ -1,9 +1,10 @@
-"""Runs the built server for a script, and calls its exports."""
+"""Runs the built server for a script, and calls its exports and the runner's routes."""
 import contextlib
 import json
 import os
 import subprocess
 import time
+import urllib.error
 import urllib.request
 
 LEAD = {"email": "lead@example.com", "password": "a-password"}
@@ -20,6 +21,19 @@ def call(export, **arguments):
     request = urllib.request.Request(f"{URL}/_calls/{export}", body, headers)
     with browser.open(request, timeout=30) as reply:
         return json.load(reply)
+
+
+def as_runner(key, path, report=None):
+    """Returns the status and the body. This sends no cookie."""
+    method = "GET" if report is None else "PUT"
+    headers = {"authorization": f"Bearer {key}", "content-type": "application/xml"}
+    request = urllib.request.Request(f"{URL}/runner/{path}", report, headers, method=method)
+    job = urllib.request.build_opener(urllib.request.ProxyHandler({}))
+    try:
+        with job.open(request, timeout=60) as reply:
+            return reply.status, reply.read().decode()
+    except urllib.error.HTTPError as refusal:
+        return refusal.code, refusal.read().decode()
 
 
 def wait_for_server():
