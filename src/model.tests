@@ -4,10 +4,13 @@ import ./account { signed_in }
 import ./behaviors
 import ./catalog
 import ./fixtures { add_behavior, add_test, approving, march, seen, switch_off }
+import ./junit { Ending }
 import ./main { play }
+import ./marks { report }
 import ./people { developer }
 import ./removals
 import ./requests
+import ./runner { new_runner }
 import ./shown { ListedTest }
 
 // With so few of each, random steps often meet at a last guard.
@@ -34,6 +37,7 @@ type Move =
   | restore
   | reschedule(Ahead)
   | link(Feature)
+  | report(Ending)
   | sleep
 
 data Step { who: Person, check: Check, move: Move }
@@ -80,7 +84,7 @@ fn Model.cost(self, check: Check, pending: Pending) -> List<Feature> {
 }
 
 fn Model.allows(self, step: Step) -> Bool {
-  if step.move is :sleep { return true }
+  if step.move is :report(_) | :sleep { return true }
   entry = @entries.get(step.check) else return false
   is_free = entry.due is none and entry.pending is none
   match step.move {
@@ -94,7 +98,7 @@ fn Model.allows(self, step: Step) -> Bool {
     :restore => entry.due is not none
     :reschedule(ahead) => @allows_moving(step.who, entry, @today + ahead.days())
     :link(feature) => not entry.features.has(feature)
-    :sleep => true
+    :report(_) | :sleep => true
   }
 }
 
@@ -106,6 +110,7 @@ fn Model.allows_moving(self, who: Person, entry: Entry, to: Int) -> Bool {
 }
 
 fn Model.apply(edit self, step: Step) {
+  if step.move is :report(_) { return }  // No report changes the register.
   if step.move is :sleep {
     @today += 1
     return
@@ -123,7 +128,7 @@ fn Model.apply(edit self, step: Step) {
     :restore => entry = Entry { features: entry.features }
     :reschedule(ahead) => entry.due = @today + ahead.days()
     :link(feature) => entry.features.push(feature)
-    :sleep => {}
+    :report(_) | :sleep => {}
   }
 
   @entries[step.check] = entry
@@ -142,6 +147,7 @@ fn send(client: TestClient, id: Str, move: Move, feature_ids: [Text], today: Int
     :reschedule(ahead) =>
       client.send(Server.removals.reschedule(seen(client, id), march(today + ahead.days()), "Why"))
     :link(feature) => client.send(Server.catalog.link(id, [feature_ids[Int(feature)]]))
+    :report(ending) => report(client, Check.all.map(check => (check.name, ending)))
     :sleep => wait(24h)
   }
 }
@@ -194,9 +200,10 @@ test "the server allows what the model does, and counts as it does" (steps: [Ste
   set_time_limit(5m)
   play(() => {
     var clients = [developer("Ann"), developer("Bo"), signed_in("lead")]
+    runner = new_runner(clients[2])
     feature_ids = Feature.all.map(feature => add_behavior(clients[0], feature.name))
     check_ids = Check.all.map(check => {
-      add_test(clients[0], check.name, first_features(check).map(it => feature_ids[Int(it)]))
+      add_test(clients[0], check.name, first_features(check).map(it => feature_ids[Int(it)]), "pay")
     })
 
     var model = Model {
@@ -209,11 +216,12 @@ test "the server allows what the model does, and counts as it does" (steps: [Ste
         clients = [signed_in("ann"), signed_in("bo"), signed_in("lead")]
       }
 
-      (client, id) = (clients[Int(step.who)], check_ids[Int(step.check)])
+      (person, id) = (clients[Int(step.who)], check_ids[Int(step.check)])
+      client = if step.move is :report(_) { runner } else { person }
       if model.allows(step) {
         send(client, id, step.move, feature_ids, model.today)
         model.apply(step)
-        expect_same(model, client)
+        expect_same(model, person)
       } else {
         expect send(client, id, step.move, feature_ids, model.today) fails e
           and e.kind is :invalid | :forbidden | :not_found

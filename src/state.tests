@@ -572,3 +572,12 @@ test "results only come with a new report, and only go with their test" {
     == rule
   expect broken_after_report(db => db.results.remove("card")) == rule
 }
+
+test "two tests that share a line in older data both get its result, and count as one" {
+  var db = State {}
+  db.tests.put("whole", Test { name: "pay > card" })
+  db.tests.put("split", Test { name: "card", suite: "pay" })
+  tests = Map.of([Text("pay > card")], line => (line, Reported { verdict: :failed }))
+  expect db.accept_report(Runner {}, now, "build-1", [0; 32], tests).counts.matched == 1
+  for id in ["whole", "split"] { expect db.results_of(id).map(it => it.verdict) == [:failed] }
+}
