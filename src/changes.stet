@@ -59,6 +59,22 @@ pub fn State.add_test(
   suite: Group,
   behavior_ids: [Text],
 ) -> Text {
+  // It adds one working test, and one event that says so.
+  claim if succeeds {
+    @tests.differs_only_at(old @tests, result)
+      and (old @tests).row(result) is none
+      and @tests.row(result) is some(test)
+      and test.name == name
+      and test.standing is :working
+      and any key: Text {
+        @history.differs_only_at(old @history, key)
+          and (old @history).row(key) is none
+          and @history.row(key) is some(event)
+          and event.action is :test_added
+          and event.subject == Named { id: result, name }
+      }
+  }
+
   id = tx.new_id()
   added = Test { name, suite, behavior_ids: @new_links([], behavior_ids) }
   @check_test_name(id, added)

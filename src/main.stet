@@ -18,6 +18,7 @@ import ./people
 import ./removals
 import ./requests
 import ./routes
+import ./runner
 import ./state { database }
 
 // No other route can approve a request, and so skip the test of what the lead was shown.
@@ -37,6 +38,9 @@ claim never uses members.set_role except [people.set_role, people.Invitation.sav
 // history.
 claim never uses api_keys.add except [keys.NewKey.save]
 claim never uses api_keys.revoke except [keys.revoke, api_keys.add]
+
+// No other route can send a report.
+claim never uses state.State.accept_report except [runner.take_report]
 
 fn main() {
   system.private_file_modes()  // so that this machine's other users can't read what it saves

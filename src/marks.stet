@@ -10,6 +10,21 @@ const longest_silence = 168h
 // `verdicts` are the test's kept results since it was last added, quarantined or restored, oldest
 // first. `silence` is how long nothing has been heard of it, or none before the first report.
 pub fn marks_for(is_quarantined: Bool, verdicts: [Verdict], silence: Duration?) -> List<Mark> {
+  spec count = verdicts.size
+  spec switch_count = range_list(1, count).count(i => verdicts[i] != verdicts[i - 1])
+  claim result.has(:flaky) == (not is_quarantined and (verdicts.has(:flaky) or switch_count >= 3))
+  claim result.has(:ready_to_return)
+    == (is_quarantined and count >= 10 and every i in count - 10..count { verdicts[i] is :passed })
+  claim result.has(:not_running) == (not is_quarantined and silence is some(span) and span > 168h)
+
+  // A test that always passes, or that's simply broken, is never blamed on chance.
+  claim if verdicts.all(it => it is :passed) or verdicts.all(it => it is :failed) {
+    not result.has(:flaky)
+  }
+
+  // Nobody is advised to bring back a test that has just failed, or has another mark.
+  claim if result.has(:ready_to_return) { verdicts.last() == :passed and result.size == 1 }
+
   var marks = List<Mark>()
   if is_quarantined {
     if has_recovered(verdicts) { marks.push(:ready_to_return) }

@@ -63,6 +63,8 @@ pub data Reported { verdict: Verdict? = none, spelling: Spelling? = none }
 pub fn line_key(suite: Str, name: Str) -> Text { unicode.name_key(full_name(suite, name)) }
 
 pub fn by_line_key(entries: [Entry]) -> Map<Text, Reported> {
+  claim every line: Text { result.get(line)?.verdict == verdict_for(entries, line) }
+
   var tests = Map<Text, Reported>()
   for entry in entries {
     edit reported = tests.get_or_insert(line_key(entry.suite, entry.name), Reported {})
@@ -71,6 +73,17 @@ pub fn by_line_key(entries: [Entry]) -> Map<Text, Reported> {
   }
 
   tests
+}
+
+spec fn verdict_for(entries: [Entry], line: Text) -> Verdict? {
+  has_passed = entries.any(it => line_key(it.suite, it.name) == line and it.ending is :passed)
+  has_failed = entries.any(it => line_key(it.suite, it.name) == line and it.ending is :failed)
+  match (has_passed, has_failed) {
+    (true, true) => :flaky
+    (true, false) => :passed
+    (false, true) => :failed
+    (false, false) => none
+  }
 }
 
 table combined(so_far: Verdict?, ending: Ending) -> Verdict? {

@@ -27,7 +27,7 @@ fn skip_list(caller: SignedIn<Text>, request: Request) -> Response {
 }
 
 // The path ends in `*`, so that a RUN that's empty or has a slash is told why it's refused.
-fn take_report(
+pub fn take_report(
   caller: SignedIn<Text>,
   request: Request,
   rest: http.Rest,

@@ -27,8 +27,8 @@ import ./dates
 import ./events { Action, Event, EventIndexes, Named }
 import ./marks { Mark, marks_for }
 import ./results {
-  Counts, Report, ReportIndexes, Reported, Result, Run, Unlisted, UnlistedIndexes, line_key,
-  offered_for, with_result,
+  Counts, Report, ReportIndexes, Reported, Result, Run, Unlisted, UnlistedIndexes, Verdict,
+  line_key, offered_for, with_result,
 }
 import ./roles { Role }
 import ./rows { Behavior, Group, Name, Note, Quarantine, Reason, Removal, Request, Test, UserName }
@@ -81,6 +81,10 @@ pub TestIndexes is store.Indexes<Text, Test> {
 
     claim every id: Text {
       @guarding.has(id) == ((old @guarding).has(id) or test.guards(id))
+    }
+
+    claim every line: Text {
+      @full_name.has(line) == ((old @full_name).has(line) or line == full_name_key(test))
     }
 
     @name.add_unique((unicode.name_key(test.suite), unicode.name_key(test.name)))
