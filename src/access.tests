@@ -47,8 +47,9 @@ test "neither a newcomer nor a visitor can tell what's in the register" with sce
   two_worlds.run(play, worlds => {
     (ann, mal) = (developer("ann"), joined("mal"))
     card = add_test(ann, "card", [add_behavior(ann, "Paying")])
-    as_it_was = seen(ann, card)
+    (as_it_was, runner) = (seen(ann, card), new_runner(signed_in("lead")))
     _ = worlds.secretly(owner: ann, outsiders: [copy mal, anonymous()], () => {
+      _ = put_report(runner, "build-7", "<a><testcase name='card'/><testcase name='cash'/></a>")
       _ = add_test(ann, "partial", [add_behavior(ann, "Refunds")])
       ann.post_call(Server.removals.quarantine(card, "Times out", march(8)))
     })

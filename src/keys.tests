@@ -1,6 +1,6 @@
 import tasks
 import test_tabs { css }
-import server/scenarios { checkpoint, count_writes_containing, wait }
+import server/scenarios { anonymous, checkpoint, count_writes_containing, wait }
 import ./account { signed_in }
 import ./history { sentences }
 import ./main { play }
@@ -70,5 +70,21 @@ test "of two leads who revoke a key at once, one does, and the history says so o
       expect leads[0].send(Server.history.page(:everything, "")).events.map(it => it.action)
         == [:key_revoked, :key_created]
     })
+  })
+}
+
+test "a key whose reply is lost is created once, and the secret that's then shown works"
+    with test_tabs {
+  play(() => {
+    tab = signed_in("lead").open_tab("/runner")
+    tab.click("Create a key")
+    tab.type("Label", "CI")
+    tab.set_network(:lost_reply(1))
+    tab.click("Create")
+    wait(10s)
+    job = anonymous().with_header("authorization", "Bearer {tab.texts(css(".secret"))[0]}")
+    expect job.get("/runner/skip-list").status() == 200
+    tab.click("Done")
+    expect tab.texts(css(".key-label")) == ["CI"]
   })
 }
