@@ -1,6 +1,5 @@
 // Reads the JUnit XML that test runners write.
-import charset
-import xml
+import ./xml_tags
 
 pub type Ending = passed | skipped | failed
 
@@ -9,42 +8,39 @@ pub data Entry { suite: Text, name: Text, ending: Ending = :passed }
 
 pub data Unreadable { reason: Text }
 
-// Elements may be nested to any depth.
-const limits = xml.Limits { max_depth: Int.max_value() }
-
 // Returns the entries in the order that they begin.
 pub fn entries(report: [u8]) -> List<Entry> fails Unreadable {
-  text = charset.decode_strict(report, charset.xml_encoding(report) else "utf-8") catch e {
-    fail Unreadable { reason: "The XML is broken: {e}." }
+  text = xml_tags.decoded(report)
+    else fail Unreadable { reason: "The XML is broken: it isn't valid UTF-8 or UTF-16." }
+  found = read_entries(text) catch e {
+    fail Unreadable {
+      reason: "The XML is broken: {e.message}, on line {e.line}, column {e.column}.",
+    }
   }
 
-  found = read_entries(text) catch e { fail Unreadable { reason: "The XML is broken: {e}." } }
   if found.is_empty() { fail Unreadable { reason: "The report has no testcase." } }
   found
 }
 
 fn read_entries(text: Str) -> List<Entry> {
-  var reader = xml.new_reader(text, limits), found = List<Entry>()
+  var found = List<Entry>()
 
   // For each element that's open, its position in `found` if it's a testcase.
   var open = List<Int?>()
-  while reader.next() is some(event) {
-    match event {
-      :open if reader.local_name == "testcase" => {
-        open.push(found.size)
-        found.push(Entry {
-          suite: reader.attribute("classname") else "",
-          name: reader.attribute("name") else "",
-        })
-      }
-      :open => {
-        if open.last() is some(some(parent)) { found[parent].add_child(reader.local_name) }
-        open.push(none)
-      }
-      :close => _ = open.pop()
-      :text => {}
+  xml_tags.each_tag(text, tag => match tag {
+    :open("testcase", attributes) => {
+      open.push(found.size)
+      found.push(Entry {
+        suite: attributes.get("classname") else "",
+        name: attributes.get("name") else "",
+      })
     }
-  }
+    :open(element, _) => {
+      if open.last() is some(some(parent)) { found[parent].add_child(element) }
+      open.push(none)
+    }
+    :close => _ = open.pop()
+  })
 
   found
 }

@@ -78,9 +78,9 @@ test "a report that's cut off anywhere is refused" {
 test "a refusal says why" {
   expect refusal("<testsuites/>") == "The report has no testcase."
   expect refusal("<a>\n<testcase></a>")
-    == "The XML is broken: an end tag that doesn't match the open element, on line 2, column 11."
+    == "The XML is broken: this tag doesn't close the open element, on line 2, column 14."
   expect refusal(concat([`<testcase name="`, [255], `"/>`]))
-    == "The XML is broken: the text has bytes that aren't valid in its character set."
+    == "The XML is broken: it isn't valid UTF-8 or UTF-16."
 }
 
 test "an entity can't bring a file into a report" {
