@@ -36,7 +36,7 @@ The test runner:
 16. No report or key adds, deletes, links, unlinks, quarantines or restores a test, or changes a request or a date.
 17. A report counts whole and once, or not at all.
 18. Marks are advice. They change no count of guards, nor who has to ask the lead.
-19. A key's secret is shown once, and never saved. The history has who created or revoked each key, under its label.
+19. A key's secret is shown once, and can't be read from what's saved. The history has who created or revoked each key, under its label.
 
 ## Other rules that you'd notice
 - A behavior with no tests is unguarded.
@@ -65,6 +65,7 @@ The test runner:
 
 Keys and reports:
 - A key's label is held to the rules for a name, but two keys may share one.
+- A report is in UTF-8, in UTF-16 with a byte order mark, or in ISO-8859-1 if it declares that. A DOCTYPE is skipped, so a report that uses an entity of its own counts as broken XML.
 - A `testcase` matches a listed test by its skip-list line. If older data has two tests with one line, both get its result, and the reply counts one.
 - An unmatched `testcase` is ignored if the register would refuse its name or suite, or if it has no name. A report that has only those is still accepted.
 - An entry failed if it has a `failure` or `error` child, and otherwise was skipped if it has a `skipped` child, or else passed. A test's entries give it one result: passed, failed, or flaky if they did both. Skipped entries give none.

@@ -1,5 +1,5 @@
 // The keys that the test runner signs in with. They belong to the team, and not to the lead who
-// created one, so they work until they're revoked. Only a key's hash is saved.
+// created one, so they work until they're revoked. A key is looked up by its hash.
 import calls
 import system
 import client/new_token { NewToken }
