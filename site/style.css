@@ -26,7 +26,7 @@ td:has(.actions) {
 
 /* The search box shrinks before a button has to go on a second row. */
 @media (min-width: 641px) {
-  .table-tools > :first-child { flex: 1 1 7rem; min-width: 0; max-width: 18rem }
+  .table-tools > :first-child { flex: 1 1 5rem; min-width: 0; max-width: 18rem }
 }
 
 /* A dialog that's opened from a table's row would otherwise take on the cell's text styles. */

@@ -78,6 +78,18 @@ test "a table's Columns button is on the same row as its search box" {
   })
 }
 
+test "at 800 pixels, Columns stays on that row once a filter has brought Reset" {
+  set_time_limit(2m)
+  play(() => {
+    (path, filter, choice) = each(("/quarantine", "Owner", "Tomas"), ("/tests", "Marks", "Flaky"))
+    tab = open_shop().priya.open_tab(path)
+    tab.resize(800, 800)
+    tab.click("Filter by {filter}")
+    tab.click(choice)
+    expect tab.is_visible("Reset") and tab.bounding_box("Columns").y == tab.bounding_box("Search").y
+  })
+}
+
 // On a card, a cell's label is drawn at its top.
 test "a card's due date is in line with its label, as its owner is" {
   set_time_limit(2m)
