@@ -1,13 +1,16 @@
 # Notes
 
 ## Open questions
-None.
+The ticket for merging says that the duplicate is deleted at once, and doesn't say what happens where a rule below forbids that. The rules win, so these three merges are refused, saying why. Should any of them go to the lead instead?
+- The duplicate is in quarantine (rule 4).
+- The duplicate has a request waiting (rules 3 and 7).
+- The kept test is in quarantine, and the duplicate is a behavior's last guard (rule 2).
 
 ## Rules that always hold
 Who may see and do what:
 - A **visitor** can only sign in, join, or reset a password.
 - A **newcomer** has joined, and can't see or change the register until a quality lead lets them in.
-- A **developer** sees the whole register, and what the test runner has reported. They add and edit behaviors and tests, quarantine, restore, link, unlink and delete tests, move return dates that haven't passed, write notes, and withdraw their own requests.
+- A **developer** sees the whole register, and what the test runner has reported. They add and edit behaviors and tests, quarantine, restore, link, unlink, merge and delete tests, move return dates that haven't passed, write notes, and withdraw their own requests.
 - A **quality lead** also approves and declines requests, moves overdue dates, deletes behaviors, manages and renames people, and creates and revokes keys. Only leads see email addresses and the list of keys.
 - A **key** reads the skip list and sends reports, and nothing else. Those two routes take nothing but a key, which works until it's revoked, even if its lead has left.
 
@@ -38,9 +41,14 @@ The test runner:
 18. Marks are advice. They change no count of guards, nor who has to ask the lead.
 19. A key's secret is shown once, and can't be read from what's saved. The history has who created or revoked each key, under its label.
 
+Merging:
+
+20. A merge happens whole or not at all.
+21. A merge changes no test but the duplicate and the one that's kept.
+
 ## Other rules that you'd notice
 - A behavior with no tests is unguarded.
-- Deleting a last guard, or unlinking it, waits for the lead just as quarantining it does.
+- Deleting a last guard, or unlinking it, waits for the lead just as quarantining it does. Merging it into a test that's out of quarantine doesn't, since that one takes over.
 - A lead may approve their own request. It's still a request first, and the history shows both steps.
 - Anyone may create an account. A newcomer can be disabled but not removed, and no account's calls are limited.
 - The app doesn't switch a test off in the test runner. The runner fetches the skip list, or someone copies it from the Quarantine screen.
@@ -63,6 +71,13 @@ The test runner:
 - Each row's buttons are in view in any window from 390 pixels wide. A narrow table's rows become cards.
 - People have to sign in again every 30 days.
 
+Merging a duplicate:
+- The duplicate is deleted at once, with its results, and its line is unlisted when it's next reported. The kept test gains the duplicate's behaviors, each once, and is otherwise as it was. Its page then opens.
+- The history has the linking, if there was any, and then the deletion, whose reason is "Merged into " and the kept test's skip-list line.
+- The kept test may be in quarantine, or have a request waiting. That request then covers the behaviors that it gains, as after any linking.
+- A test can't be merged into itself. A merge is refused if either test is gone, or its name, suite or behaviors differ from what the dialog showed. A behavior that has been renamed counts as different.
+- The dialog finds the tests whose line has every word that's typed, whatever its capitals and accents. It offers the 50 with the shortest lines, so a whole line always finds its test.
+
 Keys and reports:
 - A key's label is held to the rules for a name, but two keys may share one.
 - A report is in UTF-8, in UTF-16 with a byte order mark, or in ISO-8859-1 if it declares that. A DOCTYPE is skipped, so a report that uses an entity of its own counts as broken XML.
@@ -78,6 +93,7 @@ Marks:
 - **Not running:** it's out of quarantine, and more than 168 hours have passed since the latest of its last result, its adding, its last restore and the register's first report. Before any report, no test has this mark.
 - A test that's waiting for the lead is out of quarantine.
 - A guarded behavior whose guards are all Not running says "No guard is running", and the overview counts those.
+- In a behavior's bar, a guard that's Not running is gray, and comes after the green ones. It still counts as working.
 
 Unlisted tests:
 - The Runner screen offers a test for 168 hours after its latest report, if it was unlisted then and still is. So a test that's deleted or renamed is only offered under its old name once it's reported again.
