@@ -161,6 +161,10 @@ pub fn Register.marks_of(self, id: Text, test: Test, now: Moment) -> List<Mark> 
   @db.marks_of(id, test, now)
 }
 
+pub fn Register.is_not_running(self, id: Text, test: Test, now: Moment) -> Bool {
+  @db.is_not_running(id, test, now)
+}
+
 pub fn Register.has_idle_guards(self, behavior_id: Text, now: Moment) -> Bool {
   @db.has_idle_guards(behavior_id, now)
 }

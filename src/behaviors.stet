@@ -13,7 +13,7 @@ pub data BehaviorDetails { name: Name, area: Group = "", description: Note = "" 
 // The most pressing comes first.
 pub type Cover = unguarded | one_guard | guarded
 
-pub data LinkedTest { key id: Text, name: Text, status: Status }
+pub data LinkedTest { key id: Text, name: Text, status: Status, is_not_running: Bool }
 
 pub data Behavior {
   key id: Text,
@@ -67,6 +67,7 @@ fn Behavior.new(
       id: test_id,
       name: test.name,
       status: status_of(test, today),
+      is_not_running: register.is_not_running(test_id, test, now),
     }),
     next_return: return_dates.filter(due => not dates.is_overdue(due, today)).min(),
     may_delete: state.is_lead(user) and linked.is_empty(),

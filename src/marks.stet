@@ -5,7 +5,7 @@ pub type Mark = flaky | ready_to_return | not_running
 
 const switches_when_flaky = 3
 const passes_to_return = 10
-const longest_silence = 168h
+pub const longest_silence = 168h
 
 // `verdicts` are the test's kept results since it was last added, quarantined or restored, oldest
 // first. `silence` is how long nothing has been heard of it, or none before the first report.

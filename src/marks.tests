@@ -189,6 +189,49 @@ test "a behavior that's unguarded isn't also said to have no guard running" {
   })
 }
 
+// The color that the style sheet gives each of these, which have to be siblings.
+fn colors_of(tab: BrowserTab, selector: Str) -> List<Text> {
+  List.filled_by(tab.count(css(selector)), i => {
+    part = "{selector}:nth-child({i + 1})"
+    if tab.count(css("{part}.not-running")) > 0 { return "gray" }
+    status = tab.attribute(css(part), "data-status")
+    if status == "working" or status == "waiting" { "green" } else { "hollow" }
+  })
+}
+
+test "a guard that's Not running is gray in a behavior's bar, and is still counted" with test_tabs {
+  play(() => {
+    Team { ann, runner, paying, card, .. } = Team()
+    (refunds, saving) = (add_behavior(ann, "Refunds"), add_behavior(ann, "Saving cards"))
+    ann.send(Server.catalog.link(card, [copy refunds]))
+    visa = add_test(ann, "visa", [copy paying, saving], "pay")
+    report(runner, [("card", :passed), ("visa", :passed), ("wallet", :passed)])
+    move_clock(96h)
+    report(runner, [("wallet", :passed)])
+    move_clock(96h)
+
+    tab = ann.open_tab("/")
+    (of_paying, of_refunds) = (card_of(paying), card_of(refunds))
+    expect colors_of(tab, "{of_paying} .segments span") == ["green", "gray", "gray"]
+    expect tab.texts(css("{of_paying} :is(.tally, .outlook *)")) == ["3 of 3 tests working"]
+    expect colors_of(tab, "{of_refunds} .segments span") == ["gray"]
+    expect tab.texts(css("{of_refunds} :is(.tally, .outlook *)"))
+      == ["1 of 1 test working", warning]
+    expect tab.texts(css(".legend small")) == ["Working", "Not running", "In quarantine", "Overdue"]
+    expect colors_of(tab, ".legend small:nth-child(2) span") == ["gray"]
+
+    // A test that's waiting is still a guard, and one in quarantine isn't.
+    expect switch_off(ann, visa, until: 20) is :sent_to_lead
+    _ = switch_off(ann, add_test(ann, "cash", [copy paying], "pay"), until: 20)
+    tab.visit("/behaviors/{paying}")
+    expect colors_of(tab, ".segments span") == ["green", "gray", "gray", "hollow"]
+    expect tab.attribute(css(".segments [data-status=waiting]"), "data-tip")
+      == "visa: Waiting for the lead, but not running"
+  })
+}
+
+fn card_of(behavior_id: Str) -> Text { ".behavior:has([href='/behaviors/{behavior_id}'])" }
+
 fn names_in(tab: BrowserTab) -> List<Text> { tab.texts(css("td .test-name")) }
 
 test "every table shows the marks, and the Tests screen filters by each" with test_tabs {

@@ -185,11 +185,17 @@ fn State.marks_of(self, id: Text, test: Test, now: Moment) -> List<Mark> {
   marks_for(test.is_quarantined(), verdicts, @silent_since(id, kept).map(since => now - since))
 }
 
+// The overview asks this of every test, and for most a recent result saves reading the history.
+fn State.is_not_running(self, id: Text, test: Test, now: Moment) -> Bool {
+  if @results_of(id).last() is some(latest) and now - latest.at <= longest_silence { return false }
+  @marks_of(id, test, now).has(:not_running)
+}
+
 // Whether the behavior has guards, and each of them is Not running.
 fn State.has_idle_guards(self, behavior_id: Text, now: Moment) -> Bool {
   ids = @tests.all_with_key(it => it.guarding, behavior_id).keys()
   not ids.is_empty() and ids.all(id => {
-    @tests.get(id) is some(guard) and @marks_of(id, guard, now).has(:not_running)
+    @tests.get(id) is some(guard) and @is_not_running(id, guard, now)
   })
 }
 

@@ -150,6 +150,9 @@ fn Model.expect_same(self, lead: TestClient, runner: TestClient) {
   is_idle = not guards.is_empty() and guards.all(story => @marks(story).has(:not_running))
   expect lead.send(Server.behaviors.list()).map(it => (it.guard_count, it.is_idle))
     == [(guards.size, is_idle)]
+  in_gray = lead.send(Server.behaviors.list())[0].tests.filter(it => it.is_not_running)
+  silent = guards.filter(story => @marks(story).has(:not_running))
+  expect in_gray.map(it => it.id).sorted() == silent.map(it => it.id).sorted()
 
   on_offer = Check.all.filter(check => {
     not @stories.has(check) and @unlisted_at.get(check) is some(hour) and @hour - hour <= 168

@@ -25,7 +25,7 @@ import ../share/visibility { is_visible }
 import ./account
 import ./dates
 import ./events { Action, Event, EventIndexes, Named }
-import ./marks { Mark, marks_for }
+import ./marks { Mark, longest_silence, marks_for }
 import ./results {
   Counts, Report, ReportIndexes, Reported, Result, Run, Unlisted, UnlistedIndexes, Verdict,
   line_key, offered_for, with_result,

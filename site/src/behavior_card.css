@@ -40,6 +40,7 @@ h3 a::after { content: ""; position: absolute; inset: 0 }
 .segments:not(:has(span)) { border: 1.5px dashed var(--ink); border-radius: 3px }
 .segments span { flex: 1 0 .5rem; height: .625rem; border-radius: 3px }
 [data-status=working], [data-status=waiting] { background: light-dark(#22a55a, #3fbf74) }
+[data-status].not-running { background: light-dark(#9ca3af, #6b7280) }
 [data-status=quarantined] { border: 1.5px solid light-dark(#d97706, #fbbf24) }
 [data-status=overdue] {
   color: light-dark(#dc2626, #f87171);

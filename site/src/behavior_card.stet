@@ -1,9 +1,9 @@
 // How well one behavior is guarded, at a glance.
 import icons { Icon }
 import locale
-import ../../src/behaviors { Behavior, Cover }
+import ../../src/behaviors { Behavior, Cover, LinkedTest }
 import ../../src/shown { Status }
-import ./words { status_title }
+import ./words { mark_title, status_title }
 
 pub table cover_tone(cover: Cover) -> Literal {
   :unguarded => "is-bad"
@@ -34,9 +34,12 @@ pub view Shield(cover: Cover) {
   </span>
 }
 
-// Each test has a segment of the bar, which is solid if it's working and hollow if it isn't.
+// Each test has a segment of the bar, which is solid if it's working and hollow if it isn't. A
+// solid one is gray if its test is Not running.
 pub view GuardMeter(behavior: Behavior) {
-  live working_first = behavior.tests.sorted_by(test => -Int(test.status))
+  live working_first = behavior.tests.sorted_by(
+    test => (test.status is :quarantined | :overdue, test.is_not_running, -Int(test.status))
+  )
   live overdue = behavior.tests.count(test => test.status is :overdue)
   live waiting = behavior.tests.count(test => test.status is :waiting)
 
@@ -53,7 +56,8 @@ pub view GuardMeter(behavior: Behavior) {
       for test in @working_first {
         <span
           data-status={test.status.name}
-          data-tip="{test.name}: {status_title(test.status)}"
+          class.not-running={test.is_not_running}
+          data-tip={tip_for(test)}
         ></span>
       }
     </div>
@@ -70,9 +74,16 @@ pub view GuardMeter(behavior: Behavior) {
   </div>
 }
 
+fn tip_for(test: LinkedTest) -> Text {
+  tip = "{test.name}: {status_title(test.status)}"
+  if test.is_not_running { "{tip}, but not running" } else { tip }
+}
+
 pub view Legend() {
   <div class="legend">
-    for status in [Status.working, Status.quarantined, Status.overdue] key status {
+    <small><span data-status="working"></span>{status_title(:working)}</small>
+    <small><span data-status="working" class="not-running"></span>{mark_title(:not_running)}</small>
+    for status in [Status.quarantined, Status.overdue] key status {
       <small><span data-status={status.name}></span>{status_title(status)}</small>
     }
   </div>
