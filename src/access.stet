@@ -95,6 +95,10 @@ pub fn Register.quarantined_tests(self) -> List<(Text, Test)> {
 
 pub fn Register.test(self, id: Text) -> Test { @db.test(id) }
 
+pub fn Register.pair_to_merge(self, duplicate_id: Text, kept_id: Text) -> (Test, Test) {
+  @db.pair_to_merge(duplicate_id, kept_id)
+}
+
 pub fn Register.last_guard_of(self, test: Test) -> List<Named> { @named(@db.last_guard_of(test)) }
 
 // The behaviors that would be left unguarded if this test's request were approved now.

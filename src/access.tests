@@ -3,8 +3,9 @@ import server/access_test { Customer }
 import server/scenarios { TestClient, anonymous }
 import server/two_worlds
 import ./account { joined, signed_in }
-import ./fixtures { add_behavior, add_test, march, seen }
+import ./fixtures { add_behavior, add_test, march, seen, side_of }
 import ./main { play }
+import ./merges { Merge, Side }
 import ./people { HeldRole, developer, invited }
 import ./removals
 import ./reports { put_report, report_of }
@@ -67,6 +68,13 @@ fn try_each_decision(client: TestClient, test: Seen<shown.Test>) {
   _ = client.post_call(Server.removals.restore(test, ""))
   _ = client.post_call(Server.removals.reschedule(test, march(9), "Why"))
   _ = client.post_call(Server.removals.unlink(test, test.value.behaviors[0].id, "Why"))
+  side = side_of(test.value)
+  _ = client.post_call(Server.merges.preview(side.id, "gone"))
+  _ = client.post_call(Server.merges.merge(Seen.of(Merge {
+    duplicate: side,
+    kept: Side { ..side, id: "gone" },
+  })))
+
   _ = client.post_call(Server.removals.delete(test, "Why"))
 }
 

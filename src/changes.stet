@@ -99,6 +99,10 @@ pub fn State.link_test(edit self, edit tx: Tx, id: Text, behavior_ids: [Text]) {
     fail calls.invalid("Choose a behavior that this test isn't linked to yet.")
   }
 
+  @add_links(edit tx, id, saved, added)
+}
+
+fn State.add_links(edit self, edit tx: Tx, id: Text, saved: Test, added: [Text]) {
   @tests.put(id, Test { ..saved, behavior_ids: saved.behavior_ids + added })
   @record(edit tx, :linked, Named { id, name: saved.name }, behavior_ids: added)
 }

@@ -4,6 +4,7 @@ import time { Date }
 import server/scenarios { TestClient }
 import ./behaviors { BehaviorDetails }
 import ./catalog
+import ./merges { Merge, Side }
 import ./removals
 import ./requests { Approval }
 import ./shown { ListedTest, Status, Test, TestDetails }
@@ -43,3 +44,11 @@ pub fn approving(client: TestClient, id: Str, note: Str = "") -> ExportCall<()> 
   ListedTest { test, would_unguard, .. } = listed(client, id)
   Server.requests.approve(Seen.of(Approval { test, would_unguard }), note)
 }
+
+// The call that merges two tests, as the client sees them now.
+pub fn merging(client: TestClient, duplicate_id: Str, kept_id: Str) -> ExportCall<()> {
+  (duplicate, kept) = (side_of(listed(client, duplicate_id).test), side_of(listed(client, kept_id).test))
+  Server.merges.merge(Seen.of(Merge { duplicate, kept }))
+}
+
+pub fn side_of(test: Test) -> Side { Side { id: test.id, details: test.details, behaviors: test.behaviors } }

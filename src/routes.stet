@@ -7,6 +7,7 @@ import ./behaviors
 import ./catalog
 import ./history
 import ./keys
+import ./merges
 import ./people
 import ./removals
 import ./reports
@@ -29,6 +30,7 @@ pub fn add(edit router: backend.Router) {
   catalog.add_routes(edit router)
   history.add_routes(edit router)
   keys.add_routes(edit router)
+  merges.add_routes(edit router)
   people.add_routes(edit router)
   removals.add_routes(edit router)
   reports.add_routes(edit router)

@@ -4,6 +4,7 @@ part access
 part changes
 part conditions
 part guards
+part merging
 part reporting
 part rules
 part team
