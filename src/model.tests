@@ -3,7 +3,7 @@ import server/scenarios { TestClient, wait }
 import ./account { signed_in }
 import ./behaviors
 import ./catalog
-import ./fixtures { add_behavior, add_test, approving, march, seen, switch_off }
+import ./fixtures { add_behavior, add_test, approving, march, merging, seen, switch_off }
 import ./junit { Ending }
 import ./main { play }
 import ./marks { report }
@@ -37,6 +37,7 @@ type Move =
   | restore
   | reschedule(Ahead)
   | link(Feature)
+  | merge(into: Check)
   | report(Ending)
   | sleep
 
@@ -83,6 +84,20 @@ fn Model.cost(self, check: Check, pending: Pending) -> List<Feature> {
   Feature.all.filter(it => @guards(it) > 0 and tried.guards(it) == 0)
 }
 
+fn Model.merge(edit self, duplicate: Check, into: Check) {
+  gone = @entries.swap_remove(duplicate) else never
+  edit kept = @entries.get(into) else never
+  for feature in gone.features {
+    if not kept.features.has(feature) { kept.features.push(feature) }
+  }
+}
+
+fn Model.is_safe_to_merge(self, duplicate: Check, into: Check) -> Bool {
+  var tried = copy self
+  tried.merge(duplicate, into)
+  Feature.all.all(it => @guards(it) == 0 or tried.guards(it) > 0)
+}
+
 fn Model.allows(self, step: Step) -> Bool {
   if step.move is :report(_) | :sleep { return true }
   entry = @entries.get(step.check) else return false
@@ -98,6 +113,8 @@ fn Model.allows(self, step: Step) -> Bool {
     :restore => entry.due is not none
     :reschedule(ahead) => @allows_moving(step.who, entry, @today + ahead.days())
     :link(feature) => not entry.features.has(feature)
+    :merge(into) =>
+      is_free and into != step.check and @entries.has(into) and @is_safe_to_merge(step.check, into)
     :report(_) | :sleep => true
   }
 }
@@ -128,14 +145,16 @@ fn Model.apply(edit self, step: Step) {
     :restore => entry = Entry { features: entry.features }
     :reschedule(ahead) => entry.due = @today + ahead.days()
     :link(feature) => entry.features.push(feature)
+    :merge(into) => return @merge(step.check, into)
     :report(_) | :sleep => {}
   }
 
   @entries[step.check] = entry
 }
 
-fn send(client: TestClient, id: Str, move: Move, feature_ids: [Text], today: Int) {
-  match move {
+fn send(client: TestClient, step: Step, check_ids: [Text], feature_ids: [Text], today: Int) {
+  id = check_ids[Int(step.check)]
+  match step.move {
     :ask(:quarantine(days)) => _ = switch_off(client, id, until: today + days)
     :ask(:unlink(feature)) =>
       _ = client.send(Server.removals.unlink(seen(client, id), feature_ids[Int(feature)], "Why"))
@@ -147,6 +166,7 @@ fn send(client: TestClient, id: Str, move: Move, feature_ids: [Text], today: Int
     :reschedule(ahead) =>
       client.send(Server.removals.reschedule(seen(client, id), march(today + ahead.days()), "Why"))
     :link(feature) => client.send(Server.catalog.link(id, [feature_ids[Int(feature)]]))
+    :merge(into) => client.send(merging(client, id, check_ids[Int(into)]))
     :report(ending) => report(client, Check.all.map(check => (check.name, ending)))
     :sleep => wait(24h)
   }
@@ -216,14 +236,14 @@ test "the server allows what the model does, and counts as it does" (steps: [Ste
         clients = [signed_in("ann"), signed_in("bo"), signed_in("lead")]
       }
 
-      (person, id) = (clients[Int(step.who)], check_ids[Int(step.check)])
+      person = clients[Int(step.who)]
       client = if step.move is :report(_) { runner } else { person }
       if model.allows(step) {
-        send(client, id, step.move, feature_ids, model.today)
+        send(client, step, check_ids, feature_ids, model.today)
         model.apply(step)
         expect_same(model, person)
       } else {
-        expect send(client, id, step.move, feature_ids, model.today) fails e
+        expect send(client, step, check_ids, feature_ids, model.today) fails e
           and e.kind is :invalid | :forbidden | :not_found
       }
     }

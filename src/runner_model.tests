@@ -5,7 +5,7 @@ import server/scenarios { TestClient, checkpoint, move_clock }
 import ./account { signed_in }
 import ./behaviors
 import ./catalog
-import ./fixtures { add_behavior, add_test, approving, listed, seen }
+import ./fixtures { add_behavior, add_test, approving, listed, merging, seen }
 import ./junit { Ending }
 import ./main { play }
 import ./marks { Mark }
@@ -27,6 +27,7 @@ type Step =
   | passes(Check, Times)
   | switch(Check)  // Adds it, quarantines it or restores it.
   | delete(Check)
+  | merge(duplicate: Check, into: Check)
   | rename(from: Check, to: Check)
   | sleep(Spans)
 
@@ -124,6 +125,13 @@ fn Model.take_step(edit self, lead: TestClient, runner: TestClient, paying: Text
       id = (@stories.swap_remove(check) else never).id
       outcome = lead.send(Server.removals.delete(seen(lead, id), "Why"))
       if outcome is :sent_to_lead { lead.send(approving(lead, id)) }
+    }
+    :merge(duplicate, into) => {
+      (some(gone), some(kept)) = (@stories.get(duplicate), @stories.get(into)) else return
+      is_last_guard = @stories.count((_, story) => not story.is_quarantined()) == 1
+      if duplicate == into or gone.is_quarantined() or is_last_guard { return }
+      lead.send(merging(lead, gone.id, kept.id))
+      _ = @stories.swap_remove(duplicate)
     }
     :rename(from, to) => {
       if @stories.has(to) { return }
