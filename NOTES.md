@@ -76,7 +76,7 @@ Merging a duplicate:
 - The history has the linking, if there was any, and then the deletion, whose reason is "Merged into " and the kept test's skip-list line.
 - The kept test may be in quarantine, or have a request waiting. That request then covers the behaviors that it gains, as after any linking.
 - A test can't be merged into itself. A merge is refused if either test is gone, or its name, suite or behaviors differ from what the dialog showed. A behavior that has been renamed counts as different.
-- The dialog finds the tests whose line has every word that's typed, whatever its capitals and accents. It offers the 50 with the shortest lines, so a whole line always finds its test.
+- The dialog finds the tests whose line has every word that's typed, whatever its capitals and accents. It offers the first 50 in order of their lines, except that one whose whole line is typed comes first.
 
 Keys and reports:
 - A key's label is held to the rules for a name, but two keys may share one.

@@ -33,6 +33,9 @@ td:has(.actions) {
 .form-dialog { width: 34rem; white-space: normal; text-align: start; font-weight: normal }
 .form-dialog hgroup { margin-bottom: 1rem }
 
+/* The merge dialog's list has a fixed height, to which its options would stretch or shrink. */
+.candidates [role=listbox] { grid-auto-rows: max-content }
+
 /* Each state has one color, wherever it's drawn. */
 .is-good { --ink: light-dark(#15803d, #4ade80) }
 .is-off { --ink: light-dark(#b45309, #fbbf24) }

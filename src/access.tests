@@ -69,6 +69,7 @@ fn try_each_decision(client: TestClient, test: Seen<shown.Test>) {
   _ = client.post_call(Server.removals.reschedule(test, march(9), "Why"))
   _ = client.post_call(Server.removals.unlink(test, test.value.behaviors[0].id, "Why"))
   side = side_of(test.value)
+  _ = client.post_call(Server.merges.candidates(side.id, ""))
   _ = client.post_call(Server.merges.preview(side.id, "gone"))
   _ = client.post_call(Server.merges.merge(Seen.of(Merge {
     duplicate: side,

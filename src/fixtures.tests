@@ -47,8 +47,11 @@ pub fn approving(client: TestClient, id: Str, note: Str = "") -> ExportCall<()> 
 
 // The call that merges two tests, as the client sees them now.
 pub fn merging(client: TestClient, duplicate_id: Str, kept_id: Str) -> ExportCall<()> {
-  (duplicate, kept) = (side_of(listed(client, duplicate_id).test), side_of(listed(client, kept_id).test))
+  (duplicate, kept) =
+    (side_of(listed(client, duplicate_id).test), side_of(listed(client, kept_id).test))
   Server.merges.merge(Seen.of(Merge { duplicate, kept }))
 }
 
-pub fn side_of(test: Test) -> Side { Side { id: test.id, details: test.details, behaviors: test.behaviors } }
+pub fn side_of(test: Test) -> Side {
+  Side { id: test.id, details: test.details, behaviors: test.behaviors }
+}

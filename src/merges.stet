@@ -1,6 +1,8 @@
 // Merging a test that's in the register twice.
 import calls { Seen }
+import text_search
 import server/backend { Tx, User }
+import ../share/test_names { full_name }
 import ./events { Named }
 import ./shown { TestDetails }
 import ./state { Register, State }
@@ -10,11 +12,6 @@ import ./rows
 pub data Side { id: Text, details: TestDetails, behaviors: List<Named> }
 
 pub data Merge { duplicate: Side, kept: Side }
-
-// The behaviors that the kept test will gain.
-pub fn Merge.gains(self) -> List<Named> {
-  @duplicate.behaviors.filter(behavior => not @kept.behaviors.has(behavior))
-}
 
 // This fails, saying why, if the merge would be refused.
 fn Merge.new(register: Register, duplicate_id: Text, kept_id: Text) -> Merge {
@@ -26,8 +23,33 @@ fn Side.new(register: Register, id: Text, saved: rows.Test) -> Side {
   Side { id, details: shown.details_of(saved), behaviors: register.named(saved.behavior_ids) }
 }
 
-export query preview(user: User, db: State, duplicate_id: Text, kept_id: Text) -> Merge {
-  Merge(db.register(user), duplicate_id, kept_id)
+const max_candidates = 50
+
+// Finds the other tests whose skip-list line has each of the words, and names them by that line.
+// One whose whole line is typed comes first, so that it can't be crowded out.
+export query candidates(user: User, db: State, duplicate_id: Text, search: Text) -> List<Named> {
+  tests = db.register(user).tests()
+  wanted = text_search.fold(search.trim())
+  words = Set.of(wanted.split(' ').list())
+  var found = tests.filter_map(((id, test)) => {
+    line = full_name(test.suite, test.name)
+    folded = text_search.fold(line)
+    if id == duplicate_id or not words.all(word => folded.contains(word)) { return none }
+    (folded, Named { id, name: line })
+  })
+
+  found.sort_by(((folded, _)) => (folded != wanted, folded[..]))
+  found.truncate(max_candidates)
+  found.map(((_, candidate)) => candidate)
+}
+
+// A refusal is a result here, since an open dialog would keep its last one if the query failed.
+pub type Prospect = possible(Merge) | refused(why: Text)
+
+export query preview(user: User, db: State, duplicate_id: Text, kept_id: Text) -> Prospect {
+  register = db.register(user)
+  merge = Merge(register, duplicate_id, kept_id) catch refusal { return :refused(refusal.message) }
+  :possible(merge)
 }
 
 export mutation merge(user: User, edit db: State, edit tx: Tx, seen: Seen<Merge>) {

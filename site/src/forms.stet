@@ -19,9 +19,9 @@ pub view FormDialog(title: Str, subject: Str = "", on.close, children: view()) {
   </dialog.Dialog>
 }
 
-pub view FormButtons(submit: Str, on.cancel) {
+pub view FormButtons(submit: Str, is_disabled: Bool = false, on.cancel) {
   <footer>
     <button type="button" on.click={on.cancel()}>"Cancel"</button>
-    <button class="primary">{submit}</button>
+    <button class="primary" disabled={is_disabled}>{submit}</button>
   </footer>
 }

@@ -8,6 +8,7 @@ import ../../src/reports
 import ../../src/shown { ListedTest }
 import ./badges { MarkBadges, StatusBadge }
 import ./layout { Shell }
+import ./merge_dialog { MergeDialog }
 import ./quarantine_card { QuarantineCard }
 import ./removal_forms { DeleteDialog, UnlinkDialog }
 import ./request_card { RequestCard }
@@ -21,6 +22,7 @@ view TestScreen(id: Text) at "/tests/{id}" in Shell {
   live results = await Server.reports.results_of(id)
   live details = @listed.test.details
   var is_editing = false
+  var is_merging = false
 
   <title>{@details.name}</title>
   <header>
@@ -36,11 +38,17 @@ view TestScreen(id: Text) at "/tests/{id}" in Shell {
       </p>
     </hgroup>
     if @listed.status is :working { <DeleteButton listed={@listed}/> }
+    <button class="ghost" on.click={@is_merging = true}>
+      <Icon name={icons.merge}/>"Merge into…"
+    </button>
     <button on.click={@is_editing = true}><Icon name={icons.pencil}/>"Edit"</button>
     <TestButtons listed={@listed}/>
   </header>
   if @is_editing {
     <EditTestDialog test={@listed.test} on.close={@is_editing = false}/>
+  }
+  if @is_merging {
+    <MergeDialog duplicate={@listed.test} on.close={@is_merging = false}/>
   }
   if @listed.test.request is some(request) { <RequestCard listed={@listed} request={request}/> }
   if @listed.test.quarantine is some(quarantine) {

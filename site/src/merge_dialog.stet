@@ -1,0 +1,101 @@
+// The dialog that merges a duplicate into the test that's kept.
+import calls
+import router
+import widgets/combobox { Combobox }
+import widgets/toasts
+import ../../src/events { Named }
+import ../../src/merges { Merge }
+import ../../src/shown { Test }
+import ./forms { FormButtons, FormDialog }
+import ./words { full_name, names_of }
+
+pub view MergeDialog(duplicate: Test, on.close) {
+  var kept: Named? = none
+
+  <FormDialog
+    title="Merge into another test"
+    subject={full_name(duplicate.details)}
+    on.close={on.close()}
+  >
+    <Picker duplicate_id={duplicate.id} chosen={edit @kept}/>
+    if @kept is some(kept) {
+      <Preview key={kept.id} duplicate_id={duplicate.id} kept_id={kept.id} on.cancel={on.close()}/>
+    } else {
+      <NotReady on.cancel={on.close()}/>
+    }
+  </FormDialog>
+}
+
+// The server does the searching, since a register may have many thousands of tests.
+view Picker(duplicate_id: Text, edit chosen: Named?) {
+  var typed = ""
+  live latest = Server.merges.candidates(duplicate_id, @typed)
+  live found = calls.keep_previous(@latest)
+
+  <div class="picker candidates">
+    <label for="kept-picker">"Test to keep"</label>
+    <Combobox
+      id="kept-picker"
+      placeholder="Find it by name or suite"
+      autofocus
+      mode={:always_open}
+      text={@typed}
+      options={@found.value else []}
+      no_options={if @found.value is none { "Searching…" } else { "No other test matches." }}
+      on.input={
+        @typed = value
+        @chosen = none
+      }
+      on.pick={@chosen = value}
+    >
+      view row(candidate) {
+        <span class="candidate" class.chosen={candidate.id == @chosen?.id}>{candidate.name}</span>
+      }
+    </Combobox>
+  </div>
+}
+
+view Preview(duplicate_id: Text, kept_id: Text, on.cancel) {
+  live preview = Server.merges.preview(duplicate_id, kept_id)
+
+  match @preview {
+    some(:possible(merge)) => <Confirmation merge={merge} on.cancel={on.cancel()}/>
+    some(:refused(why)) => <NotReady refusal={why} on.cancel={on.cancel()}/>
+    none => <NotReady on.cancel={on.cancel()}/>
+  }
+}
+
+view Confirmation(merge: Merge, on.cancel) {
+  live decision = calls.deciding_on(merge)
+  live gains = merge.duplicate.behaviors.filter(behavior => not merge.kept.behaviors.has(behavior))
+
+  <form
+    on.submit={
+      await Server.merges.merge(@decision.seen)
+      toasts.show("The tests have been merged.", kind: :success)
+      router.replace("/tests/{merge.kept.id}")
+    }
+  >
+    <div class="outcome" role="status">
+      <p>
+        <b>{full_name(merge.kept.details)}</b>
+        if @gains.is_empty() { " gains no behaviors." } else { " gains {names_of(@gains)}." }
+      </p>
+      <p class="muted">"{full_name(merge.duplicate.details)} will be deleted, with its results."</p>
+    </div>
+    <FormButtons submit="Merge" on.cancel={on.cancel()}/>
+  </form>
+}
+
+view NotReady(refusal: Text? = none, on.cancel) {
+  <form>
+    <div class="outcome">
+      if refusal is some(why) {
+        <p class="alert warning" role="alert">{why}</p>
+      } else {
+        <p class="muted">"Choose a test, to see which behaviors it will gain."</p>
+      }
+    </div>
+    <FormButtons submit="Merge" is_disabled={true} on.cancel={on.cancel()}/>
+  </form>
+}
