@@ -96,5 +96,5 @@ Marks:
 - In a behavior's bar, a guard that's Not running is gray, and comes after the green ones. It still counts as working.
 
 Unlisted tests:
-- The Runner screen offers a test for 168 hours after its latest report, if it was unlisted then and still is. So a test that's deleted or renamed is only offered under its old name once it's reported again.
+- The Runner screen offers a test for 168 hours after its latest report, if it was unlisted then and still is. So a test that's deleted, merged or renamed is only offered under its old name once it's reported again, unless no report has had it since it was added.
 - Those that are added together each go in the history, and start without results. One that was listed meanwhile is left as it is.

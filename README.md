@@ -1,6 +1,6 @@
 # Flaky Test Quarantine
 
-A register of unreliable tests that have been switched off, which shows the product behaviors that are left with nothing guarding them. Developers list the tests that guard each behavior, and quarantine one that fails at random, with a promised return date. Removing a behavior's last guard becomes a request for the quality lead. A build job fetches the skip list and reports its results, which mark tests as Flaky, Ready to return or Not running. Every screen follows other people's changes as they happen. [NOTES.md](NOTES.md) has the rules.
+A register of unreliable tests that have been switched off, which shows the product behaviors that are left with nothing guarding them. Developers list the tests that guard each behavior, and quarantine one that fails at random, with a promised return date. Removing a behavior's last guard becomes a request for the quality lead. A build job fetches the skip list and reports its results, which mark tests as Flaky, Ready to return or Not running. A test that's listed twice can be merged into the entry that's kept. Every screen follows other people's changes as they happen. [NOTES.md](NOTES.md) has the rules.
 
 ## Starting it
 This needs Node 22.15 or later.
@@ -74,6 +74,7 @@ It proves these of the mutations themselves, for anything that a caller can send
 - A date is only promised or moved if it's from today to 90 days ahead, and only approved if it hasn't passed. Here there's no slack, and today is that of the server's time zone.
 - Within those days, a lead whose screen is up to date can move any return date. A developer can only move one that hasn't passed. They can always bring it forward, and can put it off exactly when the test's behaviors are guarded and the new date is at most 90 days after the quarantine's first day. Their move changes no overdue test. The compiler checks that no other route calls the function that moves a date.
 - A change of role never lets in a newcomer whose name someone on the team has. The compiler checks that the only other code that sets a role is an invitation. That it makes the same test when it's sent again with a higher role is only tested, and so is that a free name is accepted.
+- Only the team can merge, and only two different tests whose names, suites and behaviors are as they sent. The one that they called the duplicate is deleted, no third test changes, and a refused merge changes no test. With an up-to-date screen, anyone on the team can merge a working test into one that's out of quarantine. That a merge into a quarantined test is accepted when it takes no last guard is only tested. The compiler checks that no other route merges.
 
 It proves these of the functions that decide them. That the queries and mutations give those the right arguments, and pass on their answers, is only tested.
 - A behavior's guards are just its tests that are out of quarantine, and it's unguarded exactly when all its tests are in quarantine. It has "one guard left" exactly when one is counted.
@@ -82,8 +83,9 @@ It proves these of the functions that decide them. That the queries and mutation
 - The register can be read by developers and leads, and by no newcomer.
 - A report's entries give a test the result flaky exactly when they both passed and failed, and no result exactly when they did neither. Reading the XML is only tested, and so are the reply's counts.
 - Accepting a report gives each listed test its one result, if it has one, and keeps that test's last 20. Every other listed test's results stay as they were. If its RUN has been accepted already, nothing changes at all. The compiler checks that only one route calls this. Choosing between the first reply and 409 is only tested.
-- A test has each mark exactly when NOTES.md says, given its results since it was last quarantined or restored and how long it has been silent. Finding those is only tested, and so is "No guard is running". One that always passes, or always fails, is never Flaky.
+- A test has each mark exactly when NOTES.md says, given its results since it was last quarantined or restored and how long it has been silent. Finding those is only tested, and so are "No guard is running" and which guards are drawn in gray. One that always passes, or always fails, is never Flaky.
 - Adding ticked tests changes no test that was already listed, and gives none a result.
+- A merge happens whole or not at all. The duplicate and its results go, and the kept test is linked to just the behaviors that either had, with no link added twice. Nothing else about the kept test changes, nor any other test or its results, and no behavior is left unguarded. The history gains the deletion, and the linking if there was any. The deletion's reason, and which behaviors the linking names, are only tested.
 
 ### Where the proofs stop
 - Two people's names count as one only if they differ in capitals, in spaces at either end, or in how an accent was typed. Others may still look alike, and a name that someone has given up can go to someone else.
@@ -95,10 +97,10 @@ It proves these of the functions that decide them. That the queries and mutation
 A new reason has something visible in it, as a name does. No text is too long, no two behaviors have the same name, and no test is given another's line in the skip list. Two tests that an earlier version saved may share a line, and two people a name, until one is renamed.
 
 ## What's only tested
-`stet test --thorough --scripts` tests everything that the page shows, that the queries send what the mutations count as up to date, that the other mutations accept valid calls and do what was sent, that TZ sets the time zone, accounts and mail, that outsiders learn nothing, that a key opens just its two routes, the skip list, and which unlisted tests are offered. It also tries people who act at once, screens that are out of date (such as an approval whose cost has grown), lost replies, crashes and restarts. src/model.tests and src/runner_model.tests compare the server with plain models of the rules, and test/large_register.py, which needs Python 3, races eight callers over 2,000 tests. test/large_reports.py sends 25 reports of 10,000 listed tests, and the largest that are allowed. test/older_data.py opens data that has namesakes and invisible names, and test/before_reports.py data from before there were reports. Tests that measure a layout need Chromium, and so do some others that use a table.
+`stet test --thorough --scripts` tests everything that the page shows, that the queries send what the mutations count as up to date, that the other mutations accept valid calls and do what was sent, that TZ sets the time zone, accounts and mail, that outsiders learn nothing, that a key opens just its two routes, the skip list, which unlisted tests are offered, and finding the test to keep in a merge. It also tries people who act at once, screens that are out of date (such as an approval whose cost has grown), lost replies, crashes and restarts. src/model.tests and src/runner_model.tests compare the server with plain models of the rules, and test/large_register.py, which needs Python 3, races eight callers over 2,000 tests. test/large_reports.py sends 25 reports of 10,000 listed tests, and the largest that are allowed. test/large_merge.py searches 10,000 tests with the longest names, and merges two that have 1,500 behaviors each. test/older_data.py opens data that has namesakes and invisible names, and test/before_reports.py data from before there were reports. Tests that measure a layout need Chromium, and so do some others that use a table.
 
 ## Finding your way
-- **src/** is the server. Start with rows.stet for the data, rules.stet for the rules, and transitions.stet for a test's way through quarantine. What each rule asks is in conditions.stet and true_events.stet. The register's tables are private, and access.stet says who may read them. A report comes in at runner.stet, is read by junit.stet and results.stet, and is saved by reporting.stet. marks.stet decides the marks.
+- **src/** is the server. Start with rows.stet for the data, rules.stet for the rules, and transitions.stet for a test's way through quarantine. A merge comes in at merges.stet, and is made by merging.stet. What each rule asks is in conditions.stet and true_events.stet. The register's tables are private, and access.stet says who may read them. A report comes in at runner.stet, is read by junit.stet and results.stet, and is saved by reporting.stet. marks.stet decides the marks.
 - **site/src/** is the page, with a file for each screen.
 - **src/shop.tests** sets up a realistic register. For a picture of it, give `open_shop().lead.open_tab("/").screenshot("overview")` to `stet eval src/main.stet`.
 

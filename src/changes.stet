@@ -109,6 +109,12 @@ fn State.add_links(edit self, edit tx: Tx, id: Text, saved: Test, added: [Text])
 
 // Returns each of the wanted ids that isn't linked yet, once.
 fn State.new_links(self, linked: [Text], wanted: [Text]) -> List<Text> {
+  claim succeeds == every id in wanted { @behaviors.row(id) is not none }
+  claim if succeeds {
+    has_each_once(result)
+      and every id: Text { result.has(id) == (wanted.has(id) and not linked.has(id)) }
+  }
+
   var added = List<Text>()
   for id in wanted {
     _ = @behavior(id)

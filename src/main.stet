@@ -14,6 +14,7 @@ import server/http
 import server/members
 import server/saved_state
 import ./keys
+import ./merges
 import ./people
 import ./removals
 import ./requests
@@ -23,6 +24,9 @@ import ./state { database }
 
 // No other route can approve a request, and so skip the test of what the lead was shown.
 claim never uses state.State.approve except [requests.approve]
+
+// Nor can any other merge two tests, and so skip the test of what the dialog showed.
+claim never uses state.State.merge except [merges.merge]
 
 // The rules can't tell who asked for a restore, so no other route may end a quarantine on the side.
 claim never uses state.State.restore except [removals.restore]

@@ -6,6 +6,7 @@ import ../share/test_names { full_name }
 import ./events { Named }
 import ./shown { TestDetails }
 import ./state { Register, State }
+import ./roles
 import ./rows
 
 // All that the dialog shows of either test. Its status may change without stopping the merge.
@@ -53,6 +54,36 @@ export query preview(user: User, db: State, duplicate_id: Text, kept_id: Text) -
 }
 
 export mutation merge(user: User, edit db: State, edit tx: Tx, seen: Seen<Merge>) {
+  spec sent = seen.value
+
+  // Only the team merges, and only two different tests that are still as they were shown.
+  claim if succeeds {
+    roles.is_on_team(user.role)
+      and sent.duplicate.id != sent.kept.id
+      and is_as_saved(old db, (old db).register(user), sent.duplicate)
+      and is_as_saved(old db, (old db).register(user), sent.kept)
+  }
+
+  // Anyone on the team can merge a working test into another that's out of quarantine.
+  claim if roles.is_on_team(user.role)
+      and sent.duplicate.id != sent.kept.id
+      and is_as_saved(old db, (old db).register(user), sent.duplicate)
+      and is_as_saved(old db, (old db).register(user), sent.kept)
+      and (old db).saved_test(sent.duplicate.id) is some(gone)
+      and gone.standing is :working
+      and (old db).saved_test(sent.kept.id)?.is_quarantined() == false
+      and every id in gone.behavior_ids { (old db).saved_behavior(id) is not none } {
+    succeeds
+  }
+
+  // What goes is the one that they called the duplicate, and no third test changes.
+  claim if succeeds { db.saved_test(sent.duplicate.id) is none }
+  claim every other: Text {
+    if fails or (other != sent.duplicate.id and other != sent.kept.id) {
+      db.saved_test(other) == (old db).saved_test(other)
+    }
+  }
+
   Merge { duplicate, kept } = seen.value
   current = Merge(db.register(user), duplicate.id, kept.id)
   changed = if current.duplicate != duplicate { "the duplicate" } else { "the test to keep" }
@@ -61,4 +92,10 @@ export mutation merge(user: User, edit db: State, edit tx: Tx, seen: Seen<Merge>
     message: "The name, suite or behaviors of {changed} have changed since you saw them.",
   )
   db.merge(edit tx, duplicate.id, kept.id)
+}
+
+spec fn is_as_saved(db: State, register: Register, side: Side) -> Bool {
+  db.saved_test(side.id) is some(test)
+    and side.details == TestDetails { name: test.name, suite: test.suite }
+    and side.behaviors == register.named(test.behavior_ids)
 }
