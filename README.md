@@ -46,52 +46,72 @@ exit $status
 A refused report saves nothing. The Runner screen offers the tests that a report has and the register doesn't, which is the quick way to list them.
 
 ## What's proved
-`stet prove --thorough` proves these of every mutation, and the server checks them again at each change:
-- A behavior only loses its last guard when a lead carries out a request that was waiting, just as it was asked.
-- A test only leaves quarantine by a restore that the history records. Until then it isn't deleted or unlinked. The compiler also checks that no route but Restore calls the function that does so.
-- While a behavior is unguarded, only a lead can put off the return of its tests.
-- Only developers and leads change the register. Only a lead deletes a behavior, and never one that has tests.
-- Nobody makes a request or starts a quarantine in the name of someone who didn't ask for it. Only its author or a lead ends a request.
+`stet prove --thorough` proves the rules below. They're all about the server. What the page shows, and that it sends what you chose, is only tested. "The team" is the developers and the leads.
+
+### Of every change
+The server also checks these each time that it saves.
+
+Guards and requests:
+- A behavior that has a guard is only left with none when a lead approves a waiting request, just as it was asked.
 - A waiting test keeps guarding all its behaviors until a lead approves, even if another guard has turned up.
-- A quarantine begins with its true start and first promised date. After that only its return date changes, and never its owner or its reason.
-- A return date, even in a request that's waiting, hasn't passed and is within 90 days when it's promised or moved. It still hasn't passed when it's approved. These rules can't see the server's time zone, so they allow for any: a day counts from 14 hours before it starts in UTC until 12 hours after it ends.
-- Only a lead moves a date that has passed, or puts one off beyond 90 days after the quarantine began. These allow for any time zone too.
-- Each change to a test or a behavior adds an event about it to the history, under the caller's account. No event is ever edited or removed.
-- An event says just what was done. A note can't stand for a change, an approval can't be recorded as anything else, and no change is recorded that didn't happen. A request, or a removal that's made at once, is recorded with the reason that's saved. The words on other events are only tested.
-- An event is filed under each behavior that it costs a guard, and an approval names each that it leaves unguarded. Which other behaviors an event mentions is only tested, and so is reading a behavior's history back.
-- Only a lead changes a name once it's set, or sets someone else's. Each renaming adds an event under that lead's account, with the true old name and new one.
-- Nobody on the team is given a name that someone else on it has. Letting someone in is in the next list.
-- A new name of a test, a behavior or a person has something in it besides white space, control characters, Unicode's default-ignorable characters and U+2800. That's the limit of "visible" here, so any other character is accepted, even if a font draws nothing for it. Which characters are in that list is only tested, on every one.
-- A change that saves a report changes no test, behavior or event, and so no link, quarantine, request or date. An accepted report is never replaced or forgotten. A test's results only change along with a new report, and are only removed along with the test.
-- Only a lead is recorded as creating or revoking a key. The compiler checks that no other route adds or revokes one. That each of those is recorded, under the right label, is only tested.
+- Nobody makes a request or starts a quarantine in the name of someone who didn't ask for it. Only its author or a lead ends a request.
+- Only the team changes the register. Only a lead deletes a behavior, and never one that has tests.
 
-It proves these of the mutations themselves, for anything that a caller can send:
-- An approval leaves no behavior unguarded beyond the list that the lead sent, and carries out just the request that they sent. It changes no other test. That the page sends what it showed is only tested.
-- Anyone on the team can put up a working test for quarantine with a valid date, if it has no request. The reason and the date are saved as sent, and the reply truly says whether it's in quarantine or waiting.
-- The reply to an unlinking or a deletion truly says whether it's done or waiting.
-- Anyone on the team can restore a quarantined test, and a lead can approve a request whose date hasn't passed, as long as what they send is up to date.
-- A restored test guards all its behaviors again. A restore changes no other test, and leaves no behavior unguarded that had a guard.
-- A date is only promised or moved if it's from today to 90 days ahead, and only approved if it hasn't passed. Here there's no slack, and today is that of the server's time zone.
-- Within those days, a lead whose screen is up to date can move any return date. A developer can only move one that hasn't passed. They can always bring it forward, and can put it off exactly when the test's behaviors are guarded and the new date is at most 90 days after the quarantine's first day. Their move changes no overdue test. The compiler checks that no other route calls the function that moves a date.
-- A change of role never lets in a newcomer whose name someone on the team has. The compiler checks that the only other code that sets a role is an invitation. That it makes the same test when it's sent again with a higher role is only tested, and so is that a free name is accepted.
-- Only the team can merge, and only two different tests whose names, suites and behaviors are as they sent. The one that they called the duplicate is deleted, no third test changes, and a refused merge changes no test. With an up-to-date screen, anyone on the team can merge a working test into one that's out of quarantine. That a merge into a quarantined test is accepted when it takes no last guard is only tested. The compiler checks that no other route merges.
+Quarantines:
+- A test only leaves quarantine when someone restores it, and the history records that. Until then it isn't deleted or unlinked.
+- A quarantine records when it really began, and the date that was first promised. Those never change, and nor do its owner and its reason.
+- While a behavior is unguarded, only a lead can put off the return of its tests.
+- A new return date hasn't passed, and is within 90 days. Only a lead moves a date that has passed, or puts one off beyond 90 days after the quarantine began. Here "today" may be that of any time zone. The exact day is in the next list.
 
-It proves these of the functions that decide them. That the queries and mutations give those the right arguments, and pass on their answers, is only tested.
-- A behavior's guards are just its tests that are out of quarantine, and it's unguarded exactly when all its tests are in quarantine. It has "one guard left" exactly when one is counted.
-- The lead is asked exactly when a removal would take a behavior's only guard, and asking never leaves a behavior unguarded.
+The history:
+- Each change to a test or a behavior, and each renaming of a person, goes in the history under whoever made it. No event is ever edited or removed.
+- Such an event truly says what kind of change was made, and to what. A note can't stand for a change, and no such change is recorded that didn't happen.
+- An event is filed under each behavior that it costs a guard, and an approval names each that it leaves unguarded.
+- A request, or a quarantine that needs no approval, is recorded with its own reason. A renaming has the true old name and new one.
+- Only a lead is recorded as creating or revoking a key.
+- The rest of the history is only tested: other reasons and notes, which other behaviors an event names, that each key's creating and revoking is recorded, and reading the history back.
+
+Names:
+- Only a lead changes a person's name once it's set, or sets someone else's.
+- Nobody on the team is given a name that someone else on it has.
+- A new name of a test, a behavior or a person is visible. That means it has something besides white space, control characters, Unicode's default-ignorable characters and U+2800, even if a font draws nothing for it. The list of those characters is only tested.
+
+Reports:
+- A report changes no test, behavior or event, and so no link, quarantine, request or date.
+- An accepted report is never replaced or forgotten.
+- A test's results only change with a new report, and are only removed with the test.
+
+### Of each action, whatever a caller sends
+"Today" is that of the server's time zone. The compiler checks that each of approving, restoring, moving a date, merging, sending a report, and creating or revoking a key has just one route.
+- **Quarantining:** anyone on the team can ask to quarantine a working test that has no request, until any day from today to 90 days ahead, and no other. The reason and the date are saved as sent.
+- **Done or waiting:** the reply to quarantining, unlinking or deleting truly says which it is.
+- **Approving:** a lead whose screen is up to date can approve a request, unless its date has passed. That carries out just the request that they sent, and changes no other test. It leaves no behavior unguarded but those that they agreed to.
+- **Restoring:** anyone on the team whose screen is up to date can restore a test. It then guards all its behaviors again. No other test changes, and no behavior becomes unguarded.
+- **Moving a date:** it takes an up-to-date screen, and a new date from today to 90 days ahead. A lead can then move any date. A developer can't move one that has passed, and can bring any other forward. They can put it off just when all the test's behaviors are guarded, and the new date is at most 90 days after the quarantine began.
+- **Merging:** only the team can merge, and only two different tests whose names, suites and behaviors are as they sent. The duplicate is deleted, no third test changes, and a refused merge changes no test. A working test with no request can always be merged into one that's out of quarantine. That it can be merged into a quarantined one, if it isn't a last guard, is only tested.
+- **Letting someone in:** a change of role never lets in a newcomer whose name someone on the team has. It's only tested that a free name is accepted, and that inviting a newcomer again with a higher role is held to this rule.
+
+### Of the functions that decide
+For all of these, it's only tested that the server gives the function the right input, and passes on its answer.
+- A behavior's guards are its tests that are out of quarantine. It's unguarded exactly when it has none, and has "one guard left" exactly when it has one.
+- Quarantining, unlinking or deleting a test goes to the lead exactly when it would take a behavior's only guard. Asking never leaves a behavior unguarded.
 - A quarantine is overdue exactly when today is after its return date.
-- The register can be read by developers and leads, and by no newcomer.
-- A report's entries give a test the result flaky exactly when they both passed and failed, and no result exactly when they did neither. Reading the XML is only tested, and so are the reply's counts.
-- Accepting a report gives each listed test its one result, if it has one, and keeps that test's last 20. Every other listed test's results stay as they were. If its RUN has been accepted already, nothing changes at all. The compiler checks that only one route calls this. Choosing between the first reply and 409 is only tested.
-- A test has each mark exactly when NOTES.md says, given its results since it was last quarantined or restored and how long it has been silent. Finding those is only tested, and so are "No guard is running" and which guards are drawn in gray. One that always passes, or always fails, is never Flaky.
-- Adding ticked tests changes no test that was already listed, and gives none a result.
-- A merge happens whole or not at all. The duplicate and its results go, and the kept test is linked to just the behaviors that either had, with no link added twice. Nothing else about the kept test changes, nor any other test or its results, and no behavior is left unguarded. The history gains the deletion, and the linking if there was any. The deletion's reason, and which behaviors the linking names, are only tested.
+- The team can read the register, and no newcomer can.
+- A report gives a test the result flaky exactly when it both passed and failed there, and no result exactly when it did neither. Reading the XML, telling which test a `testcase` means, and the reply's counts are only tested.
+- Each listed test that a report has a result for gains just that one, and keeps its last 20. No other listed test's results change.
+- A report whose RUN has already been accepted changes nothing. Choosing between the first reply and 409 is only tested.
+- A test has each mark exactly when NOTES.md says, given its recent results and how long it has been silent. If those all passed, or all failed, it isn't Flaky. Finding those results and that time is only tested, and so are "No guard is running" and which guards are gray.
+- Adding tests from the Runner screen changes no test that was already listed, and gives none a result.
+- A merge happens whole or not at all. The duplicate and its results go, and the kept test has the behaviors that either had, each once. Nothing else about any test or its results changes, and no behavior becomes unguarded. The history gains the deletion, and the linking if there was any.
 
 ### Where the proofs stop
+- They're about the register, and not the tests that really run. So a developer can switch off a real last guard without the lead: by adding a made-up guard, by merging the real one into any other working test, or by giving its name and suite to a quarantined test. The history has each step, but a change of suite only shows as "edited the test".
+- The skip list, which is what really switches a test off, is only tested.
+- A developer can restore an overdue test and quarantine it again, which begins a new 90 days.
+- A request is about a test, so it also covers behaviors that the test gains while it waits.
 - Two people's names count as one only if they differ in capitals, in spaces at either end, or in how an accent was typed. Others may still look alike, and a name that someone has given up can go to someone else.
-- They're about the register's rows, and not the tests that really run. A developer can add a made-up guard, or rename a quarantined test, and so switch off a real last guard without the lead. They can also restore an overdue test and quarantine it again, which begins a new 90 days. The history shows each step.
-- They're about the changes that this version makes. Of the rows that another version saved, a start only checks that their links lead to behaviors that exist.
-- They take Stet's store on trust, including that it makes changes one at a time, and also its sign-in and keys, its time zones and the machine's clock.
+- They're about the changes that this version makes. In data that another version saved, the server only checks that each link leads to a behavior that exists.
+- They take on trust the machine's clock, and Stet's sign-in, keys, time zones and store, including that the store makes changes one at a time.
 
 ## What's only checked at run time
 A new reason has something visible in it, as a name does. No text is too long, no two behaviors have the same name, and no test is given another's line in the skip list. Two tests that an earlier version saved may share a line, and two people a name, until one is renamed.
