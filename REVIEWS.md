@@ -28,3 +28,35 @@ I saw each of these happen. None breaks a written rule, but each could hurt some
 5. **A disabled lead's invitations still work.** A lead invited a second address as a lead, and was then disabled. The link still made a working lead. Should disabling someone end their invitations?
 6. **Some reports give a wrong mark, or none, without saying so.** "parses a" passing and "parses A" failing count as one test, which is marked Flaky. A test that passed on a retry, written as Maven's `<flakyFailure>`, counts as passed. A name of over 200 characters is dropped, and isn't in the reply's counts.
 7. **Already settled, and still so:** a developer can clear "overdue" by restoring a test and quarantining it again, and can quarantine a behavior's only running guard without the lead while one that's Not running remains. "Ann" with a zero-width space can be invited beside "Ann".
+
+## 8 January 2027, second review, at ea68f5f
+I found two more bugs, one in README.md's build job and one in the page, and none in the server. The code hasn't changed since the review above, so its two bugs are still open.
+
+### What I tried
+- **README.md's build job,** run as written against the built server, with curl and a stand-in for `run-tests`. Also chunked reports, and 24 of over 9 MB at once.
+- **Accounts and keys:** odd addresses, a disabled invitee's link, two leads demoting each other at once, and a tab that's open while its person is disabled or demoted. Also ADMIN_EMAIL set to someone who has an account, a mail relay that's down or refuses one address, and a key after a password reset or 800 days.
+- **Running it:** a second server on the same data, a journal that's cut short, a clock that's set back, a misspelled TZ, plain http on a local network, and a restart with 60,000 tests of 20 results each. I didn't try the release or out/backup.
+- **The page, in Chromium:** adding, editing and quarantining while someone else changes things or the server restarts. Also paging, searching, HTML in a name, 400 tests on one behavior, and a browser that's 25 hours behind the server.
+
+### Bugs
+**1. In README.md's build job, a quarantined test can fail the build.**
+- Input: "card" and "wallet" in the suite "pay" guard Paying, and "card" is in quarantine. Run the job with "wallet" passing, in either of these cases:
+  - "card" crashes the test runner, which writes no quarantined.xml.
+  - "card" has been renamed "visa" in the code, so quarantined.xml has no `testcase`.
+- Right answer: the job exits with 0. It says that the main tests decide whether the build passes, and that "The quarantined ones can't fail it". That's what a quarantine is for.
+- What it did: it exited with 26 after the crash ("Can't open 'quarantined.xml'"), and with 22 after the renaming ("The report has no testcase."). Every test in the main run had passed.
+- In a folder that's kept between builds, the crash gives a wrong mark instead. "card" passed once, and then crashed in nine builds. Each sent the first build's quarantined.xml under a new RUN, so "card" had 10 passes and was marked Ready to return.
+
+**2. A behavior that's typed but not picked is dropped without a word.**
+- Input: on the Runner screen, tick 25 unlisted tests and click Add the ticked tests. Type "Refunds", the whole name of a behavior, in "Behaviors that it guards", and click Add.
+- Right answer: the tests are linked to Refunds, or the form says that nothing has been chosen, as "Link a test" does for text that isn't an option.
+- What it did: it said "Added 25 tests.", and linked none of them. They're then no longer on offer, so each has to be linked by itself. Pressing Tab first makes no difference: the list closes, and the field still reads "Refunds", as if it were filled in. "Add a test" does the same.
+
+### For the owner to decide
+I saw each of these happen. None breaks a written rule.
+1. **A test that's switched off in the code can count as passing.** An entry with `status="notrun"` and no `skipped` child, which is how GoogleTest writes a disabled test, got the result passed. Such a guard would never be marked Not running. Should that count as skipped?
+2. **The skip list has the register's capitals, and not the runner's.** A test listed as "Pay > Card" matches the results of "pay > card", so it looks connected. But its line in the skip list is "Pay > Card", which a runner that minds capitals won't skip. Should the app warn when the two differ?
+3. **A request doesn't give the test's suite.** Requests about "web > login" and "api > login" both read "asks to quarantine login". The lead has to tell them apart by their cost, or follow the link.
+4. **Someone else's change can close a dialog.** Ann was typing a reason for the last row of the Tests screen's first page, when Bo quarantined a test on the second. Her row moved to the next page, and her dialog closed. A notice quoted her text, but she had to find the test and begin again.
+5. **The Tests screen doesn't find a test by its skip-list line.** "pay > t01" finds nothing, though "t01 pay" finds it.
+6. **Editing a name that has a line break joins two words.** A report's `parses&#10;two lnes` shows as "parses two lnes", but as "parsestwo lnes" in the Edit dialog. Mending the typo saved "parsestwo lines", which isn't the runner's name for it.
