@@ -36,6 +36,18 @@ pub fn Team.new() -> Team {
   Team { ann, bo, runner: new_runner(lead), lead, paying, card, wallet }
 }
 
+// The team's tests gain "amex" and "visa", which guard Paying, and "card" also guards Refunds.
+pub data FourTests { team: Team, refunds: Text, amex: Text, visa: Text }
+
+pub fn FourTests.new() -> FourTests {
+  team = Team()
+  refunds = add_behavior(team.ann, "Refunds")
+  team.ann.send(Server.catalog.link(team.card, [copy refunds]))
+  amex = add_test(team.ann, "amex", [copy team.paying], "pay")
+  visa = add_test(team.ann, "visa", [copy team.paying], "pay")
+  FourTests { team, refunds, amex, visa }
+}
+
 pub fn skip_list_for(runner: TestClient) -> Text {
   reply = runner.get("/runner/skip-list")
   expect reply.status() == 200
