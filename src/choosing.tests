@@ -1,8 +1,12 @@
 // Choosing a test by searching for it.
+import calls { Edit }
 import test_tabs { BrowserTab, css, role }
-import server/scenarios { wait }
+import server/scenarios { TestClient, wait }
+import ./catalog
+import ./fixtures { listed }
 import ./main { play }
 import ./runner { FourTests, Team }
+import ./shown { TestDetails }
 
 with scenarios
 
@@ -32,5 +36,105 @@ test "Enter chooses nothing to merge into until the search has answered" with te
     expect tab.is_disabled("Merge")
     tab.press("enter")
     expect tab.texts(css(".outcome p"))[0] == "pay > wallet gains Refunds."
+  })
+}
+
+// ## Whatever is done, in whatever order
+
+table Search | text: Str {
+  nothing    | ""
+  several    | "pay"
+  one        | "wallet"
+  two        | "VISA pay"
+  line       | "pay > visa"
+  unknown    | "zebra"
+}
+
+type Connection = ok | late | offline
+
+type Step =
+  | search(Search, Connection)
+  | add_letter(Connection)
+  | enter
+  | down_and_enter
+  | click
+  | pause
+  | rename  // Bo swaps the names of "visa" and "wallet".
+
+fn is_allowed_by(search: Str, line: Str) -> Bool {
+  search.lower_ascii().split(' ').list().all(word => line.contains(word))
+}
+
+fn connect(tab: BrowserTab, connection: Connection) {
+  match connection {
+    :ok => tab.set_network(:ok)
+    :late => tab.set_network(:late_reply(2s), only: "/_calls/merges/candidates", optional: true)
+    :offline => tab.set_network(:offline, optional: true)
+  }
+}
+
+fn swap_names(client: TestClient, first: Str, second: Str) {
+  (was, other) = (listed(client, first).test.details, listed(client, second).test.details)
+  spare = TestDetails { name: "spare" }
+  for (id, from, to) in [(first, was, spare), (second, other, was), (first, spare, other)] {
+    _ = client.send(Server.catalog.update(id, Edit.of(from, to)))
+  }
+}
+
+fn take_step(four: FourTests, tab: BrowserTab, field: Str, step: Step) {
+  match step {
+    :search(search, connection) => {
+      connect(tab, connection)
+      tab.type(field, search.text)
+    }
+    :add_letter(connection) => {
+      connect(tab, connection)
+      tab.paste(field, "w")
+    }
+    :enter => tab.press_in(field, "enter")
+    :down_and_enter => for key in ["down", "enter"] { tab.press_in(field, key) }
+    :click => if tab.texts(role(:option)).last() is some(line) { tab.click(role(:option, line)) }
+    :pause => {
+      tab.set_network(:ok)
+      wait(40s)
+    }
+    :rename => {
+      swap_names(four.team.bo, four.visa, four.team.wallet)
+      take_step(four, tab, field, :pause)
+    }
+  }
+}
+
+test "a merge is only ever on offer into a test that has every word in the field" (
+  steps: [Step; 12],
+) with test_tabs {
+  set_time_limit(2m)
+  play(() => {
+    four = FourTests()
+    tab = open_merge(four.team)
+    for step in steps[..] + [Step.pause] {
+      take_step(four, tab, "Test to keep", step)
+      for line in tab.texts(role(:option)) + tab.texts(css(".outcome b")) {
+        expect is_allowed_by(tab.value("Test to keep"), line)
+      }
+    }
+  })
+}
+
+test "a test that's renamed once it's chosen is only merged into if the search still finds it"
+    with test_tabs {
+  play(() => {
+    FourTests { team, visa, .. } = FourTests()
+    tab = open_merge(team)
+    (search, outcome) = each(
+      ("visa", "The test to keep has been renamed, and your search no longer finds it."),
+      ("pay", "pay > wallet gains Refunds."),
+    )
+    tab.type("Test to keep", search)
+    tab.click(role(:option, "pay > visa"))
+    swap_names(team.bo, visa, team.wallet)
+    wait(3s)
+    expect tab.texts(css(".outcome p"))[0] == outcome
+    expect tab.is_enabled("Merge") == (search == "pay")
   })
 }
