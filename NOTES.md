@@ -46,6 +46,10 @@ Merging:
 20. A merge happens whole or not at all.
 21. A merge changes no test but the duplicate and the one that's kept.
 
+Forms:
+
+22. No form merges into a test that the search in its field rules out.
+
 ## Other rules that you'd notice
 - A behavior with no tests is unguarded.
 - Deleting a last guard, or unlinking it, waits for the lead just as quarantining it does. Merging it into a test that's out of quarantine doesn't, since that one takes over.
@@ -77,6 +81,7 @@ Merging a duplicate:
 - The kept test may be in quarantine, or have a request waiting. That request then covers the behaviors that it gains, as after any linking.
 - A test can't be merged into itself. A merge is refused if either test is gone, or its name, suite or behaviors differ from what the dialog showed. A behavior that has been renamed counts as different.
 - The dialog finds the tests whose line has every word that's typed, whatever its capitals and accents. It offers the first 50 in order of their lines, except that one whose whole line is typed comes first.
+- Nothing can be chosen until the search has answered. If the chosen test is then renamed so that the search rules it out, the dialog says so, and Merge is disabled.
 
 Keys and reports:
 - A key's label is held to the rules for a name, but two keys may share one.

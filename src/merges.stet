@@ -1,8 +1,8 @@
 // Merging a test that's in the register twice.
 import calls { Seen }
-import text_search
 import server/backend { Tx, User }
 import ../share/test_names { full_name }
+import ../share/test_search { best_matches }
 import ./events { Named }
 import ./shown { TestDetails }
 import ./state { Register, State }
@@ -24,24 +24,13 @@ fn Side.new(register: Register, id: Text, saved: rows.Test) -> Side {
   Side { id, details: shown.details_of(saved), behaviors: register.named(saved.behavior_ids) }
 }
 
-const max_candidates = 50
-
-// Finds the other tests whose skip-list line has each of the words, and names them by that line.
-// One whose whole line is typed comes first, so that it can't be crowded out.
+// Finds the other tests that match, and names each by its skip-list line.
 export query candidates(user: User, db: State, duplicate_id: Text, search: Text) -> List<Named> {
-  tests = db.register(user).tests()
-  wanted = text_search.fold(search.trim())
-  words = Set.of(wanted.split(' ').list())
-  var found = tests.filter_map(((id, test)) => {
-    line = full_name(test.suite, test.name)
-    folded = text_search.fold(line)
-    if id == duplicate_id or not words.all(word => folded.contains(word)) { return none }
-    (folded, Named { id, name: line })
+  others = db.register(user).tests().filter_map(((id, test)) => {
+    if id == duplicate_id { none } else { Named { id, name: full_name(test.suite, test.name) } }
   })
 
-  found.sort_by(((folded, _)) => (folded != wanted, folded[..]))
-  found.truncate(max_candidates)
-  found.map(((_, candidate)) => candidate)
+  best_matches(others, search, test => test.name)
 }
 
 // A refusal is a result here, since an open dialog would keep its last one if the query failed.

@@ -3,13 +3,15 @@ import calls
 import router
 import widgets/combobox { Combobox }
 import widgets/toasts
+import ../../share/test_search { best_matches }
 import ../../src/events { Named }
-import ../../src/merges { Merge }
+import ../../src/merges { Merge, Side }
 import ../../src/shown { Test }
 import ./forms { FormButtons, FormDialog }
 import ./words { full_name, names_of }
 
 pub view MergeDialog(duplicate: Test, on.close) {
+  var typed = ""
   var kept: Named? = none
 
   <FormDialog
@@ -17,9 +19,9 @@ pub view MergeDialog(duplicate: Test, on.close) {
     subject={full_name(duplicate.details)}
     on.close={on.close()}
   >
-    <Picker duplicate_id={duplicate.id} chosen={edit @kept}/>
+    <Picker duplicate_id={duplicate.id} typed={edit @typed} chosen={edit @kept}/>
     if @kept is some(kept) {
-      <Preview key={kept.id} duplicate_id={duplicate.id} kept_id={kept.id} on.cancel={on.close()}/>
+      <Preview key={kept.id} duplicate_id={duplicate.id} kept_id={kept.id} search={@typed} on.cancel={on.close()}/>
     } else {
       <NotReady on.cancel={on.close()}/>
     }
@@ -27,10 +29,9 @@ pub view MergeDialog(duplicate: Test, on.close) {
 }
 
 // The server does the searching, since a register may have many thousands of tests.
-view Picker(duplicate_id: Text, edit chosen: Named?) {
-  var typed = ""
-  live latest = Server.merges.candidates(duplicate_id, @typed)
-  live found = calls.keep_previous(@latest)
+view Picker(duplicate_id: Text, edit typed: Text, edit chosen: Named?) {
+  // An earlier search's list isn't kept while this one is answered, or Enter could choose from it.
+  live found = Server.merges.candidates(duplicate_id, @typed)
 
   <div class="picker candidates">
     <label for="kept-picker">"Test to keep"</label>
@@ -40,8 +41,8 @@ view Picker(duplicate_id: Text, edit chosen: Named?) {
       autofocus
       mode={:always_open}
       text={@typed}
-      options={@found.value else []}
-      no_options={if @found.value is none { "Searching…" } else { "No other test matches." }}
+      options={@found else []}
+      no_options={if @found is none { "Searching…" } else { "No other test matches." }}
       on.input={
         @typed = value
         @chosen = none
@@ -55,14 +56,22 @@ view Picker(duplicate_id: Text, edit chosen: Named?) {
   </div>
 }
 
-view Preview(duplicate_id: Text, kept_id: Text, on.cancel) {
+view Preview(duplicate_id: Text, kept_id: Text, search: Text, on.cancel) {
   live preview = Server.merges.preview(duplicate_id, kept_id)
 
   match @preview {
+    some(:possible(merge)) if is_ruled_out(merge.kept, search) => <NotReady
+      refusal="The test to keep has been renamed, and your search no longer finds it."
+      on.cancel={on.cancel()}
+    />
     some(:possible(merge)) => <Confirmation merge={merge} on.cancel={on.cancel()}/>
     some(:refused(why)) => <NotReady refusal={why} on.cancel={on.cancel()}/>
     none => <NotReady on.cancel={on.cancel()}/>
   }
+}
+
+fn is_ruled_out(kept: Side, search: Str) -> Bool {
+  best_matches([kept], search, test => full_name(test.details)).is_empty()
 }
 
 view Confirmation(merge: Merge, on.cancel) {
