@@ -50,6 +50,11 @@ Forms:
 
 22. No form merges into a test that the search in its field rules out.
 
+README.md's build job:
+
+23. Nothing in the quarantined run can fail the job.
+24. It never sends a report that this build didn't write.
+
 ## Other rules that you'd notice
 - A behavior with no tests is unguarded.
 - Deleting a last guard, or unlinking it, waits for the lead just as quarantining it does. Merging it into a test that's out of quarantine doesn't, since that one takes over.

@@ -19,18 +19,25 @@ register() { curl --silent --show-error --fail-with-body --retry 3 -H "Authoriza
 register --output skip-list.txt "$REGISTER/runner/skip-list"
 
 # These tests decide whether the build passes. They're reported either way.
+# The folder may be kept between builds, so each run's old report is removed first.
 status=0
+rm -f main.xml
 run-tests --except-from skip-list.txt --junit main.xml || status=$?
 register --upload-file main.xml "$REGISTER/runner/runs/build-$BUILD_NUMBER"
 
 # The quarantined ones can't fail it. They have to run too, to become Ready to return.
 if [ -s skip-list.txt ]; then
-  run-tests --only-from skip-list.txt --junit quarantined.xml || true
-  register --upload-file quarantined.xml "$REGISTER/runner/runs/build-$BUILD_NUMBER-quarantined"
+  (
+    rm -f quarantined.xml || exit
+    run-tests --only-from skip-list.txt --junit quarantined.xml || true
+    register --upload-file quarantined.xml "$REGISTER/runner/runs/build-$BUILD_NUMBER-quarantined"
+  ) || echo "Warning: the quarantined run's report is missing, or wasn't accepted." >&2
 fi
 
 exit $status
 ```
+
+The job also fails if it can't fetch the skip list, or send the main report. It waits for both runs, so have your runner stop a test that hangs.
 
 - `GET /runner/skip-list` is plain text, with a line of `suite > name` for each test in quarantine, or just the name if it has no suite.
 - `PUT /runner/runs/RUN` takes a JUnit XML report, which may cover only some tests. A `testcase`'s `classname` is its suite. RUN is 1 to 100 ASCII letters, digits, hyphens or underscores, so give each shard or second attempt its own.
@@ -117,7 +124,7 @@ For all of these, it's only tested that the server gives the function the right 
 A new reason has something visible in it, as a name does. No text is too long, no two behaviors have the same name, and no test is given another's line in the skip list. Two tests that an earlier version saved may share a line, and two people a name, until one is renamed.
 
 ## What's only tested
-`stet test --thorough --scripts` tests everything that the page shows, that the queries send what the mutations count as up to date, that the other mutations accept valid calls and do what was sent, that TZ sets the time zone, accounts and mail, that outsiders learn nothing, that a key opens just its two routes, the skip list, which unlisted tests are offered, and finding the test to keep in a merge. It also tries people who act at once, screens that are out of date (such as an approval whose cost has grown), lost replies, crashes and restarts. src/model.tests and src/runner_model.tests compare the server with plain models of the rules, and test/large_register.py, which needs Python 3, races eight callers over 2,000 tests. test/large_reports.py sends 25 reports of 10,000 listed tests, and the largest that are allowed. test/large_merge.py searches 10,000 tests with the longest names, and merges two that have 1,500 behaviors each. test/older_data.py opens data that has namesakes and invisible names, and test/before_reports.py data from before there were reports. Tests that measure a layout need Chromium, and so do some others that use a table.
+`stet test --thorough --scripts` tests everything that the page shows, that the queries send what the mutations count as up to date, that the other mutations accept valid calls and do what was sent, that TZ sets the time zone, accounts and mail, that outsiders learn nothing, that a key opens just its two routes, the skip list, which unlisted tests are offered, and finding the test to keep in a merge. It also tries people who act at once, screens that are out of date (such as an approval whose cost has grown), lost replies, crashes and restarts. src/model.tests and src/runner_model.tests compare the server with plain models of the rules, and test/large_register.py, which needs Python 3, races eight callers over 2,000 tests. test/large_reports.py sends 25 reports of 10,000 listed tests, and the largest that are allowed. test/large_merge.py searches 10,000 tests with the longest names, and merges two that have 1,500 behaviors each. test/build_job.py, which needs curl, runs the build job above with runs that pass, fail, crash or leave a bad report. test/older_data.py opens data that has namesakes and invisible names, and test/before_reports.py data from before there were reports. Tests that measure a layout need Chromium, and so do some others that use a table.
 
 ## Finding your way
 - **src/** is the server. Start with rows.stet for the data, rules.stet for the rules, and transitions.stet for a test's way through quarantine. A merge comes in at merges.stet, and is made by merging.stet. What each rule asks is in conditions.stet and true_events.stet. The register's tables are private, and access.stet says who may read them. A report comes in at runner.stet, is read by junit.stet and results.stet, and is saved by reporting.stet. marks.stet decides the marks.
