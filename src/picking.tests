@@ -67,3 +67,79 @@ test "nor is a test added or linked then, even if other behaviors are picked" wi
     expect links_of(ann, "bank") == ["Paying"] and tab.has_text(css("dialog"), plea)
   })
 }
+
+// ## Whatever is done, in whichever form
+
+table Form   | submit: Str {
+  add_ticked | "Add"
+  add_test   | "Add test"
+  add_guard  | "Add test"
+  link       | "Link"
+}
+
+table Typing | text: Str {
+  nothing    | ""
+  spaces     | " \u{a0}"
+  part       | "Ref"
+  whole      | "Paying"
+  unknown    | "x"
+}
+
+type Key = enter | tab | backspace | down
+type Step = type(Typing) | press(Key) | submit
+
+// Each form saves the links of a test called "bank".
+fn open(four: FourTests, form: Form) -> BrowserTab {
+  ann = four.team.ann
+  (path, clicks): (Text, List<Str>) = match form {
+    :add_ticked => {
+      report(four.team.runner, [("bank", :passed)])
+      ("/runner", ["pay > bank", "Add the ticked tests"])
+    }
+    :add_test => ("/tests", ["Add a test"])
+    :add_guard => ("/behaviors/{four.refunds}", ["Add a test"])
+    :link => ("/tests/{add_test(ann, "bank", [])}", ["Link a behavior"])
+  }
+
+  tab = ann.open_tab(path)
+  for label in clicks { tab.click(label) }
+  if form is :add_test | :add_guard { tab.type("Name", "bank") }
+  tab
+}
+
+fn filled_in(tab: BrowserTab) -> (Text, List<Text>) {
+  names: List<Text> = ["Paying", "Refunds"]
+  (tab.value(field), names.filter(name => tab.is_visible("Remove: {name}")))
+}
+
+test "a form saves just what's picked, and nothing while more is typed" (
+  form: Form,
+  steps: [Step; 6],
+) with test_tabs {
+  set_time_limit(2m)
+  play(() => {
+    four = FourTests()
+    tab = open(four, form)
+    was = links_of(four.team.ann, "bank")
+    for step in steps[..] + [Step.submit] {
+      (typed, picked) = filled_in(tab)
+      match step {
+        :type(typing) => tab.type(field, typing.text)
+        :press(key) => tab.press_in(field, key.name)
+        :submit => tab.press_in(form.submit, "enter")
+      }
+
+      if tab.count(css("dialog")) == 0 {
+        expect typed.is_blank() and links_of(four.team.ann, "bank") == picked
+        return
+      }
+
+      expect links_of(four.team.ann, "bank") == was
+      if step is :submit {
+        expect filled_in(tab) == (typed, picked)
+        expect tab.has_text(css("dialog"), plea) == not typed.is_blank()
+        expect not typed.is_blank() or (form is :link and picked.is_empty())
+      }
+    }
+  })
+}
