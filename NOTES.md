@@ -49,11 +49,12 @@ Merging:
 Forms:
 
 22. No form merges into a test that the search in its field rules out.
+23. No form silently drops a behavior that was typed.
 
 README.md's build job:
 
-23. Nothing in the quarantined run can fail the job.
-24. It never sends a report that this build didn't write.
+24. Nothing in the quarantined run can fail the job.
+25. It never sends a report that this build didn't write.
 
 ## Other rules that you'd notice
 - A behavior with no tests is unguarded.
@@ -66,6 +67,7 @@ README.md's build job:
 - Moving a return date takes a reason, and the date that was first promised stays on show. Anyone on the team can bring forward one that hasn't passed, even to a day that's beyond a developer's limit.
 - A quarantine that waited for the lead begins when it's approved. Restoring a test and quarantining it again begins a new one.
 - A test can guard any number of behaviors, or none.
+- While "Behaviors that it guards" holds anything but spaces that hasn't been picked, its form saves nothing, stays as it was filled in, and asks for a behavior to be picked or the text cleared.
 - A test has at most one request at a time, and can't be quarantined, unlinked or deleted while that waits.
 - A request never goes through by itself. If another guard turns up, it says so, and its author can withdraw it and act without the lead.
 - A request whose return date has passed can only be declined or withdrawn.

@@ -86,7 +86,8 @@ pub view BehaviorPicker(initial: [Named] = [], excluded: [Named] = []) {
       .filter(option => excluded.all(behavior => behavior.id != option.value))
   })
 
-  <div class="picker">
+  // A fieldset that has its fields' name gets their message.
+  <fieldset class="picker" name="behavior_ids">
     <label for="behavior-picker">"Behaviors that it guards"</label>
     <MultiSelect
       id="behavior-picker"
@@ -96,5 +97,13 @@ pub view BehaviorPicker(initial: [Named] = [], excluded: [Named] = []) {
       on.search={@typed = value}
       on.change={@chosen = value}
     />
-  </div>
+    // The form only reads what's been picked, so this stops it from being sent without the rest.
+    if not @typed.is_blank() {
+      <input
+        type="hidden"
+        name="behavior_ids"
+        form-problem="Pick a behavior from the list, or clear the text."
+      />
+    }
+  </fieldset>
 }
