@@ -10,7 +10,7 @@ import ./junit { Ending }
 import ./main { play }
 import ./removals
 import ./reports { mixed_report, put_report, report_of, verdicts }
-import ./runner { Team, skip_list_for }
+import ./runner { FourTests, Team, skip_list_for }
 import ./shown { TestDetails }
 
 with scenarios
@@ -260,5 +260,55 @@ test "every table shows the marks, and the Tests screen filters by each" with te
     tab.click("Not running")
     tab.click("Ready to return")
     expect names_in(tab) == ["wallet"]
+  })
+}
+
+// ## Other ways to write a retry, or a test that's switched off
+
+test "a test that passed on a retry is Flaky" {
+  play(() => {
+    FourTests { team: Team { ann, runner, card, wallet, .. }, amex, visa, .. } = FourTests()
+    retried = """
+      <testsuite>
+        <testcase classname="pay" name="wallet"><flakyFailure/></testcase>
+        <testcase classname="pay" name="visa"><flakyError/></testcase>
+        <testcase classname="pay" name="visa"/>
+        <testcase classname="pay" name="amex"><failure/><flakyFailure/></testcase>
+        <testcase classname="pay" name="card" status="notrun"/>
+      </testsuite>
+      """
+    expect put_report(runner, "build-1", retried).body == `{"matched":4,"unlisted":0}`
+    for id in [wallet, visa] {
+      expect verdicts(ann, id) == [:flaky] and marks_of(ann, id) == [:flaky]
+    }
+
+    expect verdicts(ann, amex) == [:failed] and verdicts(ann, card) == []
+  })
+}
+
+test "a test whose status says that it wasn't run comes to be Not running" with test_tabs {
+  play(() => {
+    FourTests { team: Team { ann, runner, card, wallet, .. }, refunds, amex, visa } = FourTests()
+    disabled = """
+      <testsuite>
+        <testcase classname="pay" name="card" status="notrun"/>
+        <testcase classname="pay" name="amex" status="disabled"/>
+        <testcase classname="pay" name="visa" status="run"/>
+        <testcase classname="pay" name="wallet" status="notrun"><error/></testcase>
+      </testsuite>
+      """
+    for run in ["march-1", "march-5"] {
+      expect put_report(runner, run, disabled).status() == 200
+      move_clock(24h * 4)
+    }
+
+    for id in [card, amex] {
+      expect verdicts(ann, id) == [] and marks_of(ann, id) == [:not_running]
+    }
+
+    expect verdicts(ann, visa) == [:passed, :passed] and verdicts(ann, wallet) == [:failed, :failed]
+    tab = ann.open_tab("/behaviors/{refunds}")
+    expect tab.is_visible(warning)
+    expect tab.texts(css(".tally")) == ["1 of 1 test working"]
   })
 }
