@@ -1,7 +1,8 @@
 // Reads the JUnit XML that test runners write.
 import ./xml_tags
 
-pub type Ending = passed | skipped | failed
+// A flaky entry failed, and then passed on a retry.
+pub type Ending = passed | skipped | flaky | failed
 
 // One `testcase` element. A test that was tried again may have several.
 pub data Entry { suite: Text, name: Text, ending: Ending = :passed }

@@ -8,22 +8,37 @@ fn refusal(report: [u8]) -> Text {
 table Child | markup: Str {
   failure   | `<failure message="timed out">at line 3</failure>`
   error     | `<error/>`
+  retry     | `<flakyFailure type="Timeout"><stackTrace>at line 3</stackTrace></flakyFailure>`
+  bad_retry | `<flakyError/>`
   skipped   | `<skipped/>`
   output    | `<system-out><![CDATA[<failure/>]]> &lt;error/&gt;</system-out>`
   comment   | `<!-- <failure/> -->`
-  deeper    | `<properties><failure/><skipped/></properties>`
+  deeper    | `<properties status="notrun"><failure/><flakyError/><skipped/></properties>`
 }
 
-test "an entry ends as its own children say, in whatever order they come" (
-  cases: List<List<Child>>,
+table Status | markup: Str {
+  missing    | ""
+  run        | `status="run"`
+  not_run    | `status="notrun"`
+  disabled   | `status='disabled'`
+  capitals   | `status="NOTRUN"`
+  padded     | `status=" disabled"`
+  elsewhere  | `result="notrun"`
+}
+
+test "an entry ends as its status and its own children say, in whatever order they come" (
+  cases: List<(Status, List<Child>)>,
 ) {
   var report = `<testsuite><testcase name="first"/>`, expected: List<Ending> = [:passed]
-  for children in cases {
-    report += `<testcase name="a">` + children.map(it => it.markup).join("") + "</testcase><error/>"
+  for (status, children) in cases {
+    inside = children.map(it => it.markup).join("")
+    report += "<testcase name='a' {status.markup}>{inside}</testcase><error/>"
     expected.push(
       if children.has(:failure) or children.has(:error) {
         :failed
-      } else if children.has(:skipped) {
+      } else if children.has(:retry) or children.has(:bad_retry) {
+        :flaky
+      } else if children.has(:skipped) or status is :not_run | :disabled {
         :skipped
       } else {
         :passed

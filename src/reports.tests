@@ -31,6 +31,7 @@ pub fn report_of(entries: [(Str, Ending)]) -> Text {
 table child_for(ending: Ending) -> Str {
   :passed  => ""
   :skipped => "<skipped/>"
+  :flaky   => "<flakyFailure/>"
   :failed  => "<failure/>"
 }
 

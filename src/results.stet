@@ -65,6 +65,14 @@ pub fn line_key(suite: Str, name: Str) -> Text { unicode.name_key(full_name(suit
 pub fn by_line_key(entries: [Entry]) -> Map<Text, Reported> {
   claim every line: Text { result.get(line)?.verdict == verdict_for(entries, line) }
 
+  // No failure is hidden behind a pass, and no test passes without having run.
+  claim every line: Text {
+    if result.get(line)?.verdict is some(:passed) {
+      entries.all(it => line_key(it.suite, it.name) != line or it.ending is :passed | :skipped)
+        and entries.any(it => line_key(it.suite, it.name) == line and it.ending is not :skipped)
+    }
+  }
+
   var tests = Map<Text, Reported>()
   for entry in entries {
     edit reported = tests.get_or_insert(line_key(entry.suite, entry.name), Reported {})
@@ -76,8 +84,8 @@ pub fn by_line_key(entries: [Entry]) -> Map<Text, Reported> {
 }
 
 spec fn verdict_for(entries: [Entry], line: Text) -> Verdict? {
-  has_passed = entries.any(it => line_key(it.suite, it.name) == line and it.ending is :passed)
-  has_failed = entries.any(it => line_key(it.suite, it.name) == line and it.ending is :failed)
+  has_passed = entries.any(it => line_key(it.suite, it.name) == line and it.ending is :passed | :flaky)
+  has_failed = entries.any(it => line_key(it.suite, it.name) == line and it.ending is :failed | :flaky)
   match (has_passed, has_failed) {
     (true, true) => :flaky
     (true, false) => :passed

@@ -79,7 +79,10 @@ fn Model.report(edit self, runner: TestClient, entries: [(Check, Ending)]) {
     if edit @stories.get(check) is some(story) {
       matched += 1
       _ = @unlisted_at.swap_remove(check)
-      match (entries.has((check, :passed)), entries.has((check, :failed))) {
+      was_retried = entries.has((check, :flaky))
+      has_passed = was_retried or entries.has((check, :passed))
+      has_failed = was_retried or entries.has((check, :failed))
+      match (has_passed, has_failed) {
         (true, true) => story.log.push((:ran(:flaky), @hour))
         (true, false) => story.log.push((:ran(:passed), @hour))
         (false, true) => story.log.push((:ran(:failed), @hour))
