@@ -40,21 +40,22 @@ The test runner:
 17. A report counts whole and once, or not at all.
 18. Marks are advice. They change no count of guards, nor who has to ask the lead.
 19. A key's secret is shown once, and can't be read from what's saved. The history has who created or revoked each key, under its label.
+20. An entry that shows a failure, or that it wasn't run, never gives the result passed.
 
 Merging:
 
-20. A merge happens whole or not at all.
-21. A merge changes no test but the duplicate and the one that's kept.
+21. A merge happens whole or not at all.
+22. A merge changes no test but the duplicate and the one that's kept.
 
 Forms:
 
-22. No form merges into a test that the search in its field rules out.
-23. No form silently drops a behavior that was typed.
+23. No form merges into a test that the search in its field rules out.
+24. No form silently drops a behavior that was typed.
 
 README.md's build job:
 
-24. Nothing in the quarantined run can fail the job.
-25. It never sends a report that this build didn't write.
+25. Nothing in the quarantined run can fail the job.
+26. It never sends a report that this build didn't write.
 
 ## Other rules that you'd notice
 - A behavior with no tests is unguarded.
@@ -95,7 +96,7 @@ Keys and reports:
 - A report is in UTF-8, in UTF-16 with a byte order mark, or in ISO-8859-1 if it declares that. A DOCTYPE is skipped, so a report that uses an entity of its own counts as broken XML.
 - A `testcase` matches a listed test by its skip-list line. If older data has two tests with one line, both get its result, and the reply counts one.
 - An unmatched `testcase` is ignored if the register would refuse its name or suite, or if it has no name. A report that has only those is still accepted.
-- An entry failed if it has a `failure` or `error` child, and otherwise was skipped if it has a `skipped` child, or else passed. A test's entries give it one result: passed, failed, or flaky if they did both. Skipped entries give none.
+- README.md says how each entry is read. A test's entries give it one result: passed, failed, or flaky if they did both. Skipped entries give none.
 - An accepted RUN is remembered for good, and its capitals count. Other bytes under it get 409, even if they aren't a valid report.
 - A test keeps its last 20 results in order of arrival, also when it's renamed, and loses them when it's deleted. They aren't in the history.
 

@@ -50,6 +50,12 @@ The job also fails if it can't fetch the skip list, or send the main report. It 
 | 409 | Other bytes have been accepted under this RUN |
 | 413 | It's over 10,000,000 bytes |
 
+The first of these that fits a `testcase` decides how it went. Only these forms are read, so any other way of writing a failure, a retry or a disabled test counts as a pass.
+1. With a `failure` or `error` child, it failed.
+2. With a `flakyFailure` or `flakyError` child, it both failed and passed, so the test's result is flaky.
+3. With a `skipped` child, or a `status` of exactly `notrun` or `disabled`, it was skipped.
+4. Otherwise it passed.
+
 A refused report saves nothing. The Runner screen offers the tests that a report has and the register doesn't, which is the quick way to list them.
 
 ## What's proved
@@ -104,7 +110,7 @@ For all of these, it's only tested that the server gives the function the right 
 - Quarantining, unlinking or deleting a test goes to the lead exactly when it would take a behavior's only guard. Asking never leaves a behavior unguarded.
 - A quarantine is overdue exactly when today is after its return date.
 - The team can read the register, and no newcomer can.
-- A report gives a test the result flaky exactly when it both passed and failed there, and no result exactly when it did neither. Reading the XML, telling which test a `testcase` means, and the reply's counts are only tested.
+- A report gives a test the result flaky exactly when it both passed and failed there, and no result exactly when it did neither. It only gives the result passed if the test ran and never failed there, even before a retry. Reading the XML and how each `testcase` went, telling which test a `testcase` means, and the reply's counts are only tested.
 - Each listed test that a report has a result for gains just that one, and keeps its last 20. No other listed test's results change.
 - A report whose RUN has already been accepted changes nothing. Choosing between the first reply and 409 is only tested.
 - A test has each mark exactly when NOTES.md says, given its recent results and how long it has been silent. If those all passed, or all failed, it isn't Flaky. Finding those results and that time is only tested, and so are "No guard is running" and which guards are gray.

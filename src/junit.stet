@@ -34,6 +34,11 @@ fn read_entries(text: Str) -> List<Entry> {
       found.push(Entry {
         suite: attributes.get("classname") else "",
         name: attributes.get("name") else "",
+        ending: if attributes.get("status") is some("notrun" | "disabled") {
+          :skipped
+        } else {
+          :passed
+        },
       })
     }
     :open(element, _) => {
@@ -49,6 +54,7 @@ fn read_entries(text: Str) -> List<Entry> {
 fn Entry.add_child(edit self, element: Str) {
   match element {
     "failure" | "error" => @ending = :failed
+    "flakyFailure" | "flakyError" if @ending is not :failed => @ending = :flaky
     "skipped" if @ending is :passed => @ending = :skipped
     else => {}
   }
