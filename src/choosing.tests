@@ -2,8 +2,9 @@
 import calls { Edit }
 import test_tabs { BrowserTab, css, role }
 import server/scenarios { TestClient, wait }
+import ./behaviors
 import ./catalog
-import ./fixtures { listed }
+import ./fixtures { add_test, listed }
 import ./main { play }
 import ./runner { FourTests, Team }
 import ./shown { TestDetails }
@@ -36,6 +37,40 @@ test "Enter chooses nothing to merge into until the search has answered" with te
     expect tab.is_disabled("Merge")
     tab.press("enter")
     expect tab.texts(css(".outcome p"))[0] == "pay > wallet gains Refunds."
+  })
+}
+
+fn open_link(four: FourTests) -> BrowserTab {
+  tab = four.team.ann.open_tab("/behaviors/{four.refunds}")
+  tab.click("Link a test")
+  tab
+}
+
+// Adds "refund case 0" to "refund case 49", and then "refund".
+fn add_crowd(client: TestClient) {
+  for i in 0..50 { _ = add_test(client, "refund case {i}", [], "pay") }
+  _ = add_test(client, "refund", [], "pay")
+}
+
+test "Link a test finds a whole line first, and words in any order, but no test that's linked"
+    with test_tabs {
+  play(() => {
+    four = FourTests()
+    add_crowd(four.team.ann)
+    tab = open_link(four)
+    tab.type("Test to link", "pay > refund")
+    expect tab.texts(role(:option))[0] == "pay > refund"
+    tab.click(role(:option, "pay > refund"))
+    tab.click("Link")
+    guards = four.team.ann.send(Server.behaviors.one(four.refunds)).tests
+    expect guards.map(it => it.name) == ["card", "refund"]
+    expect tab.texts(css(".tally")) == ["2 of 2 tests working"]
+
+    tab.click("Link a test")
+    tab.type("Test to link", "wallet PAY")
+    expect tab.texts(role(:option)) == ["pay > wallet"]
+    tab.type("Test to link", "card")
+    expect tab.texts(role(:option)) == []
   })
 }
 
