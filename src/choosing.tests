@@ -173,3 +173,68 @@ test "a test that's renamed once it's chosen is only merged into if the search s
     expect tab.is_enabled("Merge") == (search == "pay")
   })
 }
+
+test "only a test that has every word in the field is ever chosen or linked" (steps: [Step; 12])
+    with test_tabs {
+  set_time_limit(2m)
+  play(() => {
+    four = FourTests()
+    tab = open_link(four)
+    for step in steps[..] + [Step.pause, :enter] {
+      search = tab.value("Test to link")
+      take_step(four, tab, "Test to link", step)
+      if step is :enter | :down_and_enter { take_step(four, tab, "Test to link", :pause) }
+      if four.team.ann.send(Server.behaviors.one(four.refunds)).tests is [_, linked] {
+        expect is_allowed_by(search, "pay > {linked.name}")
+        return
+      }
+
+      // Choosing a test puts its line in the field.
+      now = tab.value("Test to link")
+      if step is :enter | :down_and_enter | :click {
+        expect is_allowed_by(search, now.lower_ascii())
+      }
+
+      for line in tab.texts(role(:option)) { expect is_allowed_by(now, line) }
+    }
+  })
+}
+
+table Word | text: Str {
+  suite    | "PAY"
+  arrow    | ">"
+  crowded  | "refund"
+  part     | "case"
+  digit    | "4"
+  accented | "wállet"
+  linked   | "card"
+  space    | ""
+}
+
+type Words = List<Word> where it.size <= 3
+
+test "both dialogs offer the first 50 tests that have every word, and a whole line before those" (
+  searches: [Words; 8],
+) with test_tabs {
+  set_time_limit(2m)
+  play(() => {
+    four = FourTests()
+    add_crowd(four.team.ann)
+    _ = add_test(four.team.ann, "a refund", [], "pay")
+    all = four.team.ann.send(Server.catalog.list(:all))
+    lines =
+      all.filter(it => it.id != four.team.card).map(it => Text("pay > {it.test.details.name}"))
+    dialogs = [(open_merge(four.team), "Test to keep"), (open_link(four), "Test to link")]
+    for words in searches[..] + [[Word.suite, :arrow, :crowded]] {
+      search = words.map(it => it.text).join(" ")
+      plain = search.replace("á", "a").trim().lower_ascii()
+      matches = lines.filter(line => is_allowed_by(plain, line)).sorted()
+      expected = matches.filter(line => line == plain) + matches.filter(line => line != plain)
+      for (tab, field) in dialogs {
+        tab.press_in(field, "ctrl+a")
+        tab.paste(field, " {search}")
+        expect tab.texts(role(:option)) == expected[..min(expected.size, 50)]
+      }
+    }
+  })
+}
