@@ -84,8 +84,10 @@ pub fn by_line_key(entries: [Entry]) -> Map<Text, Reported> {
 }
 
 spec fn verdict_for(entries: [Entry], line: Text) -> Verdict? {
-  has_passed = entries.any(it => line_key(it.suite, it.name) == line and it.ending is :passed | :flaky)
-  has_failed = entries.any(it => line_key(it.suite, it.name) == line and it.ending is :failed | :flaky)
+  has_passed =
+    entries.any(it => line_key(it.suite, it.name) == line and it.ending is :passed | :flaky)
+  has_failed =
+    entries.any(it => line_key(it.suite, it.name) == line and it.ending is :failed | :flaky)
   match (has_passed, has_failed) {
     (true, true) => :flaky
     (true, false) => :passed

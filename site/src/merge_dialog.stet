@@ -21,7 +21,13 @@ pub view MergeDialog(duplicate: Test, on.close) {
   >
     <Picker duplicate_id={duplicate.id} typed={edit @typed} chosen={edit @kept}/>
     if @kept is some(kept) {
-      <Preview key={kept.id} duplicate_id={duplicate.id} kept_id={kept.id} search={@typed} on.cancel={on.close()}/>
+      <Preview
+        key={kept.id}
+        duplicate_id={duplicate.id}
+        kept_id={kept.id}
+        search={@typed}
+        on.cancel={on.close()}
+      />
     } else {
       <NotReady on.cancel={on.close()}/>
     }
