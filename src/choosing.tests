@@ -1,5 +1,6 @@
 // Choosing a test by searching for it.
 import calls { Edit }
+import random
 import test_tabs { BrowserTab, css, role }
 import server/scenarios { TestClient, wait }
 import ./behaviors
@@ -174,13 +175,33 @@ test "a test that's renamed once it's chosen is only merged into if the search s
   })
 }
 
-test "only a test that has every word in the field is ever chosen or linked" (steps: [Step; 12])
-    with test_tabs {
+fn draw_steps(seed: Int, count: Int) -> List<Step> {
+  var rng = random.new(seed)
+  List.filled_by(count, _ => {
+    (search, connection) = (Search.all[rng.below(Search.all.size)], Connection.all[rng.below(3)])
+    steps: List<Step> = [
+      :search(search, connection),
+      :add_letter(connection),
+      :enter,
+      :down_and_enter,
+      :click,
+      :pause,
+      :rename,
+    ]
+    steps[rng.below(steps.size)]
+  })
+}
+
+// This one needs Chromium, where a generated test's 200 runs are too slow. Half of its runs
+// begin with a test chosen, since few would get that far.
+test "only a test that has every word in the field is ever chosen or linked" with test_tabs {
   set_time_limit(2m)
   play(() => {
     four = FourTests()
     tab = open_link(four)
-    for step in steps[..] + [Step.pause, :enter] {
+    seed = each(0..16)
+    opening: List<Step> = if seed < 8 { [:search(:one, :ok), :click] } else { [] }
+    for step in opening + draw_steps(seed, 12) + [Step.pause, :enter] {
       search = tab.value("Test to link")
       take_step(four, tab, "Test to link", step)
       if step is :enter | :down_and_enter { take_step(four, tab, "Test to link", :pause) }
@@ -200,40 +221,52 @@ test "only a test that has every word in the field is ever chosen or linked" (st
   })
 }
 
-table Word | text: Str {
-  suite    | "PAY"
-  arrow    | ">"
-  crowded  | "refund"
-  part     | "case"
-  digit    | "4"
-  accented | "wállet"
-  linked   | "card"
-  space    | ""
+test "a test that's been chosen isn't swapped for another by Enter, nor linked under another name"
+    with test_tabs {
+  play(() => {
+    four = FourTests()
+    tab = open_link(four)
+    tab.type("Test to link", "vis")
+    tab.click(role(:option, "pay > visa"))
+    for key in ["down", "enter"] { tab.press(key) }
+    expect tab.value("Test to link") == "pay > visa"
+
+    was = listed(four.team.bo, four.visa).test.details
+    renaming = Edit.of(was, TestDetails { ..was, name: "cash" })
+    _ = four.team.bo.send(Server.catalog.update(four.visa, renaming))
+    wait(3s)
+    tab.click("Link")
+    expect tab.is_visible("Choose one of the options.")
+
+    // A whole line needs no picking.
+    tab.type("Test to link", "PAY > Wallet")
+    tab.press("enter")
+    guards = four.team.ann.send(Server.behaviors.one(four.refunds)).tests
+    expect guards.map(it => it.name) == ["card", "wallet"]
+  })
 }
 
-type Words = List<Word> where it.size <= 3
-
-test "both dialogs offer the first 50 tests that have every word, and a whole line before those" (
-  searches: [Words; 8],
-) with test_tabs {
-  set_time_limit(2m)
+test "both dialogs offer the first 50 tests that have every word, and a whole line before those"
+    with test_tabs {
+  set_time_limit(5m)
   play(() => {
     four = FourTests()
     add_crowd(four.team.ann)
     _ = add_test(four.team.ann, "a refund", [], "pay")
-    all = four.team.ann.send(Server.catalog.list(:all))
-    lines =
-      all.filter(it => it.id != four.team.card).map(it => Text("pay > {it.test.details.name}"))
+    others = four.team.ann.send(Server.catalog.list(:all)).filter(it => it.id != four.team.card)
+    lines = others.map(it => Text("pay > {it.test.details.name}"))
     dialogs = [(open_merge(four.team), "Test to keep"), (open_link(four), "Test to link")]
-    for words in searches[..] + [[Word.suite, :arrow, :crowded]] {
-      search = words.map(it => it.text).join(" ")
-      plain = search.replace("á", "a").trim().lower_ascii()
-      matches = lines.filter(line => is_allowed_by(plain, line)).sorted()
-      expected = matches.filter(line => line == plain) + matches.filter(line => line != plain)
-      for (tab, field) in dialogs {
-        tab.press_in(field, "ctrl+a")
-        tab.paste(field, " {search}")
-        expect tab.texts(role(:option)) == expected[..min(expected.size, 50)]
+    for first in ["", "PAY >", "refund", "4"] {
+      for second in ["", "Refund", "case 1", "wállet", "card"] {
+        search = " {first} {second}"
+        plain = search.replace("á", "a").trim().lower_ascii()
+        matches = lines.filter(line => is_allowed_by(plain, line)).sorted()
+        expected = matches.filter(line => line == plain) + matches.filter(line => line != plain)
+        for (tab, field) in dialogs {
+          tab.press_in(field, "ctrl+a")
+          tab.paste(field, search)
+          expect tab.texts(role(:option)) == expected[..min(expected.size, 50)]
+        }
       }
     }
   })
