@@ -49,7 +49,7 @@ Merging:
 
 Forms:
 
-23. No form merges into a test that the search in its field rules out.
+23. No form merges into or links a test that the search in its field rules out.
 24. No form silently drops a behavior that was typed.
 
 README.md's build job:
@@ -88,8 +88,11 @@ Merging a duplicate:
 - The history has the linking, if there was any, and then the deletion, whose reason is "Merged into " and the kept test's skip-list line.
 - The kept test may be in quarantine, or have a request waiting. That request then covers the behaviors that it gains, as after any linking.
 - A test can't be merged into itself. A merge is refused if either test is gone, or its name, suite or behaviors differ from what the dialog showed. A behavior that has been renamed counts as different.
-- The dialog finds the tests whose line has every word that's typed, whatever its capitals and accents. It offers the first 50 in order of their lines, except that one whose whole line is typed comes first.
-- Nothing can be chosen until the search has answered. If the chosen test is then renamed so that the search rules it out, the dialog says so, and Merge is disabled.
+
+Finding a test, in Merge into… and in Link a test:
+- Each dialog finds the tests whose line has every word that's typed, whatever its capitals and accents. It offers the first 50 in order of their lines, except that one whose whole line is typed comes first.
+- Merge into… leaves out the duplicate, and offers nothing until its search has answered. If the chosen test is renamed so that the search rules it out, the dialog says so, and Merge is disabled.
+- Link a test leaves out those that are already linked to the behavior. It links the test whose whole line is in the field, whatever its capitals. Choosing one puts its line there, so the list then has only what matches that line.
 
 Keys and reports:
 - A key's label is held to the rules for a name, but two keys may share one.

@@ -130,14 +130,15 @@ For all of these, it's only tested that the server gives the function the right 
 A new reason has something visible in it, as a name does. No text is too long, no two behaviors have the same name, and no test is given another's line in the skip list. Two tests that an earlier version saved may share a line, and two people a name, until one is renamed.
 
 ## What's only tested
-`stet test --thorough --scripts` tests everything that the page shows, that the queries send what the mutations count as up to date, that the other mutations accept valid calls and do what was sent, that TZ sets the time zone, accounts and mail, that outsiders learn nothing, that a key opens just its two routes, the skip list, which unlisted tests are offered, and finding the test to keep in a merge. It also tries people who act at once, screens that are out of date (such as an approval whose cost has grown), lost replies, crashes and restarts. src/model.tests and src/runner_model.tests compare the server with plain models of the rules, and test/large_register.py, which needs Python 3, races eight callers over 2,000 tests. test/large_reports.py sends 25 reports of 10,000 listed tests, and the largest that are allowed. test/large_merge.py searches 10,000 tests with the longest names, and merges two that have 1,500 behaviors each. test/build_job.py, which needs curl, runs the build job above with runs that pass, fail, crash or leave a bad report. test/older_data.py opens data that has namesakes and invisible names, and test/before_reports.py data from before there were reports. Tests that measure a layout need Chromium, and so do some others that use a table.
+`stet test --thorough --scripts` tests everything that the page shows, that the queries send what the mutations count as up to date, that the other mutations accept valid calls and do what was sent, that TZ sets the time zone, accounts and mail, that outsiders learn nothing, that a key opens just its two routes, the skip list, which unlisted tests are offered, finding a test to merge into or to link, and that no form drops a behavior that's typed but not picked. It also tries people who act at once, screens that are out of date (such as an approval whose cost has grown), lost replies, crashes and restarts. src/model.tests and src/runner_model.tests compare the server with plain models of the rules, and test/large_register.py, which needs Python 3, races eight callers over 2,000 tests. test/large_reports.py sends 25 reports of 10,000 listed tests, and the largest that are allowed. test/large_merge.py searches 10,000 tests with the longest names, and merges two that have 1,500 behaviors each. test/build_job.py, which needs curl, runs the build job above with runs that pass, fail, crash or leave a bad report. test/older_data.py opens data that has namesakes and invisible names, and test/before_reports.py data from before there were reports. Tests that measure a layout need Chromium, and so do some others that use a table.
 
 ## Finding your way
 - **src/** is the server. Start with rows.stet for the data, rules.stet for the rules, and transitions.stet for a test's way through quarantine. A merge comes in at merges.stet, and is made by merging.stet. What each rule asks is in conditions.stet and true_events.stet. The register's tables are private, and access.stet says who may read them. A report comes in at runner.stet, is read by junit.stet and results.stet, and is saved by reporting.stet. marks.stet decides the marks.
 - **site/src/** is the page, with a file for each screen.
+- **share/** is for both, and has the search for a test, in test_search.stet.
 - **src/shop.tests** sets up a realistic register. For a picture of it, give `open_shop().lead.open_tab("/").screenshot("overview")` to `stet eval src/main.stet`.
 
-The page uses Stet's look, extra/data_table, icons, avatars and relative times, and the dialog, toast, menu, tooltip and combobox widgets. The unlisted tests are ticked through extra/data_table/selection, and not the table's own checkboxes, which lose their ticks at another page or search when the server does the paging. The keys are a plain list, since each is just a label and a button. The guard bars, the strip of results and the timeline are drawn by hand, since Stet has no part for those.
+The page uses Stet's look, extra/data_table, icons, avatars and relative times, and the dialog, toast, menu, tooltip and combobox widgets. The unlisted tests are ticked through extra/data_table/selection, and not the table's own checkboxes, which lose their ticks at another page or search when the server does the paging. Link a test uses a plain Combobox, since SearchableSelect offers every test again once one is chosen, and keeps a choice that's been renamed. The keys are a plain list, since each is just a label and a button. The guard bars, the strip of results and the timeline are drawn by hand, since Stet has no part for those.
 
 ## Putting it online
 Stet's pages are experimental.

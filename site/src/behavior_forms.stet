@@ -2,7 +2,8 @@
 import editing { Draft }
 import router
 import text_search
-import widgets/combobox { Option, SearchableSelect }
+import widgets/combobox { Combobox }
+import ../../share/test_search { best_matches }
 import ../../src/behaviors { Behavior, BehaviorDetails }
 import ../../src/catalog
 import ../../src/events { Named }
@@ -45,20 +46,7 @@ pub view EditBehaviorDialog(behavior: Behavior, on.close) {
   </FormDialog>
 }
 
-const max_suggestions = 50
-
 pub view LinkTestDialog(behavior: Named, on.close) {
-  var typed = ""
-  live known = Server.catalog.list(:all)
-  live options = @known.map(all => {
-    var found = all
-      .filter(listed => not listed.test.behaviors.has(behavior))
-      .map(listed => Option { value: listed.id, label: full_name(listed.test.details) })
-      .filter(option => text_search.contains(option.label, @typed))
-    found.truncate(max_suggestions)
-    found
-  })
-
   fn link(test_id: Text) {
     await Server.catalog.link(test_id, [behavior.id])
     await on.close()
@@ -67,19 +55,44 @@ pub view LinkTestDialog(behavior: Named, on.close) {
   <FormDialog title="Choose a guard" subject={behavior.name} on.close={on.close()}>
     // allow(unchecked-edit): This only adds a link, and replaces none.
     <form on.submit={await link(form)}>
-      <div class="picker">
-        <label for="test-picker">"Test to link"</label>
-        <SearchableSelect
-          id="test-picker"
-          name="test_id"
-          options={@options}
-          on.search={@typed = value}
-          required
-        />
-      </div>
+      <TestPicker behavior={behavior}/>
       <FormButtons submit="Link" on.cancel={on.close()}/>
     </form>
   </FormDialog>
+}
+
+// The list and the choice both follow the field's text, so neither can have a test that it rules
+// out.
+view TestPicker(behavior: Named) {
+  var typed = ""
+  var picked_id = ""
+  live known = Server.catalog.list(:all)
+  live unlinked = (@known else [])
+    .filter(listed => not listed.test.behaviors.has(behavior))
+    .map(listed => Named { id: listed.id, name: full_name(listed.test.details) })
+  live found = best_matches(@unlinked, @typed, test => test.name)
+
+  // In older data two tests may share a line, and then the one that was picked counts.
+  live named = @found.filter(test => text_search.equals_no_case(test.name, @typed))
+  live chosen = @named.first_where(test => test.id == @picked_id) else @named.first()
+
+  <div class="picker">
+    <label for="test-picker">"Test to link"</label>
+    <Combobox
+      id="test-picker"
+      name="test_id"
+      text={@typed}
+      options={@found}
+      no_options={if @known is none { "Searching…" } else { "No matches" }}
+      form-value={@chosen?.id else ""}
+      form-problem={if @chosen is none and not @typed.is_empty() { "Choose one of the options." }}
+      on.input={@typed = value}
+      on.pick={(@typed, @picked_id) = (value.name, value.id)}
+      required
+    >
+      view row(test) { {test.name} }
+    </Combobox>
+  </div>
 }
 
 view BehaviorFields(edit details: Draft<BehaviorDetails>) {
