@@ -1,10 +1,7 @@
 # Notes
 
 ## Open questions
-The ticket for merging says that the duplicate is deleted at once, and doesn't say what happens where a rule below forbids that. The rules win, so these three merges are refused, saying why. Should any of them go to the lead instead?
-- The duplicate is in quarantine (rule 4).
-- The duplicate has a request waiting (rules 3 and 7).
-- The kept test is in quarantine, and the duplicate is a behavior's last guard (rule 2).
+README.md's build job waits for the quarantined run, so a test that hangs there can still use up the build's own time limit (rule 25). The ticket gives no limit, so the job has none, and README.md leaves that to the runner. Should the job stop that run after a set time?
 
 ## Rules that always hold
 Who may see and do what:
@@ -87,6 +84,7 @@ Merging a duplicate:
 - The duplicate is deleted at once, with its results, and its line is unlisted when it's next reported. The kept test gains the duplicate's behaviors, each once, and is otherwise as it was. Its page then opens.
 - The history has the linking, if there was any, and then the deletion, whose reason is "Merged into " and the kept test's skip-list line.
 - The kept test may be in quarantine, or have a request waiting. That request then covers the behaviors that it gains, as after any linking.
+- A merge is refused, saying why, if the duplicate is in quarantine or has a request waiting, or if it's a behavior's last guard and the kept test is in quarantine. None of those goes to the lead.
 - A test can't be merged into itself. A merge is refused if either test is gone, or its name, suite or behaviors differ from what the dialog showed. A behavior that has been renamed counts as different.
 
 Finding a test, in Merge into… and in Link a test:
