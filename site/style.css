@@ -36,6 +36,9 @@ td:has(.actions) {
 /* The merge dialog's list has a fixed height, to which its options would stretch or shrink. */
 .candidates [role=listbox] { grid-auto-rows: max-content }
 
+/* Its list is as wide as the field, and would otherwise open over the dialog's buttons. */
+#test-picker { width: 20rem; max-width: 100% }
+
 /* Each state has one color, wherever it's drawn. */
 .is-good { --ink: light-dark(#15803d, #4ade80) }
 .is-off { --ink: light-dark(#b45309, #fbbf24) }

@@ -75,6 +75,15 @@ test "Link a test finds a whole line first, and words in any order, but no test 
   })
 }
 
+test "Link a test's list leaves its buttons free" with test_tabs {
+  play(() => {
+    tab = open_link(FourTests())
+    tab.type("Test to link", "pay")
+    list = tab.bounding_box(css("[role=listbox]"))
+    expect ["Cancel", "Link"].all(label => not list.overlaps(tab.bounding_box(label)))
+  })
+}
+
 // ## Whatever is done, in whatever order
 
 table Search | text: Str {
