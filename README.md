@@ -58,6 +58,11 @@ The first of these that fits a `testcase` decides how it went. Only these forms 
 
 A refused report saves nothing. The Runner screen offers the tests that a report has and the register doesn't, which is the quick way to list them.
 
+## Limits
+- A disabled lead's invitations work until they're withdrawn or expire, which takes a week. So when you disable a lead, look on the People screen for anyone who is still marked Invited.
+- The skip list has the register's capitals, so a runner that minds capitals may not skip a test whose results do match. List each test as your runner spells it.
+- Anyone may create an account, and nothing limits how many calls an account makes.
+
 ## What's proved
 `stet prove --thorough` proves the rules below. They're all about the server. What the page shows, and that it sends what you chose, is only tested. "The team" is the developers and the leads.
 
