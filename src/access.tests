@@ -2,16 +2,16 @@ import calls { Seen }
 import server/access_test { Customer }
 import server/scenarios { TestClient, anonymous }
 import server/two_worlds
-import ./account { joined, signed_in }
-import ./fixtures { add_behavior, add_test, march, seen, side_of }
+import ./fixtures {
+  add_behavior, add_test, march, new_runner, put_report, report_of, seen, side_of,
+}
 import ./main { play }
 import ./merges { Merge, Side }
-import ./people { HeldRole, developer, invited }
+import ./people { HeldRole }
+import ./people_fixtures { developer, invited, joined, signed_in }
 import ./removals
-import ./reports { put_report, report_of }
 import ./requests { Approval }
 import ./roles { Role }
-import ./runner { new_runner }
 import ./shown
 
 // The team shares one register, so what this finds is a route that lets in a newcomer or someone

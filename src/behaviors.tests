@@ -1,10 +1,8 @@
 import test_tabs { css, role }
 import server/scenarios { becomes_true, wait }
-import ./account { signed_in }
-import ./fixtures { add_behavior, add_test, switch_off }
-import ./history { sentences }
+import ./fixtures { add_behavior, add_test, sentences, switch_off }
 import ./main { play }
-import ./people { developer }
+import ./people_fixtures { developer, signed_in }
 import ./shop { open_shop }
 
 with scenarios

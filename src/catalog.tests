@@ -1,12 +1,8 @@
 import test_tabs { css, role }
 import server/scenarios { becomes_true, kill, start }
-import ./account { signed_in }
-import ./fixtures { add_behavior, add_test, listed, switch_off }
-import ./history { sentences }
+import ./fixtures { add_behavior, add_test, listed, new_runner, put_report, sentences, switch_off }
 import ./main { play }
-import ./people { developer, give_name }
-import ./reports { put_report }
-import ./runner { new_runner }
+import ./people_fixtures { developer, give_name, signed_in }
 import ./shop { open_shop }
 
 with scenarios

@@ -5,9 +5,8 @@ import test_tabs { BrowserTab, css, role }
 import server/scenarios { TestClient, wait }
 import ./behaviors
 import ./catalog
-import ./fixtures { add_test, listed }
+import ./fixtures { FourTests, Team, add_test, listed }
 import ./main { play }
-import ./runner { FourTests, Team }
 import ./shown { TestDetails }
 
 with scenarios

@@ -1,12 +1,10 @@
 // Return dates: how the screens show them, and who may move them.
 import test_tabs { BrowserTab, css }
 import server/scenarios { TestClient, kill, start, wait }
-import ./account { signed_in }
 import ./behaviors
-import ./fixtures { add_behavior, add_test, approving, listed, march, seen, switch_off }
-import ./history { sentences }
+import ./fixtures { add_behavior, add_test, approving, listed, march, seen, sentences, switch_off }
 import ./main { play }
-import ./people { developer }
+import ./people_fixtures { developer, signed_in }
 import ./removals
 import ./shop { open_shop }
 

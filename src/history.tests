@@ -1,15 +1,12 @@
-import test_tabs { BrowserTab, css }
+import test_tabs { css }
 import server/scenarios { becomes_true }
-import ./account { signed_in }
-import ./fixtures { add_behavior, add_test, approving, seen, switch_off }
+import ./fixtures { add_behavior, add_test, approving, seen, sentences, switch_off }
 import ./main { play }
-import ./people { developer }
+import ./people_fixtures { developer, signed_in }
 import ./removals
 import ./requests
 
 with scenarios
-
-pub fn sentences(tab: BrowserTab) -> List<Text> { tab.texts(css(".timeline .sentence")) }
 
 test "the history comes a page at a time, newest first" with test_tabs {
   play(() => {

@@ -2,12 +2,13 @@
 import calls { Edit }
 import json
 import server/scenarios { Reply, TestClient, anonymous }
-import ./account { signed_in }
+import ./account
 import ./behaviors { BehaviorDetails }
 import ./catalog
 import ./fixtures { add_behavior, add_test }
 import ./main { play }
-import ./people { give_name, id_of, renaming }
+import ./people
+import ./people_fixtures { give_name, id_of, renaming, signed_in }
 import ./rows { Reason }
 import ./shown { TestDetails }
 

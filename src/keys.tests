@@ -1,10 +1,10 @@
 import tasks
 import test_tabs { css }
 import server/scenarios { anonymous, checkpoint, count_writes_containing, wait }
-import ./account { signed_in }
-import ./history { sentences }
+import ./fixtures { sentences }
+import ./history
 import ./main { play }
-import ./people { developer, invited }
+import ./people_fixtures { developer, invited, signed_in }
 
 with scenarios
 

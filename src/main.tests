@@ -1,7 +1,7 @@
 // Scenes run the real main on a simulated network, disk and clock.
 import server/scenarios
-import ./account { joined }  // so that stet eval has it
-import ./shop { open_shop }  // and this, for screenshots
+import ./people_fixtures { joined }  // so that stet eval has it
+import ./shop { open_shop }          // and this, for screenshots
 
 // Starts the server and runs a scene. Put any settings that the server needs here, as in "LIMIT=5".
 pub fn play(scene: fn()) {

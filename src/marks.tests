@@ -2,23 +2,19 @@ import calls { Edit }
 import test_tabs { BrowserTab, css }
 import time
 import server/scenarios { TestClient, checkpoint, move_clock, wait }
-import ./account { signed_in }
 import ./behaviors { Totals }
 import ./catalog
-import ./fixtures { add_behavior, add_test, approving, listed, seen, status, switch_off }
+import ./fixtures {
+  FourTests, Team, add_behavior, add_test, approving, listed, mixed_report, names_in, put_report,
+  report, seen, skip_list_for, status, switch_off, verdicts,
+}
 import ./junit { Ending }
 import ./main { play }
+import ./people_fixtures { signed_in }
 import ./removals
-import ./reports { mixed_report, put_report, report_of, verdicts }
-import ./runner { FourTests, Team, skip_list_for }
 import ./shown { TestDetails }
 
 with scenarios
-
-// Sends a report under a new RUN.
-pub fn report(runner: TestClient, entries: [(Str, Ending)]) {
-  expect put_report(runner, "build-{Random.below(1 << 50)}", report_of(entries)).status() == 200
-}
 
 fn repeat(runner: TestClient, times: Int, name: Str, ending: Ending) {
   for _ in 0..times { report(runner, [(name, ending)]) }
@@ -231,8 +227,6 @@ test "a guard that's Not running is gray in a behavior's bar, and is still count
 }
 
 fn card_of(behavior_id: Str) -> Text { ".behavior:has([href='/behaviors/{behavior_id}'])" }
-
-fn names_in(tab: BrowserTab) -> List<Text> { tab.texts(css("td .test-name")) }
 
 test "every table shows the marks, and the Tests screen filters by each" with test_tabs {
   play(() => {

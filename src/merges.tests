@@ -2,19 +2,17 @@ import calls { Edit, ExportCall }
 import tasks
 import test_tabs { BrowserTab, css, role }
 import server/scenarios { TestClient, becomes_true, kill, start, stored_rows, wait }
-import ./account { joined }
 import ./behaviors
 import ./catalog
 import ./fixtures {
-  add_behavior, add_test, approving, listed, march, merging, seen, status, switch_off,
+  Team, add_behavior, add_test, approving, listed, march, merging, offered, put_report, report,
+  report_of, seen, sentences, skip_list_for, status, switch_off, verdicts,
 }
-import ./history { sentences }
+import ./history
 import ./main { play }
-import ./marks { report }
+import ./people_fixtures { joined }
 import ./removals
-import ./reports { put_report, report_of, verdicts }
-import ./runner { Team, skip_list_for }
-import ./unlisted { offered }
+import ./reports
 
 with scenarios
 

@@ -1,16 +1,15 @@
 // Compares the server with a plain model of NOTES.md, over random runs of what a team might do.
 import server/scenarios { TestClient, wait }
-import ./account { signed_in }
 import ./behaviors
 import ./catalog
-import ./fixtures { add_behavior, add_test, approving, march, merging, seen, switch_off }
+import ./fixtures {
+  add_behavior, add_test, approving, march, merging, new_runner, report, seen, switch_off,
+}
 import ./junit { Ending }
 import ./main { play }
-import ./marks { report }
-import ./people { developer }
+import ./people_fixtures { developer, signed_in }
 import ./removals
 import ./requests
-import ./runner { new_runner }
 import ./shown { ListedTest }
 
 // With so few of each, random steps often meet at a last guard.

@@ -2,11 +2,12 @@
 import tasks
 import test_tabs { BrowserTab, css }
 import server/scenarios { TestClient, start }
-import ./account { joined, signed_in }
-import ./fixtures { add_behavior, add_test, approving, seen, switch_off }
-import ./history { sentences }
+import ./fixtures { add_behavior, add_test, approving, seen, sentences, switch_off }
 import ./main { play }
-import ./people { developer, give_name, give_role, id_of, invited, person, renaming }
+import ./people
+import ./people_fixtures {
+  developer, give_name, give_role, id_of, invited, joined, person, renaming, signed_in,
+}
 import ./requests
 import ./roles { Role }
 

@@ -1,42 +1,8 @@
 import test_tabs { css, open_tab }
-import server/scenarios { TestClient, anonymous, becomes_true, checkpoint, wait }
-import ./account { join_by_form, joined, mailed_code, signed_in }
+import server/scenarios { anonymous, becomes_true, checkpoint, wait }
 import ./main { play }
-import ./people
+import ./people_fixtures { id_of, invited, join_by_form, joined, mailed_code, person, signed_in }
 import ./reset
-import ./roles { Role }
-
-// Returns someone whom the lead has invited, and their account's id.
-pub fn invited(name: Str, role: Role = :developer) -> (TestClient, Text) {
-  (lead, since) = (signed_in("lead"), checkpoint())
-  lead.send(Server.people.invite(name, "{name.lower_ascii()}@example.com", role))
-  anonymous().send(Server.reset.set_password(mailed_code(name, since), "a-password"))
-  (signed_in(name), id_of(lead, name))
-}
-
-pub fn developer(name: Str) -> TestClient { invited(name).0 }
-
-pub fn give_role(lead: TestClient, name: Str, role: Role) {
-  held = person(lead, name)
-  lead.send(Server.people.set_role(Seen.of(HeldRole { id: held.id, role: held.role }), role))
-}
-
-pub fn give_name(lead: TestClient, name: Str, new_name: Str) {
-  held = person(lead, name)
-  _ = lead.send(renaming(held.id, held.name, new_name))
-}
-
-pub fn renaming(id: Str, old_name: Str, name: Str) -> calls.ExportCall<PersonDetails> {
-  Server.people.rename(id, Edit.of(PersonDetails { name: old_name }, PersonDetails { name }))
-}
-
-pub fn id_of(lead: TestClient, name: Str) -> Text { person(lead, name).id }
-
-pub fn person(lead: TestClient, name: Str) -> Person {
-  email: Text = "{name.lower_ascii()}@example.com"
-  everyone = lead.send(Server.people.list())
-  copy (everyone.first_where(it => it.email == email) else panic("not listed"))
-}
 
 test "a newcomer sees the register once a lead lets them in" with scenarios, test_tabs {
   play(() => {

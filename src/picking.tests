@@ -3,10 +3,8 @@ import test_tabs { BrowserTab, css, role }
 import server/scenarios { TestClient }
 import ./behaviors
 import ./catalog
-import ./fixtures { add_test, listed }
+import ./fixtures { FourTests, add_test, report }
 import ./main { play }
-import ./marks { report }
-import ./runner { FourTests }
 
 with scenarios
 

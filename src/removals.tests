@@ -1,12 +1,12 @@
 import tasks
 import test_tabs { css }
 import server/scenarios { becomes_true, kill, start, wait }
-import ./account { signed_in }
 import ./catalog
-import ./fixtures { add_behavior, add_test, approving, listed, march, seen, status, switch_off }
-import ./history { sentences }
+import ./fixtures {
+  add_behavior, add_test, approving, listed, march, seen, sentences, status, switch_off,
+}
 import ./main { play }
-import ./people { developer }
+import ./people_fixtures { developer, signed_in }
 import ./shown { Status }
 
 with scenarios

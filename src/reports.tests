@@ -1,55 +1,18 @@
 // Sending reports: what's counted, what's refused, and that each counts once.
 import tasks
 import test_tabs { css }
-import server/scenarios { Reply, TestClient, kill, move_clock, start, stored_rows, wait }
-import ./account { joined }
-import ./fixtures { add_test, seen }
-import ./history
-import ./junit { Ending }
-import ./main { play }
-import ./runner { Team, new_runner }
+import server/scenarios { kill, move_clock, start, stored_rows, wait }
 import ./behaviors
 import ./catalog
+import ./fixtures {
+  Team, add_test, mixed_report, new_runner, put_report, report_of, seen, verdicts,
+}
+import ./history
+import ./main { play }
+import ./people_fixtures { joined }
 import ./removals
 
 with scenarios
-
-pub fn put_report(runner: TestClient, run: Str, report: Str) -> Reply {
-  runner.with_header("content-type", "application/xml")
-    .call_with_bytes("PUT", "/runner/runs/{run}", report)
-}
-
-// Each entry is a name in the suite "pay".
-pub fn report_of(entries: [(Str, Ending)]) -> Text {
-  cases = entries.map(((name, ending)) => {
-    "<testcase classname='pay' name='{name}'>{child_for(ending)}</testcase>"
-  })
-
-  "<testsuite>{cases.join("")}</testsuite>"
-}
-
-table child_for(ending: Ending) -> Str {
-  :passed  => ""
-  :skipped => "<skipped/>"
-  :flaky   => "<flakyFailure/>"
-  :failed  => "<failure/>"
-}
-
-pub fn verdicts(client: TestClient, test_id: Str) -> List<Verdict> {
-  client.send(Server.reports.results_of(test_id)).map(result => result.verdict)
-}
-
-pub const mixed_report = """
-  <testsuites><testsuite name="all">
-    <testcase classname="PAY" name=" Card "><failure message="timed out"/></testcase>
-    <testcase classname="pay" name="card"><system-out>ok</system-out></testcase>
-    <testcase name="pay &gt; wallet"><error/></testcase>
-    <testcase classname="pay" name="wallet"><skipped/></testcase>
-    <testsuite name="inner"><testcase classname="pay" name="cash"/></testsuite>
-    <testcase classname="pay" name="gift"><skipped/></testcase>
-    <testcase classname="pay" name=" "/>
-  </testsuite></testsuites>
-  """
 
 const two_of_each = `{"matched":2,"unlisted":2}`
 

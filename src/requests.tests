@@ -1,14 +1,14 @@
 import tasks
 import test_tabs { BrowserTab, css }
 import server/scenarios { TestClient, becomes_true, wait }
-import ./account { signed_in }
-import ./fixtures { add_behavior, add_test, approving, listed, march, seen, status, switch_off }
-import ./history { sentences }
+import ./fixtures {
+  add_behavior, add_test, approving, listed, march, seen, sentences, status, switch_off,
+}
 import ./main { play }
-import ./people { developer }
-import ./shop { open_shop }
+import ./people_fixtures { developer, signed_in }
 import ./removals
 import ./rows { Removal }
+import ./shop { open_shop }
 
 with scenarios
 

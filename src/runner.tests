@@ -1,61 +1,18 @@
 import tasks
-import server/scenarios { TestClient, anonymous, as_user, kill, start, wait }
-import ./account { signed_in }
+import server/scenarios { anonymous, kill, start, wait }
 import ./catalog
-import ./fixtures { add_behavior, add_test, approving, seen, status, switch_off }
+import ./fixtures {
+  Team, add_test, approving, new_runner, put_report, report_of, seen, skip_list_for, status,
+  switch_off, verdicts,
+}
+import ./history
 import ./keys
 import ./main { play }
-import ./people { developer, id_of, invited }
+import ./people
+import ./people_fixtures { id_of, invited }
 import ./removals
-import ./reports { put_report, report_of, verdicts }
-import ./history
 
 with scenarios
-
-// Returns a client that has nothing but a new key.
-pub fn new_runner(lead: TestClient, label: Str = "CI") -> TestClient {
-  as_user("runner").with_header("authorization", "Bearer {lead.send(Server.keys.create(label))}")
-}
-
-// Ann and Bo are developers, and Paying has the tests "card" and "wallet", in the suite "pay".
-pub data Team {
-  ann: TestClient,
-  bo: TestClient,
-  lead: TestClient,
-  runner: TestClient,
-  paying: Text,
-  card: Text,
-  wallet: Text,
-}
-
-pub fn Team.new() -> Team {
-  (ann, bo, lead) = (developer("Ann"), developer("Bo"), signed_in("lead"))
-  paying = add_behavior(ann, "Paying")
-  card = add_test(ann, "card", [copy paying], "pay")
-  wallet = add_test(ann, "wallet", [copy paying], "pay")
-  Team { ann, bo, runner: new_runner(lead), lead, paying, card, wallet }
-}
-
-// The team's tests gain "amex" and "visa", which guard Paying, and "card" also guards Refunds.
-pub data FourTests { team: Team, refunds: Text, amex: Text, visa: Text }
-
-pub fn FourTests.new() -> FourTests {
-  team = Team()
-  refunds = add_behavior(team.ann, "Refunds")
-  team.ann.send(Server.catalog.link(team.card, [copy refunds]))
-  amex = add_test(team.ann, "amex", [copy team.paying], "pay")
-  visa = add_test(team.ann, "visa", [copy team.paying], "pay")
-  FourTests { team, refunds, amex, visa }
-}
-
-pub fn skip_list_for(runner: TestClient) -> Text {
-  reply = runner.get("/runner/skip-list")
-  expect reply.status() == 200
-
-  // Stet's server gives an empty body no type.
-  expect reply.body.is_empty() or reply.header("content-type") == "text/plain; charset=utf-8"
-  reply.body
-}
 
 test "the skip list has what's in quarantine, however overdue, and nothing that's waiting" {
   play(() => {

@@ -2,19 +2,19 @@
 import calls { Edit }
 import time
 import server/scenarios { TestClient, checkpoint, move_clock }
-import ./account { signed_in }
 import ./behaviors
 import ./catalog
-import ./fixtures { add_behavior, add_test, approving, listed, merging, seen }
+import ./fixtures {
+  add_behavior, add_test, approving, listed, merging, new_runner, offered, put_report, report,
+  report_of, seen, skip_list_for, verdicts,
+}
 import ./junit { Ending }
 import ./main { play }
 import ./marks { Mark }
+import ./people_fixtures { signed_in }
 import ./removals
-import ./reports { put_report, report_of, verdicts }
 import ./results { Verdict }
-import ./runner { new_runner, skip_list_for }
 import ./shown { TestDetails }
-import ./unlisted { offered }
 
 type Check = card | cash | wallet
 type Times = Int where 1 <= it <= 10

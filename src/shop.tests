@@ -1,8 +1,7 @@
 // The register of an online shop, for the scenes that read the screens back, and for screenshots.
 import server/scenarios { TestClient, wait }
-import ./account { signed_in }
 import ./fixtures { add_behavior, add_test, approving, seen, switch_off }
-import ./people { developer }
+import ./people_fixtures { developer, signed_in }
 import ./removals
 
 pub data Shop { priya: TestClient, tomas: TestClient, lead: TestClient }

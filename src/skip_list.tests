@@ -5,7 +5,7 @@ import server/scenarios { TestClient }
 import ./catalog
 import ./fixtures { add_behavior, add_test, switch_off }
 import ./main { play }
-import ./people { developer }
+import ./people_fixtures { developer }
 import ./shown { TestDetails }
 
 with scenarios, test_tabs

@@ -2,10 +2,9 @@
 // sideways. These tests need Chromium.
 import test_tabs { BrowserTab, css }
 import server/scenarios
-import ./account { joined }
 import ./fixtures { add_behavior, add_test, switch_off }
 import ./main { play }
-import ./people { give_name }
+import ./people_fixtures { give_name, joined }
 import ./shop { open_shop }
 
 with scenarios, test_tabs

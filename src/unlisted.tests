@@ -1,25 +1,19 @@
 // The tests that a report has and the register doesn't.
 import tasks
-import test_tabs { BrowserTab, css }
+import test_tabs { css }
 import extra/data_table { Query }
-import server/scenarios { TestClient, move_clock, stored_rows, wait }
+import server/scenarios { move_clock, stored_rows, wait }
 import ./behaviors
 import ./catalog
-import ./fixtures { add_test, listed, seen }
-import ./history { sentences }
+import ./fixtures {
+  Team, add_test, listed, mixed_report, names_in, offered, put_report, report, seen, sentences,
+  verdicts,
+}
 import ./main { play }
-import ./marks { report }
 import ./removals
-import ./reports { mixed_report, put_report, verdicts }
-import ./runner { Team }
+import ./reports
 
 with scenarios
-
-pub fn offered(client: TestClient, query: Query = Query {}) -> List<Text> {
-  client.send(Server.reports.unlisted(query)).rows.map(test => test.name)
-}
-
-fn names_in(tab: BrowserTab) -> List<Text> { tab.texts(css("td .test-name")) }
 
 test "ticked tests are added at once, but one that was listed meanwhile is left as it is"
     with test_tabs {
