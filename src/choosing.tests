@@ -5,7 +5,7 @@ import test_tabs { BrowserTab, css, role }
 import server/scenarios { TestClient, wait }
 import ./behaviors
 import ./catalog
-import ./fixtures { FourTests, Team, add_test, listed }
+import ./fixtures { Pay, Team, add_test, listed }
 import ./main { play }
 import ./shown { TestDetails }
 
@@ -19,7 +19,7 @@ fn open_merge(team: Team) -> BrowserTab {
 
 test "Enter chooses nothing to merge into until the search has answered" with test_tabs {
   play(() => {
-    tab = open_merge(FourTests().team)
+    tab = open_merge(Pay().team)
     expect tab.texts(role(:option)) == ["pay > amex", "pay > visa", "pay > wallet"]
     if each(false, true) {
       tab.set_network(:offline)
@@ -40,8 +40,8 @@ test "Enter chooses nothing to merge into until the search has answered" with te
   })
 }
 
-fn open_link(four: FourTests) -> BrowserTab {
-  tab = four.team.ann.open_tab("/behaviors/{four.refunds}")
+fn open_link(pay: Pay) -> BrowserTab {
+  tab = pay.team.ann.open_tab("/behaviors/{pay.refunds}")
   tab.click("Link a test")
   tab
 }
@@ -55,14 +55,14 @@ fn add_crowd(client: TestClient) {
 test "Link a test finds a whole line first, and words in any order, but no test that's linked"
     with test_tabs {
   play(() => {
-    four = FourTests()
-    add_crowd(four.team.ann)
-    tab = open_link(four)
+    pay = Pay()
+    add_crowd(pay.team.ann)
+    tab = open_link(pay)
     tab.type("Test to link", "pay > refund")
     expect tab.texts(role(:option))[0] == "pay > refund"
     tab.click(role(:option, "pay > refund"))
     tab.click("Link")
-    guards = four.team.ann.send(Server.behaviors.one(four.refunds)).tests
+    guards = pay.team.ann.send(Server.behaviors.one(pay.refunds)).tests
     expect guards.map(it => it.name) == ["card", "refund"]
     expect tab.texts(css(".tally")) == ["2 of 2 tests working"]
 
@@ -76,7 +76,7 @@ test "Link a test finds a whole line first, and words in any order, but no test 
 
 test "Link a test's list leaves its buttons free" with test_tabs {
   play(() => {
-    tab = open_link(FourTests())
+    tab = open_link(Pay())
     tab.type("Test to link", "pay")
     list = tab.bounding_box(css("[role=listbox]"))
     expect ["Cancel", "Link"].all(label => not list.overlaps(tab.bounding_box(label)))
@@ -125,7 +125,7 @@ fn swap_names(client: TestClient, first: Str, second: Str) {
   }
 }
 
-fn take_step(four: FourTests, tab: BrowserTab, field: Str, step: Step) {
+fn take_step(pay: Pay, tab: BrowserTab, field: Str, step: Step) {
   match step {
     :search(search, connection) => {
       connect(tab, connection)
@@ -143,8 +143,8 @@ fn take_step(four: FourTests, tab: BrowserTab, field: Str, step: Step) {
       wait(40s)
     }
     :rename => {
-      swap_names(four.team.bo, four.visa, four.team.wallet)
-      take_step(four, tab, field, :pause)
+      swap_names(pay.team.bo, pay.visa, pay.team.wallet)
+      take_step(pay, tab, field, :pause)
     }
   }
 }
@@ -154,10 +154,10 @@ test "a merge is only ever on offer into a test that has every word in the field
 ) with test_tabs {
   set_time_limit(2m)
   play(() => {
-    four = FourTests()
-    tab = open_merge(four.team)
+    pay = Pay()
+    tab = open_merge(pay.team)
     for step in steps[..] + [Step.pause] {
-      take_step(four, tab, "Test to keep", step)
+      take_step(pay, tab, "Test to keep", step)
       for line in tab.texts(role(:option)) + tab.texts(css(".outcome b")) {
         expect is_allowed_by(tab.value("Test to keep"), line)
       }
@@ -168,7 +168,7 @@ test "a merge is only ever on offer into a test that has every word in the field
 test "a test that's renamed once it's chosen is only merged into if the search still finds it"
     with test_tabs {
   play(() => {
-    FourTests { team, visa, .. } = FourTests()
+    Pay { team, visa, .. } = Pay()
     tab = open_merge(team)
     (search, outcome) = each(
       ("visa", "The test to keep has been renamed, and your search no longer finds it."),
@@ -205,15 +205,15 @@ fn draw_steps(seed: Int, count: Int) -> List<Step> {
 test "only a test that has every word in the field is ever chosen or linked" with test_tabs {
   set_time_limit(2m)
   play(() => {
-    four = FourTests()
-    tab = open_link(four)
+    pay = Pay()
+    tab = open_link(pay)
     seed = each(0..16)
     opening: List<Step> = if seed < 8 { [:search(:one, :ok), :click] } else { [] }
     for step in opening + draw_steps(seed, 12) + [Step.pause, :enter] {
       search = tab.value("Test to link")
-      take_step(four, tab, "Test to link", step)
-      if step is :enter | :down_and_enter { take_step(four, tab, "Test to link", :pause) }
-      if four.team.ann.send(Server.behaviors.one(four.refunds)).tests is [_, linked] {
+      take_step(pay, tab, "Test to link", step)
+      if step is :enter | :down_and_enter { take_step(pay, tab, "Test to link", :pause) }
+      if pay.team.ann.send(Server.behaviors.one(pay.refunds)).tests is [_, linked] {
         expect is_allowed_by(search, "pay > {linked.name}")
         return
       }
@@ -232,16 +232,16 @@ test "only a test that has every word in the field is ever chosen or linked" wit
 test "a test that's been chosen isn't swapped for another by Enter, nor linked under another name"
     with test_tabs {
   play(() => {
-    four = FourTests()
-    tab = open_link(four)
+    pay = Pay()
+    tab = open_link(pay)
     tab.type("Test to link", "vis")
     tab.click(role(:option, "pay > visa"))
     for key in ["down", "enter"] { tab.press(key) }
     expect tab.value("Test to link") == "pay > visa"
 
-    was = listed(four.team.bo, four.visa).test.details
+    was = listed(pay.team.bo, pay.visa).test.details
     renaming = Edit.of(was, TestDetails { ..was, name: "cash" })
-    _ = four.team.bo.send(Server.catalog.update(four.visa, renaming))
+    _ = pay.team.bo.send(Server.catalog.update(pay.visa, renaming))
     wait(3s)
     tab.click("Link")
     expect tab.is_visible("Choose one of the options.")
@@ -249,7 +249,7 @@ test "a test that's been chosen isn't swapped for another by Enter, nor linked u
     // A whole line needs no picking.
     tab.type("Test to link", "PAY > Wallet")
     tab.press("enter")
-    guards = four.team.ann.send(Server.behaviors.one(four.refunds)).tests
+    guards = pay.team.ann.send(Server.behaviors.one(pay.refunds)).tests
     expect guards.map(it => it.name) == ["card", "wallet"]
   })
 }
@@ -258,12 +258,12 @@ test "both dialogs offer the first 50 tests that have every word, and a whole li
     with test_tabs {
   set_time_limit(5m)
   play(() => {
-    four = FourTests()
-    add_crowd(four.team.ann)
-    _ = add_test(four.team.ann, "a refund", [], "pay")
-    others = four.team.ann.send(Server.catalog.list(:all)).filter(it => it.id != four.team.card)
+    pay = Pay()
+    add_crowd(pay.team.ann)
+    _ = add_test(pay.team.ann, "a refund", [], "pay")
+    others = pay.team.ann.send(Server.catalog.list(:all)).filter(it => it.id != pay.team.card)
     lines = others.map(it => Text("pay > {it.test.details.name}"))
-    dialogs = [(open_merge(four.team), "Test to keep"), (open_link(four), "Test to link")]
+    dialogs = [(open_merge(pay.team), "Test to keep"), (open_link(pay), "Test to link")]
     for first in ["", "PAY >", "refund", "4"] {
       for second in ["", "Refund", "case 1", "wállet", "card"] {
         search = " {first} {second}"

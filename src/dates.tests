@@ -2,7 +2,9 @@
 import test_tabs { BrowserTab, css }
 import server/scenarios { TestClient, kill, start, wait }
 import ./behaviors
-import ./fixtures { add_behavior, add_test, approving, listed, march, seen, sentences, switch_off }
+import ./fixtures {
+  Team, add_behavior, add_test, approving, listed, march, seen, sentences, switch_off,
+}
 import ./main { play }
 import ./people_fixtures { developer, signed_in }
 import ./removals
@@ -69,9 +71,7 @@ fn move_date(client: TestClient, id: Str, day: Int) {
 
 test "a date that has been moved still shows the first promise" with test_tabs {
   play(() => {
-    (ann, bo) = (developer("Ann"), developer("Bo"))
-    pay = add_behavior(ann, "Paying")
-    (card, _) = (add_test(ann, "card", [copy pay]), add_test(ann, "cash", [pay]))
+    Team { ann, bo, card, .. } = Team()
     _ = switch_off(ann, card, until: 2)
     wait(24h)
     tab = bo.open_tab("/tests/{card}")
@@ -116,18 +116,16 @@ test "a date can't be moved into the past, too far off, or for a test that's wor
   })
 }
 
-// Paying has two tests, and on March 1 Ann quarantines one until March 8. Returns that one's id.
-fn quarantined_card() -> Text {
-  ann = developer("Ann")
-  pay = add_behavior(ann, "Paying")
-  (card, _) = (add_test(ann, "card", [copy pay]), add_test(ann, "wallet", [pay]))
-  expect switch_off(ann, card, until: 8) is :done
-  card
+// Ann has quarantined "card" until March 8.
+fn team_with_card_off() -> Team {
+  team = Team()
+  expect switch_off(team.ann, team.card, until: 8) is :done
+  team
 }
 
 test "only a lead can move an overdue test's date" with test_tabs {
   play(() => {
-    (card, bo) = (quarantined_card(), developer("Bo"))
+    Team { bo, card, .. } = team_with_card_off()
     wait(24h * 8)
     history = sentences(bo.open_tab("/history"))
     expect move_date(bo, card, 16) fails e and e.kind is :forbidden
@@ -142,7 +140,7 @@ test "only a lead can move an overdue test's date" with test_tabs {
 
 test "a developer can put off a return to 90 days after the quarantine began, and no further" {
   play(() => {
-    (card, bo, lead) = (quarantined_card(), developer("Bo"), signed_in("lead"))
+    Team { bo, lead, card, .. } = team_with_card_off()
     (may, june) = (61, 92)  // Days are counted from the start of March.
     wait(24h * 4)
     for day in [may + 31, june + 4] {
@@ -170,7 +168,7 @@ fn enter_date(tab: BrowserTab, day: Int) {
 
 test "a developer has no button to move an overdue date, until a lead has moved it" with test_tabs {
   play(() => {
-    (card, bo) = (quarantined_card(), developer("Bo"))
+    Team { bo, card, .. } = team_with_card_off()
     wait(24h * 8)
     (tab, office) = (bo.open_tab("/tests/{card}"), signed_in("lead").open_tab("/tests/{card}"))
     expect tab.texts(css(".due > *")) == ["1 day overdue", "Mar 8"]
@@ -191,7 +189,7 @@ test "a developer's move counts until midnight, whenever its dialog was opened" 
   play(() => {
     (zone, to_midnight) = each(("UTC0", 15h), ("JST-9", 6h))
     start(["TZ={zone}"])
-    (card, bo) = (quarantined_card(), developer("Bo"))
+    Team { bo, card, .. } = team_with_card_off()
     wait(24h * 7 + to_midnight - 2m)
     tab = bo.open_tab("/tests/{card}")
     enter_date(tab, 16)
@@ -211,7 +209,7 @@ test "a developer's move counts until midnight, whenever its dialog was opened" 
 
 test "the dialog and its refusal give a developer's last day" with test_tabs {
   play(() => {
-    (card, bo) = (quarantined_card(), developer("Bo"))
+    Team { bo, card, .. } = team_with_card_off()
     wait(24h * 4)
     tab = bo.open_tab("/tests/{card}")
     enter_date(tab, 92)
@@ -231,7 +229,7 @@ test "a quarantine's 90 days count from its first day in the server's time zone"
     (zone, first_day) = each(("AOE12", 0), ("LINT-14", 2))
     start(["TZ={zone}"])
     wait(2h)
-    (card, bo) = (quarantined_card(), developer("Bo"))
+    Team { bo, card, .. } = team_with_card_off()
     wait(60h)
     expect move_date(bo, card, first_day + 91) fails e and e.field == "due"
     move_date(bo, card, first_day + 90)

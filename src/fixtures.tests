@@ -39,16 +39,21 @@ pub fn Team.new() -> Team {
   Team { ann, bo, runner: new_runner(lead), lead, paying, card, wallet }
 }
 
-// The team's tests gain "amex" and "visa", which guard Paying, and "card" also guards Refunds.
-pub data FourTests { team: Team, refunds: Text, amex: Text, visa: Text }
+// The team's register once it has grown. All its tests are in the suite "pay", and they guard:
+//
+//   amex     nothing
+//   card     Paying and Refunds
+//   visa     Paying and Saving cards
+//   wallet   Paying
+pub data Pay { team: Team, refunds: Text, saving: Text, amex: Text, visa: Text }
 
-pub fn FourTests.new() -> FourTests {
+pub fn Pay.new() -> Pay {
   team = Team()
-  refunds = add_behavior(team.ann, "Refunds")
+  (refunds, saving) = (add_behavior(team.ann, "Refunds"), add_behavior(team.ann, "Saving cards"))
   team.ann.send(Server.catalog.link(team.card, [copy refunds]))
-  amex = add_test(team.ann, "amex", [copy team.paying], "pay")
-  visa = add_test(team.ann, "visa", [copy team.paying], "pay")
-  FourTests { team, refunds, amex, visa }
+  amex = add_test(team.ann, "amex", [], "pay")
+  visa = add_test(team.ann, "visa", [copy team.paying, copy saving], "pay")
+  Pay { team, refunds, saving, amex, visa }
 }
 
 // ## Changing the register

@@ -5,8 +5,8 @@ import server/scenarios { TestClient, checkpoint, move_clock, wait }
 import ./behaviors { Totals }
 import ./catalog
 import ./fixtures {
-  FourTests, Team, add_behavior, add_test, approving, listed, mixed_report, names_in, put_report,
-  report, seen, skip_list_for, status, switch_off, verdicts,
+  Pay, Team, add_behavior, add_test, approving, listed, mixed_report, names_in, put_report, report,
+  seen, skip_list_for, status, switch_off, verdicts,
 }
 import ./junit { Ending }
 import ./main { play }
@@ -197,10 +197,7 @@ fn colors_of(tab: BrowserTab, selector: Str) -> List<Text> {
 
 test "a guard that's Not running is gray in a behavior's bar, and is still counted" with test_tabs {
   play(() => {
-    Team { ann, runner, paying, card, .. } = Team()
-    (refunds, saving) = (add_behavior(ann, "Refunds"), add_behavior(ann, "Saving cards"))
-    ann.send(Server.catalog.link(card, [copy refunds]))
-    visa = add_test(ann, "visa", [copy paying, saving], "pay")
+    Pay { team: Team { ann, runner, paying, .. }, refunds, visa, .. } = Pay()
     report(runner, [("card", :passed), ("visa", :passed), ("wallet", :passed)])
     move_clock(96h)
     report(runner, [("wallet", :passed)])
@@ -261,7 +258,7 @@ test "every table shows the marks, and the Tests screen filters by each" with te
 
 test "a test that passed on a retry is Flaky" {
   play(() => {
-    FourTests { team: Team { ann, runner, card, wallet, .. }, amex, visa, .. } = FourTests()
+    Pay { team: Team { ann, runner, card, wallet, .. }, amex, visa, .. } = Pay()
     retried = """
       <testsuite>
         <testcase classname="pay" name="wallet"><flakyFailure/></testcase>
@@ -282,7 +279,7 @@ test "a test that passed on a retry is Flaky" {
 
 test "a test whose status says that it wasn't run comes to be Not running" with test_tabs {
   play(() => {
-    FourTests { team: Team { ann, runner, card, wallet, .. }, refunds, amex, visa } = FourTests()
+    Pay { team: Team { ann, runner, card, wallet, .. }, refunds, amex, visa, .. } = Pay()
     disabled = """
       <testsuite>
         <testcase classname="pay" name="card" status="notrun"/>

@@ -5,7 +5,7 @@ import server/scenarios { TestClient, becomes_true, kill, start, stored_rows, wa
 import ./behaviors
 import ./catalog
 import ./fixtures {
-  Team, add_behavior, add_test, approving, listed, march, merging, offered, put_report, report,
+  Pay, Team, add_behavior, add_test, approving, listed, march, merging, offered, put_report, report,
   report_of, seen, sentences, skip_list_for, status, switch_off, verdicts,
 }
 import ./history
@@ -15,17 +15,6 @@ import ./removals
 import ./reports
 
 with scenarios
-
-// The team's tests gain "visa". "card" also guards Refunds, and "visa" also guards Saving cards.
-data Pay { team: Team, visa: Text, refunds: Text, saving: Text }
-
-fn Pay.new() -> Pay {
-  team = Team()
-  (refunds, saving) = (add_behavior(team.ann, "Refunds"), add_behavior(team.ann, "Saving cards"))
-  team.ann.send(Server.catalog.link(team.card, [copy refunds]))
-  visa = add_test(team.ann, "visa", [copy team.paying, copy saving], "pay")
-  Pay { team, visa, refunds, saving }
-}
 
 fn links_of(client: TestClient, id: Str) -> List<Text> {
   listed(client, id).test.behaviors.map(it => it.name).sorted()
@@ -152,7 +141,7 @@ type Meddling = link | unlink | rename | move | delete
 
 test "a merge is refused if either test has changed or gone since it was shown" {
   play(() => {
-    Pay { team: Team { ann, bo, paying, card, .. }, visa, refunds, saving } = Pay()
+    Pay { team: Team { ann, bo, paying, card, .. }, visa, refunds, saving, .. } = Pay()
     _ = add_test(bo, "spare", [copy refunds, copy saving])  // so that no deletion has to wait
     (id, lacked, which) = each((card, saving, "duplicate"), (visa, refunds, "test to keep"))
     (as_seen, was) = (merging(ann, card, visa), listed(bo, id).test.details)
@@ -161,7 +150,7 @@ test "a merge is refused if either test has changed or gone since it was shown" 
       :link => bo.send(Server.catalog.link(id, [lacked]))
       :unlink => _ = bo.send(Server.removals.unlink(seen(bo, id), paying, "Mocked"))
       :rename =>
-        _ = bo.send(Server.catalog.update(id, Edit.of(was, TestDetails { ..was, name: "amex" })))
+        _ = bo.send(Server.catalog.update(id, Edit.of(was, TestDetails { ..was, name: "cash" })))
       :move =>
         _ = bo.send(Server.catalog.update(id, Edit.of(was, TestDetails { ..was, suite: "e2e" })))
       :delete => _ = bo.send(Server.removals.delete(seen(bo, id), "Old"))
@@ -239,9 +228,10 @@ test "other tests are found by the words of their name and suite, in any order" 
   play(() => {
     Team { ann, card, .. } = Pay().team
     _ = add_test(ann, "Visá", [], "travel")
-    expect lines_found(ann, card, "") == ["pay > visa", "pay > wallet", "travel > Visá"]
+    expect lines_found(ann, card, "")
+      == ["pay > amex", "pay > visa", "pay > wallet", "travel > Visá"]
     expect lines_found(ann, card, "VISA") == ["pay > visa", "travel > Visá"]
-    expect lines_found(ann, card, "pay") == ["pay > visa", "pay > wallet"]
+    expect lines_found(ann, card, "pay") == ["pay > amex", "pay > visa", "pay > wallet"]
     expect lines_found(ann, card, " visa  trav ") == ["travel > Visá"]
     expect lines_found(ann, card, "card") == []
   })
@@ -315,7 +305,7 @@ test "the dialog says when nothing is gained, and a new search takes back the ch
 test "a change to either test stops the next press, whether or not the dialog has shown it yet"
     with test_tabs {
   play(() => {
-    Pay { team: Team { ann, bo, card, .. }, visa, refunds, saving } = Pay()
+    Pay { team: Team { ann, bo, card, .. }, visa, refunds, saving, .. } = Pay()
     tab = choose(ann, card, "visa")
     (id, lacked, gains) = each((card, saving, "Refunds"), (visa, refunds, "no behaviors"))
     if each(false, true) {

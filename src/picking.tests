@@ -3,7 +3,7 @@ import test_tabs { BrowserTab, css, role }
 import server/scenarios { TestClient }
 import ./behaviors
 import ./catalog
-import ./fixtures { FourTests, add_test, report }
+import ./fixtures { Pay, add_test, report }
 import ./main { play }
 
 with scenarios
@@ -24,7 +24,7 @@ fn links_of(client: TestClient, name: Str) -> List<Text>? {
 
 test "ticked tests aren't added while a behavior is typed but not picked" with test_tabs {
   play(() => {
-    FourTests { team, refunds, .. } = FourTests()
+    Pay { team, refunds, .. } = Pay()
     report(team.runner, [("cash", :passed), ("gift", :passed)])
     tab = team.ann.open_tab("/runner")
     for label in ["pay > cash", "pay > gift", "Add the ticked tests"] { tab.click(label) }
@@ -43,7 +43,7 @@ test "ticked tests aren't added while a behavior is typed but not picked" with t
 
 test "nor is a test added or linked then, even if other behaviors are picked" with test_tabs {
   play(() => {
-    ann = FourTests().team.ann
+    ann = Pay().team.ann
     tab = ann.open_tab("/tests")
     tab.click("Add a test")
     tab.type("Name", "bank")
@@ -87,15 +87,15 @@ type Key = enter | tab | backspace | down
 type Step = type(Typing) | press(Key) | submit
 
 // Each form saves the links of a test called "bank".
-fn open(four: FourTests, form: Form) -> BrowserTab {
-  ann = four.team.ann
+fn open(pay: Pay, form: Form) -> BrowserTab {
+  ann = pay.team.ann
   (path, clicks): (Text, List<Str>) = match form {
     :add_ticked => {
-      report(four.team.runner, [("bank", :passed)])
+      report(pay.team.runner, [("bank", :passed)])
       ("/runner", ["pay > bank", "Add the ticked tests"])
     }
     :add_test => ("/tests", ["Add a test"])
-    :add_guard => ("/behaviors/{four.refunds}", ["Add a test"])
+    :add_guard => ("/behaviors/{pay.refunds}", ["Add a test"])
     :link => ("/tests/{add_test(ann, "bank", [])}", ["Link a behavior"])
   }
 
@@ -106,7 +106,7 @@ fn open(four: FourTests, form: Form) -> BrowserTab {
 }
 
 fn filled_in(tab: BrowserTab) -> (Text, List<Text>) {
-  names: List<Text> = ["Paying", "Refunds"]
+  names: List<Text> = ["Paying", "Refunds", "Saving cards"]
   (tab.value(field), names.filter(name => tab.is_visible("Remove: {name}")))
 }
 
@@ -116,9 +116,9 @@ test "a form saves just what's picked, and nothing while more is typed" (
 ) with test_tabs {
   set_time_limit(2m)
   play(() => {
-    four = FourTests()
-    tab = open(four, form)
-    was = links_of(four.team.ann, "bank")
+    pay = Pay()
+    tab = open(pay, form)
+    was = links_of(pay.team.ann, "bank")
     for step in steps[..] + [Step.submit] {
       (typed, picked) = filled_in(tab)
       match step {
@@ -128,11 +128,11 @@ test "a form saves just what's picked, and nothing while more is typed" (
       }
 
       if tab.count(css("dialog")) == 0 {
-        expect typed.is_blank() and links_of(four.team.ann, "bank") == picked
+        expect typed.is_blank() and links_of(pay.team.ann, "bank") == picked
         return
       }
 
-      expect links_of(four.team.ann, "bank") == was
+      expect links_of(pay.team.ann, "bank") == was
       if step is :submit {
         expect filled_in(tab) == (typed, picked)
         expect tab.has_text(css("dialog"), plea) == not typed.is_blank()
