@@ -1,6 +1,8 @@
 import test_tabs { css, role }
 import server/scenarios { becomes_true, kill, start }
-import ./fixtures { add_behavior, add_test, listed, new_runner, put_report, sentences, switch_off }
+import ./fixtures {
+  add_behavior, add_test, edit_test, editing, listed, new_runner, put_report, sentences, switch_off,
+}
 import ./main { play }
 import ./people_fixtures { developer, give_name, signed_in }
 import ./shop { open_shop }
@@ -26,8 +28,7 @@ test "two tests can only share a name in different suites" {
     _ = add_test(ann, "loads", [], "cart")
     expect add_test(ann, "Loads ", [], "Cart") fails e and e.field == "name"
     other = add_test(ann, "loads", [], "search")
-    moving = Edit.of(listed(ann, other).test.details, TestDetails { name: "loads", suite: "cart" })
-    expect ann.send(Server.catalog.update(other, moving)) fails e and e.field == "name"
+    expect edit_test(ann, other, suite: "cart") fails e and e.field == "name"
   })
 }
 
@@ -38,8 +39,7 @@ test "a name can't be made of spaces that have no width" {
     for blank in ["\u{200b}", " \u{200c}\u{200d} ", "\u{2060}"] {
       expect add_behavior(ann, blank) fails e and e.field == "name"
       expect add_test(ann, blank, []) fails e and e.field == "name"
-      hiding = Edit.of(TestDetails { name: "card" }, TestDetails { name: blank })
-      expect ann.send(Server.catalog.update(card, hiding)) fails e and e.field == "name"
+      expect edit_test(ann, card, name: blank) fails e and e.field == "name"
     }
   })
 }
@@ -48,10 +48,9 @@ test "an edit from a screen that's out of date doesn't undo someone else's" {
   play(() => {
     (ann, bo) = (developer("Ann"), developer("Bo"))
     id = add_test(ann, "loads", [])
-    was = listed(ann, id).test.details
-    _ = ann.send(Server.catalog.update(id, Edit.of(was, TestDetails { name: "opens" })))
-    expect bo.send(Server.catalog.update(id, Edit.of(was, TestDetails { name: "starts" }))) fails e
-      and e.code == "changed_elsewhere"
+    late = editing(bo, id, name: "starts")
+    edit_test(ann, id, name: "opens")
+    expect bo.send(late) fails e and e.code == "changed_elsewhere"
     expect listed(bo, id).test.details.name == "opens"
   })
 }

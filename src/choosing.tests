@@ -1,13 +1,11 @@
 // Choosing a test by searching for it.
-import calls { Edit }
 import random
 import test_tabs { BrowserTab, css, role }
 import server/scenarios { TestClient, wait }
 import ./behaviors
 import ./catalog
-import ./fixtures { Pay, Team, add_test, listed }
+import ./fixtures { Pay, Team, add_test, edit_test, listed }
 import ./main { play }
-import ./shown { TestDetails }
 
 with scenarios
 
@@ -118,11 +116,10 @@ fn connect(tab: BrowserTab, connection: Connection) {
 }
 
 fn swap_names(client: TestClient, first: Str, second: Str) {
-  (was, other) = (listed(client, first).test.details, listed(client, second).test.details)
-  spare = TestDetails { name: "spare" }
-  for (id, from, to) in [(first, was, spare), (second, other, was), (first, spare, other)] {
-    _ = client.send(Server.catalog.update(id, Edit.of(from, to)))
-  }
+  names = [first, second].map(id => listed(client, id).test.details.name)
+  edit_test(client, first, name: "spare")
+  edit_test(client, second, name: names[0])
+  edit_test(client, first, name: names[1])
 }
 
 fn take_step(pay: Pay, tab: BrowserTab, field: Str, step: Step) {
@@ -239,9 +236,7 @@ test "a test that's been chosen isn't swapped for another by Enter, nor linked u
     for key in ["down", "enter"] { tab.press(key) }
     expect tab.value("Test to link") == "pay > visa"
 
-    was = listed(pay.team.bo, pay.visa).test.details
-    renaming = Edit.of(was, TestDetails { ..was, name: "cash" })
-    _ = pay.team.bo.send(Server.catalog.update(pay.visa, renaming))
+    edit_test(pay.team.bo, pay.visa, name: "cash")
     wait(3s)
     tab.click("Link")
     expect tab.is_visible("Choose one of the options.")

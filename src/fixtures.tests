@@ -1,6 +1,6 @@
 // Short ways for a scene to set up the register, and to read it back. Its people come from
 // people_fixtures.tests.
-import calls { ExportCall, Seen }
+import calls { Edit, ExportCall, Seen }
 import test_tabs { BrowserTab, css }
 import time { Date }
 import extra/data_table { Query }
@@ -66,6 +66,22 @@ pub fn add_test(client: TestClient, name: Str, behavior_ids: List<Text>, suite: 
   client.send(Server.catalog.add(TestDetails { name, suite }, behavior_ids))
 }
 
+// The call that edits a test, as the client sees it now. What isn't given stays as it is.
+pub fn editing(
+  client: TestClient,
+  id: Str,
+  name: Str? = none,
+  suite: Str? = none,
+) -> ExportCall<TestDetails> {
+  was = listed(client, id).test.details
+  edited = TestDetails { name: name else was.name, suite: suite else was.suite }
+  Server.catalog.update(id, Edit.of(was, edited))
+}
+
+pub fn edit_test(client: TestClient, id: Str, name: Str? = none, suite: Str? = none) {
+  _ = client.send(editing(client, id, name: name, suite: suite))
+}
+
 // A scene starts on March 1, 2027. The day may run on into another month.
 pub fn march(day: Int) -> Date {
   Date { year: 2027, month: 3, day: 1 }.plus_days(day - 1) else panic("that's too far off")
@@ -105,6 +121,11 @@ pub fn listed(client: TestClient, id: Str) -> ListedTest { client.send(Server.ca
 pub fn status(client: TestClient, id: Str) -> Status { listed(client, id).status }
 
 pub fn seen(client: TestClient, id: Str) -> Seen<Test> { Seen.of(listed(client, id).test) }
+
+// The names of a test's behaviors, in order.
+pub fn links_of(client: TestClient, id: Str) -> List<Text> {
+  listed(client, id).test.behaviors.map(it => it.name).sorted()
+}
 
 pub fn verdicts(client: TestClient, test_id: Str) -> List<Verdict> {
   client.send(Server.reports.results_of(test_id)).map(result => result.verdict)

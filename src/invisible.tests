@@ -5,7 +5,7 @@ import server/scenarios { Reply, TestClient, anonymous }
 import ./account
 import ./behaviors { BehaviorDetails }
 import ./catalog
-import ./fixtures { add_behavior, add_test }
+import ./fixtures { add_behavior, add_test, editing }
 import ./main { play }
 import ./people
 import ./people_fixtures { give_name, id_of, renaming, signed_in }
@@ -60,10 +60,7 @@ fn enter(lead: TestClient, entrance: Entrance, name: Str) -> Reply {
       lead.post_call(Server.behaviors.update(add_behavior(lead, "Paying"), change))
     }
     :new_test => lead.post_call(Server.catalog.add(TestDetails { name }, []))
-    :test_edit => {
-      change = Edit.of(TestDetails { name: "card" }, TestDetails { name })
-      lead.post_call(Server.catalog.update(add_test(lead, "card", []), change))
-    }
+    :test_edit => lead.post_call(editing(lead, add_test(lead, "card", []), name: name))
     :joining =>
       anonymous().post_call(Server.account.join(name, "a@example.com", "a-password", none))
     :invitation => lead.post_call(Server.people.invite(name, "a@example.com", :developer))

@@ -1,18 +1,15 @@
-import calls { Edit }
 import test_tabs { BrowserTab, css }
 import time
 import server/scenarios { TestClient, checkpoint, move_clock, wait }
 import ./behaviors { Totals }
-import ./catalog
 import ./fixtures {
-  Pay, Team, add_behavior, add_test, approving, listed, mixed_report, names_in, put_report, report,
-  seen, skip_list_for, status, switch_off, verdicts,
+  Pay, Team, add_behavior, add_test, approving, edit_test, listed, mixed_report, names_in,
+  put_report, report, seen, skip_list_for, status, switch_off, verdicts,
 }
 import ./junit { Ending }
 import ./main { play }
 import ./people_fixtures { signed_in }
 import ./removals
-import ./shown { TestDetails }
 
 with scenarios
 
@@ -58,8 +55,7 @@ test "ten passes in quarantine make a test Ready to return, even under a new nam
     report(runner, [("card", :skipped)])
     expect marks_of(ann, card) == []
 
-    was = TestDetails { name: "card", suite: "pay" }
-    _ = ann.send(Server.catalog.update(card, Edit.of(was, TestDetails { ..was, name: "visa" })))
+    edit_test(ann, card, name: "visa")
     wait(48h)
     report(runner, [("visa", :passed)])
     expect ann.open_tab("/quarantine").texts(css("td .marks .badge")) == ["Ready to return"]

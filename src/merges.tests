@@ -1,12 +1,13 @@
-import calls { Edit, ExportCall }
+import calls { ExportCall }
 import tasks
 import test_tabs { BrowserTab, css, role }
 import server/scenarios { TestClient, becomes_true, kill, start, stored_rows, wait }
 import ./behaviors
 import ./catalog
 import ./fixtures {
-  Pay, Team, add_behavior, add_test, approving, listed, march, merging, offered, put_report, report,
-  report_of, seen, sentences, skip_list_for, status, switch_off, verdicts,
+  Pay, Team, add_behavior, add_test, approving, edit_test, links_of, listed, march, merging,
+  offered, put_report, report, report_of, seen, sentences, skip_list_for, status, switch_off,
+  verdicts,
 }
 import ./history
 import ./main { play }
@@ -15,10 +16,6 @@ import ./removals
 import ./reports
 
 with scenarios
-
-fn links_of(client: TestClient, id: Str) -> List<Text> {
-  listed(client, id).test.behaviors.map(it => it.name).sorted()
-}
 
 // For Paying, Refunds and Saving cards.
 fn guard_counts(client: TestClient) -> List<Int> {
@@ -144,15 +141,13 @@ test "a merge is refused if either test has changed or gone since it was shown" 
     Pay { team: Team { ann, bo, paying, card, .. }, visa, refunds, saving, .. } = Pay()
     _ = add_test(bo, "spare", [copy refunds, copy saving])  // so that no deletion has to wait
     (id, lacked, which) = each((card, saving, "duplicate"), (visa, refunds, "test to keep"))
-    (as_seen, was) = (merging(ann, card, visa), listed(bo, id).test.details)
+    as_seen = merging(ann, card, visa)
     how = Meddling.all[each(0..5)]
     match how {
       :link => bo.send(Server.catalog.link(id, [lacked]))
       :unlink => _ = bo.send(Server.removals.unlink(seen(bo, id), paying, "Mocked"))
-      :rename =>
-        _ = bo.send(Server.catalog.update(id, Edit.of(was, TestDetails { ..was, name: "cash" })))
-      :move =>
-        _ = bo.send(Server.catalog.update(id, Edit.of(was, TestDetails { ..was, suite: "e2e" })))
+      :rename => edit_test(bo, id, name: "cash")
+      :move => edit_test(bo, id, suite: "e2e")
       :delete => _ = bo.send(Server.removals.delete(seen(bo, id), "Old"))
     }
 

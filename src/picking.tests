@@ -3,7 +3,7 @@ import test_tabs { BrowserTab, css, role }
 import server/scenarios { TestClient }
 import ./behaviors
 import ./catalog
-import ./fixtures { Pay, add_test, report }
+import ./fixtures { Pay, add_test, links_of, report }
 import ./main { play }
 
 with scenarios
@@ -16,10 +16,11 @@ fn pick(tab: BrowserTab, name: Str) {
   tab.click(role(:option, name))
 }
 
-// Returns none if there's no such test.
-fn links_of(client: TestClient, name: Str) -> List<Text>? {
-  found = try client.send(Server.catalog.list(:all)).first_where(it => it.test.details.name == name)
-  found.test.behaviors.map(it => it.name).sorted()
+// Returns none if "bank" hasn't been added.
+fn links_of_bank(client: TestClient) -> List<Text>? {
+  bank =
+    try client.send(Server.catalog.list(:all)).first_where(it => it.test.details.name == "bank")
+  links_of(client, bank.id)
 }
 
 test "ticked tests aren't added while a behavior is typed but not picked" with test_tabs {
@@ -50,19 +51,19 @@ test "nor is a test added or linked then, even if other behaviors are picked" wi
     pick(tab, "Paying")
     tab.type(field, "Ref")
     tab.click("Add test")
-    expect links_of(ann, "bank") is none
+    expect links_of_bank(ann) is none
     expect tab.has_text(css("dialog"), plea)
     expect tab.value("Name") == "bank" and tab.is_visible("Remove: Paying")
     tab.type(field, "")
     tab.click("Add test")
-    expect links_of(ann, "bank") == ["Paying"]
+    expect links_of_bank(ann) == ["Paying"]
 
     tab.click("bank")
     tab.click("Link a behavior")
     pick(tab, "Refunds")
     tab.type(field, "x")
     tab.click("Link")
-    expect links_of(ann, "bank") == ["Paying"] and tab.has_text(css("dialog"), plea)
+    expect links_of_bank(ann) == ["Paying"] and tab.has_text(css("dialog"), plea)
   })
 }
 
@@ -118,7 +119,7 @@ test "a form saves just what's picked, and nothing while more is typed" (
   play(() => {
     pay = Pay()
     tab = open(pay, form)
-    was = links_of(pay.team.ann, "bank")
+    was = links_of_bank(pay.team.ann)
     for step in steps[..] + [Step.submit] {
       (typed, picked) = filled_in(tab)
       match step {
@@ -128,11 +129,11 @@ test "a form saves just what's picked, and nothing while more is typed" (
       }
 
       if tab.count(css("dialog")) == 0 {
-        expect typed.is_blank() and links_of(pay.team.ann, "bank") == picked
+        expect typed.is_blank() and links_of_bank(pay.team.ann) == picked
         return
       }
 
-      expect links_of(pay.team.ann, "bank") == was
+      expect links_of_bank(pay.team.ann) == was
       if step is :submit {
         expect filled_in(tab) == (typed, picked)
         expect tab.has_text(css("dialog"), plea) == not typed.is_blank()

@@ -1,12 +1,10 @@
 // Compares results, marks and unlisted tests with a plain model of NOTES.md, over random runs.
-import calls { Edit }
 import time
 import server/scenarios { TestClient, checkpoint, move_clock }
 import ./behaviors
-import ./catalog
 import ./fixtures {
-  add_behavior, add_test, approving, listed, merging, new_runner, offered, put_report, report,
-  report_of, seen, skip_list_for, verdicts,
+  add_behavior, add_test, approving, edit_test, listed, merging, new_runner, offered, put_report,
+  report, report_of, seen, skip_list_for, verdicts,
 }
 import ./junit { Ending }
 import ./main { play }
@@ -14,7 +12,7 @@ import ./marks { Mark }
 import ./people_fixtures { signed_in }
 import ./removals
 import ./results { Verdict }
-import ./shown { TestDetails }
+import ./shown { ListedTest, TestDetails }
 
 type Check = card | cash | wallet
 type Times = Int where 1 <= it <= 10
@@ -139,9 +137,7 @@ fn Model.take_step(edit self, lead: TestClient, runner: TestClient, paying: Text
     :rename(from, to) => {
       if @stories.has(to) { return }
       story = @stories.swap_remove(from) else return
-      was = TestDetails { name: from.name, suite: "pay" }
-      renaming = Edit.of(was, TestDetails { ..was, name: to.name })
-      _ = lead.send(Server.catalog.update(story.id, renaming))
+      edit_test(lead, story.id, name: to.name)
       @stories[to] = story
     }
     :sleep(spans) => {
@@ -152,9 +148,10 @@ fn Model.take_step(edit self, lead: TestClient, runner: TestClient, paying: Text
 }
 
 fn Model.expect_same(self, lead: TestClient, runner: TestClient) {
-  for _, story in @stories {
+  for check, story in @stories {
     expect verdicts(lead, story.id) == last(20, story.verdicts_since(:added))
-    expect listed(lead, story.id).marks == @marks(story)
+    ListedTest { test, marks, .. } = listed(lead, story.id)
+    expect marks == @marks(story) and test.details == TestDetails { name: check.name, suite: "pay" }
   }
 
   guards = @stories.values().filter(story => not story.is_quarantined())

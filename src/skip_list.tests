@@ -1,12 +1,9 @@
 // The skip list goes to a test runner, so a wrong line in it switches off the wrong test.
-import calls { Edit }
 import test_tabs
 import server/scenarios { TestClient }
-import ./catalog
-import ./fixtures { add_behavior, add_test, switch_off }
+import ./fixtures { add_behavior, add_test, edit_test, switch_off }
 import ./main { play }
 import ./people_fixtures { developer }
-import ./shown { TestDetails }
 
 with scenarios, test_tabs
 
@@ -61,16 +58,13 @@ type Payment = card | cash
 // The runner has two tests, "shop > cart > pays by card" and "shop > cart > pays by cash".
 data Spelling { payment: Payment, split: Split, gap: Gap, padding: Padding, is_an_edit: Bool }
 
-fn enter(client: TestClient, spelling: Spelling, placeholder: TestDetails) -> Text {
+fn enter(client: TestClient, spelling: Spelling, placeholder: Str) -> Text {
   Spelling { payment, split, gap, padding, is_an_edit } = spelling
-  details = TestDetails {
-    name: "{padding.text}{split.rest}{gap.text}{payment.name}{padding.text}",
-    suite: "{padding.text}{split.suite}{padding.text}",
-  }
-
-  if not is_an_edit { return client.send(Server.catalog.add(details, [])) }
-  id = client.send(Server.catalog.add(placeholder, []))
-  _ = client.send(Server.catalog.update(id, Edit.of(placeholder, details)))
+  name: Text = "{padding.text}{split.rest}{gap.text}{payment.name}{padding.text}"
+  suite: Text = "{padding.text}{split.suite}{padding.text}"
+  if not is_an_edit { return add_test(client, name, [], suite) }
+  id = add_test(client, placeholder, [])
+  edit_test(client, id, name: name, suite: suite)
   id
 }
 
@@ -82,7 +76,7 @@ test "however a test is entered, it's listed once, and skipped by the runner's n
     ann = developer("Ann")
     var entered = List<Text>()
     for i, spelling in spellings {
-      placeholder = TestDetails { name: "untitled {i}" }
+      placeholder: Text = "untitled {i}"
       line: Text = "shop > cart > pays by {spelling.payment.name}"
       if entered.has(line) {
         expect enter(ann, spelling, placeholder) fails e and e.field == "name"
