@@ -36,6 +36,19 @@ def as_runner(key, path, report=None):
         return refusal.code, refusal.read().decode()
 
 
+def timed(name, work):
+    """Prints how long the work took. Returns its result, and that time in seconds."""
+    start = time.monotonic()
+    result = work()
+    seconds = time.monotonic() - start
+    print(f"{name} took {seconds * 1000:.0f} ms")
+    return result, seconds
+
+
+def timed_call(export, **arguments):
+    return timed(export, lambda: call(export, **arguments))[0]
+
+
 def wait_for_server():
     for _ in range(300):
         try:

@@ -1,20 +1,12 @@
 #!/usr/bin/env python3
 """Searches 10,000 tests that have the longest names, and merges two that have 1,500 behaviors each."""
-import time
 from concurrent.futures import ThreadPoolExecutor
 
-from built_server import LEAD, as_runner, call, running
+from built_server import LEAD, as_runner, call, running, timed_call
 
 TESTS = 10_000
 BEHAVIORS = 2_000
 SUITE = "é" * 200
-
-
-def timed(export, **arguments):
-    start = time.monotonic()
-    result = call(export, **arguments)
-    print(f"{export} took {(time.monotonic() - start) * 1000:.0f} ms")
-    return result
 
 
 def add_other_tests():
@@ -40,8 +32,8 @@ with running():
     visa = call("catalog/add", details={"name": "visa"}, behavior_ids=ids[:-500])
 
     for search, count in [("", 50), ("visa", 1), ("e " * 100_000, 50), ("w" * 200_000, 0)]:
-        assert len(timed("merges/candidates", duplicate_id=card, search=search)) == count
-    shown = timed("merges/preview", duplicate_id=card, kept_id=visa)["possible"]
-    timed("merges/merge", seen=shown)
+        assert len(timed_call("merges/candidates", duplicate_id=card, search=search)) == count
+    shown = timed_call("merges/preview", duplicate_id=card, kept_id=visa)["possible"]
+    timed_call("merges/merge", seen=shown)
     assert [it["id"] for it in call("catalog/one", id=visa)["test"]["behaviors"]] == ids
-    assert [it["guard_count"] for it in timed("behaviors/list")] == [1] * BEHAVIORS
+    assert [it["guard_count"] for it in timed_call("behaviors/list")] == [1] * BEHAVIORS

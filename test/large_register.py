@@ -4,10 +4,9 @@
 Every behavior has to end up with one guard, which is waiting for the lead.
 """
 import datetime
-import time
 from concurrent.futures import ThreadPoolExecutor
 
-from built_server import LEAD, call, running
+from built_server import LEAD, call, running, timed_call
 
 BEHAVIORS = 200
 TESTS_EACH = 10
@@ -26,20 +25,13 @@ def quarantine(test_id):
     call("removals/quarantine", id=test_id, reason="Times out", due=next_week.isoformat())
 
 
-def timed(export, **arguments):
-    start = time.monotonic()
-    result = call(export, **arguments)
-    print(f"{export} took {(time.monotonic() - start) * 1000:.0f} ms")
-    return result
-
-
 def play():
     call("account/sign_in", **LEAD)
     with ThreadPoolExecutor(8) as callers:
         groups = list(callers.map(add_behavior_and_tests, range(BEHAVIORS)))
         list(callers.map(quarantine, [test_id for group in groups for test_id in group]))
 
-    assert timed("behaviors/totals") == {
+    assert timed_call("behaviors/totals") == {
         "unguarded": 0,
         "one_guard": BEHAVIORS,
         "idle": 0,
@@ -47,8 +39,8 @@ def play():
         "overdue": 0,
         "waiting": BEHAVIORS,
     }
-    assert [it["guard_count"] for it in timed("behaviors/list")] == [1] * BEHAVIORS
-    assert len(timed("catalog/list", selection="all")) == BEHAVIORS * TESTS_EACH
+    assert [it["guard_count"] for it in timed_call("behaviors/list")] == [1] * BEHAVIORS
+    assert len(timed_call("catalog/list", selection="all")) == BEHAVIORS * TESTS_EACH
 
 
 with running():

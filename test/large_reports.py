@@ -3,22 +3,13 @@
 import itertools
 import json
 import string
-import time
 from concurrent.futures import ThreadPoolExecutor
 
-from built_server import LEAD, as_runner, call, running
+from built_server import LEAD, as_runner, call, running, timed, timed_call
 
 TESTS = 10_000
 MAX_BYTES = 10_000_000
 RUNS = [f"build-{number}".ljust(100, "_") for number in range(25)]
-
-
-def timed(name, work):
-    start = time.monotonic()
-    result = work()
-    seconds = time.monotonic() - start
-    print(f"{name} took {seconds * 1000:.0f} ms")
-    return result, seconds
 
 
 def send(key, run, report):
@@ -35,7 +26,7 @@ def suite_of(cases):
 
 def unlisted(search=""):
     query = {"search": search, "page_size": 100}
-    return timed("reports/unlisted", lambda: call("reports/unlisted", query=query))[0]
+    return timed_call("reports/unlisted", query=query)
 
 
 def pass_every_test(key):
@@ -43,18 +34,14 @@ def pass_every_test(key):
     assert send(key, "first", report)[0] == (0, TESTS)
     behavior_id = call("behaviors/add", details={"name": "Paying"})
     lines = [f"shop > test {i}" for i in range(TESTS)]
-    added, _ = timed(
-        "reports/add_unlisted",
-        lambda: call("reports/add_unlisted", lines=lines, behavior_ids=[behavior_id]),
-    )
-    assert added == TESTS
+    assert timed_call("reports/add_unlisted", lines=lines, behavior_ids=[behavior_id]) == TESTS
     for run in RUNS:
         counts, seconds = send(key, run, report)
         assert counts == (TESTS, 0) and seconds < 10
 
 
 def check_the_results():
-    tests, _ = timed("catalog/list", lambda: call("catalog/list", selection="all"))
+    tests = timed_call("catalog/list", selection="all")
     assert len(tests) == TESTS and not any(test["marks"] for test in tests)
     with ThreadPoolExecutor(4) as callers:
         for results in callers.map(lambda it: call("reports/results_of", test_id=it["id"]), tests):
