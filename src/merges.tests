@@ -1,19 +1,17 @@
+// Merging, as the server does it. merge_dialog.tests has the page's side.
 import calls { ExportCall }
 import tasks
-import test_tabs { BrowserTab, css, role }
-import server/scenarios { TestClient, becomes_true, kill, start, stored_rows, wait }
+import server/scenarios { TestClient, kill, start, stored_rows }
 import ./behaviors
 import ./catalog
 import ./fixtures {
-  Pay, Team, add_behavior, add_test, approving, edit_test, links_of, listed, march, merging,
-  offered, put_report, report, report_of, seen, sentences, skip_list_for, status, switch_off,
-  verdicts,
+  Pay, Team, add_many, add_test, approving, edit_test, links_of, listed, march, merging, offered,
+  put_report, report, report_of, seen, skip_list_for, status, switch_off, verdicts,
 }
 import ./history
 import ./main { play }
 import ./people_fixtures { joined }
 import ./removals
-import ./reports
 
 with scenarios
 
@@ -232,151 +230,11 @@ test "other tests are found by the words of their name and suite, in any order" 
   })
 }
 
-// Adds them to the suite "pay", with no behaviors.
-fn add_many(team: Team, names: [Text]) {
-  report(team.runner, names.map(name => (name[..], :passed)))
-  lines = names.map(name => Text("pay > {name}"))
-  expect team.ann.send(Server.reports.add_unlisted(lines, [])) == names.size
-}
-
 test "a test whose whole line is typed isn't crowded out by others that match" {
   play(() => {
     team = Pay().team
     add_many(team, List.filled_by(60, i => Text("a visa {i.zero_pad(2)}")))
     found = lines_found(team.ann, team.card, "Pay > visa")
     expect found.size == 50 and found[..2] == ["pay > visa", "pay > a visa 00"]
-  })
-}
-
-// ## Through the page
-
-fn choose(client: TestClient, duplicate_id: Str, name: Str) -> BrowserTab {
-  tab = client.open_tab("/tests/{duplicate_id}")
-  tab.click("Merge into…")
-  expect tab.is_disabled("Merge")
-  tab.type("Test to keep", name)
-  tab.click(role(:option, "pay > {name}"))
-  tab
-}
-
-fn outcome(tab: BrowserTab) -> List<Text> { tab.texts(css(".outcome p")) }
-
-test "the dialog says what's gained, and a merge ends on the kept test's page" with test_tabs {
-  play(() => {
-    Pay { team: Team { ann, card, .. }, visa, .. } = Pay()
-    (tab, count) = (choose(ann, card, "visa"), stored_rows("history").size)
-    expect outcome(tab)
-      == ["pay > visa gains Refunds.", "pay > card will be deleted, with its results."]
-    tab.set_network(
-      each(:ok, :lost_request(1), :lost_reply(1), :repeat(5s)),
-      only: "/_calls/merges/merge",
-    )
-    tab.click("Merge")
-    expect becomes_true(45s, () => tab.address() == "/tests/{visa}")
-    wait(10s)
-    expect tab.texts(css("h1")) == ["visa"] and tab.count(css("dialog")) == 0
-    expect tab.texts(css(".links a")) == ["Paying", "Saving cards", "Refunds"]
-
-    tab.visit("/history")
-    expect sentences(tab)[..2] == ["Ann deleted the test card", "Ann linked visa to Refunds"]
-    expect tab.texts(css(".timeline .note")) == ["Merged into pay > visa"]
-    expect stored_rows("history").size == count + 2
-  })
-}
-
-test "the dialog says when nothing is gained, and a new search takes back the choice"
-    with test_tabs {
-  play(() => {
-    Team { bo, wallet, .. } = Pay().team
-    tab = choose(bo, wallet, "visa")
-    expect outcome(tab)[0] == "pay > visa gains no behaviors."
-    tab.type("Test to keep", "wallet")
-    expect tab.is_visible("No other test matches.") and tab.is_disabled("Merge")
-    tab.click("Cancel")
-    expect tab.count(css("dialog")) == 0 and status(bo, wallet) is :working
-  })
-}
-
-test "a change to either test stops the next press, whether or not the dialog has shown it yet"
-    with test_tabs {
-  play(() => {
-    Pay { team: Team { ann, bo, card, .. }, visa, refunds, saving, .. } = Pay()
-    tab = choose(ann, card, "visa")
-    (id, lacked, gains) = each((card, saving, "Refunds"), (visa, refunds, "no behaviors"))
-    if each(false, true) {
-      bo.send(Server.catalog.link(id, [lacked]))
-      wait(3s)
-      tab.click("Merge")
-    } else {
-      tab.set_network(:late_request(2s), only: "/_calls/merges/merge")
-      tab.click("Merge")
-      bo.send(Server.catalog.link(id, [lacked]))
-      wait(5s)
-      tab.set_network(:ok)
-    }
-
-    expect tab.has_text(css("dialog"), "changed since") and status(ann, card) is :working
-    expect outcome(tab)[0] == "pay > visa gains {gains}."
-    tab.click("Merge")
-    expect tab.address() == "/tests/{visa}"
-  })
-}
-
-test "an open dialog says so once the merge can't be made" with test_tabs {
-  play(() => {
-    Team { ann, bo, card, wallet, .. } = Pay().team
-    tab = choose(ann, card, "wallet")
-    _ = switch_off(bo, wallet)
-    wait(3s)
-    expect outcome(tab)[0].starts_with("This is the last guard of Refunds,")
-      and tab.is_disabled("Merge")
-    bo.send(Server.removals.restore(seen(bo, wallet), ""))
-    wait(3s)
-    expect outcome(tab)[0] == "pay > wallet gains Refunds." and tab.is_enabled("Merge")
-    _ = bo.send(Server.removals.delete(seen(bo, wallet), "Old"))
-    wait(3s)
-    expect outcome(tab) == ["The test to keep isn't in the register any more."]
-    expect tab.is_disabled("Merge")
-  })
-}
-
-// Whether the dialog's two buttons are within a phone's window, and nothing in it is too wide.
-fn fits_phone(tab: BrowserTab) -> Bool {
-  not tab.overflows_horizontally(css("dialog")) and ["Cancel", "Merge"].all(label => {
-    box = tab.bounding_box(label)
-    box.x >= 0.0 and box.x + box.width <= 390.0 and box.y >= 0.0 and box.y + box.height <= 660.0
-  })
-}
-
-test "one test is found among 10,000, with the buttons in view on a phone" with test_tabs {
-  set_time_limit(5m)
-  play(() => {
-    Pay { team, visa, .. } = Pay()
-    add_many(team, List.filled_by(10_000, i => Text("test {i}")))
-    tab = team.ann.open_tab("/tests/{team.card}")
-    tab.resize(390, 660)
-    tab.click("Merge into…")
-    expect tab.count(role(:option)) == 50 and fits_phone(tab)
-    tab.type("Test to keep", "visa")
-    expect tab.texts(role(:option)) == ["pay > visa"] and fits_phone(tab)
-    tab.press("enter")
-    expect outcome(tab)[0] == "pay > visa gains Refunds." and fits_phone(tab)
-    tab.click("Merge")
-    expect tab.address() == "/tests/{visa}"
-  })
-}
-
-test "the buttons stay in view when every text is one word of the greatest length" with test_tabs {
-  set_time_limit(2m)
-  play(() => {
-    (ann, word) = (Team().ann, "w".repeat(199))
-    behavior_ids = List.filled_by(5, i => add_behavior(ann, "{word}{i}"))
-    _ = add_test(ann, "{word}1", [], word)
-    tab = ann.open_tab("/tests/{add_test(ann, "{word}0", behavior_ids, word)}")
-    tab.resize(390, 660)
-    tab.click("Merge into…")
-    tab.type("Test to keep", "www")
-    tab.press("enter")
-    expect tab.is_enabled("Merge") and fits_phone(tab)
   })
 }
