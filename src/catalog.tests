@@ -1,10 +1,8 @@
 import test_tabs { css, role }
 import server/scenarios { becomes_true, kill, start }
-import ./fixtures {
-  add_behavior, add_test, edit_test, editing, listed, new_runner, put_report, sentences, switch_off,
-}
+import ./fixtures { add_behavior, add_test, edit_test, editing, listed, sentences }
 import ./main { play }
-import ./people_fixtures { developer, give_name, signed_in }
+import ./people_fixtures { developer }
 import ./shop { open_shop }
 
 with scenarios
@@ -29,18 +27,6 @@ test "two tests can only share a name in different suites" {
     expect add_test(ann, "Loads ", [], "Cart") fails e and e.field == "name"
     other = add_test(ann, "loads", [], "search")
     expect edit_test(ann, other, suite: "cart") fails e and e.field == "name"
-  })
-}
-
-test "a name can't be made of spaces that have no width" {
-  play(() => {
-    ann = developer("Ann")
-    card = add_test(ann, "card", [])
-    for blank in ["\u{200b}", " \u{200c}\u{200d} ", "\u{2060}"] {
-      expect add_behavior(ann, blank) fails e and e.field == "name"
-      expect add_test(ann, blank, []) fails e and e.field == "name"
-      expect edit_test(ann, card, name: blank) fails e and e.field == "name"
-    }
   })
 }
 
@@ -120,56 +106,5 @@ test "the list gives each test's status, and how often it has been quarantined" 
       "signs in by a mailed link | Working | 0",
       "signs in with a password | Working | 0",
     ]
-  })
-}
-
-test "a behavior's long name doesn't push the list's buttons out of the window" with test_tabs {
-  play(() => {
-    ann = developer("Ann")
-    _ = add_test(ann, "card", [add_behavior(ann, "pay_by_card_".repeat(16))])
-    tab = ann.open_tab("/tests")
-    tab.resize(1280, 800)
-    button = tab.bounding_box("Quarantine card")
-    expect button.x + button.width <= 1280.0
-  })
-}
-
-test "each screen fits its window, when every text is one word of the greatest length"
-    with test_tabs {
-  set_time_limit(3m)
-  play(() => {
-    (lead, word) = (signed_in("lead"), "w".repeat(199))
-    give_name(lead, "lead", word[..100])
-    pay = add_behavior(lead, word, word)
-    ids = List.filled_by(2, i => add_test(lead, "{word}{i}", [copy pay], word))
-    for id in ids { _ = switch_off(lead, id, reason: word.repeat(5)) }
-    cases = List.filled_by(3, i => "<testcase classname='{word}' name='{word}{i}'/>")
-    report = "<testsuite>{cases.join("")}</testsuite>"
-    expect put_report(new_runner(lead, word), word[..100], report).status() == 200
-
-    tab = lead.open_tab("/")
-    paths: List<Text> = [
-      "/",
-      "/tests",
-      "/quarantine",
-      "/requests",
-      "/runner",
-      "/history",
-      "/people",
-      "/behaviors/{pay}",
-    ]
-    var too_wide = List<(Text, Int)>()
-    for width in [1280, 390] {
-      tab.resize(width, 800)
-      for path in paths + ids.map(id => Text("/tests/{id}")) {
-        tab.visit(path)
-        if tab.overflows_horizontally(css("html"))
-            or tab.bounding_boxes(css("button")).any(box => box.x + box.width > F64(width)) {
-          too_wide.push((path, width))
-        }
-      }
-    }
-
-    expect too_wide == []
   })
 }

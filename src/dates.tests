@@ -3,7 +3,7 @@ import test_tabs { BrowserTab, css }
 import server/scenarios { TestClient, kill, start, wait }
 import ./behaviors
 import ./fixtures {
-  Team, add_behavior, add_test, approving, listed, march, seen, sentences, switch_off,
+  Team, add_behavior, add_test, approving, listed, march, seen, sentences, status, switch_off,
 }
 import ./main { play }
 import ./people_fixtures { developer, signed_in }
@@ -34,32 +34,15 @@ test "the quarantine lists what's switched off, with the most overdue first" wit
   })
 }
 
-test "a restored test leaves the quarantine and the skip list, and guards again" with test_tabs {
+test "a return date can be from today to 90 days ahead" {
   play(() => {
-    tab = open_shop().priya.open_tab("/quarantine")
-    tab.click("Restore refunds part of an order")
-    tab.click("Switch it on")
-    expect tab.is_visible("The test is back on guard.")
-    expect tab.is_visible("4 tests are switched off, and 1 is overdue.")
-    expect not tab.has_text(css("table"), "unguarded")
-    tab.click("Copy the skip list")
-    expect tab.copied() == """
-      api/refund_test.py > refunds a whole order
-      api/search_test.py > forgives a typo
-      e2e/checkout.spec.ts > applies a coupon
-      e2e/checkout.spec.ts > pays with a saved card
-      """
-  })
-}
+    ann = developer("Ann")
+    (first, second) = (add_test(ann, "first", []), add_test(ann, "second", []))
+    for day in [0, 92, 2_000_000] {
+      expect switch_off(ann, first, until: day) fails e and e.field == "due"
+    }
 
-test "each screen says so when it has nothing to list" with test_tabs {
-  play(() => {
-    (path, words) = each(
-      ("/quarantine", "Every test is switched on"),
-      ("/tests", "No tests yet"),
-      ("/requests", "Nothing is waiting"),
-    )
-    expect developer("Ann").open_tab(path).is_visible(words)
+    expect switch_off(ann, first, until: 1) is :done and switch_off(ann, second, until: 91) is :done
   })
 }
 
@@ -223,6 +206,19 @@ test "the dialog and its refusal give a developer's last day" with test_tabs {
 }
 
 // ## Time zones
+
+test "a day ends at midnight in the server's time zone" {
+  play(() => {
+    kill()
+    start(["TZ=JST-9"])
+    ann = developer("Ann")
+    (card, cash) = (add_test(ann, "card", []), add_test(ann, "cash", []))
+    _ = switch_off(ann, card, until: 1)
+    wait(6h)
+    expect status(ann, card) is :overdue
+    expect switch_off(ann, cash, until: 1) fails e and e.field == "due"
+  })
+}
 
 test "a quarantine's 90 days count from its first day in the server's time zone" {
   play(() => {

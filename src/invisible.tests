@@ -1,14 +1,15 @@
 // A new name or reason has to have something in it that can be seen.
 import calls { Edit }
 import json
+import test_tabs
 import server/scenarios { Reply, TestClient, anonymous }
 import ./account
 import ./behaviors { BehaviorDetails }
 import ./catalog
-import ./fixtures { add_behavior, add_test, editing }
+import ./fixtures { add_behavior, add_test, edit_test, editing }
 import ./main { play }
 import ./people
-import ./people_fixtures { give_name, id_of, renaming, signed_in }
+import ./people_fixtures { developer, give_name, id_of, renaming, signed_in }
 import ./rows { Reason }
 import ./shown { TestDetails }
 
@@ -21,6 +22,29 @@ test "U+3164 alone is neither a reason nor a name" {
     expect add_behavior(lead, "\u{3164}") fails e and e.field == "name"
     expect give_name(lead, "lead", "\u{3164}") fails e and e.field == "name"
     expect Reason.of("\u{3164}") is none
+  })
+}
+
+test "a name can't be made of spaces that have no width" {
+  play(() => {
+    ann = developer("Ann")
+    card = add_test(ann, "card", [])
+    for blank in ["\u{200b}", " \u{200c}\u{200d} ", "\u{2060}"] {
+      expect add_behavior(ann, blank) fails e and e.field == "name"
+      expect add_test(ann, blank, []) fails e and e.field == "name"
+      expect edit_test(ann, card, name: blank) fails e and e.field == "name"
+    }
+  })
+}
+
+test "a reason can't be made of spaces that have no width" with test_tabs {
+  play(() => {
+    ann = developer("Ann")
+    tab = ann.open_tab("/tests/{add_test(ann, "card", [])}")
+    tab.click("Quarantine card")
+    tab.type("How does it fail?", "\u{200b}")
+    tab.click("Switch it off")
+    expect tab.is_visible("Write a few words, in up to 1,000 characters.")
   })
 }
 

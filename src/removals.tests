@@ -79,18 +79,6 @@ test "a test that's in quarantine or waiting can't be removed again" {
   })
 }
 
-test "a return date can be from today to 90 days ahead" {
-  play(() => {
-    ann = developer("Ann")
-    (first, second) = (add_test(ann, "first", []), add_test(ann, "second", []))
-    for day in [0, 92, 2_000_000] {
-      expect switch_off(ann, first, until: day) fails e and e.field == "due"
-    }
-
-    expect switch_off(ann, first, until: 1) is :done and switch_off(ann, second, until: 91) is :done
-  })
-}
-
 test "an overdue test stays in quarantine, through a restart, until someone restores it" {
   play(() => {
     (ann, bo) = (developer("Ann"), developer("Bo"))
@@ -119,19 +107,6 @@ test "a quarantine outlasts its owner's session, which ends after 30 days" {
     wait(24h * 31)
     expect status(ann, card) fails e and e.kind is :signed_out
     expect status(signed_in("ann"), card) is :overdue
-  })
-}
-
-test "a day ends at midnight in the server's time zone" {
-  play(() => {
-    kill()
-    start(["TZ=JST-9"])
-    ann = developer("Ann")
-    (card, cash) = (add_test(ann, "card", []), add_test(ann, "cash", []))
-    _ = switch_off(ann, card, until: 1)
-    wait(6h)
-    expect status(ann, card) is :overdue
-    expect switch_off(ann, cash, until: 1) fails e and e.field == "due"
   })
 }
 
@@ -319,16 +294,5 @@ test "a decision is stopped by a later change, but not by the one that brought i
     tab.click(submit)
     expect tab.has_text(css("body"), "has changed since") == is_changed_again
     expect sentences(bo.open_tab("/history"))[0].starts_with("Quality Lead") != is_changed_again
-  })
-}
-
-test "a reason can't be made of spaces that have no width" with test_tabs {
-  play(() => {
-    ann = developer("Ann")
-    tab = ann.open_tab("/tests/{add_test(ann, "card", [])}")
-    tab.click("Quarantine card")
-    tab.type("How does it fail?", "\u{200b}")
-    tab.click("Switch it off")
-    expect tab.is_visible("Write a few words, in up to 1,000 characters.")
   })
 }

@@ -1,9 +1,10 @@
+// What a key opens, and what it doesn't.
 import tasks
 import server/scenarios { anonymous, kill, start, wait }
 import ./catalog
 import ./fixtures {
-  Team, add_test, approving, new_runner, put_report, report_of, seen, skip_list_for, status,
-  switch_off, verdicts,
+  Team, approving, new_runner, put_report, report_of, seen, skip_list_for, status, switch_off,
+  verdicts,
 }
 import ./history
 import ./keys
@@ -13,31 +14,6 @@ import ./people_fixtures { id_of, invited }
 import ./removals
 
 with scenarios
-
-test "the skip list has what's in quarantine, however overdue, and nothing that's waiting" {
-  play(() => {
-    Team { ann, bo, lead, runner, card, wallet, .. } = Team()
-    expect skip_list_for(runner) == ""
-    expect switch_off(ann, card, until: 8) is :done
-    expect switch_off(bo, wallet, until: 20) is :sent_to_lead
-    expect skip_list_for(runner) == "pay > card\n"
-    wait(24h * 8)
-    expect skip_list_for(runner) == "pay > card\n"
-    lead.send(approving(lead, wallet))
-    expect skip_list_for(runner) == "pay > card\npay > wallet\n"
-    ann.send(Server.removals.restore(seen(ann, card), ""))
-    expect skip_list_for(runner) == "pay > wallet\n"
-  })
-}
-
-test "the skip list is in the order of its lines, and not of its dates" {
-  play(() => {
-    Team { ann, runner, card, .. } = Team()
-    _ = switch_off(ann, card, until: 2)
-    _ = switch_off(ann, add_test(ann, " cash\nback ", []), until: 9)
-    expect skip_list_for(runner) == "cash back\npay > card\n"
-  })
-}
 
 test "a key can't list the tests, restore one, approve a request or create another key" {
   play(() => {

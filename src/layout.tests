@@ -1,13 +1,65 @@
-// How tables are laid out. Above all, each row's buttons have to be in view, with no scrolling
-// sideways. These tests need Chromium.
+// How screens and their tables are laid out. Above all, each button has to be in view, with no
+// scrolling sideways. These tests need Chromium.
 import test_tabs { BrowserTab, css }
 import server/scenarios
-import ./fixtures { add_behavior, add_test, switch_off }
+import ./fixtures { add_behavior, add_test, new_runner, put_report, switch_off }
 import ./main { play }
-import ./people_fixtures { give_name, joined }
+import ./people_fixtures { developer, give_name, joined, signed_in }
 import ./shop { open_shop }
 
 with scenarios, test_tabs
+
+test "each screen fits its window, when every text is one word of the greatest length" {
+  set_time_limit(3m)
+  play(() => {
+    (lead, word) = (signed_in("lead"), "w".repeat(199))
+    give_name(lead, "lead", word[..100])
+    pay = add_behavior(lead, word, word)
+    ids = List.filled_by(2, i => add_test(lead, "{word}{i}", [copy pay], word))
+    for id in ids { _ = switch_off(lead, id, reason: word.repeat(5)) }
+    cases = List.filled_by(3, i => "<testcase classname='{word}' name='{word}{i}'/>")
+    report = "<testsuite>{cases.join("")}</testsuite>"
+    expect put_report(new_runner(lead, word), word[..100], report).status() == 200
+
+    tab = lead.open_tab("/")
+    paths: List<Text> = [
+      "/",
+      "/tests",
+      "/quarantine",
+      "/requests",
+      "/runner",
+      "/history",
+      "/people",
+      "/behaviors/{pay}",
+    ]
+    var too_wide = List<(Text, Int)>()
+    for width in [1280, 390] {
+      tab.resize(width, 800)
+      for path in paths + ids.map(id => Text("/tests/{id}")) {
+        tab.visit(path)
+        if tab.overflows_horizontally(css("html"))
+            or tab.bounding_boxes(css("button")).any(box => box.x + box.width > F64(width)) {
+          too_wide.push((path, width))
+        }
+      }
+    }
+
+    expect too_wide == []
+  })
+}
+
+// ## Tables
+
+test "a behavior's long name doesn't push the list's buttons out of the window" {
+  play(() => {
+    ann = developer("Ann")
+    _ = add_test(ann, "card", [add_behavior(ann, "pay_by_card_".repeat(16))])
+    tab = ann.open_tab("/tests")
+    tab.resize(1280, 800)
+    button = tab.bounding_box("Quarantine card")
+    expect button.x + button.width <= 1280.0
+  })
+}
 
 // Whether each button in a table's rows is within the window's width, and that of the box that the
 // table scrolls in.
