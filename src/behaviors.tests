@@ -1,6 +1,6 @@
 import test_tabs { css, role }
 import server/scenarios { becomes_true, wait }
-import ./fixtures { add_behavior, add_test, sentences, switch_off }
+import ./fixtures { Team, add_behavior, add_test, sentences, switch_off }
 import ./main { play }
 import ./people_fixtures { developer, signed_in }
 import ./shop { open_shop }
@@ -26,6 +26,33 @@ test "a developer adds a behavior, but not a blank one, or the same one twice" w
     expect tab.is_visible("There's already a behavior with that name.")
     tab.click("Cancel")
     expect tab.texts(css(".behavior h3")) == ["Checking out"]
+  })
+}
+
+test "a behavior has an area and a description, and only a real edit goes in the history"
+    with test_tabs {
+  play(() => {
+    ann = Team().ann
+    tab = ann.open_tab("/")
+    tab.click("Add a behavior")
+    tab.type("Name", "Refunds")
+    tab.type("Product area (optional)", "Payments")
+    tab.type("What has to keep working? (optional)", "a".repeat(1_001))
+    tab.click("Add behavior")
+    expect tab.has_text(css("dialog"), "Keep this to 1,000 characters.")
+    expect ann.send(Server.behaviors.list()).map(it => it.details.name) == ["Paying"]
+    tab.type("What has to keep working? (optional)", "Money goes back.")
+    tab.click("Add behavior")
+    expect tab.texts(css("main > header hgroup > *, .prose"))
+      == ["Refunds", "Payments", "Money goes back."]
+
+    tab.click("Edit")
+    tab.click("Save")
+    expect tab.count(css("dialog")) == 0 and sentences(tab) == ["Ann added the behavior Refunds"]
+    tab.click("Edit")
+    tab.type("Product area (optional)", "Billing")
+    tab.click("Save")
+    expect sentences(tab) == ["Ann edited the behavior Refunds", "Ann added the behavior Refunds"]
   })
 }
 
@@ -87,6 +114,19 @@ test "no figure is mistaken for another, and the next return is the earliest" wi
       status => tab.count(css(".segments [data-status={status}]"))
     )
     expect segments == [1, 2, 3]
+  })
+}
+
+test "a search narrows the overview's cards, and not its figures" with test_tabs {
+  play(() => {
+    ann = Team().ann
+    _ = add_behavior(ann, "Refunds", "Billing")
+    tab = ann.open_tab("/")
+    tab.type("Search", "billing")
+    expect tab.texts(css(".behavior h3")) == ["Refunds"]
+    tab.type("Search", "zebra")
+    expect tab.is_visible("No behavior matches that search.") and tab.count(css(".behavior")) == 0
+    expect tab.texts(css(".stats > :first-child > *")) == ["Unguarded", "1", "of 2 behaviors"]
   })
 }
 

@@ -1,6 +1,9 @@
 import test_tabs { css, role }
 import server/scenarios { becomes_true, kill, start }
-import ./fixtures { add_behavior, add_test, edit_test, editing, listed, sentences }
+import ./fixtures {
+  Team, add_behavior, add_test, edit_test, editing, listed, put_report, report, sentences,
+  skip_list_for, switch_off, verdicts,
+}
 import ./main { play }
 import ./people_fixtures { developer }
 import ./shop { open_shop }
@@ -88,6 +91,32 @@ test "a developer adds a test, links it to a second behavior, and renames it" wi
       "Ann linked buys a hat to Searching",
       "Ann added the test buys a hat",
     ]
+  })
+}
+
+test "a test that's moved to another suite keeps its results, and goes by its new line"
+    with test_tabs {
+  play(() => {
+    Team { ann, runner, card, .. } = Team()
+    report(runner, [("card", :passed)])
+    tab = ann.open_tab("/tests/{card}")
+    tab.click("Edit")
+    tab.click("Save")
+    expect tab.count(css("dialog")) == 0 and sentences(tab) == ["Ann added the test card"]
+    tab.click("Edit")
+    tab.type("Suite or file (optional)", "Shop")
+    tab.click("Save")
+    expect sentences(tab) == ["Ann edited the test card", "Ann added the test card"]
+
+    expect switch_off(ann, card) is :done and skip_list_for(runner) == "Shop > card\n"
+    second = """
+      <testsuite>
+        <testcase classname="shop" name="CARD"><failure/></testcase>
+        <testcase classname="pay" name="card"/>
+      </testsuite>
+      """
+    expect put_report(runner, "second", second).body == `{"matched":1,"unlisted":1}`
+    expect verdicts(ann, card) == [:passed, :failed]
   })
 }
 

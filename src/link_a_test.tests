@@ -1,9 +1,9 @@
 // The dialog that Link a test opens, on a behavior's screen.
 import random
 import test_tabs { css, role }
-import server/scenarios { wait }
+import server/scenarios { becomes_true, wait }
 import ./behaviors
-import ./fixtures { Pay, edit_test }
+import ./fixtures { Pay, Team, add_behavior, add_test, edit_test }
 import ./main { play }
 import ./search_fixtures {
   Connection, Search, Step, add_crowd, is_allowed_by, open_link, take_step,
@@ -62,6 +62,25 @@ test "a test that's been chosen isn't swapped for another by Enter, nor linked u
     tab.press("enter")
     guards = pay.team.ann.send(Server.behaviors.one(pay.refunds)).tests
     expect guards.map(it => it.name) == ["card", "wallet"]
+  })
+}
+
+test "the list gains tests that are added meanwhile, and an accent tells two whole lines apart"
+    with test_tabs {
+  play(() => {
+    Team { ann, bo, .. } = Team()
+    refunds = add_behavior(ann, "Refunds")
+    tab = ann.open_tab("/behaviors/{refunds}")
+    tab.click("Link a test")
+    tab.type("Test to link", "cafe")
+    expect tab.texts(role(:option)) == []
+    for name in ["Café", "cafe"] { _ = add_test(bo, name, [], "pay") }
+    expect becomes_true(5s, () => tab.texts(role(:option)).sorted() == ["pay > Café", "pay > cafe"])
+
+    tab.type("Test to link", "PAY > CAFÉ")
+    tab.press("enter")
+    expect ann.send(Server.behaviors.one(refunds)).tests.map(it => it.name) == ["Café"]
+    expect tab.texts(css(".tally")) == ["1 of 1 test working"]
   })
 }
 

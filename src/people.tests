@@ -1,7 +1,10 @@
-import test_tabs { css, open_tab }
+import test_tabs { BrowserTab, css, open_tab }
 import server/scenarios { anonymous, becomes_true, checkpoint, wait }
+import ./fixtures { Team }
 import ./main { play }
-import ./people_fixtures { id_of, invited, join_by_form, joined, mailed_code, person, signed_in }
+import ./people_fixtures {
+  id_of, invited, join_by_form, joined, mailed_code, person, sign_in_by_form, signed_in,
+}
 import ./reset
 
 test "a newcomer sees the register once a lead lets them in" with scenarios, test_tabs {
@@ -36,6 +39,55 @@ test "a lead invites another, demotes them, and disables them" with scenarios, t
     office.click("Change ann@example.com")
     office.click("Disable account")
     expect ann.send(Server.people.list()) fails e and e.kind is :signed_out
+  })
+}
+
+fn badges_of(office: BrowserTab, name: Str) -> List<Text> {
+  office.texts(css("tr:has([aria-label='Change {name}@example.com']) .badge"))
+}
+
+test "someone who is disabled and then enabled has to sign in again, and keeps their role"
+    with scenarios, test_tabs {
+  play(() => {
+    Team { bo, lead, .. } = Team()
+    (office, tab) = (lead.open_tab("/people"), open_tab("/"))
+    office.click("Change bo@example.com")
+    office.click("Disable account")
+    expect badges_of(office, "bo") == ["Developer", "Disabled"]
+    sign_in_by_form(tab, "bo", "a-password")
+    expect tab.is_visible("That account has been disabled.")
+
+    office.click("Change bo@example.com")
+    office.click("Enable account")
+    expect badges_of(office, "bo") == ["Developer"]
+    expect bo.send(Server.account.me()) fails e and e.kind is :signed_out
+    expect signed_in("bo").send(Server.account.me()).role is :developer
+  })
+}
+
+fn accept_by_form(code: Str, browser: Str) -> BrowserTab {
+  tab = open_tab("/reset#{code}", browser: browser)
+  tab.type("Password", "a-password")
+  tab.click("Set password")
+  tab
+}
+
+test "a disabled lead's invitations work until they're withdrawn" with scenarios, test_tabs {
+  play(() => {
+    ((lea, lea_id), lead, since) = (invited("Lea", :lead), Team().lead, checkpoint())
+    lea.send(Server.people.invite("Cy", "cy@example.com", :developer))
+    lea.send(Server.people.invite("Di", "di@example.com", :developer))
+    (for_cy, for_di) = (mailed_code("cy", since), mailed_code("di", since))
+    lead.send(Server.people.set_disabled(lea_id, true))
+
+    office = lead.open_tab("/people")
+    expect badges_of(office, "di") == ["Developer", "Invited"]
+    office.click("Change di@example.com")
+    office.click("Withdraw invitation")
+    expect not office.has_text(css("table"), "di@example.com")
+    expect accept_by_form(for_di, "di").is_visible("This link has been used or has expired.")
+    expect accept_by_form(for_cy, "cy").is_visible("Sign in with it")
+    expect signed_in("cy").send(Server.account.me()).role is :developer
   })
 }
 
