@@ -1,4 +1,4 @@
-// Merging a test that's in the register twice.
+// The routes for merging a test that's in the register twice. state/merging.stet makes the merge.
 import calls { Seen }
 import server/backend { Tx, User }
 import ../share/test_names { full_name }

@@ -1,4 +1,4 @@
-// What the test runner has reported, as the page shows it.
+// The page's routes for what the test runner has reported. Reports come in at runner.stet.
 import fields
 import text_search
 import extra/data_table { Query, ServerPage }

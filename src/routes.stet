@@ -23,7 +23,8 @@ pub fn config() -> http.Config {
   }
 }
 
-// A file's add_routes serves its queries and mutations.
+// A file's add_routes serves its queries and mutations. Their addresses are made from the file's
+// name, so renaming one of these files would move its routes.
 pub fn add(edit router: backend.Router) {
   account.add_routes(edit router)
   behaviors.add_routes(edit router)

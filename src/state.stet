@@ -1,15 +1,16 @@
-// What the server saves. The register's tables are private to this module and its parts, so that
-// no query can read them without asking access.stet.
-part access
-part changes
-part conditions
-part guards
-part merging
-part reporting
-part rules
-part team
-part transitions
-part true_events
+// What the server saves. The register's tables are private to this module, so that no query can
+// read them without asking state/access.stet. The files in state/ are its parts, and have no
+// routes.
+part state/access
+part state/changes
+part state/conditions
+part state/guards
+part state/merging
+part state/reporting
+part state/rules
+part state/team
+part state/transitions
+part state/true_events
 
 import calls
 import error
