@@ -1,12 +1,14 @@
 // What the server saves. The register's tables are private to this module, so that no query can
 // read them without asking state/access.stet. The files in state/ are its parts, and have no
 // routes.
+part state/accepting_reports
 part state/access
 part state/changes
 part state/conditions
 part state/guards
+part state/listing
+part state/marking
 part state/merging
-part state/reporting
 part state/rules
 part state/team
 part state/transitions

@@ -1,4 +1,4 @@
-// Taking in the test runner's reports, and marking tests by them.
+// Saving a report from the test runner, and the results that it gives.
 part of state
 
 pub fn State.accepted(self, _: Runner, run: Run) -> Report? { @reports.get(run) }
@@ -121,90 +121,4 @@ spec fn has_gained(was: List<Result>?, now: List<Result>?, report: Int, verdict:
     and latest.report == report
     and latest.verdict == verdict
     and kept == (earlier + [latest])[max(earlier.size + 1 - 20, 0)..]
-}
-
-fn State.is_listed(self, line: Text) -> Bool { @tests.count_by(it => it.full_name, line) > 0 }
-
-// Adds each of these that's still unlisted, and returns how many that was.
-pub fn State.add_unlisted(edit self, edit tx: Tx, lines: [Text], behavior_ids: [Text]) -> Int {
-  // A test that's already listed is left as it is, and nothing gains a result.
-  claim every id: Text {
-    if (old @tests).row(id) is some(listed) { @tests.row(id) == listed }
-  }
-
-  claim identical(@results, old @results)
-
-  var added = 0
-  for line in lines {
-    invariant every id: Text {
-      if (old @tests).row(id) is some(listed) { @tests.row(id) == listed }
-    }
-
-    // The rules about the history rest on these. Each new test has an event, and each is true.
-    invariant every id: Text {
-      if @tests.row(id) is not none and (old @tests).row(id) is none {
-        any key: Text {
-          (old @history).row(key) is none
-            and @history.row(key) is some(event)
-            and event.subject.id == id
-            and event.action is :test_added
-        }
-      }
-    }
-
-    invariant every key: Text {
-      if (old @history).row(key) is some(event) { @history.row(key) == event }
-    }
-
-    invariant every key: Text {
-      if @history.row(key) is some(event) and (old @history).row(key) is none {
-        event.action is :test_added
-          and (old @tests).row(event.subject.id) is none
-          and @tests.row(event.subject.id) is some(test)
-          and test.name == event.subject.name
-          and test.standing is :working
-      }
-    }
-
-    spelling = @unlisted.get(line)?.spelling else continue
-    if @is_listed(line) { continue }
-    _ = @add_test(edit tx, spelling.name, spelling.suite, behavior_ids)
-    added += 1
-  }
-
-  added
-}
-
-fn State.results_of(self, test_id: Text) -> List<Result> { @results.get(test_id) else [] }
-
-fn State.spell_of(self, test_id: Text) -> Int { @history.count_by(it => it.began_spell, test_id) }
-
-fn State.marks_of(self, id: Text, test: Test, now: Moment) -> List<Mark> {
-  (kept, spell) = (@results_of(id), @spell_of(id))
-  verdicts = kept.filter(result => result.spell == spell).map(result => result.verdict)
-  marks_for(test.is_quarantined(), verdicts, @silent_since(id, kept).map(since => now - since))
-}
-
-// The overview asks this of every test, and for most a recent result saves reading the history.
-fn State.is_not_running(self, id: Text, test: Test, now: Moment) -> Bool {
-  if @results_of(id).last() is some(latest) and now - latest.at <= longest_silence { return false }
-  @marks_of(id, test, now).has(:not_running)
-}
-
-// Whether the behavior has guards, and each of them is Not running.
-fn State.has_idle_guards(self, behavior_id: Text, now: Moment) -> Bool {
-  ids = @tests.all_with_key(it => it.guarding, behavior_id).keys()
-  not ids.is_empty() and ids.all(id => {
-    @tests.get(id) is some(guard) and @is_not_running(id, guard, now)
-  })
-}
-
-// The latest of the register's first report, the start of the test's spell, and its last result.
-fn State.silent_since(self, id: Text, kept: [Result]) -> Moment? {
-  var since = (try @reports.find(it => it.number, 0)).1.at
-  for began in @history.all_with_key(it => it.began_spell, id).reversed().limit(1) {
-    since = max(since, began.value().at)
-  }
-
-  if kept.last() is some(result) { max(since, result.at) } else { since }
 }
