@@ -5,10 +5,12 @@ part state/accepting_reports
 part state/access
 part state/changes
 part state/conditions
+part state/for_claims
 part state/guards
 part state/listing
 part state/marking
 part state/merging
+part state/reads
 part state/rules
 part state/team
 part state/transitions

@@ -87,9 +87,7 @@ pub fn State.accept_report(
 }
 
 fn State.give_result(edit self, ids: [Text], report: Int, at: Moment, verdict: Verdict) {
-  proved require every i in 0..ids.size {
-    every j in 0..i { ids[i] != ids[j] }
-  }
+  proved require has_each_once(ids)
 
   claim identical(self, State { ..old self, results: @results })
   claim every id: Text {

@@ -119,12 +119,6 @@ fn merge_reason(kept: Test) -> Reason {
 
 // ## For claims
 
-spec fn has_each_once(ids: [Text]) -> Bool {
-  every i in 0..ids.size {
-    every j in 0..i { ids[i] != ids[j] }
-  }
-}
-
 spec fn State.has_gained_event(self, before: State, subject_id: Text, action: Action) -> Bool {
   any key: Text {
     before.history.row(key) is none

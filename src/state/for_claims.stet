@@ -1,0 +1,19 @@
+// What claims in other files say things with. No code can call these.
+part of state
+
+// These let a mutation's claims speak of the private rows.
+pub spec fn State.saved_test(self, id: Text) -> Test? { @tests.row(id) }
+
+pub spec fn State.saved_behavior(self, id: Text) -> Behavior? { @behaviors.row(id) }
+
+pub spec fn State.has_guard(self, behavior_id: Text) -> Bool { @is_guarded(behavior_id) }
+
+pub spec fn Register.has_all_in_quarantine(self, behavior_id: Text) -> Bool {
+  @db.has_all_in_quarantine(behavior_id)
+}
+
+spec fn has_each_once(ids: [Text]) -> Bool {
+  every i in 0..ids.size {
+    every j in 0..i { ids[i] != ids[j] }
+  }
+}
