@@ -153,7 +153,7 @@ export mutation reschedule(
 
   id = unchanged_id(db.register(user), seen)
   today = dates.today(tx.now, zone)
-  db.register(user).check_may_reschedule(user, id, due, today, zone)
+  db.register(user).check_leeway(user, id, due, today, zone)
   dates.check_return_date(due, today)
   db.reschedule(edit tx, id, due, reason)
 }

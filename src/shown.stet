@@ -92,6 +92,7 @@ pub fn ListedTest.new(
   today: Date,
   zone: ServerZone,
 ) -> ListedTest {
+  leeway = register.leeway(user, saved, today, zone)
   ListedTest {
     id,
     test: Test(register, id, saved),
@@ -104,9 +105,9 @@ pub fn ListedTest.new(
     times_quarantined: register.times_quarantined(id),
     may_decide: state.is_lead(user),
     may_withdraw: state.may_withdraw(user, saved),
-    may_reschedule: state.may_reschedule(user, saved, today),
-    may_put_off: register.may_put_off(user, saved),
-    last_day: state.last_day_for(user, saved, zone),
+    may_reschedule: leeway.may_move,
+    may_put_off: leeway.may_put_off,
+    last_day: leeway.last_day,
   }
 }
 

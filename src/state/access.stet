@@ -50,44 +50,43 @@ pub fn State.register(self, user: User) -> Register {
 
 // ## Moving a return date
 
-pub fn may_reschedule(user: User, test: Test, today: Date) -> Bool {
-  test.standing is :quarantined(quarantine)
-    and (is_lead(user) or not dates.is_overdue(quarantine.due, today))
+// How far someone may move a test's return date. The page shows this, and the mutation enforces it.
+// If they may move it at all, they may bring it forward.
+pub data Leeway {
+  may_move: Bool,
+  may_put_off: Bool,
+  last_day: Date?,  // to which they may put it off. A lead has no such day.
 }
 
-// The last day to which they can put off a test's return. A lead has no such day.
-pub fn last_day_for(user: User, test: Test, zone: ServerZone) -> Date? {
-  if is_lead(user) { return none }
-  dates.last_day((try test.quarantine()).started_at, zone)
+pub fn Register.leeway(self, user: User, test: Test, today: Date, zone: ServerZone) -> Leeway {
+  if is_lead(user) {
+    return Leeway { may_move: test.is_quarantined(), may_put_off: true, last_day: none }
+  }
+
+  Leeway {
+    may_move: test.standing is :quarantined(running) and not dates.is_overdue(running.due, today),
+    may_put_off: test.behavior_ids.all(id => @db.is_guarded(id)),
+    last_day: test.quarantine().map(quarantine => dates.last_day(quarantine.started_at, zone)),
+  }
 }
 
-pub fn Register.may_put_off(self, user: User, test: Test) -> Bool {
-  is_lead(user) or test.behavior_ids.all(id => @db.is_guarded(id))
-}
-
-// Anyone on the team may bring forward a return date that hasn't passed.
-pub fn Register.check_may_reschedule(
-  self,
-  user: User,
-  id: Text,
-  due: Date,
-  today: Date,
-  zone: ServerZone,
-) {
+// Refuses a new date that's outside their leeway, saying why.
+pub fn Register.check_leeway(self, user: User, id: Text, due: Date, today: Date, zone: ServerZone) {
   saved = @test(id)
   quarantine = saved.quarantine() else return
-  if not may_reschedule(user, saved, today) {
+  leeway = @leeway(user, saved, today, zone)
+  if not leeway.may_move {
     fail calls.forbidden("This test is overdue, so only a quality lead can move its return date.")
   }
 
   if due <= quarantine.due { return }
-  if not @may_put_off(user, saved) {
+  if not leeway.may_put_off {
     fail calls.forbidden(
       "One of this test's behaviors is unguarded, so only a quality lead can put off its return."
     )
   }
 
-  if last_day_for(user, saved, zone) is some(last_day) and time.days_between(last_day, due) > 0 {
+  if leeway.last_day is some(last_day) and time.days_between(last_day, due) > 0 {
     fail calls.invalid(
       "Only a quality lead can put this off beyond {dates.in_words(last_day)}.",
       field: "due",
