@@ -177,11 +177,3 @@ fn State.named(self, behavior_ids: [Text]) -> List<Named> {
 
   behavior_ids.filter_map(id => Named { id, name: (try @behaviors.get(id)).name })
 }
-
-fn State.behavior_names(self, behavior_ids: [Text]) -> List<Text> {
-  claim every id in behavior_ids {
-    if @behaviors.row(id) is some(behavior) { result.has(behavior.name) }
-  }
-
-  behavior_ids.filter_map(id => Text((try @behaviors.get(id)).name))
-}

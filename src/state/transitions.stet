@@ -77,7 +77,10 @@ pub fn State.approve(edit self, edit tx: Tx, id: Text, note: Note) {
 
   saved = @test(id)
   request = waiting_request(saved)
-  left_unguarded = @behavior_names(@would_unguard(saved, request.removal))
+  cost = @named(@would_unguard(saved, request.removal))
+  left_unguarded = cost.map(behavior => behavior.name)
+  prove every behavior in cost { left_unguarded.has(behavior.name) }
+
   @carry_out(id, saved, request, tx.now)
   prove every behavior_id in saved.behavior_ids {
     if @tests.row(id)?.guards(behavior_id) != true and @behaviors.row(behavior_id) is some(lost) {
