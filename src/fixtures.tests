@@ -69,8 +69,8 @@ pub fn add_test(client: TestClient, name: Str, behavior_ids: List<Text>, suite: 
 // Lists tests of these names in the suite "pay", with no behaviors. It's quick even for thousands.
 pub fn add_many(team: Team, names: [Text]) {
   report(team.runner, names.map(name => (name[..], :passed)))
-  lines = names.map(name => Text("pay > {name}"))
-  expect team.ann.send(Server.reports.add_unlisted(lines, [])) == names.size
+  match_keys = names.map(name => Text("pay > {name}"))
+  expect team.ann.send(Server.reports.add_unlisted(match_keys, [])) == names.size
 }
 
 // The call that edits a test, as the client sees it now. What isn't given stays as it is.

@@ -22,6 +22,7 @@ export query results_of(user: User, db: State, test_id: Text) -> List<RunResult>
     .map(saved => RunResult { run: register.run_of(saved), at: saved.at, verdict: saved.verdict })
 }
 
+// `line` is its match key, and not its line in the skip list. Callers know the field by that name.
 pub data UnlistedTest { key line: Text, name: Text, suite: Text, reported_at: Moment }
 
 pub UnlistedTest is fields.Fields
@@ -30,15 +31,15 @@ pub UnlistedTest is fields.Fields
 export query unlisted(user: User, db: State, now: Now, query: Query) -> ServerPage<UnlistedTest> {
   var found = db.register(user).unlisted(now)
   words = query.search_words()
-  found.retain(((line, _)) => words.all(word => text_search.contains(line, word)))
+  found.retain(((key, _)) => words.all(word => text_search.contains(key, word)))
   order = query.order("name")
   if order.field == "reported_at" { found.sort_by(((_, test)) => test.reported_at) }
   if order.is_descending { found.reverse() }
 
   ServerPage { rows, total, .. } = query.page_of(found)
   ServerPage {
-    rows: rows.map(((line, saved)) => UnlistedTest {
-      line,
+    rows: rows.map(((key, saved)) => UnlistedTest {
+      line: key,
       name: saved.spelling.name,
       suite: saved.spelling.suite,
       reported_at: saved.reported_at,
@@ -48,6 +49,7 @@ export query unlisted(user: User, db: State, now: Now, query: Query) -> ServerPa
   }
 }
 
+// `lines` has the `line` of each UnlistedTest to add, which is its match key.
 // Returns how many were added. One that has been listed meanwhile is left as it is.
 export mutation add_unlisted(
   user: User,

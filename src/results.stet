@@ -1,7 +1,6 @@
 // What the test runner's reports say, and what's saved of them.
-import unicode
 import server/store
-import ../share/test_names { full_name }
+import ../share/test_names { match_key }
 import ../share/visibility { is_visible }
 import ./junit { Ending, Entry }
 import ./rows { Group, Name }
@@ -49,7 +48,7 @@ pub data Unlisted { spelling: Spelling, reported_at: Moment }
 pub data UnlistedIndexes { reported_at: store.Index<Moment> }
 
 pub UnlistedIndexes is store.Indexes<Text, Unlisted> {
-  fn add_keys(edit self, _line: Text, test: Unlisted) { @reported_at.add(test.reported_at) }
+  fn add_keys(edit self, _key: Text, test: Unlisted) { @reported_at.add(test.reported_at) }
 }
 
 pub const offered_for = 168h
@@ -59,23 +58,20 @@ pub const offered_for = 168h
 // All of a report's entries for one test. `spelling` is the first that the register would accept.
 pub data Reported { verdict: Verdict? = none, spelling: Spelling? = none }
 
-// Two names are one test's if they have the same key.
-pub fn line_key(suite: Str, name: Str) -> Text { unicode.name_key(full_name(suite, name)) }
-
-pub fn by_line_key(entries: [Entry]) -> Map<Text, Reported> {
-  claim every line: Text { result.get(line)?.verdict == verdict_for(entries, line) }
+pub fn by_match_key(entries: [Entry]) -> Map<Text, Reported> {
+  claim every key: Text { result.get(key)?.verdict == verdict_for(entries, key) }
 
   // No failure is hidden behind a pass, and no test passes without having run.
-  claim every line: Text {
-    if result.get(line)?.verdict is some(:passed) {
-      entries.all(it => line_key(it.suite, it.name) != line or it.ending is :passed | :skipped)
-        and entries.any(it => line_key(it.suite, it.name) == line and it.ending is not :skipped)
+  claim every key: Text {
+    if result.get(key)?.verdict is some(:passed) {
+      entries.all(it => match_key(it.suite, it.name) != key or it.ending is :passed | :skipped)
+        and entries.any(it => match_key(it.suite, it.name) == key and it.ending is not :skipped)
     }
   }
 
   var tests = Map<Text, Reported>()
   for entry in entries {
-    edit reported = tests.get_or_insert(line_key(entry.suite, entry.name), Reported {})
+    edit reported = tests.get_or_insert(match_key(entry.suite, entry.name), Reported {})
     reported.verdict = combined(reported.verdict, entry.ending)
     if reported.spelling is none { reported.spelling = spelling_of(entry) }
   }
@@ -83,11 +79,11 @@ pub fn by_line_key(entries: [Entry]) -> Map<Text, Reported> {
   tests
 }
 
-spec fn verdict_for(entries: [Entry], line: Text) -> Verdict? {
+spec fn verdict_for(entries: [Entry], key: Text) -> Verdict? {
   has_passed =
-    entries.any(it => line_key(it.suite, it.name) == line and it.ending is :passed | :flaky)
+    entries.any(it => match_key(it.suite, it.name) == key and it.ending is :passed | :flaky)
   has_failed =
-    entries.any(it => line_key(it.suite, it.name) == line and it.ending is :failed | :flaky)
+    entries.any(it => match_key(it.suite, it.name) == key and it.ending is :failed | :flaky)
   match (has_passed, has_failed) {
     (true, true) => :flaky
     (true, false) => :passed

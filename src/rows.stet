@@ -1,6 +1,7 @@
 // The rows that the server saves. A form shows the message that follows each `where`.
 import time { Date }
 import unicode
+import ../share/test_names
 import ../share/visibility { is_visible }
 
 pub type UserName = Text
@@ -52,6 +53,8 @@ pub data Quarantine {
   first_due: Date,
   due: Date,
 }
+
+pub fn Test.match_key(self) -> Text { test_names.match_key(@suite, @name) }
 
 pub fn Test.request(self) -> Request? {
   if @standing is :waiting(request) { request } else { none }

@@ -54,7 +54,7 @@ type Reading = tests(Map<Text, Reported>) | unreadable(Text)
 
 fn read_report(bytes: [u8]) -> Reading {
   entries = junit.entries(bytes) catch e { return :unreadable(e.reason) }
-  :tests(results.by_line_key(entries))
+  :tests(results.by_match_key(entries))
 }
 
 // `accepted` is the report that has the RUN, and `digest` is that of the one that was just sent.

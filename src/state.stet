@@ -34,7 +34,7 @@ import ./events { Action, Event, EventIndexes, Named }
 import ./marks { Mark, longest_silence, marks_for }
 import ./results {
   Counts, Report, ReportIndexes, Reported, Result, Run, Unlisted, UnlistedIndexes, Verdict,
-  line_key, offered_for, with_result,
+  offered_for, with_result,
 }
 import ./roles { Role }
 import ./rows { Behavior, Group, Name, Note, Quarantine, Reason, Removal, Request, Test, UserName }
@@ -47,7 +47,7 @@ pub type State {
   history: store.Table<Text, Event, store.InMemory, EventIndexes> = store.Table(),
   reports: store.Table<Text, Report, store.InMemory, ReportIndexes> = store.Table(),  // by RUN
   results: store.Table<Text, List<Result>> = store.Table(),  // by the test's id
-  // by line key
+  // by match key
   unlisted: store.Table<Text, Unlisted, store.InMemory, UnlistedIndexes> = store.Table(),
 }
 
@@ -72,7 +72,7 @@ pub BehaviorIndexes is store.Indexes<Text, Behavior> {
 pub data TestIndexes {
   name: store.Index<(Text, Text)>,
   // This isn't a unique index, since older data may have a clash, which would stop a start.
-  full_name: store.Index<Text>,
+  match_key: store.Index<Text>,
   linked: store.Index<Text>,
   guarding: store.Index<Text>,
   asked_at: store.Index<Moment>,
@@ -89,12 +89,12 @@ pub TestIndexes is store.Indexes<Text, Test> {
       @guarding.has(id) == ((old @guarding).has(id) or test.guards(id))
     }
 
-    claim every line: Text {
-      @full_name.has(line) == ((old @full_name).has(line) or line == full_name_key(test))
+    claim every key: Text {
+      @match_key.has(key) == ((old @match_key).has(key) or key == test.match_key())
     }
 
     @name.add_unique((unicode.name_key(test.suite), unicode.name_key(test.name)))
-    @full_name.add(full_name_key(test))
+    @match_key.add(test.match_key())
     if test.standing is :waiting(request) { @asked_at.add(request.asked_at) }
     if test.standing is :quarantined(quarantine) { @due.add(quarantine.due) }
     for behavior_id in test.behavior_ids {
@@ -103,8 +103,6 @@ pub TestIndexes is store.Indexes<Text, Test> {
     }
   }
 }
-
-fn full_name_key(test: Test) -> Text { line_key(test.suite, test.name) }
 
 pub const database = saved_state.Database<State>.new()
 

@@ -577,7 +577,7 @@ test "two tests that share a line in older data both get its result, and count a
   var db = State {}
   db.tests.put("whole", Test { name: "pay > card" })
   db.tests.put("split", Test { name: "card", suite: "pay" })
-  tests = Map.of([Text("pay > card")], line => (line, Reported { verdict: :failed }))
+  tests = Map.of([Text("pay > card")], key => (key, Reported { verdict: :failed }))
   expect db.accept_report(Runner {}, now, "build-1", [0; 32], tests).counts.matched == 1
   for id in ["whole", "split"] { expect db.results_of(id).map(it => it.verdict) == [:failed] }
 }

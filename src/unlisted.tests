@@ -127,10 +127,10 @@ test "when two people add the same tests at once, each is added once" {
   play(() => {
     Team { ann, bo, runner, paying, .. } = Team()
     _ = put_report(runner, "build-7", mixed_report)
-    (people, lines) =
+    (people, keys) =
       ([copy ann, bo], ann.send(Server.reports.unlisted(Query {})).rows.map(it => it.line))
     simulate(only: [], () => {
-      adding = Server.reports.add_unlisted(lines + lines, [copy paying])
+      adding = Server.reports.add_unlisted(keys + keys, [copy paying])
       expect tasks.map_index(2, i => people[i].send(adding)).sorted() == [0, 2]
       expect ann.send(Server.behaviors.one(paying)).guard_count == 4
     })

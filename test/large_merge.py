@@ -8,20 +8,17 @@ TESTS = 10_000
 BEHAVIORS = 2_000
 SUITE = "é" * 200
 
-
 def add_other_tests():
     names = [f"test {i} ".ljust(200, "é") for i in range(TESTS)]
     cases = "".join(f'<testcase classname="{SUITE}" name="{name}"/>' for name in names)
     key = call("keys/create", name="CI")
     assert as_runner(key, "runs/first", f"<testsuite>{cases}</testsuite>".encode())[0] == 200
     for first in range(0, TESTS, 100):
-        lines = [f"{SUITE} > {name}" for name in names[first : first + 100]]
-        assert call("reports/add_unlisted", lines=lines, behavior_ids=[]) == 100
-
+        keys = [f"{SUITE} > {name}" for name in names[first : first + 100]]
+        assert call("reports/add_unlisted", lines=keys, behavior_ids=[]) == 100
 
 def add_behavior(number):
     return call("behaviors/add", details={"name": f"Behavior {number}"})
-
 
 with running():
     call("account/sign_in", **LEAD)

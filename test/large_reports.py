@@ -11,7 +11,6 @@ TESTS = 10_000
 MAX_BYTES = 10_000_000
 RUNS = [f"build-{number}".ljust(100, "_") for number in range(25)]
 
-
 def send(key, run, report):
     """Returns the matched and unlisted counts, and how many seconds they took."""
     (status, body), seconds = timed(run[:12], lambda: as_runner(key, f"runs/{run}", report))
@@ -19,26 +18,22 @@ def send(key, run, report):
     counts = json.loads(body)
     return (counts["matched"], counts["unlisted"]), seconds
 
-
 def suite_of(cases):
     return f"<testsuite>{''.join(cases)}</testsuite>".encode()
-
 
 def unlisted(search=""):
     query = {"search": search, "page_size": 100}
     return timed_call("reports/unlisted", query=query)
 
-
 def pass_every_test(key):
     report = suite_of(f'<testcase classname="shop" name="test {i}"/>' for i in range(TESTS))
     assert send(key, "first", report)[0] == (0, TESTS)
     behavior_id = call("behaviors/add", details={"name": "Paying"})
-    lines = [f"shop > test {i}" for i in range(TESTS)]
-    assert timed_call("reports/add_unlisted", lines=lines, behavior_ids=[behavior_id]) == TESTS
+    keys = [f"shop > test {i}" for i in range(TESTS)]
+    assert timed_call("reports/add_unlisted", lines=keys, behavior_ids=[behavior_id]) == TESTS
     for run in RUNS:
         counts, seconds = send(key, run, report)
         assert counts == (TESTS, 0) and seconds < 10
-
 
 def check_the_results():
     tests = timed_call("catalog/list", selection="all")
@@ -46,7 +41,6 @@ def check_the_results():
     with ThreadPoolExecutor(4) as callers:
         for results in callers.map(lambda it: call("reports/results_of", test_id=it["id"]), tests):
             assert [(it["run"], it["verdict"]) for it in results] == [(run, "passed") for run in RUNS[5:]]
-
 
 def send_the_largest(key):
     count = (MAX_BYTES - len(suite_of([]))) // len('<testcase name="abcd"/>')
@@ -64,7 +58,6 @@ def send_the_largest(key):
     assert send(key, "longest-name", longest_name)[0] == (0, 0)
     most_entries = suite_of(["<testcase/>"] * (MAX_BYTES // 11 - 10))
     assert send(key, "most-entries", most_entries)[0] == (0, 0)
-
 
 with running():
     call("account/sign_in", **LEAD)

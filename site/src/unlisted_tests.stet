@@ -97,12 +97,12 @@ pub view UnlistedTests(found: ServerPage<UnlistedTest>, query: Query, on.query: 
 }
 
 view AddDialog(tests: List<UnlistedTest>, on.add, on.close) {
-  live lines = tests.map(test => test.line)
+  live match_keys = tests.map(test => test.line)
 
   <FormDialog title="Add to the register" subject={in_brief(tests)} on.close={on.close()}>
     <form
       on.submit={
-        added = await Server.reports.add_unlisted(@lines, form)
+        added = await Server.reports.add_unlisted(@match_keys, form)
         toasts.show(outcome(added, tests.size - added), kind: :success)
         on.add()
         on.close()

@@ -33,8 +33,8 @@ pub fn State.accept_report(
   claim every id: Text {
     if (old @reports).row(run) is none
         and @tests.row(id) is some(test)
-        and full_name_key(test) returns line {
-      has_gained((old @results).row(id), @results.row(id), result.number, tests.get(line)?.verdict)
+        and test.match_key() returns key {
+      has_gained((old @results).row(id), @results.row(id), result.number, tests.get(key)?.verdict)
     }
   }
 
@@ -47,10 +47,10 @@ pub fn State.accept_report(
 
   number = @reports.size()
   var counts = Counts { matched: 0, unlisted: 0 }
-  for line, reported in tests {
+  for key, reported in tests {
     invariant every id: Text {
-      if @tests.row(id) is some(test) and full_name_key(test) returns its_line {
-        so_far = if _rest.has(its_line) { none } else { tests.get(its_line)?.verdict }
+      if @tests.row(id) is some(test) and test.match_key() returns its_key {
+        so_far = if _rest.has(its_key) { none } else { tests.get(its_key)?.verdict }
         has_gained((old @results).row(id), @results.row(id), number, so_far)
       }
     }
@@ -60,16 +60,16 @@ pub fn State.accept_report(
     }
 
     // Older data may have two tests with one line.
-    ids = @tests.all_with_key(it => it.full_name, line).keys()
+    ids = @tests.all_with_key(it => it.match_key, key).keys()
     if ids.is_empty() {
       spelling = reported.spelling else continue
       counts.unlisted += 1
-      @unlisted.put(line, Unlisted { spelling, reported_at: now })
+      @unlisted.put(key, Unlisted { spelling, reported_at: now })
       continue
     }
 
     counts.matched += 1
-    @unlisted.remove(line)
+    @unlisted.remove(key)
     verdict = reported.verdict else continue
     @give_result(ids, number, now, verdict)
   }

@@ -127,7 +127,7 @@ fn State.new_links(self, linked: [Text], wanted: [Text]) -> List<Text> {
 // If two tests had one line in the skip list, quarantining either would switch off both.
 fn State.check_test_name(self, id: Str, test: Test) {
   if @tests.get(id)?.name != test.name { check_visible(test.name) }
-  namesakes = @tests.all_with_key(it => it.full_name, full_name_key(test)).keys()
+  namesakes = @tests.all_with_key(it => it.match_key, test.match_key()).keys()
   if namesakes.any(other => other != id) {
     fail calls.invalid("“{full_name(test.suite, test.name)}” is already listed.", field: "name")
   }

@@ -2,7 +2,7 @@
 part of state
 
 // Adds each of these that's still unlisted, and returns how many that was.
-pub fn State.add_unlisted(edit self, edit tx: Tx, lines: [Text], behavior_ids: [Text]) -> Int {
+pub fn State.add_unlisted(edit self, edit tx: Tx, match_keys: [Text], behavior_ids: [Text]) -> Int {
   // A test that's already listed is left as it is, and nothing gains a result.
   claim every id: Text {
     if (old @tests).row(id) is some(listed) { @tests.row(id) == listed }
@@ -11,7 +11,7 @@ pub fn State.add_unlisted(edit self, edit tx: Tx, lines: [Text], behavior_ids: [
   claim identical(@results, old @results)
 
   var added = 0
-  for line in lines {
+  for match_key in match_keys {
     invariant every id: Text {
       if (old @tests).row(id) is some(listed) { @tests.row(id) == listed }
     }
@@ -42,8 +42,8 @@ pub fn State.add_unlisted(edit self, edit tx: Tx, lines: [Text], behavior_ids: [
       }
     }
 
-    spelling = @unlisted.get(line)?.spelling else continue
-    if @is_listed(line) { continue }
+    spelling = @unlisted.get(match_key)?.spelling else continue
+    if @is_listed(match_key) { continue }
     _ = @add_test(edit tx, spelling.name, spelling.suite, behavior_ids)
     added += 1
   }
@@ -51,4 +51,6 @@ pub fn State.add_unlisted(edit self, edit tx: Tx, lines: [Text], behavior_ids: [
   added
 }
 
-fn State.is_listed(self, line: Text) -> Bool { @tests.count_by(it => it.full_name, line) > 0 }
+fn State.is_listed(self, match_key: Text) -> Bool {
+  @tests.count_by(it => it.match_key, match_key) > 0
+}

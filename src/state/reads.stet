@@ -55,10 +55,10 @@ pub fn Register.latest_report(self) -> (Text, Report)? {
   @db.reports.find(it => it.number, @db.reports.size() - 1)
 }
 
-// They come in the order of their line keys.
+// They come in the order of their match keys.
 pub fn Register.unlisted(self, now: Moment) -> List<(Text, Unlisted)> {
   var found = @db.unlisted.all().to_list()
-  found.retain(((line, test)) => now - test.reported_at <= offered_for and not @db.is_listed(line))
+  found.retain(((key, test)) => now - test.reported_at <= offered_for and not @db.is_listed(key))
   found
 }
 
