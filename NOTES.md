@@ -1,7 +1,7 @@
 # Notes
 
 ## Rules that always hold
-The code's comments refer to these by their numbers.
+To find a rule's check, look for its number in src/state/rules.stet.
 
 Who may see and do what:
 

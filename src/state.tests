@@ -1,5 +1,5 @@
-// These tests break each rule in rules.stet on purpose. The mutations never do, so nothing else
-// would notice if a rule were weakened or removed.
+// These tests break each rule in state/rules.stet on purpose. The mutations never do, so nothing
+// else would notice if a rule were weakened or removed.
 import time { Date }
 import ./rows { Quarantine, Removal, Request, Standing }
 
@@ -94,6 +94,38 @@ fn set_standing(edit db: State, test_id: Str, standing: Standing) {
   _ = db.tests.update(test_id, test => { test.standing = standing })
 }
 
+// ## Invariants
+
+test "a test is only linked to behaviors that exist" {
+  expect broken_by("ann", db => put_test(edit db, "links", "share", :working), told: :test_added)
+    is none
+  expect broken_by("ann", db => put_test(edit db, "links", "fly", :working), told: :test_added)
+    == "a test is only linked to behaviors that exist"
+}
+
+// ## Who may see and do what
+
+test "only the team can change the register" {
+  rule = "only the team can change the register"
+  expect broken_by(
+    "ann",
+    db => db.behaviors.put("print", Behavior { name: "print" }),
+    told: :behavior_added,
+  ) is none
+  expect broken_by("mal", db => db.behaviors.put("print", Behavior { name: "Printing" })) == rule
+  expect broken_by("mal", db => put_test(edit db, "links", "share", :working)) == rule
+  expect broken_unrecorded("mal", db => db.history.put("next", event_by("mal", "card"))) == rule
+}
+
+test "only a lead can delete a behavior, and only one that has no tests" {
+  expect broken_by("lead", db => db.behaviors.remove("share"), told: :behavior_deleted) is none
+  expect broken_by("ann", db => db.behaviors.remove("share")) == "only a lead can delete a behavior"
+  expect broken_by("lead", db => db.behaviors.remove("refund"), told: :behavior_deleted)
+    == "a behavior that has tests isn't deleted"
+}
+
+// ## Names
+
 test "people choose a name on joining, and then only a lead can change it" {
   rule = "only a lead can change a name"
   expect broken_by(each("mal", "lead"), db => db.names.put("mal", "Mal")) is none
@@ -132,17 +164,7 @@ test "a new name is visible" {
   expect broken_by("lead", db => db.tests.put("links", Test { name })) == rule
 }
 
-test "only the team can change the register" {
-  rule = "only the team can change the register"
-  expect broken_by(
-    "ann",
-    db => db.behaviors.put("print", Behavior { name: "print" }),
-    told: :behavior_added,
-  ) is none
-  expect broken_by("mal", db => db.behaviors.put("print", Behavior { name: "Printing" })) == rule
-  expect broken_by("mal", db => put_test(edit db, "links", "share", :working)) == rule
-  expect broken_unrecorded("mal", db => db.history.put("next", event_by("mal", "card"))) == rule
-}
+// ## Guards
 
 const last_guard_rule = "a last guard only goes by a request that a lead approves"
 
@@ -169,18 +191,42 @@ test "only a lead can carry out a request, and only as it was asked" {
   expect broken_by("lead", db => db.tests.remove("password")) == last_guard_rule
 }
 
+// ## Quarantines
+
 test "a test in quarantine isn't deleted or unlinked" {
   rule = "a test in quarantine isn't deleted or unlinked"
   expect broken_by("lead", db => db.tests.remove("typos")) == rule
   expect broken_by("lead", db => put_test(edit db, "typos", "pay", quarantined(5))) == rule
 }
 
-test "only a lead can keep a behavior unguarded for longer" {
-  expect broken_by_setting("ann", "partial", quarantined(6))
-    == "only a lead can keep a behavior unguarded for longer"
-  expect broken_by_setting("lead", "partial", quarantined(6), told: :rescheduled(day(6))) is none
-  expect broken_by_setting("ann", "partial", quarantined(4), told: :rescheduled(day(4))) is none
-  expect broken_by_setting("ann", "typos", quarantined(6), told: :rescheduled(day(6))) is none
+test "a test only leaves quarantine when someone restores it" {
+  expect broken_by_setting("lead", "typos", :working)
+    == "a test only leaves quarantine when someone restores it"
+  restoring = broken_unrecorded("bo", db => {
+    put_test(edit db, "typos", "search", :working)
+    db.history.put("next", event_by("bo", "typos", :restored))
+  })
+
+  expect restoring is none
+}
+
+// Returns the rule that's broken by moving a date. The quarantine began on day 0, until day 5.
+fn broken_by_moving(user_id: Str, due: Int, at: Moment) -> Text? {
+  broken_at(at, user_id, "typos", quarantined(due), :rescheduled(day(due)))
+}
+
+fn broken_at(at: Moment, user_id: Str, id: Str, standing: Standing, action: Action) -> Text? {
+  broken_unrecorded(user_id, at: at, db => {
+    set_standing(edit db, id, standing)
+    db.history.put("next", Event { ..event_by(user_id, id, action), at })
+  })
+}
+
+test "only a lead can move a date that has ended everywhere" {
+  late = day(5).start_of_day() + 36h
+  expect broken_by_moving("ann", 9, late - 1ms) is none
+  expect broken_by_moving("ann", 9, late) == "only a lead can move an overdue test's date"
+  expect broken_by_moving("lead", 9, late) is none
 }
 
 test "a new return date hasn't passed" {
@@ -213,13 +259,6 @@ fn begun(at: Moment, due: Int) -> Standing {
   })
 }
 
-fn broken_at(at: Moment, user_id: Str, id: Str, standing: Standing, action: Action) -> Text? {
-  broken_unrecorded(user_id, at: at, db => {
-    set_standing(edit db, id, standing)
-    db.history.put("next", Event { ..event_by(user_id, id, action), at })
-  })
-}
-
 test "a day can be promised until it has ended everywhere" {
   how = each(Promising.at_once, :by_request, :by_moving)
   expect broken_by_promising(how, 0, now + 36h - 1ms) is none
@@ -231,25 +270,6 @@ test "a day can be promised once it's 90 days off somewhere" {
   expect broken_by_promising(how, 91, now + 10h) is none
   expect broken_by_promising(how, each(91, 2_000_000), now + 10h - 1ms)
     == "a new return date is within 90 days"
-}
-
-// Returns the rule that's broken by moving a date. The quarantine began on day 0, until day 5.
-fn broken_by_moving(user_id: Str, due: Int, at: Moment) -> Text? {
-  broken_at(at, user_id, "typos", quarantined(due), :rescheduled(day(due)))
-}
-
-test "only a lead can move a date that has ended everywhere" {
-  late = day(5).start_of_day() + 36h
-  expect broken_by_moving("ann", 9, late - 1ms) is none
-  expect broken_by_moving("ann", 9, late) == "only a lead can move an overdue test's date"
-  expect broken_by_moving("lead", 9, late) is none
-}
-
-test "only a lead can stretch a quarantine past 90 days" {
-  at = day(4).start_of_day()
-  expect broken_by_moving("ann", 90, at) is none
-  expect broken_by_moving("ann", 91, at) == "only a lead can stretch a quarantine past 90 days"
-  expect broken_by_moving("lead", 91, at) is none
 }
 
 test "a request whose date has passed can be ended, but not approved" {
@@ -271,14 +291,19 @@ test "a test whose date has passed can still be edited" {
   expect broken is none
 }
 
-test "a request is made by its author, and ended by them or a lead" {
-  rule = "a request is made by its author, and ended by them or a lead"
-  expect broken_by_setting("bo", "words", asked_by("bo"), told: :requested(until_day_5)) is none
-  expect broken_by_setting(each("bo", "lead"), "words", asked_by("ann")) == rule
-  expect broken_by_setting("ann", "password", :working, told: :withdrawn(until_day_5)) is none
-  expect broken_by_setting("lead", "password", :working, told: :declined(until_day_5)) is none
-  expect broken_by_setting("bo", "password", each(Standing.working, asked_by("bo"))) == rule
-  expect broken_by_setting("lead", "password", asked_by("ann", :delete)) == rule
+test "only a lead can keep a behavior unguarded for longer" {
+  expect broken_by_setting("ann", "partial", quarantined(6))
+    == "only a lead can keep a behavior unguarded for longer"
+  expect broken_by_setting("lead", "partial", quarantined(6), told: :rescheduled(day(6))) is none
+  expect broken_by_setting("ann", "partial", quarantined(4), told: :rescheduled(day(4))) is none
+  expect broken_by_setting("ann", "typos", quarantined(6), told: :rescheduled(day(6))) is none
+}
+
+test "only a lead can stretch a quarantine past 90 days" {
+  at = day(4).start_of_day()
+  expect broken_by_moving("ann", 90, at) is none
+  expect broken_by_moving("ann", 91, at) == "only a lead can stretch a quarantine past 90 days"
+  expect broken_by_moving("lead", 91, at) is none
 }
 
 test "nobody promises a date in someone else's name" {
@@ -323,6 +348,18 @@ test "a request or a quarantine begins with its true dates" {
     == "a request or a quarantine begins with its true dates"
 }
 
+// ## Requests
+
+test "a request is made by its author, and ended by them or a lead" {
+  rule = "a request is made by its author, and ended by them or a lead"
+  expect broken_by_setting("bo", "words", asked_by("bo"), told: :requested(until_day_5)) is none
+  expect broken_by_setting(each("bo", "lead"), "words", asked_by("ann")) == rule
+  expect broken_by_setting("ann", "password", :working, told: :withdrawn(until_day_5)) is none
+  expect broken_by_setting("lead", "password", :working, told: :declined(until_day_5)) is none
+  expect broken_by_setting("bo", "password", each(Standing.working, asked_by("bo"))) == rule
+  expect broken_by_setting("lead", "password", asked_by("ann", :delete)) == rule
+}
+
 test "a waiting test keeps guarding until a lead approves, even if it's no longer the last guard" {
   rule = "a waiting test keeps guarding until a lead approves"
   expect broken_by("lead", db => db.tests.remove("coupon"), told: :approved(:delete, [])) is none
@@ -332,19 +369,7 @@ test "a waiting test keeps guarding until a lead approves, even if it's no longe
   }) == rule
 }
 
-test "only a lead can delete a behavior, and only one that has no tests" {
-  expect broken_by("lead", db => db.behaviors.remove("share"), told: :behavior_deleted) is none
-  expect broken_by("ann", db => db.behaviors.remove("share")) == "only a lead can delete a behavior"
-  expect broken_by("lead", db => db.behaviors.remove("refund"), told: :behavior_deleted)
-    == "a behavior that has tests isn't deleted"
-}
-
-test "a test is only linked to behaviors that exist" {
-  expect broken_by("ann", db => put_test(edit db, "links", "share", :working), told: :test_added)
-    is none
-  expect broken_by("ann", db => put_test(edit db, "links", "fly", :working), told: :test_added)
-    == "a test is only linked to behaviors that exist"
-}
+// ## The history
 
 test "every change goes in the history" {
   rule = "every change goes in the history"
@@ -352,28 +377,6 @@ test "every change goes in the history" {
   expect broken_unrecorded("ann", db => db.behaviors.put("pay", Behavior { name: "Buying" }))
     == rule
 }
-
-test "a test only leaves quarantine when someone restores it" {
-  expect broken_by_setting("lead", "typos", :working)
-    == "a test only leaves quarantine when someone restores it"
-  restoring = broken_unrecorded("bo", db => {
-    put_test(edit db, "typos", "search", :working)
-    db.history.put("next", event_by("bo", "typos", :restored))
-  })
-
-  expect restoring is none
-}
-
-test "the history is never rewritten or forged" {
-  rule = "the history is never rewritten or forged"
-  backdated = Event { ..event_by("lead", "card"), at: now - 1h }
-  expect broken_by("lead", db => db.history.remove("first")) == rule
-  expect broken_by("lead", db => db.history.put("first", event_by("lead", "card"))) == rule
-  expect broken_by("lead", db => db.history.put("next", event_by("ann", "card"))) == rule
-  expect broken_by("lead", db => db.history.put("next", backdated)) == rule
-}
-
-// ## What the history says of a change
 
 const truth_rule = "an event says just what happened"
 
@@ -528,6 +531,15 @@ test "an event names each behavior that it costs a guard" {
   names: List<Text> = if each(false, true) { ["pay"] } else { [] }
   expect broken_by_setting("lead", "password", quarantined(5), told: :approved(until_day_5, names))
     == rule
+}
+
+test "the history is never rewritten or forged" {
+  rule = "the history is never rewritten or forged"
+  backdated = Event { ..event_by("lead", "card"), at: now - 1h }
+  expect broken_by("lead", db => db.history.remove("first")) == rule
+  expect broken_by("lead", db => db.history.put("first", event_by("lead", "card"))) == rule
+  expect broken_by("lead", db => db.history.put("next", event_by("ann", "card"))) == rule
+  expect broken_by("lead", db => db.history.put("next", backdated)) == rule
 }
 
 // ## Reports

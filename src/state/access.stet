@@ -72,6 +72,16 @@ pub fn Register.leeway(self, user: User, test: Test, today: Date, zone: ServerZo
 
 // Refuses a new date that's outside their leeway, saying why.
 pub fn Register.check_leeway(self, user: User, id: Text, due: Date, today: Date, zone: ServerZone) {
+  // The proofs of the two rules about putting off a return rest on this.
+  claim if succeeds
+      and not is_lead(user)
+      and @db.tests.row(id) is some(test)
+      and test.standing is :quarantined(was)
+      and due > was.due {
+    time.days_between(time.date(was.started_at + 14h), due) <= 90
+      and every behavior_id in test.behavior_ids { @db.is_guarded(behavior_id) }
+  }
+
   saved = @test(id)
   quarantine = saved.quarantine() else return
   leeway = @leeway(user, saved, today, zone)

@@ -65,13 +65,17 @@ pub fn State.add_test(
       and (old @tests).row(result) is none
       and @tests.row(result) is some(test)
       and test.name == name
+      and is_visible(test.name)
       and test.standing is :working
+      and every id in test.behavior_ids { @behaviors.row(id) is not none }
       and any key: Text {
         @history.differs_only_at(old @history, key)
           and (old @history).row(key) is none
           and @history.row(key) is some(event)
           and event.action is :test_added
           and event.subject == Named { id: result, name }
+          and event.actor_id == tx.user_id
+          and event.at == tx.now
       }
   }
 

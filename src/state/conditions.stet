@@ -1,5 +1,42 @@
 // What each rule in rules.stet asks of a change, which took the State from `before` to `after`.
+// They come in the same order as there.
 part of state
+
+// ## Invariants
+
+fn links_only_to_behaviors(before: State, after: State) -> Bool {
+  after.tests.all_changes(before.tests, (_, old_test, new_test) => {
+    current = new_test else return true
+    current.behavior_ids.all(
+      id => after.behaviors.has(id) or old_test?.behavior_ids.has(id) == true
+    )
+  })
+}
+
+fn keeps_tested_behaviors(before: State, after: State) -> Bool {
+  after.behaviors.all_changes(before.behaviors, (id, _, kept) => {
+    kept is not none or after.tests.count_by(it => it.linked, id) == 0
+  })
+}
+
+// ## Who may see and do what
+
+fn only_team_changes_register(before: State, after: State, tx: Tx) -> Bool {
+  is_register_unchanged(before, after) or roles.is_on_team(tx.role)
+}
+
+fn only_lead_deletes_behaviors(before: State, after: State, tx: Tx) -> Bool {
+  roles.is_lead(tx.role)
+    or after.behaviors.all_changes(before.behaviors, (_, _, kept) => kept is not none)
+}
+
+// ## Names
+
+fn only_lead_changes_names(before: State, after: State, tx: Tx) -> Bool {
+  roles.is_lead(tx.role) or after.names.all_changes(before.names, (id, old_name, _) => {
+    old_name is none and id == tx.user_id
+  })
+}
 
 // A rule can't see the role that someone had before, so people.set_role has the claim about letting
 // them in.
@@ -16,11 +53,7 @@ fn gives_only_visible_names(before: State, after: State) -> Bool {
     and after.tests.all_new_values(before.tests, it => it.name, name => is_visible(name))
 }
 
-fn is_register_unchanged(before: State, after: State) -> Bool {
-  after.behaviors.all_changes(before.behaviors, (_, _, _) => false)
-    and after.tests.all_changes(before.tests, (_, _, _) => false)
-    and after.history.all_changes(before.history, (_, _, _) => false)
-}
+// ## Guards
 
 fn keeps_last_guards(before: State, after: State, tx: Tx) -> Bool {
   after.tests.all_changes(before.tests, (_, old_test, new_test) => {
@@ -30,6 +63,11 @@ fn keeps_last_guards(before: State, after: State, tx: Tx) -> Bool {
   })
 }
 
+// ## Quarantines
+
+// A rule can't see the server's time zone, so those that count days allow for any. The mutations
+// know the exact day, and have claims about that.
+
 fn keeps_quarantined_tests(before: State, after: State) -> Bool {
   after.tests.all_changes(before.tests, (_, old_test, new_test) => {
     previous = old_test else return true
@@ -37,16 +75,23 @@ fn keeps_quarantined_tests(before: State, after: State) -> Bool {
   })
 }
 
-fn only_lead_prolongs_gaps(before: State, after: State, tx: Tx) -> Bool {
-  roles.is_lead(tx.role) or after.tests.all_changes(before.tests, (_, old_test, new_test) => {
-    (some(previous), some(current)) = (old_test, new_test) else return true
-    not is_put_off(previous, current) or current.behavior_ids.all(id => after.is_guarded(id))
+fn only_restoring_ends_quarantine(before: State, after: State) -> Bool {
+  after.tests.all_changes(before.tests, (id, old_test, new_test) => {
+    old_test?.is_quarantined() != true
+      or new_test?.is_quarantined() == true
+      or adds_event(before, after, event => event.subject.id == id and event.action is :restored)
   })
 }
 
-// A rule can't see the server's time zone, so these four allow for any. The mutations know the
-// exact day, and have claims about that. An approval sets a quarantine's date, so that's tested
-// again.
+fn only_lead_moves_passed_dates(before: State, after: State, tx: Tx) -> Bool {
+  earliest_today = time.date(tx.now - 12h)
+  roles.is_lead(tx.role) or after.tests.all_changes(before.tests, (_, old_test, new_test) => {
+    (some(was), some(now)) = (quarantine_of(old_test), quarantine_of(new_test)) else return true
+    now.due == was.due or time.days_between(earliest_today, was.due) >= 0
+  })
+}
+
+// An approval sets a quarantine's date, so that's tested again.
 fn sets_no_past_date(before: State, after: State, tx: Tx) -> Bool {
   earliest_today = time.date(tx.now - 12h)
   after.tests.all_changes(before.tests, (_, old_test, new_test) => {
@@ -65,11 +110,10 @@ fn sets_no_distant_date(before: State, after: State, tx: Tx) -> Bool {
   })
 }
 
-fn only_lead_moves_passed_dates(before: State, after: State, tx: Tx) -> Bool {
-  earliest_today = time.date(tx.now - 12h)
+fn only_lead_prolongs_gaps(before: State, after: State, tx: Tx) -> Bool {
   roles.is_lead(tx.role) or after.tests.all_changes(before.tests, (_, old_test, new_test) => {
-    (some(was), some(now)) = (quarantine_of(old_test), quarantine_of(new_test)) else return true
-    now.due == was.due or time.days_between(earliest_today, was.due) >= 0
+    (some(previous), some(current)) = (old_test, new_test) else return true
+    not is_put_off(previous, current) or current.behavior_ids.all(id => after.is_guarded(id))
   })
 }
 
@@ -78,14 +122,6 @@ fn only_lead_prolongs_past_limit(before: State, after: State, tx: Tx) -> Bool {
     (some(was), some(now)) = (quarantine_of(old_test), quarantine_of(new_test)) else return true
     latest_first_day = time.date(was.started_at + 14h)
     now.due <= was.due or time.days_between(latest_first_day, now.due) <= 90
-  })
-}
-
-fn respects_authors(before: State, after: State, tx: Tx) -> Bool {
-  after.tests.all_changes(before.tests, (_, old_test, new_test) => {
-    (ended, begun) = (request_of(old_test), request_of(new_test))
-    ended == begun
-      or (is_own(begun, tx.user_id) and (roles.is_lead(tx.role) or is_own(ended, tx.user_id)))
   })
 }
 
@@ -120,6 +156,16 @@ fn begins_with_true_dates(before: State, after: State, tx: Tx) -> Bool {
   })
 }
 
+// ## Requests
+
+fn respects_authors(before: State, after: State, tx: Tx) -> Bool {
+  after.tests.all_changes(before.tests, (_, old_test, new_test) => {
+    (ended, begun) = (request_of(old_test), request_of(new_test))
+    ended == begun
+      or (is_own(begun, tx.user_id) and (roles.is_lead(tx.role) or is_own(ended, tx.user_id)))
+  })
+}
+
 fn keeps_waiting_tests(before: State, after: State, tx: Tx) -> Bool {
   after.tests.all_changes(before.tests, (_, old_test, new_test) => {
     previous = old_test else return true
@@ -128,6 +174,8 @@ fn keeps_waiting_tests(before: State, after: State, tx: Tx) -> Bool {
       or (roles.is_lead(tx.role) and is_as_asked(previous, new_test, tx.now))
   })
 }
+
+// ## The history
 
 fn records_each_change(before: State, after: State) -> Bool {
   after.tests.all_changes(before.tests, (id, _, _) => has_new_event(before, after, :a_test, id))
@@ -158,18 +206,20 @@ fn records_each_loss(before: State, after: State) -> Bool {
   })
 }
 
-fn only_restoring_ends_quarantine(before: State, after: State) -> Bool {
-  after.tests.all_changes(before.tests, (id, old_test, new_test) => {
-    old_test?.is_quarantined() != true
-      or new_test?.is_quarantined() == true
-      or adds_event(before, after, event => event.subject.id == id and event.action is :restored)
-  })
-}
-
 fn only_adds_own_events(before: State, after: State, tx: Tx) -> Bool {
   after.history.all_changes(before.history, (_, old_event, new_event) => {
     old_event is none and new_event?.actor_id == tx.user_id and new_event?.at == tx.now
   })
+}
+
+// ## Reports
+
+fn reports_leave_register(before: State, after: State) -> Bool {
+  not adds_report(before, after) or is_register_unchanged(before, after)
+}
+
+fn keeps_accepted_reports(before: State, after: State) -> Bool {
+  after.reports.all_old_rows(before.reports, _ => false)
 }
 
 fn only_reports_give_results(before: State, after: State) -> Bool {
@@ -180,6 +230,12 @@ fn only_reports_give_results(before: State, after: State) -> Bool {
 }
 
 // ## Helpers
+
+fn is_register_unchanged(before: State, after: State) -> Bool {
+  after.behaviors.all_changes(before.behaviors, (_, _, _) => false)
+    and after.tests.all_changes(before.tests, (_, _, _) => false)
+    and after.history.all_changes(before.history, (_, _, _) => false)
+}
 
 fn adds_report(before: State, after: State) -> Bool {
   not after.reports.all_changes(before.reports, (_, old_report, _) => old_report is not none)

@@ -17,3 +17,18 @@ spec fn has_each_once(ids: [Text]) -> Bool {
     every j in 0..i { ids[i] != ids[j] }
   }
 }
+
+spec fn State.has_gained_event(self, before: State, subject_id: Text, action: Action) -> Bool {
+  any key: Text {
+    before.history.row(key) is none
+      and @history.row(key) is some(event)
+      and event.subject.id == subject_id
+      and event.action == action
+  }
+}
+
+// The rule about the history looks for an event by an index.
+proof fn event_is_found(before: State, after: State, subject_id: Text, action: Action) {
+  require after.has_gained_event(before, subject_id, action)
+  claim has_new_event(before, after, changed_by(action), subject_id)
+}

@@ -16,6 +16,14 @@ pub fn State.add_unlisted(edit self, edit tx: Tx, match_keys: [Text], behavior_i
       if (old @tests).row(id) is some(listed) { @tests.row(id) == listed }
     }
 
+    // The rules about names and links rest on this.
+    invariant every id: Text {
+      if @tests.row(id) is some(test) and (old @tests).row(id) is none {
+        is_visible(test.name)
+          and every linked in test.behavior_ids { @behaviors.row(linked) is not none }
+      }
+    }
+
     // The rules about the history rest on these. Each new test has an event, and each is true.
     invariant every id: Text {
       if @tests.row(id) is not none and (old @tests).row(id) is none {
@@ -35,6 +43,8 @@ pub fn State.add_unlisted(edit self, edit tx: Tx, match_keys: [Text], behavior_i
     invariant every key: Text {
       if @history.row(key) is some(event) and (old @history).row(key) is none {
         event.action is :test_added
+          and event.actor_id == tx.user_id
+          and event.at == tx.now
           and (old @tests).row(event.subject.id) is none
           and @tests.row(event.subject.id) is some(test)
           and test.name == event.subject.name

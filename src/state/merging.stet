@@ -119,15 +119,6 @@ fn merge_reason(kept: Test) -> Reason {
 
 // ## For claims
 
-spec fn State.has_gained_event(self, before: State, subject_id: Text, action: Action) -> Bool {
-  any key: Text {
-    before.history.row(key) is none
-      and @history.row(key) is some(event)
-      and event.subject.id == subject_id
-      and event.action == action
-  }
-}
-
 spec fn State.has_other_guard(self, behavior_id: Text, test_id: Text) -> Bool {
   any other: Text {
     other != test_id and @tests.row(other)?.guards(behavior_id) == true
@@ -144,10 +135,4 @@ proof fn second_guard_exists(db: State, behavior_id: Text, test_id: Text) {
     prove db.tests.row(ids[0])?.guards(behavior_id) == true
     prove db.tests.row(ids[1])?.guards(behavior_id) == true
   }
-}
-
-// The rule about the history looks for an event by an index.
-proof fn event_is_found(before: State, after: State, subject_id: Text, action: Action) {
-  require after.has_gained_event(before, subject_id, action)
-  claim has_new_event(before, after, changed_by(action), subject_id)
 }

@@ -1,6 +1,24 @@
 // The rules that every change has to follow, whichever mutation made it. If one is broken, nothing
 // is saved. Each `proved require` also proves that no mutation tries to, and state.tests breaks
 // each rule on purpose.
+//
+// They have the groups and numbers of NOTES.md, and conditions.stet and state.tests have the same
+// groups. What a saved change can't show is checked where it's decided:
+//
+//   Rules 1 to 5   who may read and call what      access.stet, access.tests and keys.tests
+//   Rule 7         letting someone in              people.set_role
+//   Rule 8         a reason or a note              rows.Reason
+//   Rule 9         what's unguarded                guards.stet
+//   Rule 10        what the lead was shown         requests.approve
+//   Rules 11 to 13 the exact day                   removals.stet and dates.stet
+//   Rule 17        each key's event                keys.tests
+//   Rule 20        counting whole                  accepting_reports.stet
+//   Rule 21        an entry's result               results.by_match_key and junit.tests
+//   Rule 22        marks are advice                model.tests and marks.tests
+//   Rule 23        merging                         merging.stet
+//   Rule 24        searching for a test            merge_dialog.tests and link_a_test.tests
+//   Rule 25        typing a behavior               behavior_picker.tests
+//   Rules 26, 27   the build job                   test/build_job.py
 part of state
 
 pub State is saved_state.Stored {
@@ -10,148 +28,195 @@ pub State is saved_state.Stored {
 
   fn rules(before: State, after: State, edit tx: Tx) {
     // A new table won't compile until it's listed here, as a reminder to give it rules.
-    State { names, behaviors, tests: _, history: _, reports, results: _, unlisted: _ } = after
-    by_lead = roles.is_lead(tx.role)
+    State { names: _, behaviors: _, tests: _, history: _, reports: _, results: _, unlisted: _ } =
+      after
 
-    only_joining =
-      names.all_changes(before.names, (id, old_name, _) => old_name is none and id == tx.user_id)
-    kept_names = tx.keeps_rule("only a lead can change a name", only_joining or by_lead)
-    proved require kept_names
-
-    names_are_free = gives_no_taken_name(before, after, tx)
-    kept_distinct = tx.keeps_rule("nobody on the team is given a teammate's name", names_are_free)
-    proved require kept_distinct
-
-    kept_visible = tx.keeps_rule("a new name is visible", gives_only_visible_names(before, after))
-    proved require kept_visible
-
-    kept_team = tx.keeps_rule(
+    // Who may see and do what. This group has no function of its own, since `rules` needs a
+    // `proved require` here to pass the other groups' lines on to the mutations.
+    // Rule 2
+    var kept = tx.keeps_rule(
       "only the team can change the register",
-      is_register_unchanged(before, after) or roles.is_on_team(tx.role),
+      only_team_changes_register(before, after, tx),
     )
-    proved require kept_team
+    proved require kept
 
-    guards_are_left = keeps_last_guards(before, after, tx)
-    kept_guards =
-      tx.keeps_rule("a last guard only goes by a request that a lead approves", guards_are_left)
-    proved require kept_guards
-
-    kept_quarantines = tx.keeps_rule(
-      "a test in quarantine isn't deleted or unlinked",
-      keeps_quarantined_tests(before, after),
+    // Rule 4
+    kept = tx.keeps_rule(
+      "only a lead can delete a behavior",
+      only_lead_deletes_behaviors(before, after, tx),
     )
-    proved require kept_quarantines
+    proved require kept
 
-    gaps_dont_grow = only_lead_prolongs_gaps(before, after, tx)
-    kept_dates =
-      tx.keeps_rule("only a lead can keep a behavior unguarded for longer", gaps_dont_grow)
-    proved require kept_dates
-
-    dates_are_ahead = sets_no_past_date(before, after, tx)
-    kept_ahead = tx.keeps_rule("a new return date hasn't passed", dates_are_ahead)
-    proved require kept_ahead
-
-    dates_are_near = sets_no_distant_date(before, after, tx)
-    kept_near = tx.keeps_rule("a new return date is within 90 days", dates_are_near)
-    proved require kept_near
-
-    overdue_stays = only_lead_moves_passed_dates(before, after, tx)
-    kept_overdue = tx.keeps_rule("only a lead can move an overdue test's date", overdue_stays)
-    proved require kept_overdue
-
-    limit_holds = only_lead_prolongs_past_limit(before, after, tx)
-    kept_limit = tx.keeps_rule("only a lead can stretch a quarantine past 90 days", limit_holds)
-    proved require kept_limit
-
-    requests_are_own = respects_authors(before, after, tx)
-    kept_requests = tx.keeps_rule(
-      "a request is made by its author, and ended by them or a lead",
-      requests_are_own,
-    )
-    proved require kept_requests
-
-    promises_are_own = respects_owners(before, after, tx)
-    kept_promises = tx.keeps_rule("nobody promises a date in someone else's name", promises_are_own)
-    proved require kept_promises
-
-    terms_stay = keeps_quarantine_terms(before, after)
-    kept_terms = tx.keeps_rule("a running quarantine only has its return date moved", terms_stay)
-    proved require kept_terms
-
-    starts_are_true = begins_with_true_dates(before, after, tx)
-    kept_starts =
-      tx.keeps_rule("a request or a quarantine begins with its true dates", starts_are_true)
-    proved require kept_starts
-
-    waiting_tests_stay = keeps_waiting_tests(before, after, tx)
-    kept_waiting =
-      tx.keeps_rule("a waiting test keeps guarding until a lead approves", waiting_tests_stay)
-    proved require kept_waiting
-
-    behaviors_stay = behaviors.all_changes(before.behaviors, (_, _, kept) => kept is not none)
-    kept_behaviors = tx.keeps_rule("only a lead can delete a behavior", behaviors_stay or by_lead)
-    proved require kept_behaviors
-
-    kept_restoring = tx.keeps_rule(
-      "a test only leaves quarantine when someone restores it",
-      only_restoring_ends_quarantine(before, after),
-    )
-    proved require kept_restoring
-
-    kept_record =
-      tx.keeps_rule("every change goes in the history", records_each_change(before, after))
-    proved require kept_record
-
-    kept_renamings =
-      tx.keeps_rule("every renaming goes in the history", records_each_renaming(before, after))
-    proved require kept_renamings
-
-    history_is_true = only_adds_own_events(before, after, tx)
-    kept_history = tx.keeps_rule("the history is never rewritten or forged", history_is_true)
-    proved require kept_history
-
-    events_are_true = only_adds_true_events(before, after, tx)
-    kept_truth = tx.keeps_rule("an event says just what happened", events_are_true)
-    proved require kept_truth
-
-    losses_are_told = records_each_loss(before, after)
-    kept_losses =
-      tx.keeps_rule("an event names each behavior that it costs a guard", losses_are_told)
-    proved require kept_losses
-
-    kept_apart = tx.keeps_rule(
-      "a report changes nothing in the register",
-      not adds_report(before, after) or is_register_unchanged(before, after),
-    )
-    proved require kept_apart
-
-    reports_stay = reports.all_old_rows(before.reports, _ => false)
-    kept_reports = tx.keeps_rule("an accepted report is never replaced or forgotten", reports_stay)
-    proved require kept_reports
-
-    kept_results = tx.keeps_rule(
-      "results only come with a new report, and only go with their test",
-      only_reports_give_results(before, after),
-    )
-    proved require kept_results
+    check_names(before, after, edit tx)
+    check_guards(before, after, edit tx)
+    check_quarantines(before, after, edit tx)
+    check_requests(before, after, edit tx)
+    check_history(before, after, edit tx)
+    check_reports(before, after, edit tx)
   }
 
+  // These are also asked of all the rows, when this build first starts on data that another saved.
   fn invariants(before: State, after: State, edit checks: saved_state.Checks) {
-    State { behaviors, tests, .. } = after
+    var kept = checks.keeps_rule(
+      "a test is only linked to behaviors that exist",
+      links_only_to_behaviors(before, after),
+    )
+    proved require kept
 
-    links_are_good = tests.all_changes(before.tests, (_, old_test, new_test) => {
-      current = new_test else return true
-      current.behavior_ids.all(id => behaviors.has(id) or old_test?.behavior_ids.has(id) == true)
-    })
-
-    kept_links = checks.keeps_rule("a test is only linked to behaviors that exist", links_are_good)
-    proved require kept_links
-
-    no_tests_left = behaviors.all_changes(before.behaviors, (id, _, kept) => {
-      kept is not none or tests.count_by(it => it.linked, id) == 0
-    })
-
-    kept_tested = checks.keeps_rule("a behavior that has tests isn't deleted", no_tests_left)
-    proved require kept_tested
+    // Rule 4
+    kept = checks.keeps_rule(
+      "a behavior that has tests isn't deleted",
+      keeps_tested_behaviors(before, after),
+    )
+    proved require kept
   }
+}
+
+fn check_names(before: State, after: State, edit tx: Tx) {
+  // Rule 6
+  var kept =
+    tx.keeps_rule("only a lead can change a name", only_lead_changes_names(before, after, tx))
+  proved require kept
+
+  // Rule 7
+  kept = tx.keeps_rule(
+    "nobody on the team is given a teammate's name",
+    gives_no_taken_name(before, after, tx),
+  )
+  proved require kept
+
+  // Rule 8
+  kept = tx.keeps_rule("a new name is visible", gives_only_visible_names(before, after))
+  proved require kept
+}
+
+fn check_guards(before: State, after: State, edit tx: Tx) {
+  // Rule 10
+  kept = tx.keeps_rule(
+    "a last guard only goes by a request that a lead approves",
+    keeps_last_guards(before, after, tx),
+  )
+  proved require kept
+}
+
+fn check_quarantines(before: State, after: State, edit tx: Tx) {
+  // Rule 11
+  var kept = tx.keeps_rule(
+    "a test in quarantine isn't deleted or unlinked",
+    keeps_quarantined_tests(before, after),
+  )
+  proved require kept
+
+  kept = tx.keeps_rule(
+    "a test only leaves quarantine when someone restores it",
+    only_restoring_ends_quarantine(before, after),
+  )
+  proved require kept
+
+  kept = tx.keeps_rule(
+    "only a lead can move an overdue test's date",
+    only_lead_moves_passed_dates(before, after, tx),
+  )
+  proved require kept
+
+  // Rule 12
+  kept = tx.keeps_rule("a new return date hasn't passed", sets_no_past_date(before, after, tx))
+  proved require kept
+
+  kept =
+    tx.keeps_rule("a new return date is within 90 days", sets_no_distant_date(before, after, tx))
+  proved require kept
+
+  // Rule 13
+  kept = tx.keeps_rule(
+    "only a lead can keep a behavior unguarded for longer",
+    only_lead_prolongs_gaps(before, after, tx),
+  )
+  proved require kept
+
+  kept = tx.keeps_rule(
+    "only a lead can stretch a quarantine past 90 days",
+    only_lead_prolongs_past_limit(before, after, tx),
+  )
+  proved require kept
+
+  // Rule 14
+  kept = tx.keeps_rule(
+    "nobody promises a date in someone else's name",
+    respects_owners(before, after, tx),
+  )
+  proved require kept
+
+  kept = tx.keeps_rule(
+    "a running quarantine only has its return date moved",
+    keeps_quarantine_terms(before, after),
+  )
+  proved require kept
+
+  kept = tx.keeps_rule(
+    "a request or a quarantine begins with its true dates",
+    begins_with_true_dates(before, after, tx),
+  )
+  proved require kept
+}
+
+fn check_requests(before: State, after: State, edit tx: Tx) {
+  // Rule 15
+  var kept = tx.keeps_rule(
+    "a request is made by its author, and ended by them or a lead",
+    respects_authors(before, after, tx),
+  )
+  proved require kept
+
+  // Rule 16
+  kept = tx.keeps_rule(
+    "a waiting test keeps guarding until a lead approves",
+    keeps_waiting_tests(before, after, tx),
+  )
+  proved require kept
+}
+
+fn check_history(before: State, after: State, edit tx: Tx) {
+  // Rule 17
+  var kept = tx.keeps_rule("every change goes in the history", records_each_change(before, after))
+  proved require kept
+
+  kept = tx.keeps_rule("every renaming goes in the history", records_each_renaming(before, after))
+  proved require kept
+
+  kept = tx.keeps_rule("an event says just what happened", only_adds_true_events(before, after, tx))
+  proved require kept
+
+  kept = tx.keeps_rule(
+    "an event names each behavior that it costs a guard",
+    records_each_loss(before, after),
+  )
+  proved require kept
+
+  // Rule 18, and the "whoever made it" of rule 17
+  kept = tx.keeps_rule(
+    "the history is never rewritten or forged",
+    only_adds_own_events(before, after, tx),
+  )
+  proved require kept
+}
+
+fn check_reports(before: State, after: State, edit tx: Tx) {
+  // Rule 19
+  var kept =
+    tx.keeps_rule("a report changes nothing in the register", reports_leave_register(before, after))
+  proved require kept
+
+  // Rule 20
+  kept = tx.keeps_rule(
+    "an accepted report is never replaced or forgotten",
+    keeps_accepted_reports(before, after),
+  )
+  proved require kept
+
+  kept = tx.keeps_rule(
+    "results only come with a new report, and only go with their test",
+    only_reports_give_results(before, after),
+  )
+  proved require kept
 }

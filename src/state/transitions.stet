@@ -22,17 +22,24 @@ pub fn State.ask(edit self, edit tx: Tx, id: Text, removal: Removal, reason: Rea
     }
   }
 
+  // It changes just this test, and records that. The proof that every change does rests on this.
+  claim if succeeds {
+    @tests.differs_only_at(old @tests, id) and has_new_event(old self, self, :a_test, id)
+  }
+
   saved = @test(id)
   @check_removable(saved, removal)
   request = Request { removal, reason, author_id: tx.user_id, asked_at: tx.now }
   if @would_unguard(saved, removal).is_empty() {
     @carry_out(id, saved, request, tx.now)
     @record_test(edit tx, :removed(removal), id, saved, note: reason)
+    proof event_is_found(old self, self, id, :removed(removal))
     return :done
   }
 
   @tests.put(id, Test { ..saved, standing: :waiting(request) })
   @record_test(edit tx, :requested(removal), id, saved, note: reason)
+  proof event_is_found(old self, self, id, :requested(removal))
   :sent_to_lead
 }
 
@@ -118,6 +125,11 @@ pub fn State.restore(edit self, edit tx: Tx, id: Text, note: Note) {
 }
 
 pub fn State.reschedule(edit self, edit tx: Tx, id: Text, due: Date, reason: Reason) {
+  // No behavior loses a guard by it. The proof of the rule about unguarded ones rests on this.
+  claim every behavior_id: Text {
+    if (old self).is_guarded(behavior_id) { @is_guarded(behavior_id) }
+  }
+
   saved = @test(id)
   var quarantine = saved.quarantine() else fail calls.invalid(not_in_quarantine)
   if due == quarantine.due {
