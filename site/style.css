@@ -33,12 +33,6 @@ td:has(.actions) {
 .form-dialog { width: 34rem; white-space: normal; text-align: start; font-weight: normal }
 .form-dialog hgroup { margin-bottom: 1rem }
 
-/* The merge dialog's list has a fixed height, to which its options would stretch or shrink. */
-.candidates [role=listbox] { grid-auto-rows: max-content }
-
-/* Its list is as wide as the field, and would otherwise open over the dialog's buttons. */
-#test-picker { width: 20rem; max-width: 100% }
-
 /* Each state has one color, wherever it's drawn. */
 .is-good { --ink: light-dark(#15803d, #4ade80) }
 .is-off { --ink: light-dark(#b45309, #fbbf24) }
@@ -48,7 +42,6 @@ td:has(.actions) {
 
 .prose { max-width: 44rem; white-space: pre-line; overflow-wrap: anywhere }
 .facts { display: flex; flex-wrap: wrap; align-items: center; gap: .25rem 1rem }
-.picker { display: grid; gap: .375rem }
 .two-lines { display: grid; gap: .125rem; justify-items: start; padding-block: .25rem }
 .two-lines small { color: var(--muted-foreground) }
 .test-name { color: inherit; font-weight: 550; text-decoration: none }

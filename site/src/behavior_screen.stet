@@ -9,7 +9,7 @@ import ../../src/catalog
 import ../../src/events { Named }
 import ../../src/shown { ListedTest }
 import ./behavior_card { GuardMeter, Shield, cover_tone }
-import ./behavior_forms { EditBehaviorDialog, LinkTestDialog }
+import ./behavior_forms { ChooseGuardDialog, EditBehaviorDialog }
 import ./layout { Shell }
 import ./test_forms { NewTestDialog }
 import ./test_table { TestTable }
@@ -87,7 +87,7 @@ view Tests(behavior: Named, tests: List<ListedTest>) {
       <NewTestDialog guarding={[behavior]} on.close={@is_adding = false}/>
     }
     if @is_linking {
-      <LinkTestDialog behavior={behavior} on.close={@is_linking = false}/>
+      <ChooseGuardDialog behavior={behavior} on.close={@is_linking = false}/>
     }
     if tests.is_empty() {
       <p class="muted">

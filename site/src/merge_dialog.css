@@ -1,15 +1,13 @@
-/* The list keeps its height, so that nothing moves while someone types. */
-.candidates { height: 14rem; grid-template: auto auto minmax(0, 1fr) / minmax(0, 1fr) }
-.candidate, .outcome { min-width: 0; white-space: normal; overflow-wrap: anywhere }
-.candidate { padding-block: .25rem }
-.chosen { font-weight: 650; color: var(--primary-text) }
 .outcome {
   display: grid;
   align-content: start;
   gap: .375rem;
+  min-width: 0;
   min-height: 3rem;
   max-height: 25dvh;
   overflow-y: auto;
+  overflow-wrap: anywhere;
+  white-space: normal;
 }
 
 /* If the dialog has to scroll, the outcome and the buttons stay in view. */

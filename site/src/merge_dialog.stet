@@ -1,13 +1,13 @@
 // The dialog that merges a duplicate into the test that's kept.
 import calls
 import router
-import widgets/combobox { Combobox }
 import widgets/toasts
 import ../../share/test_search { best_matches }
 import ../../src/events { Named }
 import ../../src/merges { Merge, Side }
 import ../../src/shown { Test }
 import ./forms { FormButtons, FormDialog }
+import ./pickers { KeptTestPicker }
 import ./words { full_name, names_of }
 
 pub view MergeDialog(duplicate: Test, on.close) {
@@ -19,7 +19,7 @@ pub view MergeDialog(duplicate: Test, on.close) {
     subject={full_name(duplicate.details)}
     on.close={on.close()}
   >
-    <Picker duplicate_id={duplicate.id} typed={edit @typed} chosen={edit @kept}/>
+    <KeptTestPicker duplicate_id={duplicate.id} typed={edit @typed} chosen={edit @kept}/>
     if @kept is some(kept) {
       <Preview
         key={kept.id}
@@ -32,34 +32,6 @@ pub view MergeDialog(duplicate: Test, on.close) {
       <NotReady on.cancel={on.close()}/>
     }
   </FormDialog>
-}
-
-// The server does the searching, since a register may have many thousands of tests.
-view Picker(duplicate_id: Text, edit typed: Text, edit chosen: Named?) {
-  // An earlier search's list isn't kept while this one is answered, or Enter could choose from it.
-  live found = Server.merges.candidates(duplicate_id, @typed)
-
-  <div class="picker candidates">
-    <label for="kept-picker">"Test to keep"</label>
-    <Combobox
-      id="kept-picker"
-      placeholder="Find it by name or suite"
-      autofocus
-      mode={:always_open}
-      text={@typed}
-      options={@found else []}
-      no_options={if @found is none { "Searching…" } else { "No other test matches." }}
-      on.input={
-        @typed = value
-        @chosen = none
-      }
-      on.pick={@chosen = value}
-    >
-      view row(candidate) {
-        <span class="candidate" class.chosen={candidate.id == @chosen?.id}>{candidate.name}</span>
-      }
-    </Combobox>
-  </div>
 }
 
 view Preview(duplicate_id: Text, kept_id: Text, search: Text, on.cancel) {

@@ -1,12 +1,10 @@
 // The dialogs that add a test, edit one, and link one to behaviors.
 import editing { Draft }
-import text_search
-import widgets/combobox { MultiSelect, Option }
-import ../../src/behaviors
 import ../../src/catalog
 import ../../src/events { Named }
 import ../../src/shown { Test, TestDetails }
 import ./forms { Field, FormButtons, FormDialog }
+import ./pickers { BehaviorPicker }
 
 pub view NewTestDialog(guarding: [Named] = [], on.close) {
   var draft = Draft<TestDetails>.blank()
@@ -45,7 +43,7 @@ pub view EditTestDialog(test: Test, on.close) {
   </FormDialog>
 }
 
-pub view LinkDialog(test: Test, on.close) {
+pub view LinkToBehaviorsDialog(test: Test, on.close) {
   <FormDialog title="Link to behaviors" subject={test.details.name} on.close={on.close()}>
     // allow(unchecked-edit): This only adds links, and replaces none.
     <form
@@ -73,37 +71,4 @@ view TestFields(edit details: Draft<TestDetails>) {
     value={edit @details.suite}
     placeholder="e2e/checkout.spec.ts"
   />
-}
-
-pub view BehaviorPicker(initial: [Named] = [], excluded: [Named] = []) {
-  var chosen = initial.map(behavior => Option { value: behavior.id, label: behavior.name })
-  var typed = ""
-  live known = Server.behaviors.list()
-  live options = @known.map(all => {
-    all
-      .map(behavior => Option { value: behavior.id, label: behavior.details.name })
-      .filter(option => text_search.contains(option.label, @typed))
-      .filter(option => excluded.all(behavior => behavior.id != option.value))
-  })
-
-  // A fieldset that has its fields' name gets their message.
-  <fieldset class="picker" name="behavior_ids">
-    <label for="behavior-picker">"Behaviors that it guards"</label>
-    <MultiSelect
-      id="behavior-picker"
-      name="behavior_ids"
-      chosen={@chosen}
-      options={@options}
-      on.search={@typed = value}
-      on.change={@chosen = value}
-    />
-    // The form only reads what's been picked, so this stops it from being sent without the rest.
-    if not @typed.is_blank() {
-      <input
-        type="hidden"
-        name="behavior_ids"
-        form-problem="Pick a behavior from the list, or clear the text."
-      />
-    }
-  </fieldset>
 }

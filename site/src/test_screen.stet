@@ -14,7 +14,7 @@ import ./removal_forms { DeleteDialog, UnlinkDialog }
 import ./request_card { RequestCard }
 import ./result_list { ResultList }
 import ./test_buttons { TestButtons }
-import ./test_forms { EditTestDialog, LinkDialog }
+import ./test_forms { EditTestDialog, LinkToBehaviorsDialog }
 import ./timeline { Timeline }
 
 view TestScreen(id: Text) at "/tests/{id}" in Shell {
@@ -88,7 +88,7 @@ view Links(listed: ListedTest) {
       </button>
     </header>
     if @is_linking {
-      <LinkDialog test={listed.test} on.close={@is_linking = false}/>
+      <LinkToBehaviorsDialog test={listed.test} on.close={@is_linking = false}/>
     }
     if listed.test.behaviors.is_empty() {
       <p class="muted">"This test isn't linked to any behavior."</p>

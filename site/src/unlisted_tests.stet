@@ -8,7 +8,7 @@ import widgets/toasts
 import ../../share/test_names { full_name }
 import ../../src/reports { UnlistedTest }
 import ./forms { FormButtons, FormDialog }
-import ./test_forms { BehaviorPicker }
+import ./pickers { BehaviorPicker }
 
 pub view UnlistedTests(found: ServerPage<UnlistedTest>, query: Query, on.query: Query) {
   live columns = [
