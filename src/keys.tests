@@ -18,7 +18,7 @@ test "a lead sees a key's secret once, and the history has who created and revok
     tab.click("Create")
     secret = copy tab.texts(css(".secret"))[0]
     tab.click("Copy the key")
-    expect secret.size >= 32 and tab.copied() == secret
+    expect secret.size >= 32 and tab.copied() == secret and tab.is_visible("Copied the key.")
     tab.click("Done")
     expect tab.texts(css(".key-label")) == ["Nightly build"]
     expect not tab.screen().contains(secret)

@@ -43,6 +43,7 @@ test "a restored test leaves the quarantine and the skip list, and guards again"
     expect tab.is_visible("4 tests are switched off, and 1 is overdue.")
     expect not tab.has_text(css("table"), "unguarded")
     tab.click("Copy the skip list")
+    expect tab.is_visible("Copied 4 tests to skip.")
     expect tab.copied() == """
       api/refund_test.py > refunds a whole order
       api/search_test.py > forgives a typo

@@ -2,8 +2,8 @@
 import icons { Icon }
 import widgets/dialog
 import widgets/relative_time { RelativeTime }
-import widgets/toasts
 import ../../src/keys { Key }
+import ./copying { copy_and_tell }
 import ./forms { Field, FormButtons, FormDialog }
 
 pub view KeyList() {
@@ -75,19 +75,11 @@ view NewKeyDialog(on.close) {
 }
 
 view Secret(secret: Str, on.close) {
-  fn copy_secret() {
-    if await Clipboard.write(secret) {
-      toasts.show("Copied the key.", kind: :success)
-    } else {
-      toasts.show("Your browser didn't allow the copy.", kind: :error)
-    }
-  }
-
   <div class="stack">
     <p>"Put this among your build job's secrets now. It won't be shown again."</p>
     <code class="secret">{secret}</code>
     <div class="row">
-      <button class="primary end" on.click={await copy_secret()} autofocus>
+      <button class="primary end" on.click={await copy_and_tell(secret, "the key")} autofocus>
         <Icon name={icons.clipboard}/>"Copy the key"
       </button>
       <button on.click={on.close()}>"Done"</button>

@@ -2,9 +2,9 @@
 import calls
 import router
 import widgets/toasts
-import ../../share/test_search { best_matches }
+import ../../share/test_search { is_match }
 import ../../src/events { Named }
-import ../../src/merges { Merge, Side }
+import ../../src/merges { Merge }
 import ../../src/shown { Test }
 import ./forms { FormButtons, FormDialog }
 import ./pickers { KeptTestPicker }
@@ -38,7 +38,7 @@ view Preview(duplicate_id: Text, kept_id: Text, search: Text, on.cancel) {
   live preview = Server.merges.preview(duplicate_id, kept_id)
 
   match @preview {
-    some(:possible(merge)) if is_ruled_out(merge.kept, search) => <NotReady
+    some(:possible(merge)) if not is_match(full_name(merge.kept.details), search) => <NotReady
       refusal="The test to keep has been renamed, and your search no longer finds it."
       on.cancel={on.cancel()}
     />
@@ -46,10 +46,6 @@ view Preview(duplicate_id: Text, kept_id: Text, search: Text, on.cancel) {
     some(:refused(why)) => <NotReady refusal={why} on.cancel={on.cancel()}/>
     none => <NotReady on.cancel={on.cancel()}/>
   }
-}
-
-fn is_ruled_out(kept: Side, search: Str) -> Bool {
-  best_matches([kept], search, test => full_name(test.details)).is_empty()
 }
 
 view Confirmation(merge: Merge, on.cancel) {

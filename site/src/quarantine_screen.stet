@@ -1,8 +1,8 @@
 // The tests that are switched off, with the most overdue first.
 import icons { Icon }
 import extra/data_table { actions_column, column }
-import widgets/toasts
 import ../../src/catalog
+import ./copying { copy_and_tell }
 import ./layout { Shell }
 import ./test_table { TestTable }
 import ./words { full_name }
@@ -21,11 +21,7 @@ view QuarantineScreen() at "/quarantine" in Shell {
 
   fn copy_skip_list() {
     lines = @tests.map(listed => full_name(listed.test.details)).sorted()
-    if await Clipboard.write(lines.join("\n")) {
-      toasts.show("Copied {lines.size.with_noun("test", "tests")} to skip.", kind: :success)
-    } else {
-      toasts.show("Your browser didn't allow the copy.", kind: :error)
-    }
+    await copy_and_tell(lines.join("\n"), "{lines.size.with_noun("test", "tests")} to skip")
   }
 
   <title>"Quarantine"</title>

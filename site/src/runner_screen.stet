@@ -17,6 +17,9 @@ view RunnerScreen(
   live me = await Server.account.me()
   live latest = await Server.reports.latest()
   live query = Query { search: @search, sort: @sort, page: @page, page_size: @page_size }
+
+  // This can't use `query`. An awaited call runs before the view exists, so its arguments can only
+  // use the view's parameters.
   live unlisted = await Server.reports.unlisted(Query {
     search: @search,
     sort: @sort,
