@@ -146,17 +146,17 @@ test "a behavior gains a guard with each test that's added or linked to it" with
     ann = developer("Ann")
     _ = add_test(ann, "journey", [], "smoke")
     tab = ann.open_tab("/behaviors/{add_behavior(ann, "Paying")}")
-    expect tab.texts(css(".verdict h2")) == ["Unguarded"]
+    expect tab.texts(css(".cover-summary h2")) == ["Unguarded"]
     tab.click("Add a test")
     tab.type("Name", "card")
     tab.click("Add test")
-    expect tab.texts(css(".verdict h2, .tally")) == ["One guard left", "1 of 1 test working"]
+    expect tab.texts(css(".cover-summary h2, .tally")) == ["One guard left", "1 of 1 test working"]
     tab.click("Link a test")
     tab.type("Test to link", "r")
     expect tab.texts(role(:option)) == ["smoke > journey"]
     tab.click(role(:option))
     tab.click("Link")
-    expect tab.texts(css(".verdict h2, .tally")) == ["Guarded", "2 of 2 tests working"]
+    expect tab.texts(css(".cover-summary h2, .tally")) == ["Guarded", "2 of 2 tests working"]
 
     tab.click("Edit")
     tab.type("Name", "Buying")

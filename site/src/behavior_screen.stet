@@ -36,7 +36,7 @@ view BehaviorScreen(id: Text) at "/behaviors/{id}" in Shell {
     <EditBehaviorDialog behavior={@behavior} on.close={@is_editing = false}/>
   }
   if not @details.description.is_blank() { <p class="prose">{@details.description}</p> }
-  <Verdict behavior={@behavior}/>
+  <CoverSummary behavior={@behavior}/>
   <Tests behavior={@named} tests={@tests}/>
   <section>
     <h2>"History"</h2>
@@ -44,8 +44,8 @@ view BehaviorScreen(id: Text) at "/behaviors/{id}" in Shell {
   </section>
 }
 
-view Verdict(behavior: Behavior) {
-  <div class="card verdict {cover_tone(behavior.cover)}">
+view CoverSummary(behavior: Behavior) {
+  <div class="card cover-summary {cover_tone(behavior.cover)}">
     <div>
       <Shield cover={behavior.cover}/>
       <hgroup><h2>{cover_title(behavior.cover)}</h2><p>{explanation(behavior)}</p></hgroup>

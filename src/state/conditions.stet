@@ -43,7 +43,7 @@ fn only_lead_changes_names(before: State, after: State, tx: Tx) -> Bool {
 fn gives_no_taken_name(before: State, after: State, tx: Tx) -> Bool {
   after.names.all_changes(before.names, (id, _, new_name) => {
     name = new_name else return true
-    not is_on_team(tx.members, id) or not after.is_name_taken(tx.members, id, name)
+    not is_team_member(tx.members, id) or not after.is_name_taken(tx.members, id, name)
   })
 }
 

@@ -4,7 +4,7 @@ part of state
 type NewName = UserName where is_visible(it)
 
 // Someone who is invited or disabled counts, and a newcomer doesn't.
-fn is_on_team(accounts: Members, id: Str) -> Bool {
+fn is_team_member(accounts: Members, id: Str) -> Bool {
   accounts.get(id) is some(member) and roles.is_on_team(member.role)
 }
 
@@ -13,23 +13,25 @@ fn State.is_name_taken(self, accounts: Members, id: Text, name: Str) -> Bool {
   // The rules and the mutations both ask this, so only a claim would notice a mistake in it.
   claim result == any other: Text {
     other != id
-      and is_on_team(accounts, other)
+      and is_team_member(accounts, other)
       and @names.row(other) is some(theirs)
       and unicode.name_key(theirs) == unicode.name_key(name)
   }
 
   namesakes = @names.all_with_key(it => it.name, unicode.name_key(name)).keys()
-  namesakes.any(other => other != id and is_on_team(accounts, other))
+  namesakes.any(other => other != id and is_team_member(accounts, other))
 }
 
 // Whether this person is on the team, along with someone else who has their name.
 pub spec fn State.has_namesake(self, accounts: Members, id: Text) -> Bool {
-  is_on_team(accounts, id) and @names.row(id) is some(name) and @is_name_taken(accounts, id, name)
+  is_team_member(accounts, id)
+    and @names.row(id) is some(name)
+    and @is_name_taken(accounts, id, name)
 }
 
 pub fn State.check_no_namesake(self, accounts: Members, id: Text) {
   name = @names.get(id) else return
-  if is_on_team(accounts, id) and @is_name_taken(accounts, id, name) {
+  if is_team_member(accounts, id) and @is_name_taken(accounts, id, name) {
     fail calls.invalid(
       "Someone on the team is already called “{unicode.trim(name)}”, so one of them needs another name.",
       field: "name",
@@ -52,7 +54,7 @@ pub fn State.set_name(edit self, edit tx: Tx, id: Text, name: UserName) {
 
 // A newcomer may have any name, so that joining tells them nothing about the team's.
 pub fn State.name_newcomer(edit self, accounts: Members, id: Text, name: NewName) {
-  require not is_on_team(accounts, id)
+  require not is_team_member(accounts, id)
 
   @names.insert(id, name)
 }
