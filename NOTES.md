@@ -72,7 +72,6 @@ Quarantines and requests:
 - Unlinking, deleting, declining and moving a return date each take a reason. The date that was first promised stays on show.
 - A quarantine that waited for the lead begins when it's approved.
 - A test has at most one request at a time, and can't be quarantined, unlinked or deleted while that waits.
-- A lead may approve their own request. It's still a request first, and the history shows both steps.
 - If another guard turns up, the request says so, and its author can withdraw it and act without the lead.
 - A request whose return date has passed can only be declined or withdrawn.
 - A made-up time zone that's beyond UTC−12 or UTC+14 counts as the nearer of those.
